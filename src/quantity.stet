@@ -1,0 +1,89 @@
+// An amount with its unit: how to add, subtract and scale one, and how to write it for a cook.
+import ./fraction { Fraction }
+import ./units { Unit }
+
+// `size` is in grams, milliliters or things, whichever unit it's shown in.
+pub data Quantity { size: Fraction, unit: Unit }
+
+pub fn Quantity.new(number: Fraction, unit: Unit) -> Quantity {
+  Quantity { size: number.times(unit.size()), unit }
+}
+
+pub fn Quantity.number(self) -> Fraction { @size.over(@unit.size()) }
+
+pub fn Quantity.is_like(self, other: Quantity) -> Bool {
+  claim if result { @unit.kind == other.unit.kind }
+
+  @unit.measure() == other.unit.measure()
+}
+
+pub fn Quantity.times(self, factor: Fraction) -> Quantity {
+  claim result.size.is_product(@size, factor) and result.unit == @unit
+
+  Quantity { size: @size.times(factor), unit: @unit }
+}
+
+// Every caller has to prove that it isn't adding a weight to a volume.
+pub fn Quantity.plus(self, other: Quantity) -> Quantity {
+  proved require @is_like(other)
+  claim result.size.is_sum(@size, other.size) and result.is_like(self)
+
+  Quantity { size: @size.plus(other.size), unit: @unit.shared_with(other.unit) }
+}
+
+// Returns none if `other` is larger.
+pub fn Quantity.minus(self, other: Quantity) -> Quantity? {
+  proved require @is_like(other)
+  claim (result is none) == other.size.is_above(@size)
+  claim if result is some(rest) {
+    rest.size.is_difference(@size, other.size) and rest.is_like(self)
+  }
+
+  Quantity { size: try @size.minus(other.size), unit: @unit.shared_with(other.unit) }
+}
+
+// Says whether a kitchen's scales, cups and spoons can measure this number of the unit.
+fn is_handy(number: Fraction, unit: Unit) -> Bool {
+  if unit.is_metric() {
+    return not Fraction(1).exceeds(number) and number.is_whole_in(1000)
+  }
+
+  number.is_whole_in(marks_on(unit)) or (unit is :cup and number.is_whole_in(3))
+}
+
+table marks_on(unit: Unit) -> Int {
+  :cup or :pound        => 4
+  :tablespoon or :quart => 2
+  else                  => 1
+}
+
+// Splits it into quantities that can be measured, and that add up to exactly the same.
+fn Quantity.terms(self) -> List<Quantity> {
+  number = @number()
+  smaller = units.next_smaller(@unit) else return [self]
+  if is_handy(number, @unit) { return [self] }
+
+  marks = Fraction(marks_on(@unit))
+  bulk = Quantity(number.times(marks).floor().over(marks), @unit)
+  if @unit.is_metric() or bulk.size.is_zero() {
+    return Quantity { size: copy @size, unit: smaller }.terms()
+  }
+
+  rest = @size.minus(bulk.size) else panic("rounding down doesn't make a number larger")
+  [bulk] + Quantity { size: rest, unit: smaller }.terms()
+}
+
+// A no-break space, so that a line never ends in the middle of "1 1/2 cups".
+pub const glue = "\u{a0}"
+
+pub fn Quantity.is_plural(self) -> Bool { @number().exceeds(Fraction(1)) }
+
+fn Quantity.term_text(self) -> Text {
+  number = @number()
+  decimal = if @unit.is_metric() { number.decimal_text() } else { none }
+  unit = if @is_plural() { @unit.many } else { @unit.one }
+  "{decimal else number.mixed_text()} {unit}".trim_end().replace(" ", glue)
+}
+
+// Writes it as "62.5 g", or as "3/4 cup plus 2 tbsp" in place of 7/8 cup.
+pub fn Quantity.text(self) -> Text { @terms().map(term => term.term_text()).join(" plus ") }

@@ -1,0 +1,41 @@
+fn steps_of(method: Str) -> List<List<Piece>> {
+  read("Serves 2\n{method}").steps.map(step => step.pieces)
+}
+
+test "the title is optional" {
+  expect read("# Toast\n\nServes 2\nToast it.").title == "Toast"
+  expect read("\u{feff}Toast\r\nserves: 12.\r\nToast it.\r\n").servings == 12
+  expect read("Serves 2\nToast it.").title is none
+}
+
+test "a recipe needs servings and steps" {
+  expect read("") fails Mistake { line: 1, problem: :no_servings, .. }
+  expect read("Toast\n\nToast it.") fails Mistake { line: 3, problem: :no_servings, .. }
+  expect read("Toast\nServes 2\n") fails Mistake { line: 2, problem: :no_steps, .. }
+  count = each("0", "-1", "4-6", "1.5", "many", "99999999999999999999")
+  expect read("Serves {count}\nEat.") fails Mistake { line: 1, problem: :bad_servings, .. }
+}
+
+test "a step is a paragraph or a numbered line" {
+  expect steps_of("Mix\n  well.\n \nBake.") == [[:words("Mix well.")], [:words("Bake.")]]
+  expect steps_of("1. Mix.\n2. Bake.") == [[:words("Mix.")], [:words("Bake.")]]
+  expect steps_of("Heat to\n180. Wait.") == [[:words("Heat to 180. Wait.")]]
+}
+
+test "pans and timers are found, even across lines" {
+  expect steps_of("Use a \{big\npan} for < 1 hour >.")
+    == [[:words("Use a "), :pan("big pan"), :words(" for "), :timer("1 hour"), :words(".")]]
+}
+
+test "a backslash makes a bracket plain" {
+  expect steps_of(`Cut \<5 mm, a\b > \{c\}`) == [[:words(`Cut <5 mm, a\b > {c}`)]]
+}
+
+test "a broken mark is reported on the line where it begins" {
+  expect steps_of("Wait\n<1\nhour") fails Mistake { line: 3, problem: :unclosed_mark, .. }
+  expect steps_of(`<1 {pan} hour>`) fails Mistake { problem: :unclosed_mark, .. }
+  expect steps_of(`<1 hour}`) fails Mistake { problem: :unclosed_mark, .. }
+  expect steps_of(`a pan}`) fails Mistake { problem: :unopened_mark, .. }
+  expect steps_of("< >") fails Mistake { problem: :empty_mark, .. }
+  expect read(concat(["Serves 2\n", [0xff]])) fails Mistake { line: 2, problem: :not_utf8, .. }
+}

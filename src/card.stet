@@ -1,0 +1,52 @@
+// Works out what goes on the cooking card.
+import unicode
+import ./recipe { Piece, Recipe }
+
+pub data Timer { step: Int, text: Text }
+pub data Instruction { sentences: Text }
+
+pub data Card {
+  title: Text?,
+  servings: Int,
+  pans: List<Text>,
+  timers: List<Timer>,
+  method: List<Instruction>,
+}
+
+// What has been gathered from the steps so far.
+type Kitchen { pans: Map<Text, Text> = Map(), timers: List<Timer> = [] }
+
+// Takes note of a piece of a step, and returns the words that stand for it on the card.
+fn Kitchen.follow(edit self, piece: Piece, step: Int) -> Text {
+  // Unmarked words, which is where temperatures are, stay as written. So do pans and timers.
+  claim if piece is :words(text) | :pan(text) | :timer(text) { succeeds and result == text }
+
+  match piece {
+    :words(text) => text
+    :pan(text) => {
+      _ = @pans.get_or_insert(unicode.name_key(text), text)
+      text
+    }
+    :timer(text) => {
+      @timers.push(Timer { step, text })
+      text
+    }
+  }
+}
+
+pub fn Card.new(recipe: Recipe) -> Card {
+  var kitchen = Kitchen {}, method = List<Instruction>()
+  for index, step in recipe.steps {
+    var sentences = ""
+    for piece in step.pieces { sentences.add(kitchen.follow(piece, index + 1)) }
+    method.push(Instruction { sentences })
+  }
+
+  Card {
+    title: recipe.title,
+    servings: recipe.servings,
+    pans: kitchen.pans.values(),
+    timers: take kitchen.timers,
+    method,
+  }
+}

@@ -1,0 +1,60 @@
+// Lays a card out as plain text.
+import printf
+import unicode
+import unicode/wrapping
+import ./card { Card }
+import ./quantity { glue }
+
+const width = 78
+
+// Wraps `text`, with `label` before its first line and the others indented to match.
+fn hanging(label: Str, text: Str) -> List<Text> {
+  indent = unicode.display_width(label)
+  rows = wrapping.at_spaces(text, F64(width - indent), word => F64(unicode.display_width(word)))
+  var lines = List<Text>()
+  for index, row in rows {
+    lines.push(if index == 0 { "{label}{row}" } else { "{" ".repeat(indent)}{row}" })
+  }
+
+  lines
+}
+
+fn heading(card: Card) -> List<Text> {
+  var lines = List<Text>()
+  if card.title is some(title) {
+    lines.push(title)
+    lines.push("=".repeat(min(unicode.display_width(title), width)))
+  }
+
+  lines.push("Serves {card.servings}")
+  lines
+}
+
+fn method(card: Card) -> List<Text> {
+  digits = "{card.method.size}".size
+  var lines = List<Text>()
+  for index, instruction in card.method {
+    label = "{"{index + 1}".pad_start(digits)}. "
+    lines.append(hanging("  {label}", instruction.sentences))
+  }
+
+  lines
+}
+
+// A section with nothing in it is left out.
+fn section(title: Str, lines: [Text]) -> List<Text> {
+  if lines.is_empty() { return [] }
+  var all: List<Text> = ["", title]
+  all.extend(lines)
+  all
+}
+
+pub fn text(card: Card) -> Text {
+  lines = heading(card)
+    + section("Pans", card.pans.flat_map(pan => hanging("  ", pan)))
+    + section("Timers", card.timers.flat_map(timer => hanging("  Step {timer.step}: ", timer.text)))
+    + section("Method", method(card))
+
+  // A recipe may come from a stranger, so it mustn't be able to control the terminal.
+  lines.map(line => "{printf.replace_control_chars(line.replace(glue, " "))}\n").join("")
+}

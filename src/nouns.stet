@@ -1,0 +1,87 @@
+// English singulars and plurals, so that "1 egg" doubles to "2 eggs" and both name one ingredient.
+import unicode
+
+// The kitchen words that the rules below would get wrong, in one direction or the other.
+const irregular: List<(Text, Text)> = [
+  ("brioche", "brioches"),
+  ("brownie", "brownies"),
+  ("chili", "chilies"),
+  ("chilli", "chillies"),
+  ("cookie", "cookies"),
+  ("fish", "fish"),
+  ("goose", "geese"),
+  ("half", "halves"),
+  ("leaf", "leaves"),
+  ("loaf", "loaves"),
+  ("mango", "mangoes"),
+  ("octopus", "octopuses"),
+  ("pie", "pies"),
+  ("potato", "potatoes"),
+  ("quiche", "quiches"),
+  ("salmon", "salmon"),
+  ("shrimp", "shrimp"),
+  ("squid", "squid"),
+  ("tomato", "tomatoes"),
+  ("trout", "trout"),
+]
+
+const hissing_endings: List<Text> = ["ch", "sh", "ss", "x"]
+const prepositions: List<Text> = ["at", "for", "from", "in", "of", "per", "to", "with"]
+
+// Swaps one ASCII ending for another. The letters that they share keep their case.
+fn with_ending(word: Str, from: Str, to: Str) -> Text {
+  var shared = 0
+  while shared < from.size and shared < to.size and from[shared] == to[shared] { shared += 1 }
+  "{word[..word.size - from.size + shared]}{to[shared..]}"
+}
+
+fn singular(word: Str) -> Text {
+  lower = word.lower_ascii()
+  for (one, many) in irregular {
+    if lower == many { return with_ending(word, many, one) }
+  }
+
+  if lower.size > 3 and lower.ends_with("ies") { return with_ending(word, "ies", "y") }
+  if hissing_endings.any(ending => lower.ends_with("{ending}es")) {
+    return with_ending(word, "es", "")
+  }
+
+  is_plural = lower.size > 1
+    and lower.ends_with("s")
+    and not lower.ends_with("ss")
+    and not lower.ends_with("us")
+  if is_plural { with_ending(word, "s", "") } else { word }
+}
+
+fn plural(word: Str) -> Text {
+  if singular(word) != word { return word }
+  lower = word.lower_ascii()
+  for (one, many) in irregular {
+    if lower == one { return with_ending(word, one, many) }
+  }
+
+  if lower.ends_with("s") and not lower.ends_with("ss") { return word }
+  if hissing_endings.any(ending => lower.ends_with(ending)) { return "{word}es" }
+  if lower.size > 1 and lower.ends_with("y") and not "aeiou".has(lower[lower.size - 2]) {
+    return with_ending(word, "y", "ies")
+  }
+
+  "{word}s"
+}
+
+// Makes a name such as "large egg at room temperature" agree with its number.
+pub fn agreeing(name: Str, is_plural: Bool) -> Text {
+  var words = name.words().map(word => "{word}")
+  if words.is_empty() { return name }
+
+  // What's counted is the last word before any aside.
+  at = words[1..].find_where(word => word.starts_with("(") or prepositions.has(word))
+    else (words.size - 1)
+  words[at] = if is_plural { plural(words[at]) } else { singular(words[at]) }
+  words.join(" ")
+}
+
+// Two names mean the same ingredient if they have the same key.
+pub fn key(name: Str) -> Text {
+  unicode.name_key(name).words().map(word => singular(word)).join(" ")
+}

@@ -1,0 +1,36 @@
+const pairs: List<(Text, Text)> = [
+  ("egg", "eggs"),
+  ("Tomato", "Tomatoes"),
+  ("avocado", "avocados"),
+  ("bay leaf", "bay leaves"),
+  ("cherry", "cherries"),
+  ("turkey", "turkeys"),
+  ("peach", "peaches"),
+  ("olive", "olives"),
+  ("cookie", "cookies"),
+  ("red chilli", "red chillies"),
+  ("glass of wine", "glasses of wine"),
+  ("egg at room temperature", "eggs at room temperature"),
+  ("onion (red)", "onions (red)"),
+  ("shrimp", "shrimp"),
+  ("asparagus", "asparagus"),
+  ("jalapeño", "jalapeños"),
+]
+
+test "a name agrees with its number, however it was written" {
+  for (one, many) in pairs {
+    for written in [one, many] {
+      expect agreeing(written, false) == one
+      expect agreeing(written, true) == many
+    }
+
+    expect key(one) == key(many)
+  }
+}
+
+expect key("Crème Fraîche") == key("CRÈME FRAÎCHE")
+expect key("brown sugar") != key("sugar")
+
+test "any name can be given a number" (name: Text, is_plural: Bool) {
+  expect agreeing(name, is_plural).words().count() == name.words().count()
+}

@@ -49,7 +49,12 @@ pub fn Fraction.new(top: Int, bottom: Int = 1) -> Fraction {
   Fraction.reduced(Nat.from_u64(u64(top)), Nat.from_u64(u64(bottom)))
 }
 
+pub fn Fraction.whole(number: Nat) -> Fraction { Fraction.reduced(number, Nat.from_u64(1)) }
+
 pub fn Fraction.is_zero(self) -> Bool { @top.is_zero() }
+
+// Says whether it's strictly between 0 and 1.
+pub fn Fraction.is_proper(self) -> Bool { not @is_zero() and @top.compare(@bottom) < 0 }
 
 pub fn Fraction.exceeds(self, other: Fraction) -> Bool {
   claim result == @is_above(other)
@@ -89,9 +94,7 @@ fn Fraction.divided_out(self) -> big.NatDivision {
   @top.div_rem(@bottom) else panic("a denominator isn't zero")
 }
 
-pub fn Fraction.floor(self) -> Fraction {
-  Fraction.reduced(@divided_out().quotient, Nat.from_u64(1))
-}
+pub fn Fraction.floor(self) -> Fraction { Fraction.whole(@divided_out().quotient) }
 
 // Says whether it's a whole number of halves, thirds or whatever `parts` makes.
 pub fn Fraction.is_whole_in(self, parts: Int) -> Bool {

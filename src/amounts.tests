@@ -1,0 +1,44 @@
+type Positive = Int where 1 <= it <= 5000
+
+// Returns the amount at the start of the text, and the words after it.
+fn split(text: Str) -> (Text, Unit, Text)? {
+  words = text.words().list()
+  found = try Words(words).amount(0)
+  (found.value.number.mixed_text(), found.value.unit, words[found.length..].join(" "))
+}
+
+test "numerals" {
+  expect split("2 eggs") == ("2", :item, "eggs")
+  expect split("0.1 l milk") == ("1/10", :liter, "milk")
+  expect split(".5 kg rice") == ("1/2", :kilogram, "rice")
+  expect split("{each("1 1/2", "3/2", "1½", "1 ½", "1.50")} cups oats") == ("1 1/2", :cup, "oats")
+  expect split("⅔ cup oats") == ("2/3", :cup, "oats")
+}
+
+test "numbers in words" {
+  expect split("An egg") == ("1", :item, "egg")
+  expect split("twelve eggs") == ("12", :item, "eggs")
+  expect split("half a lemon") == ("1/2", :item, "lemon")
+  expect split("three quarters of a cup of milk") == ("3/4", :cup, "of milk")
+  expect split("two-thirds of the milk") == ("2/3", :item, "of the milk")
+}
+
+test "units" {
+  expect split("200g flour") == ("200", :gram, "flour")
+  expect split("1 1/2tsp salt") == ("1 1/2", :teaspoon, "salt")
+  expect split("2 Tbsp. oil") == ("2", :tablespoon, "oil")
+  expect split("{each("4 fl oz", "4fl. oz.", "4 fluid ounces")} gin") == ("4", :fluid_ounce, "gin")
+  expect split("2 cloves garlic") == ("2", :clove, "garlic")
+  expect split("2 cloves") == ("2", :item, "cloves")
+}
+
+test "these don't begin with an amount" {
+  text =
+    each("salt", "half and half", "1/0 cup", "2-3 eggs", "1.2.3 g", "½½ g", "70% cocoa", ".", "")
+  expect split(text) is none
+}
+
+test "a fraction reads back as it was written" (top: Positive, bottom: Positive) {
+  text = Fraction(top, bottom).mixed_text()
+  expect split("{text} g salt") == (text, :gram, "salt")
+}

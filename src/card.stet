@@ -1,20 +1,29 @@
 // Works out what goes on the cooking card.
 import unicode
-import ./recipe { Piece, Recipe }
+import ./fraction { Fraction }
+import ./recipe { Mark, Piece, Recipe, Servings }
+import ./wording
 
 pub data Timer { step: Int, text: Text }
 pub data Instruction { sentences: Text }
 
 pub data Card {
   title: Text?,
-  servings: Int,
+  servings: Servings,
+  written_for: Servings,
   pans: List<Text>,
   timers: List<Timer>,
   method: List<Instruction>,
 }
 
 // What has been gathered from the steps so far.
-type Kitchen { pans: Map<Text, Text> = Map(), timers: List<Timer> = [] }
+type Kitchen { ratio: Fraction, pans: Map<Text, Text> = Map(), timers: List<Timer> = [] }
+
+fn Kitchen.follow_ingredient(self, mark: Mark) -> Text {
+  match mark.mention.meaning {
+    :supply(supply) => wording.supply(mark.mention, supply, @ratio)
+  }
+}
 
 // Takes note of a piece of a step, and returns the words that stand for it on the card.
 fn Kitchen.follow(edit self, piece: Piece, step: Int) -> Text {
@@ -23,6 +32,7 @@ fn Kitchen.follow(edit self, piece: Piece, step: Int) -> Text {
 
   match piece {
     :words(text) => text
+    :ingredient(mark) => @follow_ingredient(mark)
     :pan(text) => {
       _ = @pans.get_or_insert(unicode.name_key(text), text)
       text
@@ -34,8 +44,8 @@ fn Kitchen.follow(edit self, piece: Piece, step: Int) -> Text {
   }
 }
 
-pub fn Card.new(recipe: Recipe) -> Card {
-  var kitchen = Kitchen {}, method = List<Instruction>()
+pub fn Card.new(recipe: Recipe, servings: Servings) -> Card {
+  var kitchen = Kitchen { ratio: Fraction(servings, recipe.servings) }, method = List<Instruction>()
   for index, step in recipe.steps {
     var sentences = ""
     for piece in step.pieces { sentences.add(kitchen.follow(piece, index + 1)) }
@@ -44,7 +54,8 @@ pub fn Card.new(recipe: Recipe) -> Card {
 
   Card {
     title: recipe.title,
-    servings: recipe.servings,
+    servings,
+    written_for: recipe.servings,
     pans: kitchen.pans.values(),
     timers: take kitchen.timers,
     method,

@@ -27,6 +27,10 @@ fn heading(card: Card) -> List<Text> {
   }
 
   lines.push("Serves {card.servings}")
+  if card.servings != card.written_for {
+    lines.push("Scaled from {card.written_for}. Pans, times and temperatures are as written.")
+  }
+
   lines
 }
 

@@ -42,6 +42,14 @@ test "a card is printed from a file or from standard input" with scenarios {
   })
 }
 
+test "--serves scales the amounts, and says so" with scenarios {
+  with_tool(() => {
+    expect run_command("--serves 3", input: "Serves 2\nBoil [2 eggs].").stdout
+      .starts_with("Serves 3\nScaled from 2. Pans, times and temperatures are as written.\n")
+    expect run_command("-s 3", input: "Serves 2\nBoil [2 eggs].").stdout.contains("Boil 3 eggs.")
+  })
+}
+
 test "a mistake in the recipe exits with 1, and prints no card" with scenarios {
   with_tool(() => {
     expect run_command("", input: "Serves 2\n\nWait <>.")
@@ -54,6 +62,7 @@ test "a missing file or a wrong option exits with 2" with scenarios {
     expect run_command("x")
       == CommandResult { exit_code: 2, stderr: "recipe: \"x\": no such file or folder\n" }
     expect run_command("toast --nonsense").exit_code == 2
+    expect run_command("toast --serves {each("0", "-2", "1.5")}").exit_code == 2
     expect run_command("--help").stdout.contains("usage")
   })
 }

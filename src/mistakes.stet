@@ -1,13 +1,19 @@
 // The reasons that a recipe can be refused, each with advice on how to mend it.
 
-pub table Problem | advice: Str {
-  not_utf8        | "the recipe isn't UTF-8 text"
-  no_servings     | "a recipe begins with its title, and then a line such as \"Serves 4\""
-  bad_servings    | "the number of servings has to be a whole number from 1 up, as in \"Serves 4\""
-  no_steps        | "the recipe has no steps"
-  unclosed_mark   | "this mark isn't closed. If it isn't a mark, put a backslash before it"
-  unopened_mark   | "this closes no mark. If it isn't meant to, put a backslash before it"
-  empty_mark      | "this mark is empty"
+pub table Problem   | advice: Str {
+  not_utf8          | "the recipe isn't UTF-8 text"
+  no_servings       | "a recipe begins with its title, and then a line such as \"Serves 4\""
+  bad_servings      | "the number of servings has to be a whole number from 1 up, as in \"Serves 4\""
+  no_steps          | "the recipe has no steps"
+  unclosed_mark     | "this mark isn't closed. If it isn't a mark, put a backslash before it"
+  unopened_mark     | "this closes no mark. If it isn't meant to, put a backslash before it"
+  empty_mark        | "this mark is empty"
+  no_name           | "this needs an ingredient's name, as in [200 g flour]"
+  zero_amount       | "an amount has to be more than zero"
+  comma_in_number   | "a number can't have a comma. Write 1.5 or 1500"
+  stray_number      | "a mark has one amount, at its start. Put a range or a second number outside it"
+  unknown_flag      | "a mark may end with \", fixed\". Put any other words outside it"
+  not_an_ingredient | "this would be scaled. Write a time as <10 minutes>, and a temperature with no mark"
 }
 
 // `excerpt` is the text at fault, or is empty if something is missing.

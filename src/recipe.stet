@@ -1,9 +1,11 @@
 // Reads a recipe's text into its title, its servings and its steps, and finds the marks in them.
 import unicode
+import ./mentions { Mention }
 import ./mistakes { Mistake, Problem }
 
 pub type Servings = Int where it >= 1, "has to be 1 or more"
-pub type Piece = words(Text) | pan(Text) | timer(Text)
+pub type Piece = words(Text) | pan(Text) | timer(Text) | ingredient(Mark)
+pub data Mark { line: Int, mention: Mention }
 pub data Step { pieces: List<Piece> }
 pub data Recipe { title: Text?, servings: Servings, steps: List<Step> }
 
@@ -11,6 +13,7 @@ pub data Recipe { title: Text?, servings: Servings, steps: List<Step> }
 data Line { number: Int, text: Text }
 
 table Bracket | open: Char | close: Char {
+  ingredient  | '['        | ']'
   pan         | '{'        | '}'
   timer       | '<'        | '>'
 }
@@ -55,6 +58,10 @@ fn OpenMark.finish(self, inside: Str) -> Piece {
   text = tidy(inside)
   if text.is_empty() { fail @mistake(text, :empty_mark) }
   match @bracket {
+    :ingredient => {
+      mention = mentions.read(text) catch problem { fail @mistake(text, problem) }
+      :ingredient(Mark { line: @line, mention })
+    }
     :pan => :pan(text)
     :timer => :timer(text)
   }
@@ -70,7 +77,7 @@ fn StepReader.add(edit self, char: Char, line: Int) {
   } else if @mark is some(mark) and mark.bracket.close == char {
     @pieces.push(mark.finish(replace(edit @pending, "")))
     @mark = none
-  } else if char is '}' {
+  } else if char is ']' | '}' {
     if @mark is some(mark) { fail mark.mistake(@pending, :unclosed_mark) }
     fail Mistake { line, excerpt: "{char}", problem: :unopened_mark }
   } else {

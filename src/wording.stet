@@ -1,0 +1,31 @@
+// Words the amounts on the card.
+import ./fraction { Fraction }
+import ./mentions { Mention, Supply }
+import ./nouns
+import ./quantity { Quantity }
+import ./units { Unit }
+
+// The name as it should follow the quantity: "egg" after 1, and "eggs" after 2.
+pub fn name_after(quantity: Quantity, name: Str) -> Text {
+  if quantity.unit is not :item { return name }
+
+  // In "heaped tbsp flour" or "large clove garlic", it's the unit that's counted.
+  var words = name.words().map(word => "{word}")
+  for at in 1..words.size - 1 {
+    unit = Unit.named(words[at]) else continue
+    words[at] = if quantity.is_plural() { unit.many } else { unit.one }
+    return words.join(" ")
+  }
+
+  nouns.agreeing(name, quantity.is_plural())
+}
+
+// An amount that scaling doesn't change keeps its author's words.
+pub fn supply(mention: Mention, supplied: Supply, ratio: Fraction) -> Text {
+  claim if supplied.amount is some(amount) and amount.is_fixed { result == mention.written }
+
+  amount = supplied.amount else return mention.written
+  scaled = amount.scaled(ratio)
+  if scaled == amount.quantity { return mention.written }
+  "{scaled.text()} {if mention.has_of { "of " } else { "" }}{name_after(scaled, supplied.name)}"
+}

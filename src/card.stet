@@ -2,6 +2,7 @@
 import unicode
 import ./fraction { Fraction }
 import ./recipe { Mark, Piece, Recipe, Servings }
+import ./shopping { Item, ShoppingList }
 import ./wording
 
 pub data Timer { step: Int, text: Text }
@@ -11,17 +12,26 @@ pub data Card {
   title: Text?,
   servings: Servings,
   written_for: Servings,
+  ingredients: List<Item>,
   pans: List<Text>,
   timers: List<Timer>,
   method: List<Instruction>,
 }
 
 // What has been gathered from the steps so far.
-type Kitchen { ratio: Fraction, pans: Map<Text, Text> = Map(), timers: List<Timer> = [] }
+type Kitchen {
+  ratio: Fraction,
+  list: ShoppingList = ShoppingList(),
+  pans: Map<Text, Text> = Map(),
+  timers: List<Timer> = [],
+}
 
-fn Kitchen.follow_ingredient(self, mark: Mark) -> Text {
+fn Kitchen.follow_ingredient(edit self, mark: Mark) -> Text {
   match mark.mention.meaning {
-    :supply(supply) => wording.supply(mark.mention, supply, @ratio)
+    :supply(supply) => {
+      @list.add(supply, @ratio)
+      wording.supply(mark.mention, supply, @ratio)
+    }
   }
 }
 
@@ -56,6 +66,7 @@ pub fn Card.new(recipe: Recipe, servings: Servings) -> Card {
     title: recipe.title,
     servings,
     written_for: recipe.servings,
+    ingredients: kitchen.list.lines(),
     pans: kitchen.pans.values(),
     timers: take kitchen.timers,
     method,

@@ -11,6 +11,13 @@ fn rewritten(servings: Servings, method: Str) -> Text {
   plain(card_for(servings, method).method.map(step => step.sentences).join(" "))
 }
 
+fn listed(servings: Servings, method: Str) -> List<Text> {
+  card_for(servings, method).ingredients.map(item => match item.total {
+    some(total) => plain("{total.text()} {wording.name_after(total, item.name)}")
+    none => item.name
+  })
+}
+
 test "amounts are scaled exactly" {
   expect rewritten(6, "Mix [200g flour] and [1 cup of milk].")
     == "Mix 300 g flour and 1 1/2 cups of milk."
@@ -34,4 +41,15 @@ test "times, temperatures, pans and fixed amounts never change" (servings: Servi
     servings,
     `Bake [a bay leaf, fixed] and [salt] in {2 tins} at 180 °C for <5 min>.`,
   ) == "Bake a bay leaf and salt in 2 tins at 180 °C for 5 min."
+}
+
+test "the list adds up each ingredient, however it's spelled" {
+  expect listed(4, "[1 egg] [1 kg Flour] [salt] [2 Eggs] [250 g flour] [salt]")
+    == ["3 eggs", "1.25 kg Flour", "salt"]
+  expect listed(8, "[1 tsp salt, fixed] [1 tsp salt]") == ["3 tsp salt"]
+}
+
+test "weights, volumes and counts are listed side by side, and never added" {
+  expect listed(4, "[100 g butter] [1 egg] [1 tbsp butter] [1 stick butter] [butter] [20 g butter]")
+    == ["120 g butter", "1 tbsp butter", "1 stick butter", "butter", "1 egg"]
 }

@@ -4,6 +4,7 @@ import unicode
 import unicode/wrapping
 import ./card { Card }
 import ./quantity { glue }
+import ./wording
 
 const width = 78
 
@@ -34,6 +35,15 @@ fn heading(card: Card) -> List<Text> {
   lines
 }
 
+fn ingredients(card: Card) -> List<Text> {
+  rows: List<List<Text>> = card.ingredients.map(item => match item.total {
+    some(total) => [total.text(), wording.name_after(total, item.name)]
+    none => ["some", item.name]
+  })
+
+  unicode.format_table(rows, [:right]).lines().map(line => "  {line}")
+}
+
 fn method(card: Card) -> List<Text> {
   digits = "{card.method.size}".size
   var lines = List<Text>()
@@ -55,6 +65,7 @@ fn section(title: Str, lines: [Text]) -> List<Text> {
 
 pub fn text(card: Card) -> Text {
   lines = heading(card)
+    + section("Ingredients", ingredients(card))
     + section("Pans", card.pans.flat_map(pan => hanging("  ", pan)))
     + section("Timers", card.timers.flat_map(timer => hanging("  Step {timer.step}: ", timer.text)))
     + section("Method", method(card))

@@ -8,13 +8,17 @@ const toast = """
   Heat a \{griddle} to 200 °C for <5 minutes>, which is about as long as it takes to find the
   bread and cut it.
 
-  Toast on the \{Griddle} for <1-2 minutes>.
+  Toast [4 slices bread] on the \{Griddle} for <1-2 minutes>, and spread with [butter].
   """
 
 const toast_card = """
   Toast
   =====
   Serves 2
+
+  Ingredients
+    4 slices  bread
+        some  butter
 
   Pans
     griddle
@@ -26,7 +30,8 @@ const toast_card = """
   Method
     1. Heat a griddle to 200 °C for 5 minutes, which is about as long as it
        takes to find the bread and cut it.
-    2. Toast on the Griddle for 1-2 minutes.
+    2. Toast 4 slices bread on the Griddle for 1-2 minutes, and spread with
+       butter.
 
   """
 

@@ -67,7 +67,7 @@ fn split_numeral(word: Str) -> (Str, Str) {
 }
 
 fn whole_word(word: Str) -> Int? {
-  if word is "a" | "an" { return 1 }
+  if word is "a" | "an" | "another" { return 1 }
   (try number_words.find_where(name => name == word)) + 1
 }
 

@@ -27,10 +27,17 @@ type Kitchen {
 }
 
 fn Kitchen.follow_ingredient(edit self, mark: Mark) -> Text {
+  // A later mention of part of an ingredient never changes the list.
+  claim if mark.mention.meaning is :part(_) { identical(@list, old @list) }
+
   match mark.mention.meaning {
     :supply(supply) => {
       @list.add(supply, @ratio)
       wording.supply(mark.mention, supply, @ratio)
+    }
+    :part(part) => {
+      taken = if part.portion is :amount(amount) { some(amount.scaled(@ratio)) } else { none }
+      wording.part(mark.mention, part, taken)
     }
   }
 }

@@ -53,3 +53,10 @@ test "weights, volumes and counts are listed side by side, and never added" {
   expect listed(4, "[100 g butter] [1 egg] [1 tbsp butter] [1 stick butter] [butter] [20 g butter]")
     == ["120 g butter", "1 tbsp butter", "1 stick butter", "butter", "1 egg"]
 }
+
+test "a part is scaled, but never listed" {
+  method = "Weigh [200 g butter]. Melt [50 g of the butter] and chill [the remaining butter]."
+  expect rewritten(8, method).contains("Melt 100 g of the butter and chill the remaining butter")
+  expect listed(8, method) == ["400 g butter"]
+  expect listed(4, "[half of the butter] [50 g of the sugar]") == []
+}

@@ -1,5 +1,5 @@
 // Reads what's between an ingredient's square brackets.
-import ./amounts { Words }
+import ./amounts { Amount, Found, Words }
 import ./fraction { Fraction }
 import ./mistakes { Problem }
 import ./quantity { Quantity }
@@ -19,7 +19,16 @@ pub fn Measured.scaled(self, ratio: Fraction) -> Quantity {
 // Something to buy, such as "200 g butter", or "salt" with no amount.
 pub data Supply { name: Text, amount: Measured? }
 
-pub type Meaning = supply(Supply)
+pub type Portion =
+  | share(Fraction)          // half of the butter
+  | share_of_rest(Fraction)  // half of the remaining butter
+  | amount(Measured)         // 50 g of the butter
+  | vague                    // some of the butter
+
+// A later mention, which takes from an earlier supply.
+pub data Part { name: Text, portion: Portion }
+
+pub type Meaning = supply(Supply) | part(Part)
 
 // `written` is the mark without its flags, and `has_of` is true of "a pinch of salt".
 pub data Mention { written: Text, meaning: Meaning, has_of: Bool = false }
@@ -63,23 +72,90 @@ fn read_name(words: [Str]) -> Text {
     fail Problem.stray_number
   }
 
+  // This is a part in words that we can't read, and it mustn't be listed as something to buy.
+  if words.any(word => word.lower_ascii() is "the" | "remaining") { fail Problem.unclear_part }
+
   words.join(" ")
 }
 
 // Returns how many words there are in an opening such as "some" or "a few".
-fn vague_length(words: Words) -> Size {
-  if words.at(0) is "some" | "most" | "more" { return 1 }
-  if words.at(0) == "a" and words.at(1) is "few" | "little" | "bit" { 2 } else { 0 }
+fn vague_length(words: Words, at: Size) -> Size {
+  if words.at(at) is "some" | "most" | "more" { return 1 }
+  if words.at(at) == "a" and words.at(at + 1) is "few" | "little" | "bit" { 2 } else { 0 }
+}
+
+fn measure(amount: Amount, flags: Flags) -> Measured {
+  if amount.number.is_zero() { fail Problem.zero_amount }
+  Measured { quantity: Quantity(amount.number, amount.unit), is_fixed: flags.is_fixed }
+}
+
+type Source = whole | rest
+
+// Reads the words that point back to an earlier mention: "the", "the remaining", "the rest of the".
+fn read_source(words: Words, start: Size) -> Found<Source>? {
+  has_the = words.at(start) == "the"
+  at = if has_the { start + 1 } else { start }
+  if words.at(at) == "remaining" or (has_the and words.at(at) == "other") {
+    return Found { value: :rest, length: at + 1 - start }
+  }
+
+  if words.at(at) is "rest" | "remainder" and words.at(at + 1) == "of" {
+    end = if words.at(at + 2) == "the" { at + 3 } else { at + 2 }
+    return Found { value: :rest, length: end - start }
+  }
+
+  if has_the { Found { value: :whole, length: 1 } } else { none }
+}
+
+// Reads how much is taken: "all", "some", "half" or "50 g".
+fn read_portion(words: Words, at: Size, flags: Flags) -> Found<Portion>? {
+  if words.at(at) == "all" { return Found { value: :share(Fraction(1)), length: 1 } }
+  vague = vague_length(words, at)
+  if vague > 0 { return Found { value: :vague, length: vague } }
+
+  found = try words.amount(at)
+  is_share = found.value.unit is :item and found.value.number.is_proper()
+  portion: Portion = if is_share {
+    :share(found.value.number)
+  } else {
+    :amount(measure(found.value, flags))
+  }
+
+  Found { value: portion, length: found.length }
+}
+
+// Returns none if the mark doesn't point back to an earlier one.
+fn read_part(written: Str, flags: Flags) -> Part? {
+  original = written.words().list()
+  words = Words(original)
+  var source = read_source(words, 0), portion = Portion.share(Fraction(1))
+  var at = source?.length else 0
+  if read_portion(words, at, flags) is some(found) {
+    portion = found.value
+    at += found.length
+    has_of = words.at(at) == "of"
+    if has_of { at += 1 }
+
+    // In "the other half of the butter", it's the second source that the half is taken from.
+    second = read_source(words, at)
+    if source is none and second is none and not (has_of and portion is :share(_)) { return none }
+    source = second
+    at += second?.length else 0
+  } else if source is none {
+    return none
+  }
+
+  if flags.is_fixed and portion is not :amount(_) { fail Problem.fixed_share }
+  if source?.value == :rest and portion is :share(share) { portion = :share_of_rest(share) }
+  Part { name: read_name(original[at..]), portion }
 }
 
 fn read_supply(written: Str, flags: Flags) -> Mention {
   original = written.words().list()
   words = Words(original)
-  var at = vague_length(words), amount: Measured? = none
+  var at = vague_length(words, 0), amount: Measured? = none
   if at == 0 and words.amount(0) is some(found) {
-    if found.value.number.is_zero() { fail Problem.zero_amount }
-    quantity = Quantity(found.value.number, found.value.unit)
-    amount = Measured { quantity, is_fixed: flags.is_fixed }
+    amount = measure(found.value, flags)
     at = found.length
   }
 
@@ -89,7 +165,10 @@ fn read_supply(written: Str, flags: Flags) -> Mention {
 }
 
 pub fn read(mark: Str) -> Mention {
-  (phrase, flags) = mark.cut(',')
-  if flags?.chars.first() is some(char) and char.is_digit() { fail Problem.comma_in_number }
-  read_supply(phrase.trim(), read_flags(flags))
+  (phrase, after_comma) = mark.cut(',')
+  if after_comma?.chars.first() is some(char) and char.is_digit() { fail Problem.comma_in_number }
+  flags = read_flags(after_comma)
+  written = phrase.trim()
+  part = read_part(written, flags) else return read_supply(written, flags)
+  Mention { written, meaning: :part(part) }
 }

@@ -45,3 +45,50 @@ test "other mistakes" {
   expect read(each("1,5 kg flour", "1,000 g flour")) fails :comma_in_number
   expect read(each("1 onion, chopped", "1 egg, fixd", "1 egg fixed", "1 egg,")) fails :unknown_flag
 }
+
+fn butter(portion: Portion) -> Meaning { :part(Part { name: "butter", portion }) }
+
+test "shares of the whole" {
+  half = each(
+    "half of the",
+    "Half the",
+    "1/2 of the",
+    "½ of",
+    "the other half of the",
+    "the remaining half of the",
+  )
+  expect read("{half} butter").meaning == butter(:share(Fraction(1, 2)))
+  expect read("another third of the butter").meaning == butter(:share(Fraction(1, 3)))
+  expect read("{each("the", "all the", "all of the")} butter").meaning
+    == butter(:share(Fraction(1)))
+}
+
+test "shares of what's left" {
+  rest = each("the remaining", "remaining", "The rest of the", "rest of", "all the remaining")
+  expect read("{rest} butter").meaning == butter(:share_of_rest(Fraction(1)))
+  expect read("two thirds of the {each("remaining", "rest of the")} butter").meaning
+    == butter(:share_of_rest(Fraction(2, 3)))
+}
+
+test "measured and vague parts" {
+  expect read("{each("50 g of the", "50g of the remaining", "the remaining 50 g")} butter").meaning
+    == butter(:amount(measured(50, :gram)))
+  expect read("1 tbsp of the butter, fixed").meaning
+    == butter(:amount(measured(1, :tablespoon, true)))
+  expect read("{each("some", "a little", "most")} of the butter").meaning == butter(:vague)
+}
+
+test "these only look like parts" {
+  expect read("50 g of butter").meaning == supply("butter", measured(50, :gram))
+  expect read("all purpose flour").meaning == supply("all purpose flour", none)
+  expect read("half of a lemon").meaning is :supply(_)
+}
+
+test "a part that can't be read is refused, and never listed" {
+  expect read(
+    each("2 glugs of the oil", "juice of the lemon", "25% of the rice")
+  ) fails :unclear_part
+  expect read("half of the 200 g butter") fails :stray_number
+  expect read("half of the butter, fixed") fails :fixed_share
+  expect read(each("half of the", "the rest of")) fails :no_name
+}

@@ -1,6 +1,6 @@
 // Words the amounts on the card.
 import ./fraction { Fraction }
-import ./mentions { Mention, Supply }
+import ./mentions { Mention, Part, Supply }
 import ./nouns
 import ./quantity { Quantity }
 import ./units { Unit }
@@ -28,4 +28,15 @@ pub fn supply(mention: Mention, supplied: Supply, ratio: Fraction) -> Text {
   scaled = amount.scaled(ratio)
   if scaled == amount.quantity { return mention.written }
   "{scaled.text()} {if mention.has_of { "of " } else { "" }}{name_after(scaled, supplied.name)}"
+}
+
+// `taken` is how much the part comes to, if that's known.
+pub fn part(mention: Mention, wanted: Part, taken: Quantity?) -> Text {
+  quantity = taken else return mention.written
+  :amount(amount) = wanted.portion else return "{mention.written} ({quantity.text()})"
+  if quantity == amount.quantity {
+    mention.written
+  } else {
+    "{quantity.text()} of the {wanted.name}"
+  }
 }

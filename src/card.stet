@@ -1,12 +1,14 @@
 // Works out what goes on the cooking card.
 import unicode
 import ./fraction { Fraction }
+import ./mistakes { Mistake }
+import ./pantry { Leftover, Pantry }
 import ./recipe { Mark, Piece, Recipe, Servings }
 import ./shopping { Item, ShoppingList }
 import ./wording
 
 pub data Timer { step: Int, text: Text }
-pub data Instruction { sentences: Text }
+pub data Instruction { sentences: Text, leftovers: List<Leftover> }
 
 pub data Card {
   title: Text?,
@@ -22,6 +24,7 @@ pub data Card {
 type Kitchen {
   ratio: Fraction,
   list: ShoppingList = ShoppingList(),
+  pantry: Pantry = Pantry(),
   pans: Map<Text, Text> = Map(),
   timers: List<Timer> = [],
 }
@@ -33,11 +36,15 @@ fn Kitchen.follow_ingredient(edit self, mark: Mark) -> Text {
   match mark.mention.meaning {
     :supply(supply) => {
       @list.add(supply, @ratio)
+      @pantry.add(supply, @ratio)
       wording.supply(mark.mention, supply, @ratio)
     }
     :part(part) => {
-      taken = if part.portion is :amount(amount) { some(amount.scaled(@ratio)) } else { none }
-      wording.part(mark.mention, part, taken)
+      taken = @pantry.take_part(part, @ratio) catch problem {
+        fail Mistake { line: mark.line, excerpt: "[{mark.mention.written}]", problem }
+      }
+
+      wording.part(mark.mention, part, taken.quantity)
     }
   }
 }
@@ -66,7 +73,7 @@ pub fn Card.new(recipe: Recipe, servings: Servings) -> Card {
   for index, step in recipe.steps {
     var sentences = ""
     for piece in step.pieces { sentences.add(kitchen.follow(piece, index + 1)) }
-    method.push(Instruction { sentences })
+    method.push(Instruction { sentences, leftovers: kitchen.pantry.end_step() })
   }
 
   Card {

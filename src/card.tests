@@ -56,7 +56,48 @@ test "weights, volumes and counts are listed side by side, and never added" {
 
 test "a part is scaled, but never listed" {
   method = "Weigh [200 g butter]. Melt [50 g of the butter] and chill [the remaining butter]."
-  expect rewritten(8, method).contains("Melt 100 g of the butter and chill the remaining butter")
+  expect rewritten(8, method)
+    .contains("Melt 100 g of the butter and chill the remaining butter (300 g).")
   expect listed(8, method) == ["400 g butter"]
   expect listed(4, "[half of the butter] [50 g of the sugar]") == []
+}
+
+fn left_after_each(servings: Servings, steps: [Str]) -> List<Text> {
+  card_for(servings, steps.join("\n\n")).method
+    .map(step => plain(step.leftovers.map(left => wording.leftover(left)).join(", ")))
+}
+
+test "what's left is followed from step to step" {
+  steps = [
+    "Weigh [200 g butter] and beat [3 eggs].",
+    "Melt [half of the butter] with [1 of the eggs].",
+    "Add [a third of the remaining butter] and [10 g of the butter].",
+    "Add [the remaining butter] and [the other eggs].",
+  ]
+  expect left_after_each(4, steps) == ["", "100 g butter, 2 eggs", "56 2/3 g butter", ""]
+  expect left_after_each(6, steps) == ["", "150 g butter, 3 eggs", "85 g butter", ""]
+}
+
+test "a share is printed with its amount" {
+  expect rewritten(8, "[1 cup milk]: [2 tbsp of the milk], [half the milk], [the rest of the milk]")
+    == "2 cups milk: 4 tbsp of the milk, half the milk (1 cup), the rest of the milk (3/4 cup)"
+}
+
+test "a fixed part stays the same, and the rest makes up the difference" {
+  expect rewritten(8, "[100 g butter]: [20 g of the butter, fixed], [the remaining butter]")
+    == "200 g butter: 20 g of the butter, the remaining butter (180 g)"
+}
+
+test "after a part of unknown size, no amount is made up for the rest" {
+  steps = ["Sift [200 g flour]. Dust with [some of the flour].", "Add [the remaining flour]."]
+  expect left_after_each(4, steps) == ["less than 200 g flour", ""]
+  expect rewritten(4, steps.join(" ")).ends_with("Add the remaining flour.")
+}
+
+test "a part is refused if it could be of two amounts" {
+  expect card_for(4, "[100 g sugar] [50 g sugar]\n[half of the sugar]") fails Mistake {
+    line: 3,
+    problem: :several_amounts,
+    ..,
+  }
 }

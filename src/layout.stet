@@ -50,6 +50,9 @@ fn method(card: Card) -> List<Text> {
   for index, instruction in card.method {
     label = "{"{index + 1}".pad_start(digits)}. "
     lines.append(hanging("  {label}", instruction.sentences))
+    if instruction.leftovers.is_empty() { continue }
+    left = instruction.leftovers.map(leftover => wording.leftover(leftover)).join(", ")
+    lines.append(hanging("  {" ".repeat(label.size)}Left: ", left))
   }
 
   lines

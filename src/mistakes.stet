@@ -15,6 +15,7 @@ pub table Problem   | advice: Str {
   unknown_flag      | "a mark may end with \", fixed\". Put any other words outside it"
   unclear_part      | "a part is written as [half of the flour], [50 g of the flour] or [the remaining flour]"
   fixed_share       | "only an amount can be fixed, as in [20 g of the butter, fixed]"
+  several_amounts   | "this was measured more than once, so it isn't clear which amount is meant"
   not_an_ingredient | "this would be scaled. Write a time as <10 minutes>, and a temperature with no mark"
 }
 

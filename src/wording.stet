@@ -2,6 +2,7 @@
 import ./fraction { Fraction }
 import ./mentions { Mention, Part, Supply }
 import ./nouns
+import ./pantry { Leftover }
 import ./quantity { Quantity }
 import ./units { Unit }
 
@@ -18,6 +19,12 @@ pub fn name_after(quantity: Quantity, name: Str) -> Text {
   }
 
   nouns.agreeing(name, quantity.is_plural())
+}
+
+fn named(quantity: Quantity, name: Str) -> Text { "{quantity.text()} {name_after(quantity, name)}" }
+
+pub fn leftover(left: Leftover) -> Text {
+  "{if left.is_exact { "" } else { "less than " }}{named(left.quantity, left.name)}"
 }
 
 // An amount that scaling doesn't change keeps its author's words.

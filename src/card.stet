@@ -14,6 +14,7 @@ pub data Card {
   title: Text?,
   servings: Servings,
   written_for: Servings,
+  warnings: List<Text>,
   ingredients: List<Item>,
   pans: List<Text>,
   timers: List<Timer>,
@@ -27,9 +28,10 @@ type Kitchen {
   pantry: Pantry = Pantry(),
   pans: Map<Text, Text> = Map(),
   timers: List<Timer> = [],
+  warnings: List<Text> = [],
 }
 
-fn Kitchen.follow_ingredient(edit self, mark: Mark) -> Text {
+fn Kitchen.follow_ingredient(edit self, mark: Mark, step: Int) -> Text {
   // A later mention of part of an ingredient never changes the list.
   claim if mark.mention.meaning is :part(_) { identical(@list, old @list) }
 
@@ -44,6 +46,10 @@ fn Kitchen.follow_ingredient(edit self, mark: Mark) -> Text {
         fail Mistake { line: mark.line, excerpt: "[{mark.mention.written}]", problem }
       }
 
+      if taken.trouble is some(trouble) {
+        @warnings.push(wording.warning(step, part.name, trouble))
+      }
+
       wording.part(mark.mention, part, taken.quantity)
     }
   }
@@ -56,7 +62,7 @@ fn Kitchen.follow(edit self, piece: Piece, step: Int) -> Text {
 
   match piece {
     :words(text) => text
-    :ingredient(mark) => @follow_ingredient(mark)
+    :ingredient(mark) => @follow_ingredient(mark, step)
     :pan(text) => {
       _ = @pans.get_or_insert(unicode.name_key(text), text)
       text
@@ -80,6 +86,7 @@ pub fn Card.new(recipe: Recipe, servings: Servings) -> Card {
     title: recipe.title,
     servings,
     written_for: recipe.servings,
+    warnings: kitchen.warnings + kitchen.pantry.unused().map(left => wording.unused(left)),
     ingredients: kitchen.list.lines(),
     pans: kitchen.pans.values(),
     timers: take kitchen.timers,

@@ -101,3 +101,45 @@ test "a part is refused if it could be of two amounts" {
     ..,
   }
 }
+
+fn warnings(servings: Servings, steps: [Str]) -> List<Text> {
+  card_for(servings, steps.join("\n\n")).warnings.map(warning => plain(warning))
+}
+
+test "a recipe that adds up has no warnings, at any size" (servings: Servings) {
+  third = "[a third of the flour]"
+  expect warnings(servings, ["[100 g flour] [2 eggs] [salt]", third, third, third, "[the salt]"])
+    == []
+}
+
+test "overuse is reported in the step where it happens" {
+  steps = [
+    "[200 g butter]",
+    "[half of the butter]",
+    "[150 g of the butter]",
+    "[the remaining butter]",
+  ]
+  expect warnings(8, steps) == [
+    "Step 3 overuses the butter: it takes 300 g, with only 200 g left.",
+    "Step 4 overuses the butter: there's none left.",
+  ]
+  expect warnings(4, ["[2 eggs] [some of the eggs] [3 of the eggs]"])
+    == ["Step 1 overuses the eggs: it takes 3, with less than 2 left."]
+}
+
+test "scaling down can make a fixed part too much" {
+  steps = ["[100 g butter]", "[30 g of the butter, fixed] [some of the butter]"]
+  expect warnings(4, steps) == []
+  expect warnings(1, steps)[0] == "Step 2 overuses the butter: it takes 30 g, with only 25 g left."
+}
+
+test "other warnings" {
+  expect warnings(4, ["[200 g butter] [a quarter of the butter]"]) == ["Never used: 150 g butter."]
+  expect warnings(4, ["[half of the butter]", "[200 g butter]"])
+    == ["Step 1 uses the butter, but no earlier mark lists any."]
+  expect warnings(4, ["Melt half of [200 g butter]", "[the remaining butter]"])
+    == ["Step 2 uses the remaining butter, but no earlier mark takes any of it."]
+  expect warnings(4, ["[200 g flour] [1 tbsp of the flour]"]) == [
+    "Step 1 takes 1 tbsp of the flour from 200 g. Those can't be compared, so what's left isn't known.",
+  ]
+}

@@ -68,6 +68,7 @@ fn section(title: Str, lines: [Text]) -> List<Text> {
 
 pub fn text(card: Card) -> Text {
   lines = heading(card)
+    + section("Warnings", card.warnings.flat_map(warning => hanging("  ! ", warning)))
     + section("Ingredients", ingredients(card))
     + section("Pans", card.pans.flat_map(pan => hanging("  ", pan)))
     + section("Timers", card.timers.flat_map(timer => hanging("  Step {timer.step}: ", timer.text)))

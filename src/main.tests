@@ -55,6 +55,14 @@ test "--serves scales the amounts, and says so" with scenarios {
   })
 }
 
+test "warnings come first on the card, and aren't a failure" with scenarios {
+  with_tool(() => {
+    run = run_command("", input: "Serves 1\nBeat [1 egg], and fry [2 of the eggs].")
+    expect run.exit_code == 0
+    expect run.stdout.starts_with("Serves 1\n\nWarnings\n  ! Step 1 overuses the eggs: it takes 2,")
+  })
+}
+
 test "a mistake in the recipe exits with 1, and prints no card" with scenarios {
   with_tool(() => {
     expect run_command("", input: "Serves 2\n\nWait <>.")

@@ -9,10 +9,23 @@ import ./quantity { Quantity }
 // If `is_exact` is false, there's less than `quantity`.
 pub data Leftover { name: Text, quantity: Quantity, is_exact: Bool }
 
-// `quantity` is how much the part comes to, if that's known.
-pub data Taken { quantity: Quantity? }
+fn Leftover.of(name: Str, batch: Batch) -> Leftover {
+  Leftover { name, quantity: batch.left, is_exact: batch.is_exact }
+}
 
-data Stock { name: Text, batch: Batch }
+// What can be wrong with a part.
+pub type Trouble =
+  | too_much(wanted: Quantity, left: Leftover)
+  | none_left
+  | unlike(wanted: Quantity, total: Quantity)
+  | unlisted
+  | nothing_taken_yet  // "The remaining" is all of it, so an earlier part probably wasn't marked.
+
+// `quantity` is how much the part comes to, if that's known.
+pub data Taken { quantity: Quantity?, trouble: Trouble? }
+
+// `is_started` is true once a part has been taken.
+data Stock { name: Text, batch: Batch, is_started: Bool = false }
 
 // Where an ingredient's parts come from, as a position in `stocks`.
 type Source = only(Size) | several
@@ -20,14 +33,19 @@ type Source = only(Size) | several
 pub type Pantry {
   stocks: List<Stock> = [],
   sources: Map<Text, Source> = Map(),
+  unmeasured: Set<Text> = Set(),
   touched: Set<Size> = Set(),  // The stocks that this step has taken from.
 }
 
 pub fn Pantry.new() -> Pantry { Pantry {} }
 
 pub fn Pantry.add(edit self, supply: Supply, ratio: Fraction) {
-  amount = supply.amount else return
   key = nouns.key(supply.name)
+  amount = supply.amount else {
+    @unmeasured.add(key)
+    return
+  }
+
   @sources[key] = if @sources.has(key) { :several } else { :only(@stocks.size) }
   @stocks.push(Stock { name: supply.name, batch: Batch(amount, ratio) })
 }
@@ -41,11 +59,27 @@ fn Pantry.find(self, name: Str) -> Size? {
 }
 
 fn Stock.take_part(edit self, part: Part, ratio: Fraction) -> Taken {
-  wanted = @batch.wanted(part.portion, ratio)
-  is_known =
-    part.portion is not :share_of_rest(_) or (@batch.is_exact and not @batch.left.size.is_zero())
-  _ = @batch.draw(wanted)
-  Taken { quantity: if is_known { wanted } else { none } }
+  // Overuse is reported exactly when a part is more than what's left.
+  claim if (old @batch).wanted(part.portion, ratio) is some(needed)
+      and needed.is_like(old @batch.left)
+      and not needed.size.is_zero() {
+    (result.trouble is some(:too_much(_, _) | :none_left))
+      == needed.size.is_above(old @batch.left.size)
+  }
+
+  before = @batch
+  wanted = before.wanted(part.portion, ratio)
+  is_of_rest = part.portion is :share_of_rest(_)
+  trouble: Trouble? = match @batch.draw(wanted) {
+    :enough => if is_of_rest and not @is_started { :nothing_taken_yet } else { none }
+    :too_much => :too_much(wanted else panic("it has a size"), Leftover.of(@name, before))
+    :none_left => :none_left
+    :unlike => :unlike(wanted else panic("it has a size"), before.total)
+  }
+
+  @is_started = true
+  is_known = not is_of_rest or (before.is_exact and not before.left.size.is_zero())
+  Taken { quantity: if is_known { wanted } else { none }, trouble }
 }
 
 pub fn Pantry.take_part(edit self, part: Part, ratio: Fraction) -> Taken {
@@ -54,15 +88,27 @@ pub fn Pantry.take_part(edit self, part: Part, ratio: Fraction) -> Taken {
     return @stocks[at].take_part(part, ratio)
   }
 
-  Taken { quantity: if part.portion is :amount(amount) { amount.scaled(ratio) } else { none } }
+  Taken {
+    quantity: if part.portion is :amount(amount) { amount.scaled(ratio) } else { none },
+    trouble: if @unmeasured.has(nouns.key(part.name)) { none } else { :unlisted },
+  }
 }
 
 fn Stock.leftover(self) -> Leftover? {
-  if @batch.left.size.is_zero() { return none }
-  Leftover { name: @name, quantity: @batch.left, is_exact: @batch.is_exact }
+  if @batch.left.size.is_zero() { none } else { Leftover.of(@name, @batch) }
 }
 
 // Returns what's left of the ingredients that the step took from.
 pub fn Pantry.end_step(edit self) -> List<Leftover> {
   replace(edit @touched, Set()).filter_map(at => @stocks[at].leftover())
+}
+
+// Returns what's known to be left at the end. An amount that's never divided is used whole, in the
+// step that measures it.
+pub fn Pantry.unused(self) -> List<Leftover> {
+  @stocks.filter_map(stock => if stock.is_started and stock.batch.is_exact {
+    stock.leftover()
+  } else {
+    none
+  })
 }

@@ -2,7 +2,7 @@
 import ./fraction { Fraction }
 import ./mentions { Mention, Part, Supply }
 import ./nouns
-import ./pantry { Leftover }
+import ./pantry { Leftover, Trouble }
 import ./quantity { Quantity }
 import ./units { Unit }
 
@@ -47,3 +47,19 @@ pub fn part(mention: Mention, wanted: Part, taken: Quantity?) -> Text {
     "{quantity.text()} of the {wanted.name}"
   }
 }
+
+pub fn warning(step: Int, name: Str, trouble: Trouble) -> Text {
+  match trouble {
+    :too_much(wanted, left) => {
+      only = if left.is_exact { "only" } else { "less than" }
+      "Step {step} overuses the {name}: it takes {wanted.text()}, with {only} {left.quantity.text()} left."
+    }
+    :none_left => "Step {step} overuses the {name}: there's none left."
+    :unlike(wanted, total) => "Step {step} takes {wanted.text()} of the {name} from {total.text()}. Those can't be compared, so what's left isn't known."
+    :unlisted => "Step {step} uses the {name}, but no earlier mark lists any."
+    :nothing_taken_yet =>
+      "Step {step} uses the remaining {name}, but no earlier mark takes any of it."
+  }
+}
+
+pub fn unused(left: Leftover) -> Text { "Never used: {leftover(left)}." }

@@ -143,3 +143,25 @@ test "other warnings" {
     "Step 1 takes 1 tbsp of the flour from 200 g. Those can't be compared, so what's left isn't known.",
   ]
 }
+
+test "parts come from the latest amount that's marked as divided" {
+  method = "[200 g butter, divided] [half of the butter] [1 tbsp butter] [the remaining butter]"
+  expect rewritten(4, method)
+    == "200 g butter half of the butter (100 g) 1 tbsp butter the remaining butter (100 g)"
+  expect warnings(4, ["[100 g sugar] [50 g sugar, divided] [half of the sugar]"])
+    == ["Never used: 25 g sugar."]
+  expect warnings(4, ["[100 g sugar, divided] [50 g sugar, divided] [the sugar]"])
+    == ["Never used: 100 g sugar."]
+}
+
+test "a part may use the end of a name, if only one fits" {
+  expect rewritten(4, "[200 g unsalted butter] [half of the butter]").ends_with("(100 g)")
+  expect rewritten(4, "[80 g brown sugar] [10 g sugar] [half of the sugar]").ends_with("(5 g)")
+  expect warnings(4, ["[sea salt] [the salt]"]) == []
+  expect warnings(4, ["[1 cup buttermilk] [the milk]"])
+    == ["Step 1 uses the milk, but no earlier mark lists any."]
+  expect card_for(4, "[80 g brown sugar] [10 g icing sugar] [half of the sugar]") fails Mistake {
+    problem: :several_names,
+    ..,
+  }
+}

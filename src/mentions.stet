@@ -16,8 +16,9 @@ pub fn Measured.scaled(self, ratio: Fraction) -> Quantity {
   if @is_fixed { @quantity } else { @quantity.times(ratio) }
 }
 
-// Something to buy, such as "200 g butter", or "salt" with no amount.
-pub data Supply { name: Text, amount: Measured? }
+// Something to buy, such as "200 g butter", or "salt" with no amount. `is_divided` says that later
+// parts come from this amount, and not from another of the same ingredient.
+pub data Supply { name: Text, amount: Measured?, is_divided: Bool = false }
 
 pub type Portion =
   | share(Fraction)          // half of the butter
@@ -33,7 +34,7 @@ pub type Meaning = supply(Supply) | part(Part)
 // `written` is the mark without its flags, and `has_of` is true of "a pinch of salt".
 pub data Mention { written: Text, meaning: Meaning, has_of: Bool = false }
 
-data Flags { is_fixed: Bool = false }
+data Flags { is_fixed: Bool = false, is_divided: Bool = false }
 
 fn read_flags(text: Str?) -> Flags {
   var flags = Flags {}
@@ -41,6 +42,7 @@ fn read_flags(text: Str?) -> Flags {
   for flag in listed.split(',') {
     match flag.trim().lower_ascii() {
       "fixed" => flags.is_fixed = true
+      "divided" => flags.is_divided = true
       else => fail Problem.unknown_flag
     }
   }
@@ -67,7 +69,7 @@ const brackets = ascii_set("()~.-+/")
 fn read_name(words: [Str]) -> Text {
   first = (words.first() else fail Problem.no_name).lower_ascii()
   if is_time_or_temperature(first) { fail Problem.not_an_ingredient }
-  if words.any(word => word.lower_ascii() == "fixed") { fail Problem.unknown_flag }
+  if words.any(word => word.lower_ascii() is "fixed" | "divided") { fail Problem.unknown_flag }
   if first is "to" | "or" | "and" | "plus" or words.any(word => is_stray_number(word)) {
     fail Problem.stray_number
   }
@@ -145,6 +147,7 @@ fn read_part(written: Str, flags: Flags) -> Part? {
     return none
   }
 
+  if flags.is_divided { fail Problem.misplaced_divided }
   if flags.is_fixed and portion is not :amount(_) { fail Problem.fixed_share }
   if source?.value == :rest and portion is :share(share) { portion = :share_of_rest(share) }
   Part { name: read_name(original[at..]), portion }
@@ -159,9 +162,14 @@ fn read_supply(written: Str, flags: Flags) -> Mention {
     at = found.length
   }
 
+  if flags.is_divided and amount is none { fail Problem.misplaced_divided }
   has_of = words.at(at) == "of"
   name = read_name(original[at + if has_of { 1 } else { 0 }..])
-  Mention { written, meaning: :supply(Supply { name, amount }), has_of }
+  Mention {
+    written,
+    meaning: :supply(Supply { name, amount, is_divided: flags.is_divided }),
+    has_of,
+  }
 }
 
 pub fn read(mark: Str) -> Mention {

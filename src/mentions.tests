@@ -41,6 +41,7 @@ test "a time or a temperature can't be scaled as an ingredient" {
 
 test "other mistakes" {
   expect read("200 g") fails :no_name
+  expect read(each("salt, divided", "half of the salt, divided")) fails :misplaced_divided
   expect read("0 g salt") fails :zero_amount
   expect read(each("1,5 kg flour", "1,000 g flour")) fails :comma_in_number
   expect read(each("1 onion, chopped", "1 egg, fixd", "1 egg fixed", "1 egg,")) fails :unknown_flag

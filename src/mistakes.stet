@@ -12,10 +12,12 @@ pub table Problem   | advice: Str {
   zero_amount       | "an amount has to be more than zero"
   comma_in_number   | "a number can't have a comma. Write 1.5 or 1500"
   stray_number      | "a mark has one amount, at its start. Put a range or a second number outside it"
-  unknown_flag      | "a mark may end with \", fixed\". Put any other words outside it"
+  unknown_flag      | "a mark may end with \", fixed\" or \", divided\". Put any other words outside it"
   unclear_part      | "a part is written as [half of the flour], [50 g of the flour] or [the remaining flour]"
   fixed_share       | "only an amount can be fixed, as in [20 g of the butter, fixed]"
-  several_amounts   | "this was measured more than once, so it isn't clear which amount is meant"
+  several_amounts   | "this was measured more than once. Mark the amount that's meant, as in [50 g sugar, divided]"
+  several_names     | "this could be more than one ingredient, so give its whole name"
+  misplaced_divided | "only a new amount can be divided, as in [50 g sugar, divided]"
   not_an_ingredient | "this would be scaled. Write a time as <10 minutes>, and a temperature with no mark"
 }
 

@@ -25,10 +25,10 @@ pub type Trouble =
 pub data Taken { quantity: Quantity?, trouble: Trouble? }
 
 // `is_started` is true once a part has been taken.
-data Stock { name: Text, batch: Batch, is_started: Bool = false }
+data Stock { name: Text, batch: Batch, is_divided: Bool, is_started: Bool = false }
 
 // Where an ingredient's parts come from, as a position in `stocks`.
-type Source = only(Size) | several
+type Source = only(Size) | divided(Size) | several
 
 pub type Pantry {
   stocks: List<Stock> = [],
@@ -46,14 +46,39 @@ pub fn Pantry.add(edit self, supply: Supply, ratio: Fraction) {
     return
   }
 
-  @sources[key] = if @sources.has(key) { :several } else { :only(@stocks.size) }
-  @stocks.push(Stock { name: supply.name, batch: Batch(amount, ratio) })
+  @sources[key] = match @sources.get(key) {
+    _ if supply.is_divided => :divided(@stocks.size)
+    none => :only(@stocks.size)
+    some(:divided(at)) => :divided(at)
+    some(:only(_) | :several) => :several
+  }
+
+  @stocks.push(Stock {
+    name: supply.name,
+    batch: Batch(amount, ratio),
+    is_divided: supply.is_divided,
+  })
 }
 
+// "The butter" may be short for "unsalted butter".
+fn is_short_for(key: Str, longer: Str) -> Bool { longer.strip_suffix(key)?.ends_with(" ") == true }
+
 // Returns none if no earlier mention has measured the ingredient.
-fn Pantry.find(self, name: Str) -> Size? {
-  match try @sources.get(nouns.key(name)) {
-    :only(at) => at
+fn Pantry.find(self, key: Str) -> Size? {
+  var source = @sources.get(key)
+  if source is none {
+    matches = @sources.filter_map((longer, found) => if is_short_for(key, longer) {
+      some(found)
+    } else {
+      none
+    })
+
+    if matches.size > 1 { fail Problem.several_names }
+    source = matches.first()
+  }
+
+  match try source {
+    :only(at) | :divided(at) => at
     :several => fail Problem.several_amounts
   }
 }
@@ -83,14 +108,16 @@ fn Stock.take_part(edit self, part: Part, ratio: Fraction) -> Taken {
 }
 
 pub fn Pantry.take_part(edit self, part: Part, ratio: Fraction) -> Taken {
-  if @find(part.name) is some(at) {
+  key = nouns.key(part.name)
+  if @find(key) is some(at) {
     @touched.add(at)
     return @stocks[at].take_part(part, ratio)
   }
 
+  is_listed = @unmeasured.has(key) or @unmeasured.any(longer => is_short_for(key, longer))
   Taken {
     quantity: if part.portion is :amount(amount) { amount.scaled(ratio) } else { none },
-    trouble: if @unmeasured.has(nouns.key(part.name)) { none } else { :unlisted },
+    trouble: if is_listed { none } else { :unlisted },
   }
 }
 
@@ -106,7 +133,7 @@ pub fn Pantry.end_step(edit self) -> List<Leftover> {
 // Returns what's known to be left at the end. An amount that's never divided is used whole, in the
 // step that measures it.
 pub fn Pantry.unused(self) -> List<Leftover> {
-  @stocks.filter_map(stock => if stock.is_started and stock.batch.is_exact {
+  @stocks.filter_map(stock => if (stock.is_divided or stock.is_started) and stock.batch.is_exact {
     stock.leftover()
   } else {
     none

@@ -12,6 +12,13 @@ const number_words: List<Text> = [
   "one", "two", "three", "four", "five", "six", "seven", "eight", "nine", "ten", "eleven", "twelve",
 ]
 
+const large_number_words =
+  "thirteen fourteen fifteen sixteen seventeen eighteen nineteen twenty thirty forty fifty sixty "
+    + "seventy eighty ninety hundred thousand"
+
+// Says whether the word begins a number that's too long to be read in words, as "twenty-one" does.
+pub fn is_large_number(word: Str) -> Bool { large_number_words.words().has(word.cut('-').0) }
+
 table parts_in(word: Str) -> Int? {
   "half"                => 2
   "third" or "thirds"   => 3

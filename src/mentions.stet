@@ -64,18 +64,22 @@ fn is_stray_number(word: Str) -> Bool {
   amounts.is_numeral(first) and not bare.ends_with("%") and bare != "00"
 }
 
+const digits = ascii_set("0123456789")
 const brackets = ascii_set("()~.-+/")
 
 fn read_name(words: [Str]) -> Text {
   first = (words.first() else fail Problem.no_name).lower_ascii()
-  if is_time_or_temperature(first) { fail Problem.not_an_ingredient }
+  if first is "t" | "c" and words.size > 1 { fail Problem.unclear_unit }
+  if is_time_or_temperature(first.trim_chars(digits)) { fail Problem.not_an_ingredient }
   if words.any(word => word.lower_ascii() is "fixed" | "divided") { fail Problem.unknown_flag }
-  if first is "to" | "or" | "and" | "plus" or words.any(word => is_stray_number(word)) {
+  if first is "to" | "or" | "and" or words.any(word => word == "plus" or is_stray_number(word)) {
     fail Problem.stray_number
   }
 
   // This is a part in words that we can't read, and it mustn't be listed as something to buy.
-  if words.any(word => word.lower_ascii() is "the" | "remaining") { fail Problem.unclear_part }
+  if words.any(word => is_definite(word.lower_ascii()) or word.lower_ascii() == "remaining") {
+    fail Problem.unclear_part
+  }
 
   words.join(" ")
 }
@@ -93,16 +97,18 @@ fn measure(amount: Amount, flags: Flags) -> Measured {
 
 type Source = whole | rest
 
+fn is_definite(word: Str) -> Bool { word is "the" | "this" | "that" | "these" | "those" }
+
 // Reads the words that point back to an earlier mention: "the", "the remaining", "the rest of the".
 fn read_source(words: Words, start: Size) -> Found<Source>? {
-  has_the = words.at(start) == "the"
+  has_the = is_definite(words.at(start))
   at = if has_the { start + 1 } else { start }
-  if words.at(at) == "remaining" or (has_the and words.at(at) == "other") {
+  if words.at(at) is "remaining" | "reserved" or (has_the and words.at(at) == "other") {
     return Found { value: :rest, length: at + 1 - start }
   }
 
   if words.at(at) is "rest" | "remainder" and words.at(at + 1) == "of" {
-    end = if words.at(at + 2) == "the" { at + 3 } else { at + 2 }
+    end = if is_definite(words.at(at + 2)) { at + 3 } else { at + 2 }
     return Found { value: :rest, length: end - start }
   }
 
@@ -111,7 +117,7 @@ fn read_source(words: Words, start: Size) -> Found<Source>? {
 
 // Reads how much is taken: "all", "some", "half" or "50 g".
 fn read_portion(words: Words, at: Size, flags: Flags) -> Found<Portion>? {
-  if words.at(at) == "all" { return Found { value: :share(Fraction(1)), length: 1 } }
+  if words.at(at) is "all" | "both" { return Found { value: :share(Fraction(1)), length: 1 } }
   vague = vague_length(words, at)
   if vague > 0 { return Found { value: :vague, length: vague } }
 
@@ -140,7 +146,8 @@ fn read_part(written: Str, flags: Flags) -> Part? {
 
     // In "the other half of the butter", it's the second source that the half is taken from.
     second = read_source(words, at)
-    if source is none and second is none and not (has_of and portion is :share(_)) { return none }
+    is_part = words.at(0) == "both" or (has_of and portion is :share(_))
+    if source is none and second is none and not is_part { return none }
     source = second
     at += second?.length else 0
   } else if source is none {
@@ -163,6 +170,10 @@ fn read_supply(written: Str, flags: Flags) -> Mention {
   }
 
   if flags.is_divided and amount is none { fail Problem.misplaced_divided }
+  if (amount?.quantity.unit else :item) is :item and amounts.is_large_number(words.at(at)) {
+    fail Problem.number_in_words
+  }
+
   has_of = words.at(at) == "of"
   name = read_name(original[at + if has_of { 1 } else { 0 }..])
   Mention {

@@ -39,6 +39,16 @@ test "a time or a temperature can't be scaled as an ingredient" {
   expect read(mark) fails :not_an_ingredient
 }
 
+test "an amount that might be misread is refused" {
+  expect read(
+    each("twenty eggs", "two hundred grams flour", "twenty-one figs")
+  ) fails :number_in_words
+  expect read("2 tbsp thousand island dressing").meaning is :supply(_)
+  expect read(each("2 T sugar", "1 c flour")) fails :unclear_unit
+  expect read("1 cup milk plus two tbsp") fails :stray_number
+  expect read(each("180°C", "10min", "180 C")) fails :not_an_ingredient
+}
+
 test "other mistakes" {
   expect read("200 g") fails :no_name
   expect read(each("salt, divided", "half of the salt, divided")) fails :misplaced_divided
@@ -92,4 +102,38 @@ test "a part that can't be read is refused, and never listed" {
   expect read("half of the 200 g butter") fails :stray_number
   expect read("half of the butter, fixed") fails :fixed_share
   expect read(each("half of the", "the rest of")) fails :no_name
+}
+
+test "other words that point back to an earlier mention" {
+  expect read("50 g of {each("that", "this", "reserved", "the reserved")} butter").meaning
+    == butter(:amount(measured(50, :gram)))
+  expect read(each("both eggs", "both of the eggs", "those eggs")).meaning
+    == :part(Part { name: "eggs", portion: :share(Fraction(1)) })
+}
+
+table Word  | text: Str {
+  half      | "half"
+  of        | "of"
+  the       | "the"
+  a         | "a"
+  all       | "all"
+  rest      | "rest"
+  few       | "few"
+  remaining | "remaining"
+  two       | "2"
+  fraction  | "1/2"
+  zero      | "0"
+  joined    | "4fl"
+  ounce     | "oz"
+  cloves    | "cloves"
+  butter    | "butter"
+  fixed     | ", fixed"
+  comma     | ","
+}
+
+test "no phrase that points back is ever listed" (words: List<Word>) {
+  mention = read(words.first_items(7).map(word => word.text).join(" ")) catch _ { return }
+  if words.first_items(7).any(word => word is :the | :remaining) {
+    expect mention.meaning is :part(_)
+  }
 }

@@ -18,6 +18,8 @@ pub table Problem   | advice: Str {
   several_amounts   | "this was measured more than once. Mark the amount that's meant, as in [50 g sugar, divided]"
   several_names     | "this could be more than one ingredient, so give its whole name"
   misplaced_divided | "only a new amount can be divided, as in [50 g sugar, divided]"
+  number_in_words   | "write a number above twelve in digits"
+  unclear_unit      | "write tsp, tbsp or cup, since a single letter is easily misread"
   not_an_ingredient | "this would be scaled. Write a time as <10 minutes>, and a temperature with no mark"
 }
 

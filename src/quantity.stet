@@ -13,6 +13,7 @@ pub fn Quantity.number(self) -> Fraction { @size.over(@unit.size()) }
 
 pub fn Quantity.is_like(self, other: Quantity) -> Bool {
   claim if result { @unit.kind == other.unit.kind }
+  claim if @unit.kind == other.unit.kind and @unit.kind is not :count { result }
 
   @unit.measure() == other.unit.measure()
 }

@@ -1,4 +1,5 @@
 // These tests run the real main on a simulated machine.
+import tasks
 import server/scenarios { CommandResult, run_command, start_command }
 
 const toast = """
@@ -34,6 +35,9 @@ const toast_card = """
        butter.
 
   """
+
+const crumble: [u8] = embed "../examples/crumble.txt"
+const crumble_for_six: [u8] = embed "../examples/crumble-for-6.txt"
 
 fn with_tool(scene: fn()) {
   scenarios.run(main, autostart: false, files: [("toast", toast)], scene)
@@ -90,4 +94,26 @@ test "a reader that goes away ends the tool with 141" with scenarios {
 
 test "a recipe can't send control codes to the terminal" {
   expect card_text("Serves 1\nEat\u{1b}c.").contains("Eat\u{fffd}c.")
+}
+
+test "the example recipe" { expect card_text(crumble, 6).bytes == crumble_for_six }
+
+// Changes one byte of the example, or cuts it short there.
+test "a damaged recipe gives a card or a mistake" (
+  position: u16,
+  new_byte: u8?,
+  servings: Servings,
+) {
+  var input = copy crumble
+  index = Int(position) % input.size
+  if new_byte is some(byte) { input[index] = byte } else { input.truncate(index) }
+  _ = tasks.isolated(
+    limits: tasks.Limits { cpu: :total(1s), memory: 1 << 28 },
+    () => card_text(input, servings).size catch mistake { mistake.message().size },
+  )
+}
+
+test "any text in a mark gives a card or a mistake" (text: Text, bracket: Bool) {
+  mark = if bracket { "[{text}]" } else { "[2 {text}] [half of the {text}]" }
+  _ = card_text("Serves 2\n{mark}", 3) catch mistake { mistake.message() }
 }

@@ -14,3 +14,18 @@ SPEC.md is a short brief, so these were decided here. The owner may want them ot
 4. A weight is never added to a volume, or taken from one.
 5. The list has all that I measured, so I don't run out halfway.
 6. If a step takes more than is left I'm warned, and if it doesn't I'm not.
+
+## Other rules
+- A teaspoon is 5 ml, a tablespoon 15 ml, a fluid ounce 30 ml, a cup 240 ml, a pint 480 ml and an ounce 28.35 g. A total that mixes metric with other units is shown in metric.
+- An awkward number moves to a smaller unit (7/8 cup is "3/4 cup plus 2 tbsp"), but never to a larger one. In the smallest unit it stays a fraction, as in "66 2/3 g" or "1 1/2 eggs".
+- An amount that scaling doesn't change keeps its author's words in the sentence.
+- An amount that no part is taken from, and that isn't marked `divided`, is used whole where it's measured. If several are marked, parts come from the latest.
+- "Half of the butter" is half of all that was measured, even if some has gone. After an overuse, none is left.
+- A step's "Left" line has only the ingredients that it took a part of, and that aren't used up.
+- Names match whatever their case, and in the singular or the plural, by the rules of English.
+- A part may use the end of a name, as "the butter" does for "unsalted butter". A whole name wins, and if two longer names fit, the recipe is refused.
+- "This", "that", "these", "those" and "both" point back as "the" does. "Reserved" and "the other" mean "the remaining".
+- A mark that might be scaled wrongly is refused: one with a range, a second number, a comma in its number, or a time or a temperature in square brackets. "70% chocolate" and "00 flour" are allowed.
+- Only a recipe's first mistake is reported, with its line, and no card is printed.
+- A pan is listed once, however often it's marked with the same words.
+- The card's sentences are wrapped at 78 columns, and control characters are replaced.

@@ -1,4 +1,6 @@
-import ./quantity { glue }
+import ./amounts { Words }
+import ./quantity { Quantity, glue }
+import ./units { Unit }
 
 // The card for a method that's written for four.
 fn card_for(servings: Servings, method: Str) -> Card {
@@ -81,6 +83,47 @@ test "what's left is followed from step to step" {
 test "a share is printed with its amount" {
   expect rewritten(8, "[1 cup milk]: [2 tbsp of the milk], [half the milk], [the rest of the milk]")
     == "2 cups milk: 4 tbsp of the milk, half the milk (1 cup), the rest of the milk (3/4 cup)"
+}
+
+// How much a cook takes from `total` on reading "2 cups plus 1 tbsp of the milk", "1/2 egg" or
+// "1/2 of the eggs". A bare fraction of something is a share of it.
+fn size_as_read(phrase: Str, total: Quantity) -> Fraction {
+  var size = Fraction(0)
+  for term in phrase.split_text(" plus ") {
+    words = Words(term.words().list())
+    found = words.amount(0) else panic("a term begins with an amount")
+    amount = found.value
+    is_share = amount.unit is :item and amount.number.is_proper() and words.at(found.length) == "of"
+    size = size.plus(amount.number.times(if is_share { total.size } else { amount.unit.size() }))
+  }
+
+  size
+}
+
+type Few = Int where 1 <= it <= 12
+
+// The part is a share if it has no unit and is less than one.
+test "a sentence tells the cook to take what's counted as taken" (
+  top: Few,
+  bottom: Few,
+  unit: Unit?,
+  is_fixed: Bool,
+  servings: Few,
+) {
+  unit_name = unit?.many else ""
+  number = Fraction(top, bottom).mixed_text()
+  amount = "{number} {unit_name}"
+  part =
+    each("{amount} of the eggs", "{amount} of the remaining eggs", "the other {amount} of the eggs")
+  card =
+    card_for(servings, "[20 {unit_name} eggs{if is_fixed { ", fixed" } else { "" }}]\n\n[{part}]")
+  total = card.ingredients[0].total else panic("it was measured")
+  taken = total.size.minus(card.method[1].leftovers[0].quantity.size)
+
+  // A share has its amount in brackets, and a cook may go by either.
+  (phrase, in_brackets) = plain(card.method[1].sentences).trim_suffix(")").cut('(')
+  if in_brackets is some(shown) { expect size_as_read(shown, total) == taken }
+  expect size_as_read(phrase.trim_prefix("the other "), total) == taken
 }
 
 test "a fixed part stays the same, and the rest makes up the difference" {

@@ -14,6 +14,7 @@ SPEC.md is a short brief, so these were decided here. The owner may want them ot
 4. A weight is never added to a volume, or taken from one.
 5. The list has all that I measured, so I don't run out halfway.
 6. If a step takes more than is left I'm warned, and if it doesn't I'm not.
+7. A sentence on the card never tells me to take a different amount from the one that was counted as taken.
 
 ## Other rules
 - A teaspoon is 5 ml, a tablespoon 15 ml, a fluid ounce 30 ml, a cup 240 ml, a pint 480 ml and an ounce 28.35 g. A total that mixes metric with other units is shown in metric.

@@ -60,6 +60,9 @@ It's the word "the" that makes a mention a part: `[50 g of butter]` is more butt
 outside the marks never changes, so temperatures need no mark. Write `\[`, `\{` or `\<` for a plain
 bracket.
 
+A measured part with no unit that comes to less than one is printed with its name in the singular.
+So halving `[1 of the eggs]` gives "1/2 egg", since "1/2 of the eggs" would be a share of them all.
+
 A number may be `2`, `1.5`, `3/4`, `1 1/2`, `1½`, or in words up to twelve. The weights are g, kg, oz
 and lb, and the volumes are ml, cl, dl, l, tsp, tbsp, fl oz, cup, pint, quart and gallon. Anything
 else is counted, such as cloves, cans or pinches. An ingredient that's both weighed and spooned gets

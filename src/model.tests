@@ -5,8 +5,8 @@ import ./layout
 import ./mistakes { Mistake }
 import ./recipe
 
-type Food = flour | milk
-type Unit = g | ml
+type Food = flour | eggs
+type Unit = g | ml | item
 type Number = Int where 1 <= it <= 30
 type Servings = Int where 1 <= it <= 12
 
@@ -35,18 +35,30 @@ const grains = 27_720 * 60_466_176  // That's lcm(1, ..., 12) times 6 to the pow
 fn shown(size: Int, unit: Unit) -> Text {
   common = size.gcd(grains)
   (top, bottom) = (size / common, grains / common)
-  if 1000 % bottom == 0 { return "{F64(top) / F64(bottom)} {unit.name}" }
-  "{if top > bottom { "{top / bottom} " } else { "" }}{top % bottom}/{bottom} {unit.name}"
+  label = if unit is :item { "" } else { " {unit.name}" }
+  is_decimal = bottom == 1 or (unit is not :item and 1000 % bottom == 0)
+  if is_decimal { return "{F64(top) / F64(bottom)}{label}" }
+  "{if top > bottom { "{top / bottom} " } else { "" }}{top % bottom}/{bottom}{label}"
+}
+
+fn named(size: Int, unit: Unit, food: Food) -> Text {
+  if unit is not :item { return "{shown(size, unit)} {food.name}" }
+  "{shown(size, unit)} {food.name.trim_suffix("s")}{if size > grains { "s" } else { "" }}"
+}
+
+fn measured_part(size: Int, unit: Unit, food: Food) -> Text {
+  if unit is :item and size < grains { return named(size, unit, food) }
+  "{shown(size, unit)} of the {food.name}"
 }
 
 fn Step.mark(self) -> Text {
   food = @food.name
   match @action {
-    :measure(amount, is_divided) => "[{amount.number} {amount.unit.name} {food}{flag(amount.is_fixed, "fixed")}{flag(is_divided, "divided")}]"
+    :measure(amount, is_divided) => "[{named(amount.number * grains, amount.unit, @food)}{flag(amount.is_fixed, "fixed")}{flag(is_divided, "divided")}]"
     :take_share(share) => "[{share.words} the {food}]"
     :take_share_of_rest(share) => "[{share.words} the remaining {food}]"
     :take_amount(amount) =>
-      "[{amount.number} {amount.unit.name} of the {food}{flag(amount.is_fixed, "fixed")}]"
+      "[{shown(amount.number * grains, amount.unit)} of the {food}{flag(amount.is_fixed, "fixed")}]"
     :take_some => "[some of the {food}]"
   }
 }
@@ -84,14 +96,14 @@ fn Model.follow(edit self, step: Step, number: Int) -> Text {
   if step.action is :measure(amount, is_divided) {
     total = @size(amount.number, amount.is_fixed)
     @bowls.push(Bowl { food: step.food, amount, total, left: total, is_divided })
-    return "{shown(total, amount.unit)} {food}"
+    return named(total, amount.unit, step.food)
   }
 
   var words = "{step.mark().trim_prefix("[").trim_suffix("]")}"
   at = @bowl_of(step.food) else {
     @warnings.add("! Step {number} uses the {food}, but no earlier mark lists any. ")
     :take_amount(amount) = step.action else return words
-    return "{shown(@size(amount.number, amount.is_fixed), amount.unit)} of the {food}"
+    return measured_part(@size(amount.number, amount.is_fixed), amount.unit, step.food)
   }
 
   bowl = @bowls[at]
@@ -111,7 +123,7 @@ fn Model.follow(edit self, step: Step, number: Int) -> Text {
   } else if step.action is :take_amount(amount) {
     wanted = @size(amount.number, amount.is_fixed or bowl.amount.is_fixed)
     wanted_unit = amount.unit
-    words = "{shown(wanted, wanted_unit)} of the {food}"
+    words = measured_part(wanted, wanted_unit, step.food)
   }
 
   var left = bowl.left, is_exact = bowl.is_exact
@@ -133,7 +145,7 @@ fn Model.follow(edit self, step: Step, number: Int) -> Text {
   }
 
   if left > 0 {
-    words.add(" Left: {if is_exact { "" } else { "less than " }}{shown(left, unit)} {food}")
+    words.add(" Left: {if is_exact { "" } else { "less than " }}{named(left, unit, bowl.food)}")
   }
 
   @bowls[at] = Bowl { ..bowl, left, is_exact, is_started: true }
@@ -146,7 +158,7 @@ fn Model.list(self) -> Text {
     bowls = @bowls.filter(bowl => bowl.food == food)
     for unit in Set.of(bowls.map(bowl => bowl.amount.unit)) {
       total = bowls.filter(bowl => bowl.amount.unit == unit).sum(bowl => bowl.total)
-      list.add("{shown(total, unit)} {food.name} ")
+      list.add("{named(total, unit, food)} ")
     }
   }
 
@@ -162,7 +174,7 @@ fn expected_card(steps: [Step], from: Servings, to: Servings) -> Text {
   var warnings = copy model.warnings
   for bowl in model.bowls {
     if (bowl.is_started or bowl.is_divided) and bowl.is_exact and bowl.left > 0 {
-      warnings.add("! Never used: {shown(bowl.left, bowl.amount.unit)} {bowl.food.name}. ")
+      warnings.add("! Never used: {named(bowl.left, bowl.amount.unit, bowl.food)}. ")
     }
   }
 

@@ -41,11 +41,14 @@ pub fn supply(mention: Mention, supplied: Supply, ratio: Fraction) -> Text {
 pub fn part(mention: Mention, wanted: Part, taken: Quantity?) -> Text {
   quantity = taken else return mention.written
   :amount(amount) = wanted.portion else return "{mention.written} ({quantity.text()})"
-  if quantity == amount.quantity {
-    mention.written
-  } else {
-    "{quantity.text()} of the {wanted.name}"
+  if quantity == amount.quantity { return mention.written }
+
+  // Half an egg mustn't be "1/2 of the eggs", which is a share of them all.
+  if quantity.unit is :item and quantity.number().is_proper() {
+    return named(quantity, wanted.name)
   }
+
+  "{quantity.text()} of the {wanted.name}"
 }
 
 pub fn warning(step: Int, name: Str, trouble: Trouble) -> Text {

@@ -154,6 +154,45 @@ test "less than one apple is named, and one apple or a share is still of the app
     """
 }
 
+test "an amount in words that wouldn't be scaled is refused, with advice" with scenarios {
+  with_tool(() => {
+    mark = each(
+      "[juice of one lemon]",
+      "[juice of half a lemon]",
+      "[about a cup of flour]",
+      "[1 egg and one yolk]",
+    )
+    advice = "a mark has one amount, at its start. Put a range or a second number outside it"
+    expect run_command("--serves 8", input: "Serves 4\n\nAdd {mark}.\n")
+      == CommandResult { exit_code: 1, stderr: "recipe: line 3: {mark}: {advice}\n" }
+  })
+}
+
+test "a name may have a number in words that isn't an amount" {
+  input = """
+    Serves 4
+
+    Mix [1 tsp five spice] into [2 cups half and half].
+
+    Add the juice of [half a lemon], and dust with [five-spice powder].
+    """
+  expect card_text(input, 8) == """
+    Serves 8
+    Scaled from 4. Pans, times and temperatures are as written.
+
+    Ingredients
+       2 tsp  five spice
+      4 cups  half and half
+           1  lemon
+        some  five-spice powder
+
+    Method
+      1. Mix 2 tsp five spice into 4 cups half and half.
+      2. Add the juice of 1 lemon, and dust with five-spice powder.
+
+    """
+}
+
 // Changes one byte of the example, or cuts it short there.
 test "a damaged recipe gives a card or a mistake" (
   position: u16,

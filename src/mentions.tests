@@ -34,6 +34,84 @@ test "a number that wouldn't be scaled is refused" {
   expect read(mark) fails :stray_number
 }
 
+// Every whole number from 0 to 100, and the articles.
+fn spelled_numbers() -> List<Text> {
+  ones = "one two three four five six seven eight nine".words().list()
+  others =
+    "a an zero ten eleven twelve thirteen fourteen fifteen sixteen seventeen eighteen nineteen"
+  var numbers = (ones + others.words().list() + ["one hundred"]).map(word => "{word}")
+  for tens in "twenty thirty forty fifty sixty seventy eighty ninety".words() {
+    numbers.push(tens)
+    for one in ones { numbers.push("{tens}-{one}") }
+  }
+
+  numbers
+}
+
+test "an amount that wouldn't be scaled is refused, whether it's in digits or in words" {
+  mark = each(
+    "juice of # lemons",
+    "the juice of # lemons",
+    "about # cups of flour",
+    "some flour (# cups)",
+    "a little of # lemons",
+    "1 egg and # yolks",
+    "2 of the eggs and # yolks",
+  )
+  for number in spelled_numbers() + ["1"] {
+    expect read(mark.replace("#", number)) fails :stray_number | :number_in_words
+  }
+}
+
+table Opening  | text: Str            | has_amount: Bool {
+  bare         | ""                   | false
+  vague        | "a little"           | false
+  counted      | "2"                  | true
+  article      | "a"                  | true
+  spooned      | "one tsp of"         | true
+  whole        | "the"                | false
+  all_of       | "all of the"         | false
+  rest         | "the rest of the"    | false
+  vague_part   | "some of the"        | false
+  share        | "half of the"        | true
+  weighed_part | "50 g of the"        | true
+  weighed_rest | "the remaining 50 g" | true
+}
+
+table NameWord | text: Str    | is_number: Bool {
+  joiner       | "and"        | false
+  loud_joiner  | "AND"        | false
+  article      | "a"          | true
+  loud_article | "An"         | true
+  five         | "five"       | true
+  compound     | "twenty-one" | true
+  aside        | "(one)"      | true
+  half         | "half"       | false
+  five_spice   | "five-spice" | false
+  sixty_day    | "sixty-day"  | false
+  anise        | "anise"      | false
+}
+
+test "a name is read whole, unless it has a number in words that may be an amount" (
+  words: List<NameWord>,
+) {
+  opening = each(Opening.all)
+  name = (["lemon"] + words.map(word => word.text)).join(" ")
+  var may_be_amount = not opening.has_amount and words.any(word => word.is_number)
+  for at in 1..words.size {
+    if words[at - 1] is :joiner | :loud_joiner and words[at].is_number { may_be_amount = true }
+  }
+
+  if may_be_amount {
+    expect read("{opening.text} {name}") fails :stray_number
+  } else {
+    expect name == match read("{opening.text} {name}").meaning {
+      :supply(supplied) => supplied.name
+      :part(part) => part.name
+    }
+  }
+}
+
 test "a time or a temperature can't be scaled as an ingredient" {
   mark = each("10 minutes", "half an hour", "180 °C", "350 F", "200 degrees", "2 h")
   expect read(mark) fails :not_an_ingredient

@@ -27,6 +27,7 @@ SPEC.md is a short brief, so these were decided here. The owner may want them ot
 - A part may use the end of a name, as "the butter" does for "unsalted butter". A whole name wins, and if two longer names fit, the recipe is refused.
 - "This", "that", "these", "those" and "both" point back as "the" does. "Reserved" and "the other" mean "the remaining".
 - A mark that might be scaled wrongly is refused: one with a range, a second number, a comma in its number, or a time or a temperature in square brackets. "70% chocolate" and "00 flour" are allowed.
+- README.md's rule on numbers in words covers parts too. There "half of" and "50 g of" are amounts, and "the", "all", "some" and "the remaining" aren't. Case and punctuation around the word make no difference, and "zero" and "twenty-one" are whole numbers.
 - Only a recipe's first mistake is reported, with its line, and no card is printed.
 - A pan is listed once, however often it's marked with the same words.
 - The card's sentences are wrapped at 78 columns, and control characters are replaced.

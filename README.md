@@ -68,6 +68,13 @@ and lb, and the volumes are ml, cl, dl, l, tsp, tbsp, fl oz, cup, pint, quart an
 else is counted, such as cloves, cans or pinches. An ingredient that's both weighed and spooned gets
 a line on the list for each.
 
+Only the amount at the start of a mark is scaled. So a mark is refused if "a", "an" or a whole number
+in words stands as a word of its own in the ingredient's name, and either the mark has no amount at
+its start or that word comes straight after "and". That refuses `[juice of one lemon]`,
+`[about a cup of flour]` and `[1 egg and one yolk]`. Write `the juice of [1 lemon]` instead.
+`[1 tsp five spice]`, `[five-spice powder]`, `[2 cups half and half]` and `[a little oil]` are all
+allowed. A mark with no number at all, such as `[scant cup flour]`, isn't scaled.
+
 The card warns if a step takes more than is left, if a part has no earlier amount or can't be
 compared with it (a spoonful of weighed flour), if "the remaining" comes before any other part, and
 if some of a divided ingredient is never used.

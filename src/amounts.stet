@@ -78,6 +78,13 @@ fn whole_word(word: Str) -> Int? {
   (try number_words.find_where(name => name == word)) + 1
 }
 
+// Says whether it's "a", "an" or a whole number in words, as "twenty-one" is and "five-spice"
+// isn't.
+pub fn is_spelled_whole(word: Str) -> Bool {
+  word is "a" | "an" | "zero"
+    or word.split('-').all(piece => number_words.has(piece) or is_large_number(piece))
+}
+
 // Reads "two", "half", "a third", "two thirds" or "two-thirds".
 fn Words.spelled_number(self, start: Size) -> Found<Fraction>? {
   word = @at(start)

@@ -66,8 +66,23 @@ fn is_stray_number(word: Str) -> Bool {
 
 const digits = ascii_set("0123456789")
 const brackets = ascii_set("()~.-+/")
+const punctuation = ascii_set_where(byte => not byte.is_letter() and not byte.is_digit())
 
-fn read_name(words: [Str]) -> Text {
+// Nor would a number in words, as in "juice of one lemon" or "1 egg and one yolk". Anywhere else
+// after an amount it's part of the name, as in "1 tsp five spice".
+fn has_stray_spelled_number(name: [Str], has_amount: Bool) -> Bool {
+  var is_after_and = false
+  for word in name {
+    bare = word.trim_chars(punctuation).lower_ascii()
+    if (is_after_and or not has_amount) and amounts.is_spelled_whole(bare) { return true }
+    is_after_and = bare == "and"
+  }
+
+  false
+}
+
+// `has_amount` says whether a number came before the name.
+fn read_name(words: [Str], has_amount: Bool) -> Text {
   first = (words.first() else fail Problem.no_name).lower_ascii()
   if first is "t" | "c" and words.size > 1 { fail Problem.unclear_unit }
   if is_time_or_temperature(first.trim_chars(digits)) { fail Problem.not_an_ingredient }
@@ -81,6 +96,7 @@ fn read_name(words: [Str]) -> Text {
     fail Problem.unclear_part
   }
 
+  if has_stray_spelled_number(words, has_amount) { fail Problem.stray_number }
   words.join(" ")
 }
 
@@ -156,8 +172,9 @@ fn read_part(written: Str, flags: Flags) -> Part? {
 
   if flags.is_divided { fail Problem.misplaced_divided }
   if flags.is_fixed and portion is not :amount(_) { fail Problem.fixed_share }
+  has_amount = portion is :amount(_) or (portion is :share(share) and share.is_proper())
   if source?.value == :rest and portion is :share(share) { portion = :share_of_rest(share) }
-  Part { name: read_name(original[at..]), portion }
+  Part { name: read_name(original[at..], has_amount), portion }
 }
 
 fn read_supply(written: Str, flags: Flags) -> Mention {
@@ -175,7 +192,7 @@ fn read_supply(written: Str, flags: Flags) -> Mention {
   }
 
   has_of = words.at(at) == "of"
-  name = read_name(original[at + if has_of { 1 } else { 0 }..])
+  name = read_name(original[at + if has_of { 1 } else { 0 }..], amount is not none)
   Mention {
     written,
     meaning: :supply(Supply { name, amount, is_divided: flags.is_divided }),

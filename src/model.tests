@@ -5,7 +5,13 @@ import ./layout
 import ./mistakes { Mistake }
 import ./recipe
 
-type Food = flour | eggs
+table Food    | text: Str {
+  flour       | "flour"
+  eggs        | "eggs"
+  rye_flour   | "rye flour"
+  white_flour | "white flour"
+}
+
 type Unit = g | ml | item
 type Number = Int where 1 <= it <= 30
 type Servings = Int where 1 <= it <= 12
@@ -20,6 +26,7 @@ data Amount { number: Number, unit: Unit, is_fixed: Bool }
 
 type Action =
   | measure(amount: Amount, is_divided: Bool)
+  | mention  // with no amount
   | take_share(Share)
   | take_share_of_rest(Share)
   | take_amount(Amount)
@@ -42,19 +49,20 @@ fn shown(size: Int, unit: Unit) -> Text {
 }
 
 fn named(size: Int, unit: Unit, food: Food) -> Text {
-  if unit is not :item { return "{shown(size, unit)} {food.name}" }
-  "{shown(size, unit)} {food.name.trim_suffix("s")}{if size > grains { "s" } else { "" }}"
+  if unit is not :item { return "{shown(size, unit)} {food.text}" }
+  "{shown(size, unit)} {food.text.trim_suffix("s")}{if size > grains { "s" } else { "" }}"
 }
 
 fn measured_part(size: Int, unit: Unit, food: Food) -> Text {
   if unit is :item and size < grains { return named(size, unit, food) }
-  "{shown(size, unit)} of the {food.name}"
+  "{shown(size, unit)} of the {food.text}"
 }
 
 fn Step.mark(self) -> Text {
-  food = @food.name
+  food = @food.text
   match @action {
     :measure(amount, is_divided) => "[{named(amount.number * grains, amount.unit, @food)}{flag(amount.is_fixed, "fixed")}{flag(is_divided, "divided")}]"
+    :mention => "[a little {food}]"
     :take_share(share) => "[{share.words} the {food}]"
     :take_share_of_rest(share) => "[{share.words} the remaining {food}]"
     :take_amount(amount) =>
@@ -77,31 +85,60 @@ data Bowl {
   is_exact: Bool = true,
 }
 
-data Model { from: Servings, to: Servings, bowls: List<Bowl> = [], warnings: Text = "" }
-type Unclear {}
+// `unit` is none for a name with no amount.
+data Listing { food: Food, unit: Unit? }
+
+data Model {
+  from: Servings,
+  to: Servings,
+  listings: List<Listing> = [],
+  bowls: List<Bowl> = [],
+  warnings: Text = "",
+}
+
+type Unclear = which_name | which_amount
 
 fn Model.size(self, number: Int, is_fixed: Bool) -> Int {
   if is_fixed { number * grains } else { number * grains / @from * @to }
 }
 
-fn Model.bowl_of(self, food: Food) -> Int? {
+// The ingredient that a part means by `name`, if any has been listed.
+fn Model.meant_by(self, name: Food) -> Food? {
+  foods = Set.of(@listings.map(listing => listing.food)).keys()
+  if foods.has(name) { return name }
+  longer = foods.filter(food => name is :flour and food is :rye_flour | :white_flour)
+  if longer.size > 1 { fail Unclear.which_name }
+  longer.first()
+}
+
+fn Model.bowl_of(self, name: Food) -> Int? {
+  food = try @meant_by(name)
   if @bowls.find_last_where(bowl => bowl.food == food and bowl.is_divided) is some(at) { return at }
-  if @bowls.count(bowl => bowl.food == food) > 1 { fail Unclear {} }
+  if @bowls.count(bowl => bowl.food == food) > 1 { fail Unclear.which_amount }
   @bowls.find_where(bowl => bowl.food == food)
 }
 
 // Returns the step's words on the card.
 fn Model.follow(edit self, step: Step, number: Int) -> Text {
-  food = step.food.name
+  food = step.food.text
   if step.action is :measure(amount, is_divided) {
     total = @size(amount.number, amount.is_fixed)
+    @listings.push(Listing { food: step.food, unit: amount.unit })
     @bowls.push(Bowl { food: step.food, amount, total, left: total, is_divided })
     return named(total, amount.unit, step.food)
   }
 
   var words = "{step.mark().trim_prefix("[").trim_suffix("]")}"
+  if step.action is :mention {
+    @listings.push(Listing { food: step.food, unit: none })
+    return words
+  }
+
   at = @bowl_of(step.food) else {
-    @warnings.add("! Step {number} uses the {food}, but no earlier mark lists any. ")
+    if @meant_by(step.food) is none {
+      @warnings.add("! Step {number} uses the {food}, but no earlier mark lists any. ")
+    }
+
     :take_amount(amount) = step.action else return words
     return measured_part(@size(amount.number, amount.is_fixed), amount.unit, step.food)
   }
@@ -154,9 +191,14 @@ fn Model.follow(edit self, step: Step, number: Int) -> Text {
 
 fn Model.list(self) -> Text {
   var list = ""
-  for food in Set.of(@bowls.map(bowl => bowl.food)) {
+  for food in Set.of(@listings.map(listing => listing.food)) {
     bowls = @bowls.filter(bowl => bowl.food == food)
-    for unit in Set.of(bowls.map(bowl => bowl.amount.unit)) {
+    for listing in Set.of(@listings.filter(listing => listing.food == food)) {
+      unit = listing.unit else {
+        list.add("some {food.text} ")
+        continue
+      }
+
       total = bowls.filter(bowl => bowl.amount.unit == unit).sum(bowl => bowl.total)
       list.add("{named(total, unit, food)} ")
     }
@@ -184,13 +226,32 @@ fn expected_card(steps: [Step], from: Servings, to: Servings) -> Text {
   }
 
   if not warnings.is_empty() { card.add("Warnings {warnings}") }
-  if not model.bowls.is_empty() { card.add("Ingredients {model.list()}") }
+  if not model.listings.is_empty() { card.add("Ingredients {model.list()}") }
   "{card}Method {method}".trim_end()
 }
 
 fn actual_card(steps: [Step], from: Servings, to: Servings) -> Text {
   method = steps.map(step => "At 180 °C, add {step.mark()}").join("\n\n")
   layout.text(Card(recipe.read("Serves {from}\n{method}"), to)).words().list().join(" ")
+}
+
+fn expect_same_card(steps: [Step], from: Servings, to: Servings) {
+  expected = expected_card(steps, from, to) catch unclear {
+    match unclear {
+      :which_name => expect actual_card(steps, from, to) fails Mistake {
+        problem: :several_names,
+        ..,
+      }
+      :which_amount => expect actual_card(steps, from, to) fails Mistake {
+        problem: :several_amounts,
+        ..,
+      }
+    }
+
+    return
+  }
+
+  expect actual_card(steps, from, to) == expected
 }
 
 // Most recipes begin by measuring, so that their parts have something to take from.
@@ -208,10 +269,17 @@ test "the card matches the model" (
 
   steps.push(first)
   steps.extend(more.first_items(max_steps - 2))
-  expected = expected_card(steps, from, to) catch _ {
-    expect actual_card(steps, from, to) fails Mistake { problem: :several_amounts, .. }
-    return
+  expect_same_card(steps, from, to)
+}
+
+test "a part finds its ingredient as in the model, after any three marks of similar names" {
+  flours: List<Food> = [:flour, :rye_flour, :white_flour]
+  var steps = List<Step>()
+  for number in 1..=3 {
+    measure = Action.measure(Amount { number, unit: :g, is_fixed: false }, false)
+    steps.push(Step { food: each(flours), action: each(measure, Action.mention) })
   }
 
-  expect actual_card(steps, from, to) == expected
+  steps.push(Step { food: each(flours), action: :take_share(:half) })
+  expect_same_card(steps, 4, 8)
 }

@@ -36,10 +36,24 @@ pub type Pantry {
   unmeasured: Set<Text> = Set(),
   touched: Set<Size> = Set(),  // The stocks that this step has taken from.
 }
+  // A name only leads to a stock of that name.
+  claim every key, source in @sources {
+    if source is :only(at) | :divided(at) {
+      at < @stocks.size and nouns.key(@stocks[at].name) == key
+    }
+  }
+
+// Says whether an ingredient has been marked, with an amount or without.
+spec fn Pantry.has(self, key: Text) -> Bool { @sources.has(key) or @unmeasured.has(key) }
 
 pub fn Pantry.new() -> Pantry { Pantry {} }
 
 pub fn Pantry.add(edit self, supply: Supply, ratio: Fraction) {
+  claim @has(nouns.key(supply.name))
+  claim every key: Text {
+    if (old self).has(key) { @has(key) }
+  }
+
   key = nouns.key(supply.name)
   amount = supply.amount else {
     @unmeasured.add(key)
@@ -108,6 +122,16 @@ fn Stock.take_part(edit self, part: Part, ratio: Fraction) -> Taken {
 }
 
 pub fn Pantry.take_part(edit self, part: Part, ratio: Fraction) -> Taken {
+  claim every key: Text { @has(key) == (old self).has(key) }
+  claim @stocks.size == old @stocks.size
+
+  // If an ingredient with the part's own name was marked, nothing is taken from any other.
+  claim if (old self).has(nouns.key(part.name)) {
+    every at, stock in old @stocks {
+      if nouns.key(stock.name) != nouns.key(part.name) { @stocks[at] == stock }
+    }
+  }
+
   key = nouns.key(part.name)
   if @find(key) is some(at) {
     @touched.add(at)

@@ -15,6 +15,7 @@ SPEC.md is a short brief, so these were decided here. The owner may want them ot
 5. The list has all that I measured, so I don't run out halfway.
 6. If a step takes more than is left I'm warned, and if it doesn't I'm not.
 7. A sentence on the card never tells me to take a different amount from the one that was counted as taken.
+8. A part is never taken from another ingredient when one with exactly its name was marked earlier.
 
 ## Other rules
 - A teaspoon is 5 ml, a tablespoon 15 ml, a fluid ounce 30 ml, a cup 240 ml, a pint 480 ml and an ounce 28.35 g. A total that mixes metric with other units is shown in metric.
@@ -24,7 +25,8 @@ SPEC.md is a short brief, so these were decided here. The owner may want them ot
 - "Half of the butter" is half of all that was measured, even if some has gone. After an overuse, none is left.
 - A step's "Left" line has only the ingredients that it took a part of, and that aren't used up.
 - Names match whatever their case, and in the singular or the plural, by the rules of English.
-- A part may use the end of a name, as "the butter" does for "unsalted butter". A whole name wins, and if two longer names fit, the recipe is refused.
+- A part may use the end of a name, as "the butter" does for "unsalted butter". A whole name wins, and if two longer names fit, the recipe is refused. A name with no amount counts like any other.
+- If the very same name is marked both with an amount and without, parts come from the amount.
 - "This", "that", "these", "those" and "both" point back as "the" does. "Reserved" and "the other" mean "the remaining".
 - A mark that might be scaled wrongly is refused: one with a range, a second number, a comma in its number, or a time or a temperature in square brackets. "70% chocolate" and "00 flour" are allowed.
 - README.md's rule on numbers in words covers parts too. There "half of" and "50 g of" are amounts, and "the", "all", "some" and "the remaining" aren't. Case and punctuation around the word make no difference, and "zero" and "twenty-one" are whole numbers.

@@ -90,8 +90,11 @@ These are proved of each piece of a step, once it has been read:
 - A weight is never added to a volume, or taken from one.
 - A part that can be compared with its amount is flagged as overuse exactly when it's more than
   what's left. Otherwise, what's left goes down by exactly that part.
+- If a part's own name was marked earlier, with an amount or without, nothing is taken from an
+  ingredient with another name.
 
-The rest is only tested: reading the marks, matching names to totals and parts to amounts, the ratio
-of servings, the sizes of units, plurals, and assembling, wording and laying out the card. The tests
-compare whole cards with a separate model on generated recipes, damage a recipe at random, and run
-one of 30,000 steps.
+The rest is only tested: reading the marks, which spellings are the same name, short names, which of
+an ingredient's amounts a part comes from, the ratio of servings, the sizes of units, plurals, and
+assembling, wording and laying out the card. The tests compare whole cards with a separate model on
+generated recipes, read a part's sentence back to see that it gives the amount that was counted,
+damage a recipe at random, and run one of 30,000 steps.

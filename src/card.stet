@@ -35,6 +35,9 @@ fn Kitchen.follow_ingredient(edit self, mark: Mark, step: Int) -> Text {
   // A later mention of part of an ingredient never changes the list.
   claim if mark.mention.meaning is :part(_) { identical(@list, old @list) }
 
+  // Later parts can find every ingredient that's marked.
+  claim if mark.mention.meaning is :supply(supply) { @pantry.has(supply.name) }
+
   match mark.mention.meaning {
     :supply(supply) => {
       @list.add(supply, @ratio)

@@ -28,12 +28,11 @@ pub data Taken { quantity: Quantity?, trouble: Trouble? }
 data Stock { name: Text, batch: Batch, is_divided: Bool, is_started: Bool = false }
 
 // Where an ingredient's parts come from, as a position in `stocks`.
-type Source = only(Size) | divided(Size) | several
+type Source = only(Size) | divided(Size) | several | unmeasured
 
 pub type Pantry {
   stocks: List<Stock> = [],
   sources: Map<Text, Source> = Map(),
-  unmeasured: Set<Text> = Set(),
   touched: Set<Size> = Set(),  // The stocks that this step has taken from.
 }
   // A name only leads to a stock of that name.
@@ -43,26 +42,27 @@ pub type Pantry {
     }
   }
 
-// Says whether an ingredient has been marked, with an amount or without.
-spec fn Pantry.has(self, key: Text) -> Bool { @sources.has(key) or @unmeasured.has(key) }
+// Says whether this very name has been marked, with an amount or without.
+pub spec fn Pantry.has(self, name: Str) -> Bool { @sources.has(nouns.key(name)) }
 
 pub fn Pantry.new() -> Pantry { Pantry {} }
 
 pub fn Pantry.add(edit self, supply: Supply, ratio: Fraction) {
-  claim @has(nouns.key(supply.name))
+  claim @has(supply.name)
   claim every key: Text {
-    if (old self).has(key) { @has(key) }
+    if (old @sources).has(key) { @sources.has(key) }
   }
 
   key = nouns.key(supply.name)
   amount = supply.amount else {
-    @unmeasured.add(key)
+    // If it was measured too, its parts still come from that amount.
+    _ = @sources.get_or_insert(key, :unmeasured)
     return
   }
 
   @sources[key] = match @sources.get(key) {
     _ if supply.is_divided => :divided(@stocks.size)
-    none => :only(@stocks.size)
+    none | some(:unmeasured) => :only(@stocks.size)
     some(:divided(at)) => :divided(at)
     some(:only(_) | :several) => :several
   }
@@ -77,24 +77,17 @@ pub fn Pantry.add(edit self, supply: Supply, ratio: Fraction) {
 // "The butter" may be short for "unsalted butter".
 fn is_short_for(key: Str, longer: Str) -> Bool { longer.strip_suffix(key)?.ends_with(" ") == true }
 
-// Returns none if no earlier mention has measured the ingredient.
-fn Pantry.find(self, key: Str) -> Size? {
-  var source = @sources.get(key)
-  if source is none {
-    matches = @sources.filter_map((longer, found) => if is_short_for(key, longer) {
-      some(found)
-    } else {
-      none
-    })
+// Returns none if no earlier mark has listed the ingredient.
+fn Pantry.find(self, key: Str) -> Source? {
+  if @sources.get(key) is some(source) { return source }
+  matches = @sources.filter_map((longer, found) => if is_short_for(key, longer) {
+    some(found)
+  } else {
+    none
+  })
 
-    if matches.size > 1 { fail Problem.several_names }
-    source = matches.first()
-  }
-
-  match try source {
-    :only(at) | :divided(at) => at
-    :several => fail Problem.several_amounts
-  }
+  if matches.size > 1 { fail Problem.several_names }
+  matches.first()
 }
 
 fn Stock.take_part(edit self, part: Part, ratio: Fraction) -> Taken {
@@ -122,26 +115,25 @@ fn Stock.take_part(edit self, part: Part, ratio: Fraction) -> Taken {
 }
 
 pub fn Pantry.take_part(edit self, part: Part, ratio: Fraction) -> Taken {
-  claim every key: Text { @has(key) == (old self).has(key) }
-  claim @stocks.size == old @stocks.size
+  claim @sources == old @sources and @stocks.size == old @stocks.size
 
   // If an ingredient with the part's own name was marked, nothing is taken from any other.
-  claim if (old self).has(nouns.key(part.name)) {
+  claim if @has(part.name) {
     every at, stock in old @stocks {
       if nouns.key(stock.name) != nouns.key(part.name) { @stocks[at] == stock }
     }
   }
 
-  key = nouns.key(part.name)
-  if @find(key) is some(at) {
+  source = @find(nouns.key(part.name))
+  if source is some(:several) { fail Problem.several_amounts }
+  if source is some(:only(at) | :divided(at)) {
     @touched.add(at)
     return @stocks[at].take_part(part, ratio)
   }
 
-  is_listed = @unmeasured.has(key) or @unmeasured.any(longer => is_short_for(key, longer))
   Taken {
     quantity: if part.portion is :amount(amount) { amount.scaled(ratio) } else { none },
-    trouble: if is_listed { none } else { :unlisted },
+    trouble: if source is none { :unlisted } else { none },
   }
 }
 

@@ -1,11 +1,8 @@
 # Notes
 
 ## Open questions
-SPEC.md is a short brief, so these were decided here. The owner may want them otherwise.
-- **Which amount does "half of the butter" mean, if butter was measured twice?** The one that's marked `divided`. If neither is, the recipe is refused, since a guess would print a wrong amount.
-- **Does a measured part of a fixed amount scale?** No. If it did, doubling a sound recipe would overuse the ingredient.
-- **Whose cups and spoons?** American ones, at their kitchen sizes. That only matters where one unit is turned into another.
-- **Is overuse a failure?** No. The card is printed with its warnings, and the exit code is 0.
+- **Should the rule on numbers in words go further?** It names only "a", "an", whole numbers and "and". So [juice of half lemon], [1 egg and half a yolk], [1 egg and another yolk] and [1 egg & one yolk] are accepted, and the amount inside the name isn't scaled.
+- **Should a part be able to name "five spice" with no amount before it?** For now it can't. [Some of the five spice] is refused by that rule, and [the five spice] is read like [the two eggs], as five of "the spice", which can't be compared with a spoonful. [The spice], [half of the five spice] and the spelling "five-spice" all work.
 
 ## Rules that must always hold
 1. My amounts are scaled exactly, and never rounded.
@@ -18,6 +15,10 @@ SPEC.md is a short brief, so these were decided here. The owner may want them ot
 8. A part is never taken from another ingredient when one with exactly its name was marked earlier.
 
 ## Other rules
+- If an ingredient was measured twice, its parts come from the amount that's marked `divided`. If neither is, a recipe that takes a part is refused.
+- A measured part of a fixed amount doesn't scale.
+- Overuse isn't a failure. The card is printed with its warnings, and the exit code is 0.
+- Cups and spoons are American ones, at their kitchen sizes. That only matters where one unit is turned into another.
 - A teaspoon is 5 ml, a tablespoon 15 ml, a fluid ounce 30 ml, a cup 240 ml, a pint 480 ml and an ounce 28.35 g. A total that mixes metric with other units is shown in metric.
 - An awkward number moves to a smaller unit (7/8 cup is "3/4 cup plus 2 tbsp"), but never to a larger one. In the smallest unit it stays a fraction, as in "66 2/3 g" or "1 1/2 eggs".
 - An amount that scaling doesn't change keeps its author's words in the sentence.
@@ -29,7 +30,7 @@ SPEC.md is a short brief, so these were decided here. The owner may want them ot
 - If the very same name is marked both with an amount and without, parts come from the amount.
 - "This", "that", "these", "those" and "both" point back as "the" does. "Reserved" and "the other" mean "the remaining".
 - A mark that might be scaled wrongly is refused: one with a range, a second number, a comma in its number, or a time or a temperature in square brackets. "70% chocolate" and "00 flour" are allowed.
-- README.md's rule on numbers in words covers parts too. There "half of" and "50 g of" are amounts, and "the", "all", "some" and "the remaining" aren't. Case and punctuation around the word make no difference, and "zero" and "twenty-one" are whole numbers.
+- README.md's rule on numbers in words covers parts too. There "half of" and "50 g of" are amounts, and "the", "all", "some" and "the remaining" aren't. Case, and ASCII punctuation around the word, make no difference, and "zero" and "twenty-one" are whole numbers.
 - Only a recipe's first mistake is reported, with its line, and no card is printed.
 - A pan is listed once, however often it's marked with the same words.
 - The card's sentences are wrapped at 78 columns, and control characters are replaced.

@@ -68,8 +68,8 @@ const digits = ascii_set("0123456789")
 const brackets = ascii_set("()~.-+/")
 const punctuation = ascii_set_where(byte => not byte.is_letter() and not byte.is_digit())
 
-// Nor would a number in words, as in "juice of one lemon" or "1 egg and one yolk". Anywhere else
-// after an amount it's part of the name, as in "1 tsp five spice".
+// The "one" in "juice of one lemon" or "1 egg and one yolk" wouldn't be scaled. Anywhere else after
+// an amount, a number in words is just part of the name, as in "1 tsp five spice".
 fn has_stray_spelled_number(name: [Str], has_amount: Bool) -> Bool {
   var is_after_and = false
   for word in name {

@@ -20,6 +20,8 @@
 - Overuse isn't a failure. The card is printed with its warnings, and the exit code is 0.
 - Cups and spoons are American ones, at their kitchen sizes. That only matters where one unit is turned into another.
 - A teaspoon is 5 ml, a tablespoon 15 ml, a fluid ounce 30 ml, a cup 240 ml, a pint 480 ml and an ounce 28.35 g. A total that mixes metric with other units is shown in metric.
+- Otherwise a total is shown in the largest of its units. What's left follows the same rules, over the amount and the parts taken from it.
+- A number is awkward unless it's in quarters or thirds of a cup, quarters of a pound, halves of a tablespoon or a quart, or whole gallons. A metric one is awkward if it's below 1, or needs more than three decimal places. Pints and fluid ounces never move to a smaller unit.
 - An awkward number moves to a smaller unit (7/8 cup is "3/4 cup plus 2 tbsp"), but never to a larger one. In the smallest unit it stays a fraction, as in "66 2/3 g" or "1 1/2 eggs".
 - An amount that scaling doesn't change keeps its author's words in the sentence.
 - An amount that no part is taken from, and that isn't marked `divided`, is used whole where it's measured. If several are marked, parts come from the latest.

@@ -12,7 +12,30 @@ table Food    | text: Str {
   white_flour | "white flour"
 }
 
-type Unit = g | ml | item
+type Measure = weight | volume | things | cloves | heads
+
+// `hundredths` is the size in hundredths of a gram, of a milliliter or of one thing.
+table Unit | measure: Measure | hundredths: Int | is_metric: Bool | one: Str | many: Str {
+  g        | :weight          | 100             | true            | "g"      | "g"
+  kg       | :weight          | 100_000         | true            | "kg"     | "kg"
+  oz       | :weight          | 2835            | false           | "oz"     | "oz"
+  lb       | :weight          | 16 * 2835       | false           | "lb"     | "lb"
+  ml       | :volume          | 100             | true            | "ml"     | "ml"
+  cl       | :volume          | 1000            | true            | "cl"     | "cl"
+  dl       | :volume          | 10_000          | true            | "dl"     | "dl"
+  l        | :volume          | 100_000         | true            | "l"      | "l"
+  tsp      | :volume          | 500             | false           | "tsp"    | "tsp"
+  tbsp     | :volume          | 1500            | false           | "tbsp"   | "tbsp"
+  fl_oz    | :volume          | 3000            | false           | "fl oz"  | "fl oz"
+  cup      | :volume          | 24_000          | false           | "cup"    | "cups"
+  pint     | :volume          | 48_000          | false           | "pint"   | "pints"
+  quart    | :volume          | 2 * 48_000      | false           | "quart"  | "quarts"
+  gallon   | :volume          | 8 * 48_000      | false           | "gallon" | "gallons"
+  item     | :things          | 100             | false           | ""       | ""
+  clove    | :cloves          | 100             | false           | "clove"  | "cloves"
+  head     | :heads           | 100             | false           | "head"   | "heads"
+}
+
 type Number = Int where 1 <= it <= 30
 type Servings = Int where 1 <= it <= 12
 
@@ -37,36 +60,72 @@ data Step { food: Food, action: Action }
 // Every amount is a whole number of these grains, which lets ten steps each halve it or take
 // thirds.
 const max_steps = 10
-const grains = 27_720 * 60_466_176  // That's lcm(1, ..., 12) times 6 to the power 10.
+const grains: i128 = 100 * 27_720 * 60_466_176  // 100 times lcm(1, ..., 12) times 6 to the power 10
 
-fn shown(size: Int, unit: Unit) -> Text {
-  common = size.gcd(grains)
-  (top, bottom) = (size / common, grains / common)
-  label = if unit is :item { "" } else { " {unit.name}" }
-  is_decimal = bottom == 1 or (unit is not :item and 1000 % bottom == 0)
-  if is_decimal { return "{F64(top) / F64(bottom)}{label}" }
+fn Unit.size(self) -> i128 { grains / 100 * @hundredths }
+
+// The unit of a sum or a difference.
+fn unit_for(units: [Unit]) -> Unit {
+  units.max_by(unit => (unit.is_metric, unit.hundredths)) else panic("there's a unit")
+}
+
+fn gcd(a: i128, b: i128) -> i128 {
+  if b == 0 { a } else { gcd(b, a % b) }
+}
+
+// Writes a size in just this unit, however awkward the number.
+fn in_unit(size: i128, unit: Unit) -> Text {
+  common = gcd(size, unit.size())
+  (top, bottom) = (size / common, unit.size() / common)
+  label = if unit is :item { "" } else { " {if top > bottom { unit.many } else { unit.one }}" }
+  is_decimal = bottom == 1 or (unit.is_metric and 1000 % bottom == 0)
+  if is_decimal { return "{F64(Int(top)) / F64(Int(bottom))}{label}" }
   "{if top > bottom { "{top / bottom} " } else { "" }}{top % bottom}/{bottom}{label}"
 }
 
-fn named(size: Int, unit: Unit, food: Food) -> Text {
+// The unit that takes what's left over, and how many marks there are on this one's measure.
+table leftover_unit(unit: Unit) -> (Unit, Int)? {
+  :lb     => (:oz, 4)
+  :gallon => (:quart, 1)
+  :quart  => (:cup, 2)
+  :cup    => (:tbsp, 4)
+  :tbsp   => (:tsp, 2)
+  else    => none
+}
+
+fn shown(size: i128, unit: Unit) -> Text {
+  if unit.is_metric and (size < unit.size() or size * 1000 % unit.size() != 0) {
+    return in_unit(size, if unit.measure is :weight { :g } else { :ml })
+  }
+
+  (smaller, marks) = leftover_unit(unit) else return in_unit(size, unit)
+  rest = size % (unit.size() / marks)
+  if rest == 0 or (unit is :cup and size * 3 % unit.size() == 0) { return in_unit(size, unit) }
+  if rest == size { return shown(size, smaller) }
+  "{in_unit(size - rest, unit)} plus {shown(rest, smaller)}"
+}
+
+fn named(size: i128, unit: Unit, food: Food) -> Text {
   if unit is not :item { return "{shown(size, unit)} {food.text}" }
   "{shown(size, unit)} {food.text.trim_suffix("s")}{if size > grains { "s" } else { "" }}"
 }
 
-fn measured_part(size: Int, unit: Unit, food: Food) -> Text {
+fn measured_part(size: i128, unit: Unit, food: Food) -> Text {
   if unit is :item and size < grains { return named(size, unit, food) }
   "{shown(size, unit)} of the {food.text}"
 }
 
+fn Amount.size(self) -> i128 { @unit.size() * @number }
+
 fn Step.mark(self) -> Text {
   food = @food.text
   match @action {
-    :measure(amount, is_divided) => "[{named(amount.number * grains, amount.unit, @food)}{flag(amount.is_fixed, "fixed")}{flag(is_divided, "divided")}]"
+    :measure(amount, is_divided) => "[{named(amount.size(), amount.unit, @food)}{flag(amount.is_fixed, "fixed")}{flag(is_divided, "divided")}]"
     :mention => "[a little {food}]"
     :take_share(share) => "[{share.words} the {food}]"
     :take_share_of_rest(share) => "[{share.words} the remaining {food}]"
     :take_amount(amount) =>
-      "[{shown(amount.number * grains, amount.unit)} of the {food}{flag(amount.is_fixed, "fixed")}]"
+      "[{shown(amount.size(), amount.unit)} of the {food}{flag(amount.is_fixed, "fixed")}]"
     :take_some => "[some of the {food}]"
   }
 }
@@ -78,15 +137,16 @@ fn flag(is_set: Bool, name: Str) -> Text {
 data Bowl {
   food: Food,
   amount: Amount,
-  total: Int,
-  left: Int,
+  total: i128,
+  left: i128,
+  left_unit: Unit,
   is_divided: Bool,
   is_started: Bool = false,
   is_exact: Bool = true,
 }
 
-// `unit` is none for a name with no amount.
-data Listing { food: Food, unit: Unit? }
+// `measure` is none for a name with no amount.
+data Listing { food: Food, measure: Measure? }
 
 data Model {
   from: Servings,
@@ -98,8 +158,8 @@ data Model {
 
 type Unclear = which_name | which_amount
 
-fn Model.size(self, number: Int, is_fixed: Bool) -> Int {
-  if is_fixed { number * grains } else { number * grains / @from * @to }
+fn Model.size(self, amount: Amount, is_fixed: Bool) -> i128 {
+  if is_fixed { amount.size() } else { amount.size() / @from * @to }
 }
 
 // The ingredient that a part means by `name`, if any has been listed.
@@ -122,15 +182,23 @@ fn Model.bowl_of(self, name: Food) -> Int? {
 fn Model.follow(edit self, step: Step, number: Int) -> Text {
   food = step.food.text
   if step.action is :measure(amount, is_divided) {
-    total = @size(amount.number, amount.is_fixed)
-    @listings.push(Listing { food: step.food, unit: amount.unit })
-    @bowls.push(Bowl { food: step.food, amount, total, left: total, is_divided })
+    total = @size(amount, amount.is_fixed)
+    @listings.push(Listing { food: step.food, measure: amount.unit.measure })
+    @bowls.push(Bowl {
+      food: step.food,
+      amount,
+      total,
+      left: total,
+      left_unit: amount.unit,
+      is_divided,
+    })
+
     return named(total, amount.unit, step.food)
   }
 
   var words = "{step.mark().trim_prefix("[").trim_suffix("]")}"
   if step.action is :mention {
-    @listings.push(Listing { food: step.food, unit: none })
+    @listings.push(Listing { food: step.food, measure: none })
     return words
   }
 
@@ -140,44 +208,47 @@ fn Model.follow(edit self, step: Step, number: Int) -> Text {
     }
 
     :take_amount(amount) = step.action else return words
-    return measured_part(@size(amount.number, amount.is_fixed), amount.unit, step.food)
+    return measured_part(@size(amount, amount.is_fixed), amount.unit, step.food)
   }
 
   bowl = @bowls[at]
-  unit = bowl.amount.unit
-  var wanted = 0, wanted_unit = unit
+  var wanted: i128 = 0, wanted_unit = bowl.amount.unit
   if step.action is :take_share(share) {
     wanted = bowl.total / share.bottom * share.top
-    words.add(" ({shown(wanted, unit)})")
+    words.add(" ({shown(wanted, wanted_unit)})")
   } else if step.action is :take_share_of_rest(share) {
     wanted = bowl.left / share.bottom * share.top
-    if bowl.is_exact and wanted > 0 { words.add(" ({shown(wanted, unit)})") }
+    wanted_unit = bowl.left_unit
+    if bowl.is_exact and wanted > 0 { words.add(" ({shown(wanted, wanted_unit)})") }
     if not bowl.is_started {
       @warnings.add(
         "! Step {number} uses the remaining {food}, but no earlier mark takes any of it. "
       )
     }
   } else if step.action is :take_amount(amount) {
-    wanted = @size(amount.number, amount.is_fixed or bowl.amount.is_fixed)
+    wanted = @size(amount, amount.is_fixed or bowl.amount.is_fixed)
     wanted_unit = amount.unit
     words = measured_part(wanted, wanted_unit, step.food)
   }
 
-  var left = bowl.left, is_exact = bowl.is_exact
+  var left = bowl.left, unit = bowl.left_unit, is_exact = bowl.is_exact
   if left == 0 {
     @warnings.add("! Step {number} overuses the {food}: there's none left. ")
-  } else if wanted_unit != unit {
+  } else if wanted_unit.measure != unit.measure {
     @warnings.add("! Step {number} takes {shown(wanted, wanted_unit)} of the {food} from ")
     @warnings.add(
-      "{shown(bowl.total, unit)}. Those can't be compared, so what's left isn't known. "
+      "{shown(bowl.total, bowl.amount.unit)}. Those can't be compared, so what's left isn't known. "
     )
     is_exact = false
   } else if wanted > left {
-    @warnings.add("! Step {number} overuses the {food}: it takes {shown(wanted, unit)}, with ")
+    @warnings.add(
+      "! Step {number} overuses the {food}: it takes {shown(wanted, wanted_unit)}, with "
+    )
     @warnings.add("{if is_exact { "only" } else { "less than" }} {shown(left, unit)} left. ")
     left = 0
   } else {
     left -= wanted
+    unit = unit_for([unit, wanted_unit])
     if step.action is :take_some { is_exact = false }
   }
 
@@ -185,7 +256,7 @@ fn Model.follow(edit self, step: Step, number: Int) -> Text {
     words.add(" Left: {if is_exact { "" } else { "less than " }}{named(left, unit, bowl.food)}")
   }
 
-  @bowls[at] = Bowl { ..bowl, left, is_exact, is_started: true }
+  @bowls[at] = Bowl { ..bowl, left, left_unit: unit, is_exact, is_started: true }
   words
 }
 
@@ -194,13 +265,15 @@ fn Model.list(self) -> Text {
   for food in Set.of(@listings.map(listing => listing.food)) {
     bowls = @bowls.filter(bowl => bowl.food == food)
     for listing in Set.of(@listings.filter(listing => listing.food == food)) {
-      unit = listing.unit else {
+      measure = listing.measure else {
         list.add("some {food.text} ")
         continue
       }
 
-      total = bowls.filter(bowl => bowl.amount.unit == unit).sum(bowl => bowl.total)
-      list.add("{named(total, unit, food)} ")
+      alike = bowls.filter(bowl => bowl.amount.unit.measure == measure)
+      var total: i128 = 0
+      for bowl in alike { total += bowl.total }
+      list.add("{named(total, unit_for(alike.map(bowl => bowl.amount.unit)), food)} ")
     }
   }
 
@@ -216,7 +289,7 @@ fn expected_card(steps: [Step], from: Servings, to: Servings) -> Text {
   var warnings = copy model.warnings
   for bowl in model.bowls {
     if (bowl.is_started or bowl.is_divided) and bowl.is_exact and bowl.left > 0 {
-      warnings.add("! Never used: {named(bowl.left, bowl.amount.unit, bowl.food)}. ")
+      warnings.add("! Never used: {named(bowl.left, bowl.left_unit, bowl.food)}. ")
     }
   }
 
@@ -254,6 +327,34 @@ fn expect_same_card(steps: [Step], from: Servings, to: Servings) {
   expect actual_card(steps, from, to) == expected
 }
 
+// A recipe draws on only some of the units, or its parts could seldom be compared with its amounts.
+type Palette = basic | weights | volumes | spoons | counts | everything
+
+fn Palette.units(self) -> List<Unit> {
+  match self {
+    :basic => [:g, :ml, :item]
+    :weights => Unit.all.filter(unit => unit.measure is :weight)
+    :volumes => Unit.all.filter(unit => unit.measure is :volume)
+    :spoons => [:tsp, :tbsp, :cup]
+    :counts => [:item, :clove, :head]
+    :everything => Unit.all.filter(_ => true)
+  }
+}
+
+fn Amount.limited_to(self, units: [Unit]) -> Amount {
+  Amount { ..self, unit: units[Int(@unit) % units.size] }
+}
+
+fn Step.limited_to(self, units: [Unit]) -> Step {
+  action: Action = match @action {
+    :measure(amount, is_divided) => :measure(amount.limited_to(units), is_divided)
+    :take_amount(amount) => :take_amount(amount.limited_to(units))
+    else => @action
+  }
+
+  Step { ..self, action }
+}
+
 // Most recipes begin by measuring, so that their parts have something to take from.
 test "the card matches the model" (
   opening: Amount?,
@@ -269,7 +370,21 @@ test "the card matches the model" (
 
   steps.push(first)
   steps.extend(more.first_items(max_steps - 2))
-  expect_same_card(steps, from, to)
+  units = each(Palette.all).units()
+  expect_same_card(steps.map(step => step.limited_to(units)), from, to)
+}
+
+test "any two units are added, taken from each other or kept apart as in the model" {
+  whole = Amount { number: 29, unit: each(Unit.all), is_fixed: false }
+  other = Amount { number: 2, unit: each(Unit.all), is_fixed: false }
+  actions: List<Action> = [
+    :measure(whole, true),
+    :measure(other, false),
+    :take_amount(other),
+    :take_share(:half),
+    :take_share_of_rest(:two_thirds),
+  ]
+  expect_same_card(actions.map(action => Step { food: :flour, action }), 8, 3)
 }
 
 test "a part finds its ingredient as in the model, after any three marks of similar names" {

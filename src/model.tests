@@ -55,11 +55,29 @@ type Action =
   | take_amount(Amount)
   | take_some
 
-data Step { food: Food, action: Action }
+data Mark { food: Food, action: Action }
 
-// Every amount is a whole number of these grains, which lets ten steps each halve it or take
+type Pan = wok | griddle
+
+// What may stand before a mark in its step.
+type Aside = pan(Pan) | timer(Number)
+
+// The first clause begins a step, whatever `begins_step` says.
+data Clause { mark: Mark, begins_step: Bool = true, aside: Aside? = none }
+
+fn steps_of(clauses: [Clause]) -> List<List<Clause>> {
+  var steps = List<List<Clause>>()
+  for clause in clauses {
+    if clause.begins_step or steps.is_empty() { steps.push([]) }
+    steps[steps.size - 1].push(clause)
+  }
+
+  steps
+}
+
+// Every amount is a whole number of these grains, which lets ten marks each halve it or take
 // thirds.
-const max_steps = 10
+const max_marks = 10
 const grains: i128 = 100 * 27_720 * 60_466_176  // 100 times lcm(1, ..., 12) times 6 to the power 10
 
 fn Unit.size(self) -> i128 { grains / 100 * @hundredths }
@@ -117,7 +135,7 @@ fn measured_part(size: i128, unit: Unit, food: Food) -> Text {
 
 fn Amount.size(self) -> i128 { @unit.size() * @number }
 
-fn Step.mark(self) -> Text {
+fn Mark.text(self) -> Text {
   food = @food.text
   match @action {
     :measure(amount, is_divided) => "[{named(amount.size(), amount.unit, @food)}{flag(amount.is_fixed, "fixed")}{flag(is_divided, "divided")}]"
@@ -128,6 +146,16 @@ fn Step.mark(self) -> Text {
       "[{shown(amount.size(), amount.unit)} of the {food}{flag(amount.is_fixed, "fixed")}]"
     :take_some => "[some of the {food}]"
   }
+}
+
+fn Clause.text(self) -> Text {
+  opening = match @aside {
+    some(:pan(pan)) => "in a \{20 cm {pan.name}}, "
+    some(:timer(minutes)) => "after <{minutes} minutes>, "
+    none => ""
+  }
+
+  "{opening}add {@mark.text()}"
 }
 
 fn flag(is_set: Bool, name: Str) -> Text {
@@ -153,6 +181,9 @@ data Model {
   to: Servings,
   listings: List<Listing> = [],
   bowls: List<Bowl> = [],
+  drawn_from: List<Int> = [],  // The bowls that this step has taken from.
+  pans: List<Pan> = [],
+  timers: Text = "",
   warnings: Text = "",
 }
 
@@ -178,14 +209,14 @@ fn Model.bowl_of(self, name: Food) -> Int? {
   @bowls.find_where(bowl => bowl.food == food)
 }
 
-// Returns the step's words on the card.
-fn Model.follow(edit self, step: Step, number: Int) -> Text {
-  food = step.food.text
-  if step.action is :measure(amount, is_divided) {
+// Returns the mark's words on the card. `number` is its step's.
+fn Model.follow(edit self, mark: Mark, number: Int) -> Text {
+  food = mark.food.text
+  if mark.action is :measure(amount, is_divided) {
     total = @size(amount, amount.is_fixed)
-    @listings.push(Listing { food: step.food, measure: amount.unit.measure })
+    @listings.push(Listing { food: mark.food, measure: amount.unit.measure })
     @bowls.push(Bowl {
-      food: step.food,
+      food: mark.food,
       amount,
       total,
       left: total,
@@ -193,30 +224,30 @@ fn Model.follow(edit self, step: Step, number: Int) -> Text {
       is_divided,
     })
 
-    return named(total, amount.unit, step.food)
+    return named(total, amount.unit, mark.food)
   }
 
-  var words = "{step.mark().trim_prefix("[").trim_suffix("]")}"
-  if step.action is :mention {
-    @listings.push(Listing { food: step.food, measure: none })
+  var words = "{mark.text().trim_prefix("[").trim_suffix("]")}"
+  if mark.action is :mention {
+    @listings.push(Listing { food: mark.food, measure: none })
     return words
   }
 
-  at = @bowl_of(step.food) else {
-    if @meant_by(step.food) is none {
+  at = @bowl_of(mark.food) else {
+    if @meant_by(mark.food) is none {
       @warnings.add("! Step {number} uses the {food}, but no earlier mark lists any. ")
     }
 
-    :take_amount(amount) = step.action else return words
-    return measured_part(@size(amount, amount.is_fixed), amount.unit, step.food)
+    :take_amount(amount) = mark.action else return words
+    return measured_part(@size(amount, amount.is_fixed), amount.unit, mark.food)
   }
 
   bowl = @bowls[at]
   var wanted: i128 = 0, wanted_unit = bowl.amount.unit
-  if step.action is :take_share(share) {
+  if mark.action is :take_share(share) {
     wanted = bowl.total / share.bottom * share.top
     words.add(" ({shown(wanted, wanted_unit)})")
-  } else if step.action is :take_share_of_rest(share) {
+  } else if mark.action is :take_share_of_rest(share) {
     wanted = bowl.left / share.bottom * share.top
     wanted_unit = bowl.left_unit
     if bowl.is_exact and wanted > 0 { words.add(" ({shown(wanted, wanted_unit)})") }
@@ -225,10 +256,10 @@ fn Model.follow(edit self, step: Step, number: Int) -> Text {
         "! Step {number} uses the remaining {food}, but no earlier mark takes any of it. "
       )
     }
-  } else if step.action is :take_amount(amount) {
+  } else if mark.action is :take_amount(amount) {
     wanted = @size(amount, amount.is_fixed or bowl.amount.is_fixed)
     wanted_unit = amount.unit
-    words = measured_part(wanted, wanted_unit, step.food)
+    words = measured_part(wanted, wanted_unit, mark.food)
   }
 
   var left = bowl.left, unit = bowl.left_unit, is_exact = bowl.is_exact
@@ -249,15 +280,35 @@ fn Model.follow(edit self, step: Step, number: Int) -> Text {
   } else {
     left -= wanted
     unit = unit_for([unit, wanted_unit])
-    if step.action is :take_some { is_exact = false }
+    if mark.action is :take_some { is_exact = false }
   }
 
-  if left > 0 {
-    words.add(" Left: {if is_exact { "" } else { "less than " }}{named(left, unit, bowl.food)}")
-  }
-
+  @drawn_from.push_unique(at)
   @bowls[at] = Bowl { ..bowl, left, left_unit: unit, is_exact, is_started: true }
   words
+}
+
+// Returns the step's words on the card, with its "Left" line.
+fn Model.follow_step(edit self, clauses: [Clause], number: Int) -> Text {
+  var words = "{number}. At 180 °C, "
+  @drawn_from = []
+  for clause in clauses {
+    if clause.aside is some(:pan(pan)) {
+      @pans.push_unique(pan)
+      words.add("in a 20 cm {pan.name}, ")
+    } else if clause.aside is some(:timer(minutes)) {
+      @timers.add("Step {number}: {minutes} minutes ")
+      words.add("after {minutes} minutes, ")
+    }
+
+    words.add("add {@follow(clause.mark, number)} ")
+  }
+
+  left = @drawn_from.map(at => @bowls[at]).filter(bowl => bowl.left > 0).map(bowl => {
+    "{if bowl.is_exact { "" } else { "less than " }}{named(bowl.left, bowl.left_unit, bowl.food)}"
+  })
+
+  if left.is_empty() { words } else { "{words}Left: {left.join(", ")} " }
 }
 
 fn Model.list(self) -> Text {
@@ -280,11 +331,9 @@ fn Model.list(self) -> Text {
   list
 }
 
-fn expected_card(steps: [Step], from: Servings, to: Servings) -> Text {
+fn expected_card(clauses: [Clause], from: Servings, to: Servings) -> Text {
   var model = Model { from, to }, method = ""
-  for index, step in steps {
-    method.add("{index + 1}. At 180 °C, add {model.follow(step, index + 1)} ")
-  }
+  for index, step in steps_of(clauses) { method.add(model.follow_step(step, index + 1)) }
 
   var warnings = copy model.warnings
   for bowl in model.bowls {
@@ -300,22 +349,27 @@ fn expected_card(steps: [Step], from: Servings, to: Servings) -> Text {
 
   if not warnings.is_empty() { card.add("Warnings {warnings}") }
   if not model.listings.is_empty() { card.add("Ingredients {model.list()}") }
+  if not model.pans.is_empty() { card.add("Pans ") }
+  for pan in model.pans { card.add("20 cm {pan.name} ") }
+  if not model.timers.is_empty() { card.add("Timers {model.timers}") }
   "{card}Method {method}".trim_end()
 }
 
-fn actual_card(steps: [Step], from: Servings, to: Servings) -> Text {
-  method = steps.map(step => "At 180 °C, add {step.mark()}").join("\n\n")
+fn actual_card(clauses: [Clause], from: Servings, to: Servings) -> Text {
+  method = steps_of(clauses)
+    .map(step => "At 180 °C, {step.map(clause => clause.text()).join(" ")}")
+    .join("\n\n")
   layout.text(Card(recipe.read("Serves {from}\n{method}"), to)).words().list().join(" ")
 }
 
-fn expect_same_card(steps: [Step], from: Servings, to: Servings) {
-  expected = expected_card(steps, from, to) catch unclear {
+fn expect_same_card(clauses: [Clause], from: Servings, to: Servings) {
+  expected = expected_card(clauses, from, to) catch unclear {
     match unclear {
-      :which_name => expect actual_card(steps, from, to) fails Mistake {
+      :which_name => expect actual_card(clauses, from, to) fails Mistake {
         problem: :several_names,
         ..,
       }
-      :which_amount => expect actual_card(steps, from, to) fails Mistake {
+      :which_amount => expect actual_card(clauses, from, to) fails Mistake {
         problem: :several_amounts,
         ..,
       }
@@ -324,7 +378,7 @@ fn expect_same_card(steps: [Step], from: Servings, to: Servings) {
     return
   }
 
-  expect actual_card(steps, from, to) == expected
+  expect actual_card(clauses, from, to) == expected
 }
 
 // A recipe draws on only some of the units, or its parts could seldom be compared with its amounts.
@@ -345,33 +399,64 @@ fn Amount.limited_to(self, units: [Unit]) -> Amount {
   Amount { ..self, unit: units[Int(@unit) % units.size] }
 }
 
-fn Step.limited_to(self, units: [Unit]) -> Step {
-  action: Action = match @action {
+fn Clause.limited_to(self, units: [Unit]) -> Clause {
+  action: Action = match @mark.action {
     :measure(amount, is_divided) => :measure(amount.limited_to(units), is_divided)
     :take_amount(amount) => :take_amount(amount.limited_to(units))
-    else => @action
+    else => @mark.action
   }
 
-  Step { ..self, action }
+  Clause { ..self, mark: Mark { ..@mark, action } }
 }
+
+fn step_with(food: Food, action: Action) -> Clause { Clause { mark: Mark { food, action } } }
 
 // Most recipes begin by measuring, so that their parts have something to take from.
 test "the card matches the model" (
   opening: Amount?,
-  first: Step,
-  more: List<Step>,
+  first: Clause,
+  more: List<Clause>,
   from: Servings,
   to: Servings,
 ) {
-  var steps = List<Step>()
+  var clauses = List<Clause>()
   if opening is some(amount) {
-    steps.push(Step { food: first.food, action: :measure(amount, true) })
+    clauses.push(step_with(first.mark.food, :measure(amount, true)))
   }
 
-  steps.push(first)
-  steps.extend(more.first_items(max_steps - 2))
+  clauses.push(first)
+  clauses.extend(more.first_items(max_marks - 2))
   units = each(Palette.all).units()
-  expect_same_card(steps.map(step => step.limited_to(units)), from, to)
+  expect_same_card(clauses.map(clause => clause.limited_to(units)), from, to)
+}
+
+// Every food is measured first, so most "Left" lines have several of them.
+test "steps that take from several ingredients match the model" (
+  amounts: [Amount; 4],
+  more: List<Clause>,
+  from: Servings,
+  to: Servings,
+) {
+  var clauses = Food.all.map(food => step_with(food, :measure(amounts[Int(food)], true)))
+  clauses.extend(more.first_items(max_marks))
+  units = each(Palette.all).units()
+  expect_same_card(clauses.map(clause => clause.limited_to(units)), from, to)
+}
+
+test "any three parts of two ingredients match the model, wherever the steps end" {
+  ten = Amount { number: 10, unit: :item, is_fixed: false }
+  five = Amount { ..ten, number: 5 }
+  parts: List<Action> = [:take_amount(five), :take_share_of_rest(:all), :take_some]
+  var clauses: List<Clause> = [
+    step_with(:flour, :measure(ten, false)),
+    step_with(:eggs, :measure(ten, false)),
+  ]
+  for _ in 0..3 {
+    mark = Mark { food: each(Food.eggs, Food.flour), action: each(parts) }
+    clauses.push(Clause { mark, begins_step: each(true, false) })
+  }
+
+  expect_same_card(clauses, 4, 6)
 }
 
 test "any two units are added, taken from each other or kept apart as in the model" {
@@ -384,17 +469,17 @@ test "any two units are added, taken from each other or kept apart as in the mod
     :take_share(:half),
     :take_share_of_rest(:two_thirds),
   ]
-  expect_same_card(actions.map(action => Step { food: :flour, action }), 8, 3)
+  expect_same_card(actions.map(action => step_with(:flour, action)), 8, 3)
 }
 
 test "a part finds its ingredient as in the model, after any three marks of similar names" {
   flours: List<Food> = [:flour, :rye_flour, :white_flour]
-  var steps = List<Step>()
+  var clauses = List<Clause>()
   for number in 1..=3 {
     measure = Action.measure(Amount { number, unit: :g, is_fixed: false }, false)
-    steps.push(Step { food: each(flours), action: each(measure, Action.mention) })
+    clauses.push(step_with(each(flours), each(measure, Action.mention)))
   }
 
-  steps.push(Step { food: each(flours), action: :take_share(:half) })
-  expect_same_card(steps, 4, 8)
+  clauses.push(step_with(each(flours), :take_share(:half)))
+  expect_same_card(clauses, 4, 8)
 }

@@ -90,7 +90,7 @@ These are proved of each piece of a step, once it has been read:
   changes no other.
 - A weight is never added to a volume, or taken from one.
 - A part that can be compared with its amount is flagged as overuse exactly when it's more than
-  what's left. Otherwise, what's left goes down by exactly that part.
+  what's left, which "200 g" is of "less than 200 g". Otherwise, what's left goes down by exactly that part.
 - If a part's own name was marked earlier, with an amount or without, nothing is taken from an
   ingredient with another name.
 

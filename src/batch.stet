@@ -3,8 +3,7 @@ import ./fraction { Fraction }
 import ./mentions { Measured, Portion }
 import ./quantity { Quantity }
 
-// Once a part of unknown size has been taken, `is_exact` is false and `left` is only an upper
-// limit.
+// Once a part of unknown size has been taken, `is_exact` is false and there's less than `left`.
 pub type Batch {
   pub readonly total: Quantity,
   pub readonly left: Quantity,
@@ -47,8 +46,18 @@ pub type Outcome =
   | none_left
   | unlike  // A volume was wanted from a weight, say.
 
+// If there's less than `left`, then even that much is too much. But a share of the rest is only
+// taken from what's really there.
+pub spec fn Batch.is_short_of(self, part: Quantity, is_of_rest: Bool) -> Bool {
+  if @is_exact or is_of_rest {
+    part.size.is_above(@left.size)
+  } else {
+    not @left.size.is_above(part.size)
+  }
+}
+
 // Takes `wanted` from what's left. It's none for a part of unknown size.
-pub fn Batch.draw(edit self, wanted: Quantity?) -> Outcome {
+pub fn Batch.draw(edit self, wanted: Quantity?, is_of_rest: Bool = false) -> Outcome {
   claim @total == old @total and @is_fixed == old @is_fixed
   claim (result is :none_left) == (old @left.size).is_zero()
 
@@ -57,7 +66,7 @@ pub fn Batch.draw(edit self, wanted: Quantity?) -> Outcome {
 
   claim if wanted is some(part) and part.is_like(old @left) and not part.size.is_zero() {
     @is_exact == old @is_exact
-      and if part.size.is_above(old @left.size) {
+      and if (old self).is_short_of(part, is_of_rest) {
         result is :too_much | :none_left and @left.size.is_zero()
       } else {
         result is :enough and @left.size.is_difference(old @left.size, part.size)
@@ -71,7 +80,7 @@ pub fn Batch.draw(edit self, wanted: Quantity?) -> Outcome {
 
   if @left.size.is_zero() { return :none_left }
   if wanted is some(part) and part.is_like(@left) {
-    if @left.minus(part) is some(rest) {
+    if @left.minus(part) is some(rest) and (@is_exact or is_of_rest or not rest.size.is_zero()) {
       @left = rest
       return :enough
     }

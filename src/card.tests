@@ -170,6 +170,21 @@ test "overuse is reported in the step where it happens" {
     == ["Step 1 overuses the eggs: it takes 3, with less than 2 left."]
 }
 
+test "after a part of unknown size, all that there was before it is too much" {
+  part = each("[200 g of the flour]", "[the flour]")
+  expect warnings(8, ["[200 g flour] [some of the flour]", part])
+    == ["Step 2 overuses the flour: it takes 400 g, with less than 400 g left."]
+
+  half = "[half of the flour]"
+  expect warnings(4, ["[200 g flour] [1 tbsp of the flour]", half, half])[1..]
+    == ["Step 3 overuses the flour: it takes 100 g, with less than 100 g left."]
+}
+
+test "after a part of unknown size, the rest isn't too much, and a little less may not be" {
+  part = each("[the remaining flour]", "[199 g of the flour]")
+  expect warnings(8, ["[200 g flour] [some of the flour]", part]) == []
+}
+
 test "scaling down can make a fixed part too much" {
   steps = ["[100 g butter]", "[30 g of the butter, fixed] [some of the butter]"]
   expect warnings(4, steps) == []

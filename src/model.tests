@@ -271,7 +271,8 @@ fn Model.follow(edit self, mark: Mark, number: Int) -> Text {
       "{shown(bowl.total, bowl.amount.unit)}. Those can't be compared, so what's left isn't known. "
     )
     is_exact = false
-  } else if wanted > left {
+  } else if wanted > left
+      or (wanted == left and not is_exact and mark.action is not :take_share_of_rest(_)) {
     @warnings.add(
       "! Step {number} overuses the {food}: it takes {shown(wanted, wanted_unit)}, with "
     )

@@ -96,13 +96,13 @@ fn Stock.take_part(edit self, part: Part, ratio: Fraction) -> Taken {
       and needed.is_like(old @batch.left)
       and not needed.size.is_zero() {
     (result.trouble is some(:too_much(_, _) | :none_left))
-      == needed.size.is_above(old @batch.left.size)
+      == (old @batch).is_short_of(needed, part.portion is :share_of_rest(_))
   }
 
   before = @batch
   wanted = before.wanted(part.portion, ratio)
   is_of_rest = part.portion is :share_of_rest(_)
-  trouble: Trouble? = match @batch.draw(wanted) {
+  trouble: Trouble? = match @batch.draw(wanted, is_of_rest) {
     :enough => if is_of_rest and not @is_started { :nothing_taken_yet } else { none }
     :too_much => :too_much(wanted else panic("it has a size"), Leftover.of(@name, before))
     :none_left => :none_left

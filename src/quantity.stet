@@ -1,15 +1,23 @@
 // An amount with its unit: how to add, subtract and scale one, and how to write it for a cook.
 import ./fraction { Fraction }
+import ./rational { Rational }
 import ./units { Unit }
 
 // `size` is in grams, milliliters or things, whichever unit it's shown in.
 pub data Quantity { size: Fraction, unit: Unit }
 
 pub fn Quantity.new(number: Fraction, unit: Unit) -> Quantity {
+  claim result.unit == unit and result.size.equals(number.n() * unit.hundredths, number.d() * 100)
+
   Quantity { size: number.times(unit.size()), unit }
 }
 
-pub fn Quantity.number(self) -> Fraction { @size.over(@unit.size()) }
+// How many of its unit it is, which is the number that's printed.
+pub fn Quantity.number(self) -> Fraction {
+  claim result.equals(@size.n() * 100, @size.d() * @unit.hundredths)
+
+  @size.over(@unit.size())
+}
 
 pub fn Quantity.is_like(self, other: Quantity) -> Bool {
   claim if result { @unit.kind == other.unit.kind }
@@ -58,8 +66,17 @@ table marks_on(unit: Unit) -> Int {
   else                  => 1
 }
 
-// Splits it into quantities that can be measured, and that add up to exactly the same.
+spec fn total_size(terms: [Quantity]) -> Rational {
+  first = terms.first() else return rational.zero()
+  rational.of(first.size).plus(total_size(terms[1..]))
+}
+
+// Splits it into quantities that can be measured.
 fn Quantity.terms(self) -> List<Quantity> {
+  // They add up to exactly the same, and a weight is never shown as a volume.
+  claim total_size(result).is_value_of(@size)
+  claim not result.is_empty() and every term in result { term.is_like(self) }
+
   number = @number()
   smaller = units.next_smaller(@unit) else return [self]
   if is_handy(number, @unit) { return [self] }
@@ -70,8 +87,13 @@ fn Quantity.terms(self) -> List<Quantity> {
     return Quantity { size: copy @size, unit: smaller }.terms()
   }
 
-  rest = @size.minus(bulk.size) else panic("rounding down doesn't make a number larger")
-  [bulk] + Quantity { size: rest, unit: smaller }.terms()
+  size = @size.minus(bulk.size) else panic("rounding down doesn't make a number larger")
+  rest = Quantity { size, unit: smaller }
+  more = rest.terms()
+  proof rational.own_value(bulk.size)
+  proof rational.sum(rational.of(bulk.size), total_size(more), bulk.size, rest.size, @size)
+  prove ([bulk] + more)[1..] == more
+  [bulk] + more
 }
 
 // A no-break space, so that a line never ends in the middle of "1 1/2 cups".

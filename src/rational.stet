@@ -1,0 +1,41 @@
+// The numbers that claims add up. They're never reduced or built, and share no code with Fraction.
+import ./fraction { Fraction }
+
+pub spec data Rational { n: Int, d: Int }
+
+pub spec fn zero() -> Rational { Rational { n: 0, d: 1 } }
+pub spec fn of(fraction: Fraction) -> Rational { Rational { n: fraction.n(), d: fraction.d() } }
+
+spec fn Rational.equals(self, other: Rational) -> Bool {
+  @d > 0 and other.d > 0 and @n * other.d == other.n * @d
+}
+
+pub spec fn Rational.is_value_of(self, fraction: Fraction) -> Bool {
+  opaque
+  @equals(of(fraction))
+}
+
+pub spec fn Rational.plus(self, other: Rational) -> Rational {
+  opaque
+  Rational { n: @n * other.d + other.n * @d, d: @d * other.d }
+}
+
+proof fn equal_through(x: Rational, middle: Rational, z: Rational) {
+  require x.equals(middle), middle.equals(z)
+  claim x.equals(z)
+
+  prove (x.n * z.d) * middle.d == (z.n * x.d) * middle.d
+}
+
+pub proof fn own_value(a: Fraction) { claim of(a).is_value_of(a) }
+
+pub proof fn sum(x: Rational, y: Rational, a: Fraction, b: Fraction, total: Fraction) {
+  require x.is_value_of(a), y.is_value_of(b), total.is_sum(a, b)
+  claim x.plus(y).is_value_of(total)
+
+  prove x.plus(y).equals(of(a).plus(y))
+  prove of(a).plus(y).equals(of(a).plus(of(b)))
+
+  equal_through(x.plus(y), of(a).plus(y), of(a).plus(of(b)))
+  equal_through(x.plus(y), of(a).plus(of(b)), of(total))
+}

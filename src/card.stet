@@ -1,9 +1,10 @@
 // Works out what goes on the cooking card.
 import unicode
+import ./expected
 import ./fraction { Fraction }
 import ./mistakes { Mistake }
 import ./pantry { Leftover, Pantry }
-import ./recipe { Mark, Piece, Recipe, Servings }
+import ./recipe { Mark, Piece, Recipe, Servings, Step }
 import ./shopping { Item, ShoppingList }
 import ./wording
 
@@ -35,6 +36,11 @@ fn Kitchen.follow_ingredient(edit self, mark: Mark, step: Int) -> Text {
   // A later mention of part of an ingredient never changes the list.
   claim if mark.mention.meaning is :part(_) { identical(@list, old @list) }
 
+  claim @ratio == old @ratio
+  claim if mark.mention.meaning is :supply(supply) {
+    succeeds and @list.needs == old @list.needs + [shopping.need_of(supply, @ratio)]
+  }
+
   // Later parts can find every ingredient that's marked.
   claim if mark.mention.meaning is :supply(supply) { @pantry.has(supply.name) }
 
@@ -62,6 +68,12 @@ fn Kitchen.follow_ingredient(edit self, mark: Mark, step: Int) -> Text {
 fn Kitchen.follow(edit self, piece: Piece, step: Int) -> Text {
   // Unmarked words, which is where temperatures are, stay as written. So do pans and timers.
   claim if piece is :words(text) | :pan(text) | :timer(text) { succeeds and result == text }
+  claim if piece is not :ingredient(_) {
+    identical(@list, old @list) and identical(@pantry, old @pantry)
+  }
+
+  claim @ratio == old @ratio
+  claim @list.needs == old @list.needs + expected.needs_in(piece, @ratio)
 
   match piece {
     :words(text) => text
@@ -77,12 +89,47 @@ fn Kitchen.follow(edit self, piece: Piece, step: Int) -> Text {
   }
 }
 
+fn Kitchen.follow_step(edit self, step: Step, number: Int) -> Instruction {
+  claim @ratio == old @ratio
+  claim if succeeds {
+    @list.needs == old @list.needs + expected.needs_of_step(step.pieces, @ratio)
+  }
+
+  var sentences = ""
+  for at, piece in step.pieces {
+    invariant @ratio == old @ratio
+    invariant @list.needs == old @list.needs + expected.needs_of_step(step.pieces[..at], @ratio)
+
+    sentences.add(@follow(piece, number))
+  }
+
+  Instruction { sentences, leftovers: @pantry.end_step() }
+}
+
+// What amounts are multiplied by.
+fn ratio_of(recipe: Recipe, servings: Servings) -> Fraction {
+  claim result.equals(servings, recipe.servings)
+
+  Fraction(servings, recipe.servings)
+}
+
 pub fn Card.new(recipe: Recipe, servings: Servings) -> Card {
-  var kitchen = Kitchen { ratio: Fraction(servings, recipe.servings) }, method = List<Instruction>()
+  spec ratio = ratio_of(recipe, servings)
+  claim if succeeds {
+    result.servings == servings and result.written_for == recipe.servings
+  }
+
+  // The list has all that was measured, scaled for these servings, and nothing else.
+  claim if succeeds {
+    shopping.is_list_for(result.ingredients, expected.needs_of(recipe.steps, ratio))
+  }
+
+  var kitchen = Kitchen { ratio: ratio_of(recipe, servings) }, method = List<Instruction>()
   for index, step in recipe.steps {
-    var sentences = ""
-    for piece in step.pieces { sentences.add(kitchen.follow(piece, index + 1)) }
-    method.push(Instruction { sentences, leftovers: kitchen.pantry.end_step() })
+    invariant kitchen.ratio == ratio
+    invariant kitchen.list.needs == expected.needs_of(recipe.steps[..index], ratio)
+
+    method.push(kitchen.follow_step(step, index + 1))
   }
 
   Card {

@@ -3,13 +3,20 @@ import ./amounts { Amount, Found, Words }
 import ./fraction { Fraction }
 import ./mistakes { Problem }
 import ./quantity { Quantity }
+import ./rational { Rational }
 import ./units { Unit }
 
 // An amount as the recipe gives it.
 pub data Measured { quantity: Quantity, is_fixed: Bool }
 
 // `ratio` is the servings wanted, over the servings that the recipe was written for.
+pub spec fn Measured.size_at(self, ratio: Fraction) -> Rational {
+  size = rational.of(@quantity.size)
+  if @is_fixed { size } else { size.times(rational.of(ratio)) }
+}
+
 pub fn Measured.scaled(self, ratio: Fraction) -> Quantity {
+  claim @size_at(ratio).is_value_of(result.size)
   claim result.unit == @quantity.unit
   claim if @is_fixed { result == @quantity } else { result.size.is_product(@quantity.size, ratio) }
 

@@ -20,6 +20,10 @@ pub spec fn Rational.plus(self, other: Rational) -> Rational {
   Rational { n: @n * other.d + other.n * @d, d: @d * other.d }
 }
 
+pub spec fn Rational.times(self, other: Rational) -> Rational {
+  Rational { n: @n * other.n, d: @d * other.d }
+}
+
 proof fn equal_through(x: Rational, middle: Rational, z: Rational) {
   require x.equals(middle), middle.equals(z)
   claim x.equals(z)
@@ -38,4 +42,9 @@ pub proof fn sum(x: Rational, y: Rational, a: Fraction, b: Fraction, total: Frac
 
   equal_through(x.plus(y), of(a).plus(y), of(a).plus(of(b)))
   equal_through(x.plus(y), of(a).plus(of(b)), of(total))
+}
+
+pub proof fn zero_plus(x: Rational, a: Fraction) {
+  require x.is_value_of(a)
+  claim zero().plus(x).is_value_of(a)
 }

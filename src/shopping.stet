@@ -3,23 +3,69 @@ import ./fraction { Fraction }
 import ./mentions { Supply }
 import ./nouns
 import ./quantity { Quantity }
+import ./rational { Rational }
 import ./units { Measure }
 
 // `measure` is none for an ingredient that has no amount, such as "salt".
 pub data Slot { key: Text, measure: Measure? }
 pub data Item { name: Text, total: Quantity? }
 
-pub type ShoppingList { pub readonly items: Map<Slot, Item> = Map() }
+// What one mark asks the cook to buy.
+pub spec data Need { slot: Slot, size: Rational }
+
+pub spec fn need_of(supply: Supply, ratio: Fraction) -> Need {
+  Need { slot: slot_of(supply), size: supply.amount?.size_at(ratio) else rational.zero() }
+}
+
+spec fn total_needed(needs: [Need], slot: Slot) -> Rational {
+  claim if not needs.any(need => need.slot == slot) { result == rational.zero() }
+
+  last = needs.last() else return rational.zero()
+  before = total_needed(needs[..needs.size - 1], slot)
+  if last.slot == slot { before.plus(last.size) } else { before }
+}
+
+pub spec fn Item.slot(self) -> Slot {
+  Slot { key: nouns.key(@name), measure: @total?.unit.measure() }
+}
+
+// Every need has just one line, which has the exact total, and there are no other lines.
+pub spec fn is_list_for(lines: [Item], needs: [Need]) -> Bool {
+  (every need in needs { lines.count(line => line.slot() == need.slot) == 1 })
+    and every line in lines {
+      needs.any(need => need.slot == line.slot())
+        and if line.total is some(total) {
+          total_needed(needs, line.slot()).is_value_of(total.size)
+        }
+    }
+}
+
+pub type ShoppingList {
+  pub readonly items: Map<Slot, Item> = Map(),
+  pub readonly needs: ProofOnly<List<Need>> = proof_only([]),  // All that has been added.
+}
   // Each total is in its slot's measure, so weights and volumes stay apart.
   claim every slot, item in @items { slot.measure == item.total?.unit.measure() }
+  claim every slot, item in @items { slot.key == nouns.key(item.name) }
 
-pub fn ShoppingList.new() -> ShoppingList { ShoppingList {} }
+  // There's a slot for each need and no other, and its total is the sum of its needs.
+  claim every slot: Slot { @items.has(slot) == @needs.any(need => need.slot == slot) }
+  claim every slot, item in @items {
+    if item.total is some(total) { total_needed(@needs, slot).is_value_of(total.size) }
+  }
+
+pub fn ShoppingList.new() -> ShoppingList {
+  claim result.needs.is_empty()
+
+  ShoppingList {}
+}
 
 pub fn slot_of(supply: Supply) -> Slot {
   Slot { key: nouns.key(supply.name), measure: supply.amount?.quantity.unit.measure() }
 }
 
 pub fn ShoppingList.add(edit self, supply: Supply, ratio: Fraction) {
+  claim @needs == old @needs + [need_of(supply, ratio)]
   claim @items.has(slot_of(supply))
 
   // The ingredient's total grows by exactly the scaled amount.
@@ -37,19 +83,65 @@ pub fn ShoppingList.add(edit self, supply: Supply, ratio: Fraction) {
 
   slot = slot_of(supply)
   added = supply.amount?.scaled(ratio)
+  spec earlier = @needs
+  spec need = need_of(supply, ratio)
+  @needs = proof_only(earlier + [need])
+  prove every other: Slot {
+    total_needed(@needs, other)
+      == if other == slot {
+        total_needed(earlier, other).plus(need.size)
+      } else {
+        total_needed(earlier, other)
+      }
+  }
+
+  proof if added is some(more) { rational.zero_plus(need.size, more.size) }
   known = @items.get(slot) else {
     @items[slot] = Item { name: supply.name, total: added }
     return
   }
 
   if known.total is some(before) and added is some(more) {
-    @items[slot] = Item { name: known.name, total: before.plus(more) }
+    total = before.plus(more)
+    proof rational.sum(total_needed(earlier, slot), need.size, before.size, more.size, total.size)
+    @items[slot] = Item { name: known.name, total }
   }
 }
 
 // In the order of first mention, with an ingredient's different measures side by side.
 pub fn ShoppingList.lines(self) -> List<Item> {
+  claim is_list_for(result, @needs)
+
+  lines = grouped(@items)
+  prove every line in lines { @items.get(line.slot()) == line }
+  prove every slot, _ in @items { @items.values().count(line => line.slot() == slot) == 1 }
+  prove every slot, _ in @items { lines.count(line => line.slot() == slot) == 1 }
+  lines
+}
+
+fn grouped(items: Map<Slot, Item>) -> List<Item> {
+  claim is_permutation(result, items.values())
+
   var by_key = Map<Text, List<Item>>()
-  for slot, item in @items { by_key.get_or_insert(slot.key, []).push(item) }
-  by_key.values().flat_map(items => items)
+  for at, entry in items.entry_list() {
+    invariant every item: Item {
+      by_key.values().sum(group => group.count_of(item)) == items.values()[..at].count_of(item)
+    }
+
+    by_key.get_or_insert(entry.key.key, []).push(entry.value)
+  }
+
+  groups = by_key.values()
+  lines = groups.flat_map(group => group)
+  prove every item: Item {
+    lines.count_of(item) == groups.sum(group => group.count_of(item))
+  } by {
+    counted_by_groups(groups, item)
+  }
+
+  lines
+}
+
+proof fn counted_by_groups(groups: [List<Item>], item: Item) {
+  claim groups.flat_map(group => group).count_of(item) == groups.sum(group => group.count_of(item))
 }

@@ -3,19 +3,21 @@ import unicode
 import ./expected
 import ./fraction { Fraction }
 import ./mistakes { Mistake }
-import ./pantry { Leftover, Pantry }
+import ./pantry { Leftover, Pantry, Trouble }
 import ./recipe { Mark, Piece, Recipe, Servings, Step }
 import ./shopping { Item, ShoppingList }
 import ./wording
 
 pub data Timer { step: Int, text: Text }
+pub data Warning { step: Int, name: Text, trouble: Trouble }
 pub data Instruction { sentences: Text, leftovers: List<Leftover> }
 
 pub data Card {
   title: Text?,
   servings: Servings,
   written_for: Servings,
-  warnings: List<Text>,
+  warnings: List<Warning>,
+  unused: List<Leftover>,
   ingredients: List<Item>,
   pans: List<Text>,
   timers: List<Timer>,
@@ -29,7 +31,7 @@ type Kitchen {
   pantry: Pantry = Pantry(),
   pans: Map<Text, Text> = Map(),
   timers: List<Timer> = [],
-  warnings: List<Text> = [],
+  warnings: List<Warning> = [],
 }
 
 fn Kitchen.follow_ingredient(edit self, mark: Mark, step: Int) -> Text {
@@ -56,7 +58,7 @@ fn Kitchen.follow_ingredient(edit self, mark: Mark, step: Int) -> Text {
       }
 
       if taken.trouble is some(trouble) {
-        @warnings.push(wording.warning(step, part.name, trouble))
+        @warnings.push(Warning { step, name: part.name, trouble })
       }
 
       wording.part(mark.mention, part, taken.quantity)
@@ -136,7 +138,8 @@ pub fn Card.new(recipe: Recipe, servings: Servings) -> Card {
     title: recipe.title,
     servings,
     written_for: recipe.servings,
-    warnings: kitchen.warnings + kitchen.pantry.unused().map(left => wording.unused(left)),
+    warnings: take kitchen.warnings,
+    unused: kitchen.pantry.unused(),
     ingredients: kitchen.list.lines(),
     pans: kitchen.pans.values(),
     timers: take kitchen.timers,

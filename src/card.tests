@@ -1,4 +1,5 @@
 import ./amounts { Words }
+import ./layout
 import ./quantity { Quantity, glue }
 import ./units { Unit }
 
@@ -146,7 +147,7 @@ test "a part is refused if it could be of two amounts" {
 }
 
 fn warnings(servings: Servings, steps: [Str]) -> List<Text> {
-  card_for(servings, steps.join("\n\n")).warnings.map(warning => plain(warning))
+  layout.warnings(card_for(servings, steps.join("\n\n"))).map(warning => plain(warning))
 }
 
 test "a recipe that adds up has no warnings, at any size" (servings: Servings) {

@@ -35,6 +35,11 @@ fn heading(card: Card) -> List<Text> {
   lines
 }
 
+pub fn warnings(card: Card) -> List<Text> {
+  card.warnings.map(warning => wording.warning(warning.step, warning.name, warning.trouble))
+    + card.unused.map(left => wording.unused(left))
+}
+
 fn ingredients(card: Card) -> List<Text> {
   rows: List<List<Text>> = card.ingredients.map(item => match item.total {
     some(total) => [total.text(), wording.name_after(total, item.name)]
@@ -68,7 +73,7 @@ fn section(title: Str, lines: [Text]) -> List<Text> {
 
 pub fn text(card: Card) -> Text {
   lines = heading(card)
-    + section("Warnings", card.warnings.flat_map(warning => hanging("  ! ", warning)))
+    + section("Warnings", warnings(card).flat_map(warning => hanging("  ! ", warning)))
     + section("Ingredients", ingredients(card))
     + section("Pans", card.pans.flat_map(pan => hanging("  ", pan)))
     + section("Timers", card.timers.flat_map(timer => hanging("  Step {timer.step}: ", timer.text)))

@@ -1,7 +1,9 @@
 // One measured amount of an ingredient, and how much of it is left as parts are taken.
 import ./fraction { Fraction }
+import ./ledger { Bowl }
 import ./mentions { Measured, Portion }
 import ./quantity { Quantity }
+import ./rational
 
 // Once a part of unknown size has been taken, `is_exact` is false and there's less than `left`.
 pub type Batch {
@@ -12,7 +14,16 @@ pub type Batch {
 }
   claim @left.is_like(@total)
 
+pub spec fn Batch.matches(self, bowl: Bowl) -> Bool {
+  bowl.measure == @total.unit.measure()
+    and bowl.is_fixed == @is_fixed
+    and bowl.total.is_value_of(@total.size)
+    and bowl.left.is_value_of(@left.size)
+    and bowl.is_exact == @is_exact
+}
+
 pub fn Batch.new(amount: Measured, ratio: Fraction) -> Batch {
+  claim result.matches(Bowl.of(amount, ratio))
   claim result.total == amount.scaled(ratio) and result.left == result.total
   claim result.is_fixed == amount.is_fixed and result.is_exact
 
@@ -56,8 +67,32 @@ pub spec fn Batch.is_short_of(self, part: Quantity, is_of_rest: Bool) -> Bool {
   }
 }
 
+// All that taking `wanted` does, and how it turns out.
+pub spec fn Batch.is_drawn_from(
+  self,
+  before: Batch,
+  wanted: Quantity?,
+  is_of_rest: Bool,
+  outcome: Outcome,
+) -> Bool {
+  if @total != before.total or @is_fixed != before.is_fixed { return false }
+  if before.left.size.n() == 0 {
+    outcome is :none_left and self == before
+  } else if wanted is some(part) and part.unit.measure() == before.total.unit.measure() {
+    @is_exact == before.is_exact
+      and if before.is_short_of(part, is_of_rest) {
+        outcome is :too_much and @left.size.n() == 0
+      } else {
+        outcome is :enough and @left.size.is_difference(before.left.size, part.size)
+      }
+  } else {
+    outcome is :enough | :unlike and @left == before.left and not @is_exact
+  }
+}
+
 // Takes `wanted` from what's left. It's none for a part of unknown size.
 pub fn Batch.draw(edit self, wanted: Quantity?, is_of_rest: Bool = false) -> Outcome {
+  claim @is_drawn_from(old self, wanted, is_of_rest, result)
   claim @total == old @total and @is_fixed == old @is_fixed
   claim (result is :none_left) == (old @left.size).is_zero()
 
@@ -91,4 +126,57 @@ pub fn Batch.draw(edit self, wanted: Quantity?, is_of_rest: Bool = false) -> Out
 
   @is_exact = false
   if wanted is none { :enough } else { :unlike }
+}
+
+pub proof fn wanted_as_in_bowl(
+  batch: Batch,
+  bowl: Bowl,
+  portion: Portion,
+  ratio: Fraction,
+  wanted: Quantity?,
+) {
+  require batch.matches(bowl), batch.wanted(portion, ratio) == wanted
+  claim match bowl.wanted(portion, ratio) {
+    some(size) =>
+      wanted is some(part) and part.unit.measure() == bowl.measure and size.is_value_of(part.size)
+    none => wanted?.unit.measure() != bowl.measure
+  }
+
+  if wanted is some(part) {
+    if portion is :share(share) {
+      rational.product(bowl.total, batch.total.size, share, part.size)
+    }
+
+    if portion is :share_of_rest(share) {
+      rational.product(bowl.left, batch.left.size, share, part.size)
+    }
+
+    rational.own_value(part.size)
+  }
+}
+
+pub proof fn drawn_as_in_bowl(
+  before: Batch,
+  after: Batch,
+  bowl: Bowl,
+  portion: Portion,
+  ratio: Fraction,
+  wanted: Quantity?,
+  outcome: Outcome,
+) {
+  require before.matches(bowl), before.wanted(portion, ratio) == wanted
+  require after.is_drawn_from(before, wanted, portion is :share_of_rest(_), outcome)
+  claim after.matches(bowl.without(portion, ratio))
+  claim (outcome is :too_much | :none_left) == bowl.is_overused_by(portion, ratio)
+
+  wanted_as_in_bowl(before, bowl, portion, ratio, wanted)
+  rational.zeroes(bowl.left, before.left.size)
+  prove if after.left.size.n() == 0 { rational.zero().is_value_of(after.left.size) }
+  if bowl.wanted(portion, ratio) is some(size) and wanted is some(part) {
+    rational.order(size, bowl.left, part.size, before.left.size)
+    rational.order(bowl.left, size, before.left.size, part.size)
+    if outcome is :enough {
+      rational.difference(bowl.left, size, before.left.size, part.size, after.left.size)
+    }
+  }
 }

@@ -1,6 +1,7 @@
 // Finds the amount that a part is taken from, and reports what's left after each step.
 import ./batch { Batch }
 import ./fraction { Fraction }
+import ./ledger { Bowl }
 import ./mentions { Part, Supply }
 import ./mistakes { Problem }
 import ./nouns
@@ -20,6 +21,8 @@ pub type Trouble =
   | unlike(wanted: Quantity, total: Quantity)
   | unlisted
   | nothing_taken_yet  // "The remaining" is all of it, so an earlier part probably wasn't marked.
+
+pub spec fn Trouble.is_overuse(self) -> Bool { self is :too_much(_, _) | :none_left }
 
 // `quantity` is how much the part comes to, if that's known.
 pub data Taken { quantity: Quantity?, trouble: Trouble? }
@@ -91,6 +94,14 @@ fn Pantry.find(self, key: Str) -> Source? {
 }
 
 fn Stock.take_part(edit self, part: Part, ratio: Fraction) -> Taken {
+  claim @name == old @name and @is_divided == old @is_divided
+  claim every bowl: Bowl {
+    if (old @batch).matches(bowl) {
+      @batch.matches(bowl.without(part.portion, ratio))
+        and (result.trouble?.is_overuse() == true) == bowl.is_overused_by(part.portion, ratio)
+    }
+  }
+
   // Overuse is reported exactly when a part is more than what's left.
   claim if (old @batch).wanted(part.portion, ratio) is some(needed)
       and needed.is_like(old @batch.left)
@@ -102,7 +113,17 @@ fn Stock.take_part(edit self, part: Part, ratio: Fraction) -> Taken {
   before = @batch
   wanted = before.wanted(part.portion, ratio)
   is_of_rest = part.portion is :share_of_rest(_)
-  trouble: Trouble? = match @batch.draw(wanted, is_of_rest) {
+  outcome = @batch.draw(wanted, is_of_rest)
+  prove every bowl: Bowl {
+    if before.matches(bowl) {
+      @batch.matches(bowl.without(part.portion, ratio))
+        and (outcome is :too_much | :none_left) == bowl.is_overused_by(part.portion, ratio)
+    }
+  } by {
+    batch.drawn_as_in_bowl(before, @batch, bowl, part.portion, ratio, wanted, outcome)
+  }
+
+  trouble: Trouble? = match outcome {
     :enough => if is_of_rest and not @is_started { :nothing_taken_yet } else { none }
     :too_much => :too_much(wanted else panic("it has a size"), Leftover.of(@name, before))
     :none_left => :none_left

@@ -20,6 +20,18 @@ pub spec fn Rational.plus(self, other: Rational) -> Rational {
   Rational { n: @n * other.d + other.n * @d, d: @d * other.d }
 }
 
+pub spec fn Rational.minus(self, other: Rational) -> Rational {
+  opaque
+  Rational { n: @n * other.d - other.n * @d, d: @d * other.d }
+}
+
+pub spec fn Rational.is_above(self, other: Rational) -> Bool {
+  opaque
+  @n * other.d > other.n * @d
+}
+
+pub spec fn Rational.is_zero(self) -> Bool { @n == 0 }
+
 pub spec fn Rational.times(self, other: Rational) -> Rational {
   Rational { n: @n * other.n, d: @d * other.d }
 }
@@ -47,4 +59,34 @@ pub proof fn sum(x: Rational, y: Rational, a: Fraction, b: Fraction, total: Frac
 pub proof fn zero_plus(x: Rational, a: Fraction) {
   require x.is_value_of(a)
   claim zero().plus(x).is_value_of(a)
+}
+
+pub proof fn difference(x: Rational, y: Rational, a: Fraction, b: Fraction, rest: Fraction) {
+  require x.is_value_of(a), y.is_value_of(b), rest.is_difference(a, b)
+  claim x.minus(y).is_value_of(rest)
+
+  prove x.minus(y).equals(of(a).minus(y))
+  prove of(a).minus(y).equals(of(a).minus(of(b)))
+
+  equal_through(x.minus(y), of(a).minus(y), of(a).minus(of(b)))
+  equal_through(x.minus(y), of(a).minus(of(b)), of(rest))
+}
+
+pub proof fn product(x: Rational, a: Fraction, factor: Fraction, scaled: Fraction) {
+  require x.is_value_of(a), scaled.is_product(a, factor)
+  claim x.times(of(factor)).is_value_of(scaled)
+
+  equal_through(x.times(of(factor)), of(a).times(of(factor)), of(scaled))
+}
+
+pub proof fn order(x: Rational, y: Rational, a: Fraction, b: Fraction) {
+  require x.is_value_of(a), y.is_value_of(b)
+  claim x.is_above(y) == a.is_above(b)
+
+  prove (x.n * y.d - y.n * x.d) * (a.d() * b.d()) == (a.n() * b.d() - b.n() * a.d()) * (x.d * y.d)
+}
+
+pub proof fn zeroes(x: Rational, a: Fraction) {
+  require x.is_value_of(a)
+  claim x.is_zero() == (a.n() == 0)
 }

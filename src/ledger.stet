@@ -1,6 +1,7 @@
 // What's left of each amount, by the rules in README.md and NOTES.md. Only claims use it.
 import ./fraction { Fraction }
-import ./mentions { Measured, Portion }
+import ./mentions { Measured, Part, Portion, Supply }
+import ./nouns
 import ./rational { Rational }
 import ./units { Measure }
 
@@ -50,4 +51,98 @@ pub spec fn Bowl.without(self, portion: Portion, ratio: Fraction) -> Bowl {
   if @is_overused_by(portion, ratio) { return Bowl { ..self, left: rational.zero() } }
   wanted = @wanted(portion, ratio) else return Bowl { ..self, is_exact: false }
   Bowl { ..self, left: @left.minus(wanted) }
+}
+
+pub spec data Label { key: Text, is_divided: Bool }
+
+// `keys` has every name that was marked, with an amount or without. Each bowl has a label, at the
+// same position.
+pub spec data Ledger { keys: List<Text>, labels: List<Label>, bowls: List<Bowl> }
+
+pub spec fn empty() -> Ledger { Ledger { keys: [], labels: [], bowls: [] } }
+
+pub spec fn is_end_of(key: [u8], longer: [u8]) -> Bool {
+  longer.size > key.size
+    and longer[longer.size - key.size..] == key
+    and longer[longer.size - key.size - 1] == ' '
+}
+
+// Says whether a part with this key may mean that ingredient. A whole name wins over longer ones.
+pub spec fn Ledger.may_mean(self, key: Text, ingredient: Text) -> Bool {
+  @keys.has(ingredient)
+    and if @keys.has(key) { ingredient == key } else { is_end_of(key, ingredient) }
+}
+
+// Says whether an ingredient's parts come from this bowl. It has to be the latest that's marked as
+// divided, or else the only one.
+pub spec fn is_source(labels: [Label], at: Int, ingredient: Text) -> Bool {
+  0 <= at < labels.size and labels[at].key == ingredient and every other, label in labels {
+    if other != at and label.key == ingredient {
+      labels[at].is_divided and (other < at or not label.is_divided)
+    }
+  }
+}
+
+// Says whether it was measured more than once, and never marked as divided.
+pub spec fn has_several_amounts(labels: [Label], ingredient: Text) -> Bool {
+  labels.count(label => label.key == ingredient) > 1
+    and every label in labels { label.key != ingredient or not label.is_divided }
+}
+
+// Says whether a part could be of two ingredients, or of two amounts.
+pub spec fn Ledger.is_unclear(self, part: Part) -> Bool {
+  key = nouns.key(part.name)
+  any one in @keys {
+    @may_mean(key, one)
+      and (has_several_amounts(@labels, one)
+        or any other in @keys { other != one and @may_mean(key, other) })
+  }
+}
+
+// The position of the bowl that a part is taken from, if there is one.
+pub spec fn Ledger.source_of(self, part: Part) -> Int? {
+  key = nouns.key(part.name)
+  ingredient = try @keys.first_where(known => @may_mean(key, known))
+  range_list(0, @bowls.size).first_where(at => is_source(@labels, at, ingredient))
+}
+
+pub spec fn Ledger.is_overused_by(self, part: Part, ratio: Fraction) -> Bool {
+  @source_of(part) is some(at) and @bowls[at].is_overused_by(part.portion, ratio)
+}
+
+pub spec fn Ledger.without(self, part: Part, ratio: Fraction) -> Ledger {
+  at = @source_of(part) else return self
+  Ledger { ..self, bowls: @bowls.with_item_at(at, @bowls[at].without(part.portion, ratio)) }
+}
+
+pub spec fn Ledger.with_supply(self, supply: Supply, ratio: Fraction) -> Ledger {
+  key = nouns.key(supply.name)
+  amount = supply.amount else return Ledger { ..self, keys: @keys + [key] }
+  Ledger {
+    keys: @keys + [key],
+    labels: @labels + [Label { key, is_divided: supply.is_divided }],
+    bowls: @bowls + [Bowl.of(amount, ratio)],
+  }
+}
+
+pub proof fn source_found(ledger: Ledger, part: Part, at: Int) {
+  require 0 <= at < ledger.labels.size, ledger.labels.size == ledger.bowls.size
+  require is_source(ledger.labels, at, ledger.labels[at].key)
+  require ledger.may_mean(nouns.key(part.name), ledger.labels[at].key)
+  require every known in ledger.keys {
+    if ledger.may_mean(nouns.key(part.name), known) { known == ledger.labels[at].key }
+  }
+
+  claim ledger.source_of(part) == at
+
+  ingredient = ledger.labels[at].key
+  prove ledger.keys.first_where(known => ledger.may_mean(nouns.key(part.name), known)) == ingredient
+  prove every other in 0..ledger.bowls.size {
+    is_source(ledger.labels, other, ingredient) == (other == at)
+  }
+
+  prove range_list(0, ledger.bowls.size)[at] == at
+  prove range_list(0, ledger.bowls.size)
+      .first_where(other => is_source(ledger.labels, other, ingredient))
+    == at
 }

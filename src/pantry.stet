@@ -1,7 +1,7 @@
 // Finds the amount that a part is taken from, and reports what's left after each step.
 import ./batch { Batch }
 import ./fraction { Fraction }
-import ./ledger { Bowl }
+import ./ledger { Bowl, Label, Ledger }
 import ./mentions { Part, Supply }
 import ./mistakes { Problem }
 import ./nouns
@@ -33,11 +33,30 @@ data Stock { name: Text, batch: Batch, is_divided: Bool, is_started: Bool = fals
 // Where an ingredient's parts come from, as a position in `stocks`.
 type Source = only(Size) | divided(Size) | several | unmeasured
 
+spec fn Source.is_right_for(self, key: Text, labels: [Label]) -> Bool {
+  match self {
+    :only(at) => ledger.is_source(labels, at, key) and not labels[at].is_divided
+    :divided(at) => ledger.is_source(labels, at, key) and labels[at].is_divided
+    :several => ledger.has_several_amounts(labels, key)
+    :unmeasured => every label in labels { label.key != key }
+  }
+}
+
 pub type Pantry {
   stocks: List<Stock> = [],
   sources: Map<Text, Source> = Map(),
   touched: Set<Size> = Set(),  // The stocks that this step has taken from.
+  pub readonly ledger: ProofOnly<Ledger> = proof_only(ledger.empty()),
 }
+  // It has the ledger's names and amounts.
+  claim @stocks.size == @ledger.bowls.size and @stocks.size == @ledger.labels.size
+  claim every at, stock in @stocks { stock.batch.matches(@ledger.bowls[at]) }
+  claim every at, stock in @stocks { nouns.key(stock.name) == @ledger.labels[at].key }
+  claim every key in @ledger.keys { @sources.has(key) }
+  claim every key, _ in @sources { @ledger.keys.has(key) }
+  claim every label in @ledger.labels { @sources.has(label.key) }
+  claim every key, source in @sources { source.is_right_for(key, @ledger.labels) }
+
   // A name only leads to a stock of that name.
   claim every key, source in @sources {
     if source is :only(at) | :divided(at) {
@@ -48,15 +67,21 @@ pub type Pantry {
 // Says whether this very name has been marked, with an amount or without.
 pub spec fn Pantry.has(self, name: Str) -> Bool { @sources.has(nouns.key(name)) }
 
-pub fn Pantry.new() -> Pantry { Pantry {} }
+pub fn Pantry.new() -> Pantry {
+  claim result.ledger == ledger.empty()
+
+  Pantry {}
+}
 
 pub fn Pantry.add(edit self, supply: Supply, ratio: Fraction) {
+  claim @ledger == (old @ledger).with_supply(supply, ratio)
   claim @has(supply.name)
   claim every key: Text {
     if (old @sources).has(key) { @sources.has(key) }
   }
 
   key = nouns.key(supply.name)
+  @ledger = proof_only(@ledger.with_supply(supply, ratio))
   amount = supply.amount else {
     // If it was measured too, its parts still come from that amount.
     _ = @sources.get_or_insert(key, :unmeasured)
@@ -78,19 +103,66 @@ pub fn Pantry.add(edit self, supply: Supply, ratio: Fraction) {
 }
 
 // "The butter" may be short for "unsalted butter".
-fn is_short_for(key: Str, longer: Str) -> Bool { longer.strip_suffix(key)?.ends_with(" ") == true }
+fn is_short_for(key: Str, longer: Str) -> Bool {
+  claim result == ledger.is_end_of(key, longer)
+
+  longer.strip_suffix(key)?.ends_with(" ") == true
+}
 
 // Returns none if no earlier mark has listed the ingredient.
 fn Pantry.find(self, key: Str) -> Source? {
-  if @sources.get(key) is some(source) { return source }
-  matches = @sources.filter_map((longer, found) => if is_short_for(key, longer) {
-    some(found)
-  } else {
-    none
-  })
+  claim fails == any one in @ledger.keys {
+    any other in @ledger.keys {
+      one != other and @ledger.may_mean(key, one) and @ledger.may_mean(key, other)
+    }
+  }
 
-  if matches.size > 1 { fail Problem.several_names }
-  matches.first()
+  claim if succeeds {
+    every known in @ledger.keys {
+      if @ledger.may_mean(key, known) { result == @sources.get(known) }
+    }
+  }
+
+  claim if succeeds and result is not none {
+    any known in @ledger.keys { @ledger.may_mean(key, known) }
+  }
+
+  if @sources.get(key) is some(source) { return source }
+  var found: Source? = none
+  spec var found_key: Text = ""
+  for longer, source in @sources {
+    invariant if found is not none {
+      not _rest.has(found_key)
+        and ledger.is_end_of(key, found_key)
+        and found == @sources.get(found_key)
+    }
+
+    invariant every seen, _ in @sources {
+      if not _rest.has(seen) and ledger.is_end_of(key, seen) {
+        found is not none and seen == found_key
+      }
+    }
+
+    if not is_short_for(key, longer) { continue }
+    prove @ledger.may_mean(key, longer)
+    prove if found is not none { @ledger.may_mean(key, found_key) and found_key != longer }
+    if found is not none { fail Problem.several_names }
+    found = source
+    spec found_key = longer
+  }
+
+  prove if found is not none { @ledger.may_mean(key, found_key) }
+  prove not @ledger.keys.has(key)
+  prove every known in @ledger.keys { @sources.has(known) }
+  prove every known, _ in @sources {
+    if ledger.is_end_of(key, known) { found is not none and known == found_key }
+  }
+
+  prove every known in @ledger.keys {
+    if @ledger.may_mean(key, known) { found is not none and known == found_key }
+  }
+
+  found
 }
 
 fn Stock.take_part(edit self, part: Part, ratio: Fraction) -> Taken {
@@ -136,6 +208,14 @@ fn Stock.take_part(edit self, part: Part, ratio: Fraction) -> Taken {
 }
 
 pub fn Pantry.take_part(edit self, part: Part, ratio: Fraction) -> Taken {
+  claim fails == (old @ledger).is_unclear(part)
+
+  // The part is taken from its amount, and it's overuse exactly when it's more than was left.
+  claim if succeeds {
+    @ledger == (old @ledger).without(part, ratio)
+      and (result.trouble?.is_overuse() == true) == (old @ledger).is_overused_by(part, ratio)
+  }
+
   claim @sources == old @sources and @stocks.size == old @stocks.size
 
   // If an ingredient with the part's own name was marked, nothing is taken from any other.
@@ -148,10 +228,13 @@ pub fn Pantry.take_part(edit self, part: Part, ratio: Fraction) -> Taken {
   source = @find(nouns.key(part.name))
   if source is some(:several) { fail Problem.several_amounts }
   if source is some(:only(at) | :divided(at)) {
+    proof ledger.source_found(@ledger, part, at)
+    @ledger = proof_only(@ledger.without(part, ratio))
     @touched.add(at)
     return @stocks[at].take_part(part, ratio)
   }
 
+  prove @ledger.source_of(part) is none
   Taken {
     quantity: if part.portion is :amount(amount) { amount.scaled(ratio) } else { none },
     trouble: if source is none { :unlisted } else { none },
@@ -164,6 +247,8 @@ fn Stock.leftover(self) -> Leftover? {
 
 // Returns what's left of the ingredients that the step took from.
 pub fn Pantry.end_step(edit self) -> List<Leftover> {
+  claim @ledger == old @ledger
+
   replace(edit @touched, Set()).filter_map(at => @stocks[at].leftover())
 }
 

@@ -1,6 +1,6 @@
 // Works out what goes on the cooking card.
 import unicode
-import ./expected
+import ./expected { Overuse, Progress }
 import ./fraction { Fraction }
 import ./mistakes { Mistake }
 import ./pantry { Leftover, Pantry, Trouble }
@@ -24,6 +24,12 @@ pub data Card {
   method: List<Instruction>,
 }
 
+spec fn overuses_in(warnings: [Warning]) -> [Overuse] {
+  warnings
+    .filter(warning => warning.trouble.is_overuse())
+    .map(warning => Overuse { step: warning.step, name: warning.name })
+}
+
 // What has been gathered from the steps so far.
 type Kitchen {
   ratio: Fraction,
@@ -34,6 +40,10 @@ type Kitchen {
   warnings: List<Warning> = [],
 }
 
+spec fn Kitchen.progress(self) -> Progress {
+  Progress { ledger: @pantry.ledger, overuses: overuses_in(@warnings), is_unclear: false }
+}
+
 fn Kitchen.follow_ingredient(edit self, mark: Mark, step: Int) -> Text {
   // A later mention of part of an ingredient never changes the list.
   claim if mark.mention.meaning is :part(_) { identical(@list, old @list) }
@@ -42,6 +52,9 @@ fn Kitchen.follow_ingredient(edit self, mark: Mark, step: Int) -> Text {
   claim if mark.mention.meaning is :supply(supply) {
     succeeds and @list.needs == old @list.needs + [shopping.need_of(supply, @ratio)]
   }
+
+  spec next = (old self).progress().after_meaning(mark.mention.meaning, step, old @ratio)
+  claim if succeeds { @progress() == next } else { next.is_unclear }
 
   // Later parts can find every ingredient that's marked.
   claim if mark.mention.meaning is :supply(supply) { @pantry.has(supply.name) }
@@ -77,6 +90,9 @@ fn Kitchen.follow(edit self, piece: Piece, step: Int) -> Text {
   claim @ratio == old @ratio
   claim @list.needs == old @list.needs + expected.needs_in(piece, @ratio)
 
+  spec next = (old self).progress().after_piece(piece, step, old @ratio)
+  claim if succeeds { @progress() == next } else { next.is_unclear }
+
   match piece {
     :words(text) => text
     :ingredient(mark) => @follow_ingredient(mark, step)
@@ -97,11 +113,18 @@ fn Kitchen.follow_step(edit self, step: Step, number: Int) -> Instruction {
     @list.needs == old @list.needs + expected.needs_of_step(step.pieces, @ratio)
   }
 
+  spec start = (old self).progress()
+  spec next = start.after_pieces(step.pieces, number, old @ratio)
+  claim if succeeds { @progress() == next } else { next.is_unclear }
+
   var sentences = ""
   for at, piece in step.pieces {
     invariant @ratio == old @ratio
     invariant @list.needs == old @list.needs + expected.needs_of_step(step.pieces[..at], @ratio)
 
+    invariant @progress() == start.after_pieces(step.pieces[..at], number, @ratio)
+
+    proof expected.stays_unclear_in_step(start, step.pieces, at + 1, number, @ratio)
     sentences.add(@follow(piece, number))
   }
 
@@ -126,11 +149,21 @@ pub fn Card.new(recipe: Recipe, servings: Servings) -> Card {
     shopping.is_list_for(result.ingredients, expected.needs_of(recipe.steps, ratio))
   }
 
+  // It warns of each part that's more than was left, in its step, and of no other overuse.
+  spec end = expected.after_steps(recipe.steps, ratio)
+  claim if succeeds { overuses_in(result.warnings) == end.overuses }
+
+  // A recipe is only refused if one of its parts could mean two things.
+  claim fails == end.is_unclear
+
   var kitchen = Kitchen { ratio: ratio_of(recipe, servings) }, method = List<Instruction>()
   for index, step in recipe.steps {
     invariant kitchen.ratio == ratio
     invariant kitchen.list.needs == expected.needs_of(recipe.steps[..index], ratio)
 
+    invariant kitchen.progress() == expected.after_steps(recipe.steps[..index], ratio)
+
+    proof expected.stays_unclear(recipe.steps, index + 1, ratio)
     method.push(kitchen.follow_step(step, index + 1))
   }
 

@@ -186,6 +186,35 @@ test "after a part of unknown size, the rest isn't too much, and a little less m
   expect warnings(8, ["[200 g flour] [some of the flour]", part]) == []
 }
 
+type Helping = grams(Few) | thirteenths(Few) | unknown
+
+// This doesn't follow what's left. It just adds up what the sentences say, as a cook would find
+// out.
+test "a cook runs out exactly if the card warns of overuse" (
+  helpings: List<Helping>,
+  servings: Few,
+) {
+  var steps: List<Text> = ["[13 g flour]"]
+  for helping in helpings {
+    steps.push(match helping {
+      :grams(grams) => "[{grams} g of the flour]"
+      :thirteenths(count) => "[{count}/13 of the flour]"
+      :unknown => "[some of the flour]"
+    })
+  }
+
+  card = card_for(servings, steps.join("\n\n"))
+  bought = card.ingredients[0].total else panic("it was measured")
+  crumb = Fraction(1, 1_000_000_000)
+  var used = Fraction(0)
+  for index, helping in helpings {
+    sentence = plain(card.method[index + 1].sentences)
+    used = used.plus(if helping is :unknown { crumb } else { size_as_read(sentence, bought) })
+    is_warned = layout.warnings(card).any(text => text.starts_with("Step {index + 2} overuses"))
+    expect is_warned == used.exceeds(bought.size)
+  }
+}
+
 test "scaling down can make a fixed part too much" {
   steps = ["[100 g butter]", "[30 g of the butter, fixed] [some of the butter]"]
   expect warnings(4, steps) == []

@@ -30,6 +30,14 @@ spec fn overuses_in(warnings: [Warning]) -> [Overuse] {
     .map(warning => Overuse { step: warning.step, name: warning.name })
 }
 
+spec fn has_true_leftovers(method: [Instruction], steps: [Step], ratio: Fraction) -> Bool {
+  method.size <= steps.size and every index, instruction in method {
+    every left in instruction.leftovers {
+      left.is_in(expected.after_steps(steps[..index + 1], ratio).ledger)
+    }
+  }
+}
+
 // What has been gathered from the steps so far.
 type Kitchen {
   ratio: Fraction,
@@ -116,6 +124,9 @@ fn Kitchen.follow_step(edit self, step: Step, number: Int) -> Instruction {
   spec start = (old self).progress()
   spec next = start.after_pieces(step.pieces, number, old @ratio)
   claim if succeeds { @progress() == next } else { next.is_unclear }
+  claim if succeeds {
+    every left in result.leftovers { left.is_in(next.ledger) }
+  }
 
   var sentences = ""
   for at, piece in step.pieces {
@@ -153,6 +164,16 @@ pub fn Card.new(recipe: Recipe, servings: Servings) -> Card {
   spec end = expected.after_steps(recipe.steps, ratio)
   claim if succeeds { overuses_in(result.warnings) == end.overuses }
 
+  // What it says is left after a step, or at the end, is what's left then.
+  claim if succeeds {
+    result.method.size == recipe.steps.size
+      and has_true_leftovers(result.method, recipe.steps, ratio)
+  }
+
+  claim if succeeds {
+    every left in result.unused { left.is_in(end.ledger) }
+  }
+
   // A recipe is only refused if one of its parts could mean two things.
   claim fails == end.is_unclear
 
@@ -162,6 +183,8 @@ pub fn Card.new(recipe: Recipe, servings: Servings) -> Card {
     invariant kitchen.list.needs == expected.needs_of(recipe.steps[..index], ratio)
 
     invariant kitchen.progress() == expected.after_steps(recipe.steps[..index], ratio)
+
+    invariant method.size == index and has_true_leftovers(method, recipe.steps, ratio)
 
     proof expected.stays_unclear(recipe.steps, index + 1, ratio)
     method.push(kitchen.follow_step(step, index + 1))

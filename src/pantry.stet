@@ -10,6 +10,16 @@ import ./quantity { Quantity }
 // If `is_exact` is false, there's less than `quantity`.
 pub data Leftover { name: Text, quantity: Quantity, is_exact: Bool }
 
+// Says whether one of the ledger's amounts has this name, and just this much left.
+pub spec fn Leftover.is_in(self, book: Ledger) -> Bool {
+  any at, bowl in book.bowls {
+    book.labels.get(at)?.key == nouns.key(@name)
+      and bowl.measure == @quantity.unit.measure()
+      and bowl.left.is_value_of(@quantity.size)
+      and bowl.is_exact == @is_exact
+  }
+}
+
 fn Leftover.of(name: Str, batch: Batch) -> Leftover {
   Leftover { name, quantity: batch.left, is_exact: batch.is_exact }
 }
@@ -248,6 +258,7 @@ fn Stock.leftover(self) -> Leftover? {
 // Returns what's left of the ingredients that the step took from.
 pub fn Pantry.end_step(edit self) -> List<Leftover> {
   claim @ledger == old @ledger
+  claim every left in result { left.is_in(@ledger) }
 
   replace(edit @touched, Set()).filter_map(at => @stocks[at].leftover())
 }
@@ -255,6 +266,8 @@ pub fn Pantry.end_step(edit self) -> List<Leftover> {
 // Returns what's known to be left at the end. An amount that's never divided is used whole, in the
 // step that measures it.
 pub fn Pantry.unused(self) -> List<Leftover> {
+  claim every left in result { left.is_in(@ledger) and left.is_exact }
+
   @stocks.filter_map(stock => if (stock.is_divided or stock.is_started) and stock.batch.is_exact {
     stock.leftover()
   } else {

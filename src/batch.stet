@@ -174,7 +174,6 @@ pub proof fn drawn_as_in_bowl(
   prove if after.left.size.n() == 0 { rational.zero().is_value_of(after.left.size) }
   if bowl.wanted(portion, ratio) is some(size) and wanted is some(part) {
     rational.order(size, bowl.left, part.size, before.left.size)
-    rational.order(bowl.left, size, before.left.size, part.size)
     if outcome is :enough {
       rational.difference(bowl.left, size, before.left.size, part.size, after.left.size)
     }

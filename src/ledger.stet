@@ -135,14 +135,5 @@ pub proof fn source_found(ledger: Ledger, part: Part, at: Int) {
 
   claim ledger.source_of(part) == at
 
-  ingredient = ledger.labels[at].key
-  prove ledger.keys.first_where(known => ledger.may_mean(nouns.key(part.name), known)) == ingredient
-  prove every other in 0..ledger.bowls.size {
-    is_source(ledger.labels, other, ingredient) == (other == at)
-  }
-
   prove range_list(0, ledger.bowls.size)[at] == at
-  prove range_list(0, ledger.bowls.size)
-      .first_where(other => is_source(ledger.labels, other, ingredient))
-    == at
 }

@@ -147,6 +147,7 @@ fn Pantry.find(self, key: Str) -> Source? {
         and found == @sources.get(found_key)
     }
 
+    // No other name so far has fitted.
     invariant every seen, _ in @sources {
       if not _rest.has(seen) and ledger.is_end_of(key, seen) {
         found is not none and seen == found_key
@@ -154,8 +155,6 @@ fn Pantry.find(self, key: Str) -> Source? {
     }
 
     if not is_short_for(key, longer) { continue }
-    prove @ledger.may_mean(key, longer)
-    prove if found is not none { @ledger.may_mean(key, found_key) and found_key != longer }
     if found is not none { fail Problem.several_names }
     found = source
     spec found_key = longer
@@ -166,10 +165,6 @@ fn Pantry.find(self, key: Str) -> Source? {
   prove every known in @ledger.keys { @sources.has(known) }
   prove every known, _ in @sources {
     if ledger.is_end_of(key, known) { found is not none and known == found_key }
-  }
-
-  prove every known in @ledger.keys {
-    if @ledger.may_mean(key, known) { found is not none and known == found_key }
   }
 
   found

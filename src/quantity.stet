@@ -90,9 +90,7 @@ fn Quantity.terms(self) -> List<Quantity> {
   size = @size.minus(bulk.size) else panic("rounding down doesn't make a number larger")
   rest = Quantity { size, unit: smaller }
   more = rest.terms()
-  proof rational.own_value(bulk.size)
   proof rational.sum(rational.of(bulk.size), total_size(more), bulk.size, rest.size, @size)
-  prove ([bulk] + more)[1..] == more
   [bulk] + more
 }
 

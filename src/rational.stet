@@ -36,11 +36,11 @@ pub spec fn Rational.times(self, other: Rational) -> Rational {
   Rational { n: @n * other.n, d: @d * other.d }
 }
 
+// The lemmas say that Fraction's answers have the same values as these.
+
 proof fn equal_through(x: Rational, middle: Rational, z: Rational) {
   require x.equals(middle), middle.equals(z)
   claim x.equals(z)
-
-  prove (x.n * z.d) * middle.d == (z.n * x.d) * middle.d
 }
 
 pub proof fn own_value(a: Fraction) { claim of(a).is_value_of(a) }
@@ -49,6 +49,7 @@ pub proof fn sum(x: Rational, y: Rational, a: Fraction, b: Fraction, total: Frac
   require x.is_value_of(a), y.is_value_of(b), total.is_sum(a, b)
   claim x.plus(y).is_value_of(total)
 
+  // Swap x for a, and then y for b.
   prove x.plus(y).equals(of(a).plus(y))
   prove of(a).plus(y).equals(of(a).plus(of(b)))
 
@@ -65,6 +66,7 @@ pub proof fn difference(x: Rational, y: Rational, a: Fraction, b: Fraction, rest
   require x.is_value_of(a), y.is_value_of(b), rest.is_difference(a, b)
   claim x.minus(y).is_value_of(rest)
 
+  // Swap x for a, and then y for b.
   prove x.minus(y).equals(of(a).minus(y))
   prove of(a).minus(y).equals(of(a).minus(of(b)))
 

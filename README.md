@@ -82,20 +82,38 @@ if some of a divided ingredient is never used.
 
 ## What's proved, and what's tested
 
-These are proved of each piece of a step, once it has been read:
-- Scaling multiplies an amount exactly, and leaves a fixed one as it is. Fractions are added and
-  subtracted exactly too. That reducing one doesn't change its value is checked on every call.
-- Rewriting leaves unmarked words, pans and timers unchanged.
-- A part never changes the list. A new amount raises its own total by exactly its scaled size, and
-  changes no other.
+The proofs start from a recipe that has been read into its words and marks, and stop at the card's
+contents, before they're put into words and laid out. They're about runs that finish, and don't
+rule out a crash. These are proved of the whole card:
+- The list has one line for each ingredient and each way that it's measured, and no others. Its
+  total is exactly the sum of those amounts, each scaled by the servings wanted over the servings
+  written, unless it's fixed. Parts, pans, timers and unmarked words add nothing to it.
+- A part is taken from the ingredient with its own name if that was marked earlier, with an amount
+  or without, and otherwise from one whose name ends with it. It comes from the latest `divided`
+  amount, or else the only one. A recipe that has been read is refused exactly if a part could mean
+  two ingredients or two amounts.
+- There's a warning of overuse, with the step and the name, exactly when a part is more than is left
+  of its amount, or none is left. After a part of unknown size, or one that can't be compared, only
+  an upper limit is known. Then it warns if a measured part or a share of the whole reaches that.
+- Each amount that's given as left after a step, or as never used, is exactly what's left then of an
+  amount with that name. If only an upper limit is known, it's that limit, and is marked as one.
 - A weight is never added to a volume, or taken from one.
-- A part that can be compared with its amount is flagged as overuse exactly when it's more than
-  what's left, which "200 g" is of "less than 200 g". Otherwise, what's left goes down by exactly that part.
-- If a part's own name was marked earlier, with an amount or without, nothing is taken from an
-  ingredient with another name.
 
-The rest is only tested: reading the marks, which spellings are the same name, short names, which of
-an ingredient's amounts a part comes from, the ratio of servings, the sizes of units, plurals, and
-assembling, wording and laying out the card. The tests compare whole cards with a separate model on
-generated recipes, read a part's sentence back to see that it gives the amount that was counted,
-damage a recipe at random, and run one of 30,000 steps.
+These are proved of smaller pieces:
+- Rewriting an unmarked stretch of words, a pan, a timer or a new fixed amount leaves it unchanged.
+- The terms that an amount is split into, as in "3/4 cup plus 2 tbsp", add up to exactly that
+  amount, and are all of its measure.
+- Fractions are added, subtracted, multiplied and divided exactly. That reducing one doesn't change
+  its value is checked on every call.
+
+The rest is only tested:
+- Reading the marks and `--serves`, which spellings are the same name, and the sizes of units.
+- The amounts in the rewritten sentences, and joining a step's pieces together.
+- Which ingredients get a "Left" line or a "Never used" warning, the other warnings, the amounts
+  that a warning of overuse quotes, and the lists of pans and timers.
+- Which unit an amount is shown in, writing its digits, plurals, and wording and laying out the card.
+
+The tests compare whole cards with a separate model, on generated recipes that mix all the weights
+and volumes, and have several marks to a step. They read a part's sentence back to see that it gives
+the amount that was counted, and add the sentences up to see that a cook runs out just when the card
+warns. They also damage a recipe at random, and run one of 30,000 steps.

@@ -253,3 +253,22 @@ test "a part may use the end of a name, if only one fits" {
     ..,
   }
 }
+
+test "the remaining all purpose flour is only what's left" {
+  expect rewritten(
+    4,
+    "[2 cups all purpose flour] [half of the flour] [the remaining all purpose flour]",
+  ).ends_with("the remaining all purpose flour (1 cup)")
+  expect rewritten(8, "[100 ml half fat cream] [the half fat cream]").ends_with("(200 ml)")
+  expect rewritten(8, "[500 g 00 flour] [the 00 flour]").ends_with("(1000 g)")
+  expect listed(4, "[00 flour]") == ["00 flour"]
+}
+
+test "the five spice isn't five of the spice, and falls under the rule on numbers in words" {
+  expect card_for(8, "[1 tsp five spice] [the five spice]") fails Mistake {
+    problem: :stray_number,
+    ..,
+  }
+
+  expect rewritten(8, "[2 eggs] [the two eggs]") == "4 eggs 4 of the eggs"
+}

@@ -2,7 +2,7 @@
 
 ## Open questions
 - **Should the rule on numbers in words go further?** It names only "a", "an", whole numbers and "and". So [juice of half lemon], [1 egg and half a yolk], [1 egg and another yolk] and [1 egg & one yolk] are accepted, and the amount inside the name isn't scaled.
-- **Should a part be able to name "five spice" with no amount before it?** For now it can't. [Some of the five spice] is refused by that rule, and [the five spice] is read like [the two eggs], as five of "the spice", which can't be compared with a spoonful. [The spice], [half of the five spice] and the spelling "five-spice" all work.
+- **Should a part be able to name "five spice" with no amount before it?** For now it can't. [The five spice] and [some of the five spice] are refused by that rule. [The spice], [half of the five spice] and the spelling "five-spice" all work.
 
 ## Rules that must always hold
 1. My amounts are scaled exactly, and never rounded.
@@ -30,6 +30,7 @@
 - A step's "Left" line has only the ingredients that it took a part of, and that aren't used up, in the order that it first took from them.
 - Names match whatever their case, and in the singular or the plural, by the rules of English.
 - A part may use the end of a name, as "the butter" does for "unsalted butter". A whole name wins, and if two longer names fit, the recipe is refused. A name with no amount counts like any other.
+- If the words after "the" or "the remaining" are an earlier name, or the end of one, they're all read as the name, even if it begins like an amount, as "all purpose flour" does.
 - If the very same name is marked both with an amount and without, parts come from the amount.
 - "This", "that", "these", "those" and "both" point back as "the" does. "Reserved" and "the other" mean "the remaining".
 - A mark that might be scaled wrongly is refused: one with a range, a second number, a comma in its number, or a time or a temperature in square brackets. "70% chocolate" and "00 flour" are allowed.

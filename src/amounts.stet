@@ -138,6 +138,7 @@ pub data Amount { number: Fraction, unit: Unit }
 
 // Reads "2", "200g", "1 1/2 cups", "a pinch" or "three quarters of a cup".
 pub fn Words.amount(self, start: Size) -> Found<Amount>? {
+  if @at(start) == "00" { return none }  // This is a grade of flour.
   found = try @number(start)
   number = found.value.fraction
   var end = start + found.length

@@ -2,6 +2,7 @@
 import ./amounts { Amount, Found, Words }
 import ./fraction { Fraction }
 import ./mistakes { Problem }
+import ./nouns
 import ./quantity { Quantity }
 import ./rational { Rational }
 import ./units { Unit }
@@ -155,13 +156,23 @@ fn read_portion(words: Words, at: Size, flags: Flags) -> Found<Portion>? {
   Found { value: portion, length: found.length }
 }
 
+// Says whether the words are one of the earlier names, or the end of one.
+fn is_earlier_name(words: [Str], earlier_keys: Set<Text>) -> Bool {
+  key = nouns.key(words.join(" "))
+  ending = " {key}"
+  earlier_keys.has(key) or earlier_keys.any(earlier => earlier.ends_with(ending))
+}
+
 // Returns none if the mark doesn't point back to an earlier one.
-fn read_part(written: Str, flags: Flags) -> Part? {
+fn read_part(written: Str, flags: Flags, earlier_keys: Set<Text>) -> Part? {
   original = written.words().list()
   words = Words(original)
   var source = read_source(words, 0), portion = Portion.share(Fraction(1))
   var at = source?.length else 0
-  if read_portion(words, at, flags) is some(found) {
+
+  // In "the remaining all purpose flour", what looks like a portion is the start of the name.
+  if read_portion(words, at, flags) is some(found)
+      and (source is none or not is_earlier_name(original[at..], earlier_keys)) {
     portion = found.value
     at += found.length
     has_of = words.at(at) == "of"
@@ -207,11 +218,12 @@ fn read_supply(written: Str, flags: Flags) -> Mention {
   }
 }
 
-pub fn read(mark: Str) -> Mention {
+// `earlier_keys` has the key of each ingredient that the recipe has listed so far.
+pub fn read(mark: Str, earlier_keys: Set<Text> = Set()) -> Mention {
   (phrase, after_comma) = mark.cut(',')
   if after_comma?.chars.first() is some(char) and char.is_digit() { fail Problem.comma_in_number }
   flags = read_flags(after_comma)
   written = phrase.trim()
-  part = read_part(written, flags) else return read_supply(written, flags)
+  part = read_part(written, flags, earlier_keys) else return read_supply(written, flags)
   Mention { written, meaning: :part(part) }
 }

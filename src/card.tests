@@ -281,3 +281,11 @@ test "what a part comes to doesn't depend on how its ingredient's name begins" (
   expect rewritten(servings, method.replace("#", start))
     == rewritten(servings, method.replace("#", "dark")).replace("dark", start)
 }
+
+test "the remaining half lemon is half of one lemon, and not of them all" {
+  steps = ["[2 lemons]", "[1 1/2 of the lemons]", "[the remaining half lemon]"]
+  expect warnings(4, steps) == []
+  expect rewritten(4, steps.join(" ")).ends_with("the remaining half lemon")
+  expect rewritten(8, steps.join(" ")) == "4 lemons 3 of the lemons 1 lemon"
+  expect warnings(4, ["[1/2 onion]", "[the 1/2 onion]"]) == []
+}

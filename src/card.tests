@@ -289,3 +289,29 @@ test "the remaining half lemon is half of one lemon, and not of them all" {
   expect rewritten(8, steps.join(" ")) == "4 lemons 3 of the lemons 1 lemon"
   expect warnings(4, ["[1/2 onion]", "[the 1/2 onion]"]) == []
 }
+
+test "a part that gives the amount that's left uses it up" (
+  top: Few,
+  bottom: Few,
+  unit: Unit?,
+  servings: Few,
+) {
+  unit_name = unit?.many else ""
+  rest = Fraction(top, bottom)
+  total = rest.plus(Fraction(2))
+  steps: List<Text> = [
+    "[{total.mixed_text()} {unit_name} lemons{each("", ", fixed")}] [2 {unit_name} of the lemons]",
+    "[{each("the remaining", "the other", "that")} {rest.mixed_text()} {unit_name} lemons]",
+  ]
+  card = card_for(servings, steps.join("\n\n"))
+  expect layout.warnings(card) == []
+
+  bought = card.ingredients[0].total else panic("it was measured")
+  (_, amount) = unicode.split_prefix_where(card.method[1].sentences, char => not char.is_digit())
+  expect size_as_read(plain(amount), bought) == card.method[0].leftovers[0].quantity.size
+}
+
+test "a fraction just before a name is a share, if the ingredient isn't counted" {
+  expect rewritten(8, "[90 g cheese] [2/3 of the cheese] [the remaining 1/3 cheese]")
+    .ends_with("the remaining 1/3 cheese (60 g)")
+}

@@ -26,6 +26,7 @@
 - An amount that scaling doesn't change keeps its author's words in the sentence.
 - An amount that no part is taken from, and that isn't marked `divided`, is used whole where it's measured. If several are marked, parts come from the latest.
 - "Half of the butter" is half of all that was measured, even if some has gone. After an overuse, none is left.
+- A fraction with no "of", as in [the remaining half lemon], is of one thing if the ingredient has no unit. Otherwise it's a share of the whole, as in [the remaining 1/3 cheese].
 - A part of unknown size, or one that can't be compared, is more than nothing. So with "less than 200 g" left, taking 200 g is overuse. Taking less isn't warned of, since there may be enough, and nor is taking "the remaining".
 - A step's "Left" line has only the ingredients that it took a part of, and that aren't used up, in the order that it first took from them.
 - Names match whatever their case, and in the singular or the plural, by the rules of English.

@@ -38,6 +38,7 @@ pub fn Batch.wanted(self, portion: Portion, ratio: Fraction) -> Quantity? {
       result is some(q) and q.size.is_product(@total.size, share) and q.is_like(@left)
     :share_of_rest(share) =>
       result is some(q) and q.size.is_product(@left.size, share) and q.is_like(@left)
+    :bare_fraction(_) => result is some(q) and q.is_like(@left)
     :amount(amount) => result == if @is_fixed { amount.quantity } else { amount.scaled(ratio) }
     :vague => result is none
   }
@@ -45,7 +46,13 @@ pub fn Batch.wanted(self, portion: Portion, ratio: Fraction) -> Quantity? {
   match portion {
     :share(share) => @total.times(share)
     :share_of_rest(share) => @left.times(share)
+    // "The remaining 1/3 cheese" is a share, but "the remaining half lemon" is half of one.
+    :bare_fraction(share) if @total.unit is not :item => @total.times(share)
     // If the whole doesn't grow, its parts mustn't either.
+    :bare_fraction(count) => Quantity {
+      size: if @is_fixed { count } else { count.times(ratio) },
+      unit: :item,
+    }
     :amount(amount) => if @is_fixed { amount.quantity } else { amount.scaled(ratio) }
     :vague => none
   }
@@ -144,6 +151,10 @@ pub proof fn wanted_as_in_bowl(
 
   if wanted is some(part) {
     if portion is :share(share) {
+      rational.product(bowl.total, batch.total.size, share, part.size)
+    }
+
+    if portion is :bare_fraction(share) and batch.total.unit is not :item {
       rational.product(bowl.total, batch.total.size, share, part.size)
     }
 

@@ -30,6 +30,9 @@ pub spec fn Bowl.wanted(self, portion: Portion, ratio: Fraction) -> Rational? {
   match portion {
     :share(share) => @total.times(rational.of(share))
     :share_of_rest(share) => @left.times(rational.of(share))
+    :bare_fraction(share) if @measure != :count(:item) => @total.times(rational.of(share))
+    :bare_fraction(count) if @is_fixed => rational.of(count)
+    :bare_fraction(count) => rational.of(count).times(rational.of(ratio))
     :amount(amount) if amount.quantity.unit.measure() != @measure => none
     :amount(amount) if @is_fixed => rational.of(amount.quantity.size)
     :amount(amount) => amount.size_at(ratio)

@@ -31,6 +31,7 @@ pub data Supply { name: Text, amount: Measured?, is_divided: Bool = false }
 pub type Portion =
   | share(Fraction)          // half of the butter
   | share_of_rest(Fraction)  // half of the remaining butter
+  | bare_fraction(Fraction)  // the remaining half lemon, or the remaining 1/3 cheese
   | amount(Measured)         // 50 g of the butter
   | vague                    // some of the butter
 
@@ -182,6 +183,10 @@ fn read_part(written: Str, flags: Flags, earlier_keys: Set<Text>) -> Part? {
     second = read_source(words, at)
     is_part = words.at(0) == "both" or (has_of and portion is :share(_))
     if source is none and second is none and not is_part { return none }
+    if not has_of and second is none and portion is :share(share) and share.is_proper() {
+      portion = :bare_fraction(share)
+    }
+
     source = second
     at += second?.length else 0
   } else if source is none {
@@ -190,7 +195,8 @@ fn read_part(written: Str, flags: Flags, earlier_keys: Set<Text>) -> Part? {
 
   if flags.is_divided { fail Problem.misplaced_divided }
   if flags.is_fixed and portion is not :amount(_) { fail Problem.fixed_share }
-  has_amount = portion is :amount(_) or (portion is :share(share) and share.is_proper())
+  has_amount =
+    portion is :amount(_) | :bare_fraction(_) or (portion is :share(share) and share.is_proper())
   if source?.value == :rest and portion is :share(share) { portion = :share_of_rest(share) }
   Part { name: read_name(original[at..], has_amount), portion }
 }

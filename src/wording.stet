@@ -40,6 +40,10 @@ pub fn supply(mention: Mention, supplied: Supply, ratio: Fraction) -> Text {
 // `taken` is how much the part comes to, if that's known.
 pub fn part(mention: Mention, wanted: Part, taken: Quantity?) -> Text {
   quantity = taken else return mention.written
+  if wanted.portion is :bare_fraction(count) and quantity.unit is :item {
+    return if quantity.size == count { mention.written } else { named(quantity, wanted.name) }
+  }
+
   :amount(amount) = wanted.portion else return "{mention.written} ({quantity.text()})"
   if quantity == amount.quantity { return mention.written }
 

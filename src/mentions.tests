@@ -215,3 +215,7 @@ test "no phrase that points back is ever listed" (words: List<Word>) {
     expect mention.meaning is :part(_)
   }
 }
+
+test "50 g of it isn't something to buy" {
+  expect read(each("50 g of it", "2 of them", "50% of butter")) fails :unclear_part
+}

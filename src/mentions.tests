@@ -219,3 +219,15 @@ test "no phrase that points back is ever listed" (words: List<Word>) {
 test "50 g of it isn't something to buy" {
   expect read(each("50 g of it", "2 of them", "50% of butter")) fails :unclear_part
 }
+
+test "no amount of a pronoun is listed" {
+  opening = each(Opening.all).text
+  pronoun = each("it", "them", "It.", "its juice", "their leaves")
+  expect read("{opening} {each("", "of")} {pronoun}".replace("of of", "of")) fails :unclear_part
+  expect read("{each("a splash", "2 heaped tbsp", "juice")} of {pronoun}") fails :unclear_part
+}
+
+test "a pronoun may be about the ingredient itself" {
+  expect read("400 g tomatoes in their juice").meaning
+    == supply("tomatoes in their juice", measured(400, :gram))
+}

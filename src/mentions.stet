@@ -77,12 +77,29 @@ const digits = ascii_set("0123456789")
 const brackets = ascii_set("()~.-+/")
 const punctuation = ascii_set_where(byte => not byte.is_letter() and not byte.is_digit())
 
+// The word in lower case, without the punctuation around it.
+fn bare_word(word: Str) -> Text { word.trim_chars(punctuation).lower_ascii() }
+
+// Says whether a name has words that belong to a part, as in "a glug of the oil", "2 of them" or
+// "50% of butter".
+fn points_back(name: [Str]) -> Bool {
+  for at, word in name {
+    lower = word.lower_ascii()
+    if is_definite(lower) or lower == "remaining" { return true }
+    is_pronoun = bare_word(word) is "it" | "its" | "them" | "their"
+    if is_pronoun and (at == 0 or bare_word(name[at - 1]) == "of") { return true }
+    if lower == "of" and at > 0 and name[at - 1].ends_with("%") { return true }
+  }
+
+  false
+}
+
 // The "one" in "juice of one lemon" or "1 egg and one yolk" wouldn't be scaled. Anywhere else after
 // an amount, a number in words is just part of the name, as in "1 tsp five spice".
 fn has_stray_spelled_number(name: [Str], has_amount: Bool) -> Bool {
   var is_after_and = false
   for word in name {
-    bare = word.trim_chars(punctuation).lower_ascii()
+    bare = bare_word(word)
     if (is_after_and or not has_amount) and amounts.is_spelled_whole(bare) { return true }
     is_after_and = bare == "and"
   }
@@ -101,9 +118,7 @@ fn read_name(words: [Str], has_amount: Bool) -> Text {
   }
 
   // This is a part in words that we can't read, and it mustn't be listed as something to buy.
-  if words.any(word => is_definite(word.lower_ascii()) or word.lower_ascii() == "remaining") {
-    fail Problem.unclear_part
-  }
+  if points_back(words) { fail Problem.unclear_part }
 
   if has_stray_spelled_number(words, has_amount) { fail Problem.stray_number }
   words.join(" ")

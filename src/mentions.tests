@@ -231,3 +231,8 @@ test "a pronoun may be about the ingredient itself" {
   expect read("400 g tomatoes in their juice").meaning
     == supply("tomatoes in their juice", measured(400, :gram))
 }
+
+test "a full stop or another word doesn't hide a time, a temperature or an unclear unit" {
+  expect read(each("350 F.", "10 min.", "5 more minutes")) fails :not_an_ingredient
+  expect read("1 T. sugar") fails :unclear_unit
+}

@@ -236,3 +236,29 @@ test "a full stop or another word doesn't hide a time, a temperature or an uncle
   expect read(each("350 F.", "10 min.", "5 more minutes")) fails :not_an_ingredient
   expect read("1 T. sugar") fails :unclear_unit
 }
+
+test "a time or a temperature is refused, however it's written" {
+  word = each(
+    "s",
+    "sec",
+    "min",
+    "Minutes",
+    "hrs",
+    "night",
+    "months",
+    "F",
+    "deg",
+    "centigrade",
+    "°C",
+    "˚C",
+  )
+  before = each("", "more", "full", "extra")
+  expect read(
+    "{each("10", "two", "half a")} {before} {word}{each("", ".", "!", " each side")}"
+  ) fails :not_an_ingredient
+}
+
+test "a name may have a word that's also a time or a temperature" {
+  name = each("vitamin C", "day-old rolls", "extra large eggs", "eggs per day")
+  expect read("2 {name}").meaning == supply(name, measured(2, :item))
+}

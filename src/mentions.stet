@@ -62,8 +62,14 @@ fn read_flags(text: Str?) -> Flags {
 table is_time_or_temperature(word: Str) -> Bool {
   "second" or "seconds" or "sec" or "secs" or "minute" or "minutes" or "min" or "mins" => true
   "hour" or "hours" or "hr" or "hrs" or "h" or "day" or "days" or "week" or "weeks" => true
-  "degree" or "degrees" or "deg" or "c" or "f" or "celsius" or "fahrenheit" => true
-  else => word.starts_with("°") or word.starts_with("º") or word is "℃" | "℉"
+  "s" or "night" or "nights" or "month" or "months" => true
+  "degree" or "degrees" or "deg" or "c" or "f" or "celsius" or "centigrade" or "fahrenheit" => true
+  else => word.chars.first() is some('°' | 'º' | '˚' | '℃' | '℉')
+}
+
+// These may stand inside an amount, as in "5 more minutes".
+fn is_filler(word: Str) -> Bool {
+  word is "more" | "further" | "extra" | "additional" | "full" | "good" | "whole"
 }
 
 // A number in a name wouldn't be scaled. That's only right for "70% chocolate" and "00 flour".
@@ -110,8 +116,9 @@ fn has_stray_spelled_number(name: [Str], has_amount: Bool) -> Bool {
 // `has_amount` says whether a number came before the name.
 fn read_name(words: [Str], has_amount: Bool) -> Text {
   first = (words.first() else fail Problem.no_name).lower_ascii()
-  if first is "t" | "c" and words.size > 1 { fail Problem.unclear_unit }
-  if is_time_or_temperature(first.trim_chars(digits)) { fail Problem.not_an_ingredient }
+  unit = bare_word(words.first_where(word => not is_filler(bare_word(word))) else first)
+  if unit is "t" | "c" and words.size > 1 { fail Problem.unclear_unit }
+  if is_time_or_temperature(unit.trim_chars(digits)) { fail Problem.not_an_ingredient }
   if words.any(word => word.lower_ascii() is "fixed" | "divided") { fail Problem.unknown_flag }
   if first is "to" | "or" | "and" or words.any(word => word == "plus" or is_stray_number(word)) {
     fail Problem.stray_number

@@ -262,3 +262,7 @@ test "a name may have a word that's also a time or a temperature" {
   name = each("vitamin C", "day-old rolls", "extra large eggs", "eggs per day")
   expect read("2 {name}").meaning == supply(name, measured(2, :item))
 }
+
+test "a number after a sign isn't left unscaled" {
+  expect read(each("≈200 g flour", "eggs ×2", "eggs x2", "*2* eggs", "２ eggs")) fails :stray_number
+}

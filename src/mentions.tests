@@ -1,3 +1,5 @@
+import unicode
+
 fn measured(number: Int, unit: Unit, is_fixed: Bool = false) -> Measured {
   Measured { quantity: Quantity(Fraction(number), unit), is_fixed }
 }
@@ -265,4 +267,15 @@ test "a name may have a word that's also a time or a temperature" {
 
 test "a number after a sign isn't left unscaled" {
   expect read(each("≈200 g flour", "eggs ×2", "eggs x2", "*2* eggs", "２ eggs")) fails :stray_number
+}
+
+test "only a letter makes a number part of a name" (sign: Char) {
+  if unicode.is_letter(sign) { return }
+  expect read(each("flour {sign}200g", "({sign}2) eggs")) fails :stray_number | :comma_in_number
+}
+
+test "these names may have digits" {
+  name =
+    each("V8 juice", "omega-3 eggs", "\"00\" flour", "“00” flour", "chocolate (70%)", "1.5% milk")
+  expect read("5 g {name}").meaning == supply(name, measured(5, :gram))
 }

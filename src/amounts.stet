@@ -37,7 +37,7 @@ pub fn Words.new(words: [Str]) -> Words { Words { lowered: words.map(word => wor
 pub fn Words.at(self, index: Int) -> Str { @lowered.get(index) else "" }
 
 fn is_fraction_sign(char: Char) -> Bool { char is '¼'..='¾' | '⅐'..='⅞' }
-pub fn is_numeral(char: Char) -> Bool { char.is_digit() or is_fraction_sign(char) }
+pub fn is_numeral(char: Char) -> Bool { unicode.is_digit(char) or is_fraction_sign(char) }
 
 fn digits(text: Str) -> Nat? { Nat.parse_decimal(text, system.no_limit) }
 

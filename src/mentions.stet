@@ -1,4 +1,5 @@
 // Reads what's between an ingredient's square brackets.
+import unicode
 import ./amounts { Amount, Found, Words }
 import ./fraction { Fraction }
 import ./mistakes { Problem }
@@ -74,13 +75,14 @@ fn is_filler(word: Str) -> Bool {
 
 // A number in a name wouldn't be scaled. That's only right for "70% chocolate" and "00 flour".
 fn is_stray_number(word: Str) -> Bool {
-  bare = word.trim_chars(brackets)
-  first = bare.chars.first() else return false
-  amounts.is_numeral(first) and not bare.ends_with("%") and bare != "00"
+  bare = unicode.trim_where(word, is_sign)
+  first = bare.trim_prefix("x").chars.first() else return false  // As in "eggs x2".
+  amounts.is_numeral(first) and not word.contains("{bare}%") and bare != "00"
 }
 
+fn is_sign(char: Char) -> Bool { not unicode.is_letter(char) and not amounts.is_numeral(char) }
+
 const digits = ascii_set("0123456789")
-const brackets = ascii_set("()~.-+/")
 const punctuation = ascii_set_where(byte => not byte.is_letter() and not byte.is_digit())
 
 // The word in lower case, without the punctuation around it.

@@ -1,5 +1,3 @@
-import unicode
-
 fn measured(number: Int, unit: Unit, is_fixed: Bool = false) -> Measured {
   Measured { quantity: Quantity(Fraction(number), unit), is_fixed }
 }
@@ -271,7 +269,12 @@ test "a number after a sign isn't left unscaled" {
 
 test "only a letter makes a number part of a name" (sign: Char) {
   if unicode.is_letter(sign) { return }
-  expect read(each("flour {sign}200g", "({sign}2) eggs")) fails :stray_number | :comma_in_number
+  expect read("flour {sign}200g") fails :stray_number | :comma_in_number
+  if sign is '°' | '˚' | '℃' | '℉' {
+    expect read("({sign}2) eggs") fails :not_an_ingredient
+  } else {
+    expect read("({sign}2) eggs") fails :stray_number | :comma_in_number
+  }
 }
 
 test "these names may have digits" {

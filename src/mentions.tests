@@ -282,3 +282,13 @@ test "these names may have digits" {
     each("V8 juice", "omega-3 eggs", "\"00\" flour", "“00” flour", "chocolate (70%)", "1.5% milk")
   expect read("5 g {name}").meaning == supply(name, measured(5, :gram))
 }
+
+test "another two eggs aren't one of anything" {
+  mark = each(
+    "another two eggs",
+    "a further two eggs",
+    "one pound four ounces beef",
+    "1 & a half cups milk",
+  )
+  expect read(mark) fails :stray_number
+}

@@ -292,3 +292,26 @@ test "another two eggs aren't one of anything" {
   )
   expect read(mark) fails :stray_number
 }
+
+test "an amount that runs on to a second number is refused, in digits or in words" {
+  mark = each(
+    "another # eggs",
+    "another # tbsp oil",
+    "a further # eggs",
+    "an extra # cups of milk",
+    "a good # pinches salt",
+    "1 lb # oz beef",
+    "a cup # tablespoons flour",
+    "1 & # halves",
+  )
+  for number in spelled_numbers().filter(word => word is not "a" | "an") + ["2"] {
+    expect read(mark.replace("#", number)) fails :stray_number | :number_in_words
+  }
+}
+
+test "a name that begins with a number in words may follow a finished amount" {
+  opening = each("a", "2", "1 tsp", "another tsp of", "a pinch of")
+  expect read("{opening} five spice rub").meaning is :supply(Supply { name: "five spice rub", .. })
+  expect read("1 tsp good five spice").meaning == supply("good five spice", measured(1, :teaspoon))
+  expect read("2 one pound loaves").meaning == supply("one pound loaves", measured(2, :item))
+}

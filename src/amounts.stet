@@ -134,6 +134,10 @@ fn unit(first: Str, second: Str) -> Found<Unit>? {
   Found { value: try Unit.named(word), length: 1 }
 }
 
+pub fn Words.has_weight_or_volume(self, at: Size) -> Bool {
+  unit(@at(at), @at(at + 1))?.value.kind is some(:weight | :volume)
+}
+
 pub data Amount { number: Fraction, unit: Unit }
 
 // Reads "2", "200g", "1 1/2 cups", "a pinch" or "three quarters of a cup".

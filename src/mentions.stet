@@ -122,7 +122,8 @@ fn read_name(words: [Str], has_amount: Bool) -> Text {
   if unit is "t" | "c" and words.size > 1 { fail Problem.unclear_unit }
   if is_time_or_temperature(unit.trim_chars(digits)) { fail Problem.not_an_ingredient }
   if words.any(word => word.lower_ascii() is "fixed" | "divided") { fail Problem.unknown_flag }
-  if first is "to" | "or" | "and" or words.any(word => word == "plus" or is_stray_number(word)) {
+  if first is "to" | "or" | "and" | "&"
+      or words.any(word => word == "plus" or is_stray_number(word)) {
     fail Problem.stray_number
   }
 
@@ -225,11 +226,25 @@ fn read_part(written: Str, flags: Flags, earlier_keys: Set<Text>) -> Part? {
   Part { name: read_name(original[at..], has_amount), portion }
 }
 
+// Says whether the amount that opens a mark goes on to a second number, as in "another two eggs",
+// "a further two eggs" or "one pound four ounces".
+fn runs_on(words: Words, amount: Found<Amount>) -> Bool {
+  if amount.length == 1 and words.at(0) is "a" | "an" | "another" {
+    if is_filler(words.at(1)) { return amounts.is_spelled_whole(words.at(2)) }
+    return words.at(0) == "another" and amounts.is_spelled_whole(words.at(1))
+  }
+
+  var end = amount.length
+  while amounts.is_spelled_whole(words.at(end)) { end += 1 }
+  end > amount.length and amount.value.unit.kind is not :count and words.has_weight_or_volume(end)
+}
+
 fn read_supply(written: Str, flags: Flags) -> Mention {
   original = written.words().list()
   words = Words(original)
   var at = vague_length(words, 0), amount: Measured? = none
   if at == 0 and words.amount(0) is some(found) {
+    if runs_on(words, found) { fail Problem.stray_number }
     amount = measure(found.value, flags)
     at = found.length
   }

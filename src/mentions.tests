@@ -315,3 +315,7 @@ test "a name that begins with a number in words may follow a finished amount" {
   expect read("1 tsp good five spice").meaning == supply("good five spice", measured(1, :teaspoon))
   expect read("2 one pound loaves").meaning == supply("one pound loaves", measured(2, :item))
 }
+
+test "a third egg isn't a third of an egg" {
+  expect read(each("a third egg", "the fourth egg")) fails _
+}

@@ -165,13 +165,26 @@ fn read_source(words: Words, start: Size) -> Found<Source>? {
   if has_the { Found { value: :whole, length: 1 } } else { none }
 }
 
+// Refuses "a third egg" and "the third egg", which may be a whole egg.
+fn read_amount(words: Words, start: Size) -> Found<Amount>? {
+  found = try words.amount(start)
+  at = if words.at(start) is "a" | "an" { start + 1 } else { start }
+  end = start + found.length
+  is_ordinal = words.at(at) is "third" | "fourth" | "fifth" | "sixth" | "eighth" | "tenth"
+  if is_ordinal and end == at + 1 and words.at(end) != "of" and read_source(words, end) is none {
+    fail Problem.unclear_fraction
+  }
+
+  found
+}
+
 // Reads how much is taken: "all", "some", "half" or "50 g".
 fn read_portion(words: Words, at: Size, flags: Flags) -> Found<Portion>? {
   if words.at(at) is "all" | "both" { return Found { value: :share(Fraction(1)), length: 1 } }
   vague = vague_length(words, at)
   if vague > 0 { return Found { value: :vague, length: vague } }
 
-  found = try words.amount(at)
+  found = try read_amount(words, at)
   is_share = found.value.unit is :item and found.value.number.is_proper()
   portion: Portion = if is_share {
     :share(found.value.number)
@@ -197,8 +210,8 @@ fn read_part(written: Str, flags: Flags, earlier_keys: Set<Text>) -> Part? {
   var at = source?.length else 0
 
   // In "the remaining all purpose flour", what looks like a portion is the start of the name.
-  if read_portion(words, at, flags) is some(found)
-      and (source is none or not is_earlier_name(original[at..], earlier_keys)) {
+  is_all_name = source is not none and is_earlier_name(original[at..], earlier_keys)
+  if not is_all_name and read_portion(words, at, flags) is some(found) {
     portion = found.value
     at += found.length
     has_of = words.at(at) == "of"
@@ -243,7 +256,7 @@ fn read_supply(written: Str, flags: Flags) -> Mention {
   original = written.words().list()
   words = Words(original)
   var at = vague_length(words, 0), amount: Measured? = none
-  if at == 0 and words.amount(0) is some(found) {
+  if at == 0 and read_amount(words, 0) is some(found) {
     if runs_on(words, found) { fail Problem.stray_number }
     amount = measure(found.value, flags)
     at = found.length

@@ -317,12 +317,12 @@ test "a name that begins with a number in words may follow a finished amount" {
 }
 
 test "a third egg isn't a third of an egg" {
-  expect read(each("a third egg", "the fourth egg")) fails _
+  expect read(each("a third egg", "the fourth egg")) fails :unclear_fraction
 }
 
 test "a word that may be a place in order is a fraction only where that's clear" {
   word = each("third", "fourth", "fifth", "sixth", "eighth", "tenth")
-  expect read("{each("", "a", "the", "the remaining")} {word} egg") fails _
+  expect read("{each("", "a", "the", "the remaining")} {word} egg") fails :unclear_fraction
 
   rest = each("cup milk", "of an egg", "of the eggs", "the eggs", "of remaining eggs")
   expect read("a {word} {rest}").meaning == read("one-{word} {rest}").meaning

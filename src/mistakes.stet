@@ -19,6 +19,7 @@ pub table Problem   | advice: Str {
   several_names     | "this could be more than one ingredient, so give its whole name"
   misplaced_divided | "only a new amount can be divided, as in [50 g sugar, divided]"
   number_in_words   | "write a number above twelve in digits"
+  unclear_fraction  | "this may or may not be a fraction. Write [a third of an egg], [1 egg] or [1 of the eggs]"
   unclear_unit      | "write tsp, tbsp or cup, since a single letter is easily misread"
   not_an_ingredient | "this would be scaled. Write a time as <10 minutes>, and a temperature with no mark"
 }

@@ -39,3 +39,9 @@ test "a broken mark is reported on the line where it begins" {
   expect steps_of("< >") fails Mistake { problem: :empty_mark, .. }
   expect read(concat(["Serves 2\n", [0xff]])) fails Mistake { line: 2, problem: :not_utf8, .. }
 }
+
+test "a list may follow a paragraph, and a gas mark isn't a step's number" {
+  expect steps_of("Preheat.\n\n1. Mix.\n2. Bake.")
+    == [[:words("Preheat.")], [:words("Mix.")], [:words("Bake.")]]
+  expect steps_of("Heat to gas mark\n2. Wait.") == [[:words("Heat to gas mark 2. Wait.")]]
+}

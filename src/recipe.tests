@@ -45,3 +45,56 @@ test "a list may follow a paragraph, and a gas mark isn't a step's number" {
     == [[:words("Preheat.")], [:words("Mix.")], [:words("Bake.")]]
   expect steps_of("Heat to gas mark\n2. Wait.") == [[:words("Heat to gas mark 2. Wait.")]]
 }
+
+type Few = Int where 1 <= it <= 9
+
+type Block =
+  | paragraph(gas_mark: Few)
+  | list(items: Few, Numbering, has_stops: Bool, has_heading: Bool)
+
+type Numbering = from_one | carried_on | as_on_card | all_ones
+
+test "paragraphs and lists give back their steps, however they're mixed" (
+  first: Block,
+  more: List<Block>,
+) {
+  var method = "", steps = List<List<Piece>>(), number = 0
+  for block in [first] + more {
+    match block {
+      :paragraph(gas_mark) => {
+        method.add("Heat to gas mark\n{gas_mark}. Wait.\n")
+        steps.push([:words("Heat to gas mark {gas_mark}. Wait.")])
+      }
+      :list(items, numbering, has_stops, has_heading) => {
+        if has_heading {
+          method.add("For the sauce:\n")
+          steps.push([:words("For the sauce:")])
+        }
+
+        for item in 1..=items {
+          number = match numbering {
+            :from_one => item
+            :carried_on => number + 1
+            :as_on_card => steps.size + 1
+            :all_ones => 1
+          }
+
+          text = if has_stops { "Stir." } else { "Stir" }
+          method.add("{number}. {text}\n")
+          steps.push([:words(text)])
+        }
+      }
+    }
+
+    method.add("\n")
+  }
+
+  expect steps_of(method) == steps
+}
+
+test "a list may skip a number, or have a bare heading, and keeps a temperature" {
+  expect steps_of("1. Mix.\n3. Bake.") == [[:words("Mix.")], [:words("Bake.")]]
+  expect steps_of("Method\n1. Mix\n2. Bake")
+    == [[:words("Method")], [:words("Mix")], [:words("Bake")]]
+  expect steps_of("1. Heat to approx.\n180. Wait.") == [[:words("Heat to approx. 180. Wait.")]]
+}

@@ -39,6 +39,7 @@
 - An amount in words that runs on to a second number is refused too, as in [another two eggs], [a further two eggs] and [one pound four ounces beef].
 - [A third egg] and [the fourth egg] are refused, since they may be a fraction or a whole egg. [A third of an egg] and [a third cup milk] are fractions.
 - README.md's rule on numbers in words covers parts too. There "half of" and "50 g of" are amounts, and "the", "all", "some" and "the remaining" aren't. Case, and ASCII punctuation around the word, make no difference, and "zero" and "twenty-one" are whole numbers.
+- A line such as "2. Bake" begins a step if it begins a paragraph, or is next in a list that goes 1, 2, 3 or 1, 1, 1. After the end of a sentence, so does any number up to two past the last step's. Any other number is kept as text, since it may end a wrapped "gas mark 2". The card numbers its steps afresh.
 - Only a recipe's first mistake is reported, with its line, and no card is printed.
 - A pan is listed once, however often it's marked with the same words.
 - The card's sentences are wrapped at 78 columns, and control characters are replaced.

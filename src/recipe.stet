@@ -32,17 +32,51 @@ fn read_servings(line: Line) -> Servings? {
   fail Mistake { line: line.number, excerpt: line.text, problem: :bad_servings }
 }
 
-// A step ends at a blank line, or where a line begins with the next step's number. Any other number
-// is kept, since it may be the end of a sentence such as "Heat the oven to 180."
+// A line such as "2. Bake.", which may be an item of a list.
+data Numbered { label: Size, rest: Line }
+
+fn Line.numbered(self) -> Numbered? {
+  (digits, rest) = @text.cut_text(". ")
+  label = try Size.of(try digits.parse_digits(10))
+  Numbered { label, rest: Line { number: @number, text: try rest } }
+}
+
+fn Line.ends_sentence(self) -> Bool { @text.bytes.last() is some('.' | '!' | '?' | ':') }
+
+fn paragraphs(lines: [Line]) -> List<List<Line>> {
+  var all = List<List<Line>>()
+  for index, line in lines {
+    if index == 0 or lines[index - 1].number + 1 != line.number { all.push([]) }
+    all[all.size - 1].push(line)
+  }
+
+  all
+}
+
+// A step is a paragraph or an item of a list. A line's number may just be the end of a sentence
+// such as "Heat to gas mark 2.", so it's kept unless it fits a list.
 fn split_steps(lines: [Line]) -> List<List<Line>> {
   var steps = List<List<Line>>()
-  for index, line in lines {
-    if line.text.strip_prefix("{steps.size + 1}. ") is some(rest) {
-      steps.push([Line { number: line.number, text: rest }])
-    } else if index > 0 and lines[index - 1].number + 1 == line.number {
+  for paragraph in paragraphs(lines) {
+    has_second_item = paragraph.any(line => line.numbered()?.label == 2)
+    var last_label: Size? = none
+    for index, line in paragraph {
+      if line.numbered() is some(item) {
+        is_in_sequence = match last_label {
+          some(last) => item.label == last + 1 or (item.label == 1 and last == 1)
+          none => item.label == 1 and has_second_item
+        }
+
+        is_near = item.label <= max(steps.size, last_label else 0) + 2  // One may be skipped.
+        if index == 0 or is_in_sequence or (is_near and paragraph[index - 1].ends_sentence()) {
+          steps.push([item.rest])
+          last_label = item.label
+          continue
+        }
+      }
+
+      if index == 0 { steps.push([]) }
       steps[steps.size - 1].push(line)
-    } else {
-      steps.push([line])
     }
   }
 

@@ -315,3 +315,8 @@ test "a fraction just before a name is a share, if the ingredient isn't counted"
   expect rewritten(8, "[90 g cheese] [2/3 of the cheese] [the remaining 1/3 cheese]")
     .ends_with("the remaining 1/3 cheese (60 g)")
 }
+
+test "a smoothie and two smoothies are one ingredient" {
+  expect listed(4, "[1 smoothie] [2 smoothies] [2 yuzus] [1 yuzu]") == ["3 smoothies", "3 yuzus"]
+  expect rewritten(2, "[2 mousses] [2 bayleaves]") == "1 mousse 1 bayleaf"
+}

@@ -34,3 +34,17 @@ expect key("brown sugar") != key("sugar")
 test "any name can be given a number" (name: Text, is_plural: Bool) {
   expect agreeing(name, is_plural).words().count() == name.words().count()
 }
+
+test "a word has the same key as its plural and its singular, whatever it ends with" {
+  letters = "abcdefghijklmnopqrtuvwxyz"  // A word that ends with s may be plural already.
+  for before in ["r", "c", "s", "z"] {
+    for middle in "{letters}s".chars {
+      for last in letters.chars {
+        word = "ba{before}{middle}{last}"
+        many = agreeing(word, true)
+        expect key(many) == key(word)
+        expect key(agreeing(many, false)) == key(word)
+      }
+    }
+  }
+}

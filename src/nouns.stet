@@ -3,26 +3,35 @@ import unicode
 
 // The kitchen words that the rules below would get wrong, in one direction or the other.
 const irregular: List<(Text, Text)> = [
+  ("bayleaf", "bayleaves"),
+  ("blondie", "blondies"),
   ("brioche", "brioches"),
   ("brownie", "brownies"),
   ("chili", "chilies"),
   ("chilli", "chillies"),
   ("cookie", "cookies"),
   ("fish", "fish"),
+  ("ganache", "ganaches"),
   ("goose", "geese"),
   ("half", "halves"),
   ("leaf", "leaves"),
   ("loaf", "loaves"),
   ("mango", "mangoes"),
+  ("meatloaf", "meatloaves"),
+  ("mousse", "mousses"),
   ("octopus", "octopuses"),
   ("pie", "pies"),
   ("potato", "potatoes"),
   ("quiche", "quiches"),
   ("salmon", "salmon"),
   ("shrimp", "shrimp"),
+  ("smoothie", "smoothies"),
   ("squid", "squid"),
+  ("tiramisu", "tiramisus"),
   ("tomato", "tomatoes"),
   ("trout", "trout"),
+  ("veggie", "veggies"),
+  ("yuzu", "yuzus"),
 ]
 
 const hissing_endings: List<Text> = ["ch", "sh", "ss", "x"]
@@ -81,7 +90,17 @@ pub fn agreeing(name: Str, is_plural: Bool) -> Text {
   words.join(" ")
 }
 
+// A plural doesn't always show its singular: compare "cherries" with "smoothies", or "peaches" with
+// "ganaches". So the singulars that it might have share one stem.
+fn stem(word: Str) -> Text {
+  one = singular(word)
+  if one.ends_with("ie") { return with_ending(one, "ie", "y") }
+  if one.ends_with("us") { return with_ending(one, "s", "") }
+  is_hissing = hissing_endings.any(ending => one.ends_with("{ending}e"))
+  if is_hissing { with_ending(one, "e", "") } else { one }
+}
+
 // Two names mean the same ingredient if they have the same key.
 pub fn key(name: Str) -> Text {
-  unicode.name_key(name).words().map(word => singular(word)).join(" ")
+  unicode.name_key(name).words().map(word => stem(word)).join(" ")
 }

@@ -320,3 +320,8 @@ test "a smoothie and two smoothies are one ingredient" {
   expect listed(4, "[1 smoothie] [2 smoothies] [2 yuzus] [1 yuzu]") == ["3 smoothies", "3 yuzus"]
   expect rewritten(2, "[2 mousses] [2 bayleaves]") == "1 mousse 1 bayleaf"
 }
+
+test "an onion that's chopped doesn't become choppeds" {
+  expect rewritten(8, "[1 onion finely chopped], [1 egg for pound cake], [1 chocolate pound cake]")
+    == "2 onions finely chopped, 2 eggs for pound cake, 2 chocolate pound cakes"
+}

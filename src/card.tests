@@ -325,3 +325,29 @@ test "an onion that's chopped doesn't become choppeds" {
   expect rewritten(8, "[1 onion finely chopped], [1 egg for pound cake], [1 chocolate pound cake]")
     == "2 onions finely chopped, 2 eggs for pound cake, 2 chocolate pound cakes"
 }
+
+test "only the counted word of a name changes with its number" {
+  (one, many) = each(
+    ("egg", "eggs"),
+    ("chopped onion", "chopped onions"),
+    ("pork belly", "pork bellies"),
+    ("cardamom seed", "cardamom seeds"),
+    ("lemon pound cake", "lemon pound cakes"),
+    ("cinnamon stick", "cinnamon sticks"),
+    ("Large Clove garlic", "Large Cloves garlic"),
+    ("heaped tablespoon flour", "heaped tablespoons flour"),
+    ("generous lb of beef", "generous lb of beef"),
+  )
+  aside = each(
+    "",
+    " beaten",
+    " very thinly sliced",
+    " peeled and diced",
+    " cut into wedges",
+    " FOR tin loaves",
+    " (per cup rice)",
+  )
+  expect rewritten(8, "[1 {one}{aside}]") == "2 {many}{aside}"
+  expect rewritten(2, "[2 {many}{aside}]") == "1 {one}{aside}"
+  expect listed(4, "[2 {many}{aside}]") == ["2 {many}{aside}"]
+}

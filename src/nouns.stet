@@ -35,7 +35,7 @@ const irregular: List<(Text, Text)> = [
 ]
 
 const hissing_endings: List<Text> = ["ch", "sh", "ss", "x"]
-const prepositions: List<Text> = ["at", "for", "from", "in", "of", "per", "to", "with"]
+const prepositions: List<Text> = ["at", "for", "from", "in", "into", "of", "per", "to", "with"]
 
 // Swaps one ASCII ending for another. The letters that they share keep their case.
 fn with_ending(word: Str, from: Str, to: Str) -> Text {
@@ -78,14 +78,32 @@ fn plural(word: Str) -> Text {
   "{word}s"
 }
 
+// Says whether the word may tell how something is prepared, as in "peeled and finely chopped".
+fn is_preparation(word: Str) -> Bool {
+  (word.ends_with("ed") and not word.ends_with("eed"))
+    or word is "beaten" | "broken" | "cut" | "ground" | "torn" | "and" | "very"
+    or word is "coarsely" | "finely" | "lightly" | "roughly" | "thickly" | "thinly"
+}
+
+// How many of a name's words come before any aside, such as "for the glaze" or "finely chopped".
+pub fn main_length(words: [Text]) -> Size {
+  lowered = words.map(word => word.lower_ascii())
+  var length = min(1, words.size)
+  for at in 1..lowered.size {
+    if lowered[at].starts_with("(") or prepositions.has(lowered[at]) { break }
+    if not is_preparation(lowered[at]) { length = at + 1 }
+  }
+
+  length
+}
+
 // Makes a name such as "large egg at room temperature" agree with its number.
 pub fn agreeing(name: Str, is_plural: Bool) -> Text {
   var words = name.words().map(word => "{word}")
   if words.is_empty() { return name }
 
   // What's counted is the last word before any aside.
-  at = words[1..].find_where(word => word.starts_with("(") or prepositions.has(word))
-    else (words.size - 1)
+  at = main_length(words) - 1
   words[at] = if is_plural { plural(words[at]) } else { singular(words[at]) }
   words.join(" ")
 }

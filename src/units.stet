@@ -68,6 +68,13 @@ pub fn Unit.named(word: Str) -> Unit? {
   )
 }
 
+// `word` names a unit, in lower case.
+pub table is_abbreviation(word: Str) -> Bool {
+  "g" or "gr" or "kg" or "oz" or "lb" or "ml" or "cl" or "dl" or "l" or "cm" => true
+  "tsp" or "tbs" or "tbsp" or "floz" or "pt" or "qt" or "gal" => true
+  else => false
+}
+
 // The unit in which to show a sum or a difference. Metric wins, since ounces and spoons are tidy in
 // grams and milliliters, and the reverse isn't true.
 pub fn Unit.shared_with(self, other: Unit) -> Unit {

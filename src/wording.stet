@@ -12,9 +12,14 @@ pub fn name_after(quantity: Quantity, name: Str) -> Text {
 
   // In "heaped tbsp flour" or "large clove garlic", it's the unit that's counted.
   var words = name.words().map(word => "{word}")
-  for at in 1..words.size - 1 {
-    unit = Unit.named(words[at]) else continue
-    words[at] = if quantity.is_plural() { unit.many } else { unit.one }
+  for at in 1..min(nouns.main_length(words), words.size - 1) {
+    word = words[at].lower_ascii()
+    is_pound_cake = word == "pound" and nouns.key(words[at + 1]) == "cake"
+    if Unit.named(word) is none or is_pound_cake { continue }
+
+    // An abbreviation such as "tbsp" has no plural.
+    if units.is_abbreviation(word) { return name }
+    words[at] = nouns.agreeing(words[at], quantity.is_plural())
     return words.join(" ")
   }
 

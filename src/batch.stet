@@ -38,7 +38,11 @@ pub fn Batch.wanted(self, portion: Portion, ratio: Fraction) -> Quantity? {
       result is some(q) and q.size.is_product(@total.size, share) and q.is_like(@left)
     :share_of_rest(share) =>
       result is some(q) and q.size.is_product(@left.size, share) and q.is_like(@left)
-    :bare_fraction(_) => result is some(q) and q.is_like(@left)
+    :bare_fraction(share) if @total.unit is not :item =>
+      result is some(q) and q.size.is_product(@total.size, share) and q.is_like(@left)
+    :bare_fraction(count) => result is some(q)
+      and q.unit is :item
+      and if @is_fixed { q.size == count } else { q.size.is_product(count, ratio) }
     :amount(amount) => result == if @is_fixed { amount.quantity } else { amount.scaled(ratio) }
     :vague => result is none
   }

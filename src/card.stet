@@ -64,6 +64,11 @@ fn Kitchen.follow_ingredient(edit self, mark: Mark, step: Int) -> Text {
   spec next = (old self).progress().after_meaning(mark.mention.meaning, step, old @ratio)
   claim if succeeds { @progress() == next } else { next.is_unclear }
 
+  // A new amount that's fixed stays as written.
+  claim if mark.mention.meaning is :supply(supply) and supply.amount?.is_fixed == true {
+    succeeds and result == mark.mention.written
+  }
+
   // Later parts can find every ingredient that's marked.
   claim if mark.mention.meaning is :supply(supply) { @pantry.has(supply.name) }
 

@@ -54,6 +54,12 @@ pub fn Unit.measure(self) -> Measure {
   }
 }
 
+// The other claims rely on `measure`, so it mustn't run two kinds of thing together.
+claim every one: Unit, other: Unit {
+  (one.measure() == other.measure())
+    == (one == other or (one.kind == other.kind and one.kind is not :count))
+}
+
 pub fn Unit.is_metric(self) -> Bool {
   self is :gram | :kilogram | :milliliter | :centiliter | :deciliter | :liter
 }

@@ -351,3 +351,7 @@ test "only the counted word of a name changes with its number" {
   expect rewritten(2, "[2 {many}{aside}]") == "1 {one}{aside}"
   expect listed(4, "[2 {many}{aside}]") == ["2 {many}{aside}"]
 }
+
+test "day old bread isn't a time" {
+  expect listed(8, "[4 slices day old bread]") == ["8 slices day old bread"]
+}

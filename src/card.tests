@@ -274,7 +274,8 @@ test "the five spice isn't five of the spice, and falls under the rule on number
 }
 
 test "what a part comes to doesn't depend on how its ingredient's name begins" (servings: Few) {
-  start = each("all", "both", "some", "more", "half", "quarter", "third", "another", "00", "70%")
+  start =
+    each("all both some more half quarter third another 00 70% day minute second".words().list())
   brand = each("", "best")
   opening = each("the", "that", "the remaining", "the rest of the", "half of the", "20 g of the")
   method = "[120 g {brand} # rye flour] [10 g of the flour] [{opening} # rye flour]"

@@ -115,12 +115,16 @@ fn has_stray_spelled_number(name: [Str], has_amount: Bool) -> Bool {
   false
 }
 
-// `has_amount` says whether a number came before the name.
-fn read_name(words: [Str], has_amount: Bool) -> Text {
+// `has_amount` says whether a number came before the name. `is_food` says that it's known not to be
+// a time or a temperature, as in "1 cup minute rice".
+fn read_name(words: [Str], has_amount: Bool, is_food: Bool) -> Text {
   first = (words.first() else fail Problem.no_name).lower_ascii()
   unit = bare_word(words.first_where(word => not is_filler(bare_word(word))) else first)
   if unit is "t" | "c" and words.size > 1 { fail Problem.unclear_unit }
-  if is_time_or_temperature(unit.trim_chars(digits)) { fail Problem.not_an_ingredient }
+  if not is_food and is_time_or_temperature(unit.trim_chars(digits)) {
+    fail Problem.not_an_ingredient
+  }
+
   if words.any(word => word.lower_ascii() is "fixed" | "divided") { fail Problem.unknown_flag }
   if first is "to" | "or" | "and" | "&"
       or words.any(word => word == "plus" or is_stray_number(word)) {
@@ -236,7 +240,8 @@ fn read_part(written: Str, flags: Flags, earlier_keys: Set<Text>) -> Part? {
   has_amount =
     portion is :amount(_) | :bare_fraction(_) or (portion is :share(share) and share.is_proper())
   if source?.value == :rest and portion is :share(share) { portion = :share_of_rest(share) }
-  Part { name: read_name(original[at..], has_amount), portion }
+  is_food = is_earlier_name(original[at..], earlier_keys)
+  Part { name: read_name(original[at..], has_amount, is_food), portion }
 }
 
 // Says whether the amount that opens a mark goes on to a second number, as in "another two eggs",
@@ -268,7 +273,8 @@ fn read_supply(written: Str, flags: Flags) -> Mention {
   }
 
   has_of = words.at(at) == "of"
-  name = read_name(original[at + if has_of { 1 } else { 0 }..], amount is not none)
+  is_food = (amount?.quantity.unit else :item) is not :item | :dozen
+  name = read_name(original[at + if has_of { 1 } else { 0 }..], amount is not none, is_food)
   Mention {
     written,
     meaning: :supply(Supply { name, amount, is_divided: flags.is_divided }),

@@ -75,9 +75,12 @@ fn is_filler(word: Str) -> Bool {
 
 // A number in a name wouldn't be scaled. That's only right for "70% chocolate" and "00 flour".
 fn is_stray_number(word: Str) -> Bool {
-  bare = unicode.trim_where(word, is_sign)
-  first = bare.trim_prefix("x").chars.first() else return false  // As in "eggs x2".
-  amounts.is_numeral(first) and not word.contains("{bare}%") and bare != "00"
+  // A hyphen or a point doesn't end a piece, for the sake of "omega-3" and "1.5%".
+  unicode.split_where(word, char => is_sign(char) and char is not '-' | '–' | '.').any(piece => {
+    bare = unicode.trim_where(piece, is_sign)
+    first = bare.trim_prefix("x").chars.first() else return false  // As in "eggs x2".
+    amounts.is_numeral(first) and bare != "00" and not word.contains("{bare}%")
+  })
 }
 
 fn is_sign(char: Char) -> Bool { not unicode.is_letter(char) and not amounts.is_numeral(char) }

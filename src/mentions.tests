@@ -267,6 +267,10 @@ test "a number after a sign isn't left unscaled" {
   expect read(each("≈200 g flour", "eggs ×2", "eggs x2", "*2* eggs", "２ eggs")) fails :stray_number
 }
 
+test "a number that's joined to a name by punctuation isn't left unscaled" {
+  expect read(each("flour:200g", "flour(200g)", "eggs×2", "butter/100g lard")) fails :stray_number
+}
+
 test "only a letter makes a number part of a name" (sign: Char) {
   if unicode.is_letter(sign) { return }
   expect read("flour {sign}200g") fails :stray_number | :comma_in_number

@@ -42,3 +42,42 @@ test "a fraction reads back as it was written" (top: Positive, bottom: Positive)
   text = Fraction(top, bottom).mixed_text()
   expect split("{text} g salt") == (text, :gram, "salt")
 }
+
+test "each number in words is read as its digits are" {
+  wholes = "one two three four five six seven eight nine ten eleven twelve".words().list()
+  top = each(1..=12)
+  expect split("{wholes[top - 1]} g salt") == split("{top} g salt")
+
+  (part, bottom) = each(
+    ("third", 3),
+    ("quarter", 4),
+    ("fourth", 4),
+    ("fifth", 5),
+    ("sixth", 6),
+    ("eighth", 8),
+    ("tenth", 10),
+  )
+  expect split("{wholes[top - 1]}{each(" ", "-")}{part}{if top > 1 { "s" } else { "" }} g salt")
+    == split("{top}/{bottom} g salt")
+}
+
+test "each spelling of a weight or a volume is read as its short form is" {
+  spellings = each(
+    "g gr gram grams gramme grammes",
+    "kg kilo kilos kilogram kilograms",
+    "oz ounce ounces",
+    "lb lbs pound pounds",
+    "ml milliliter milliliters millilitre millilitres",
+    "l liter liters litre litres",
+    "tsp tsps teaspoon teaspoons",
+    "tbsp tbs tbsps tablespoon tablespoons",
+    "pint pints pt",
+    "quart quarts qt",
+    "gallon gallons gal",
+  )
+    .words()
+    .list()
+  for spelling in spellings {
+    expect split("2 {spelling} milk") == split("2 {spellings[0]} milk")
+  }
+}

@@ -1,8 +1,13 @@
 # Notes
 
 ## Open questions
-- **Should the rule on numbers in words go further?** It names only "a", "an", whole numbers and "and". So [juice of half lemon], [1 egg and half a yolk], [1 egg and another yolk] and [1 egg & one yolk] are accepted, and the amount inside the name isn't scaled.
-- **Should a part be able to name "five spice" with no amount before it?** For now it can't. [The five spice] and [some of the five spice] are refused by that rule. [The spice], [half of the five spice] and the spelling "five-spice" all work.
+- **Should the rule on numbers in words go further?** It names only "a", "an", whole numbers and "and". So [juice of half lemon], [half-cup milk], [1 egg and half a yolk], [1 egg and another yolk], [1 egg & one yolk] and [1 cup milk or two tbsp cream] are accepted. The amount inside the name isn't scaled, and nothing warns of it. We'd advise adding fractions, "another", "&", "or" and "with", with an exception for "half and half".
+- **Should a part be able to name "five spice" with no amount before it?** For now that rule refuses [the five spice] and [some of the five spice]. [The spice], [half of the five spice] and the spelling "five-spice" all work. The rule could let off any name that was listed earlier.
+- **Should a word before a unit belong to the unit?** [2 heaped tbsp flour] and [2 large cloves garlic] are counts of "heaped tbsp flour" and "large cloves garlic". They scale, but have their own lines on the list, and [1 tbsp of the flour] warns that it can't be compared with "2". If [100 g flour] is marked too, "the flour" means that. A heaped spoon could instead be one more measure of flour.
+- **Should names match more loosely?** "Garlic cloves" isn't "garlic", and "eggs beaten" and "butter (softened)" aren't "eggs" and "butter". Each has its own line, and [half of the butter] warns that no butter was listed. Ignoring such endings would join them, but would also join "cinnamon sticks" with "cinnamon".
+- **Is a dozen twelve?** It's a unit of its own, so [3 of the eggs] warns that it can't be compared with [a dozen eggs]. As twelve, they'd be followed, but listed as "12 eggs".
+- **Should "your" and "leftover" point back?** [50 g of your butter] and [leftover butter] are listed as more to buy, which is right for [200 g of your favorite cheese] and [leftover rice].
+- **Is [3/3 of the eggs] all of them?** Only a number below one is a share, so it's one egg, and [3/2 of the eggs] is 1 1/2 eggs. They could be shares, or be refused.
 
 ## Rules that must always hold
 1. My amounts are scaled exactly, and never rounded.

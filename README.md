@@ -56,9 +56,9 @@ The title is optional. Each paragraph is a step, and so is each line of a number
 | `[50 g sugar, divided]` | The amount that parts come from, if sugar is measured more than once |
 | `{large pan}`, `<25-30 minutes>` | A pan and a timer, which are listed and never scaled |
 
-It's the word "the" that makes a mention a part: `[50 g of butter]` is more butter to buy. Text
-outside the marks never changes, so temperatures need no mark. Write `\[`, `\{` or `\<` for a plain
-bracket.
+It's the word "the" that makes a mention a part: `[50 g of butter]` is more butter to buy. Only
+a share or the rest can do without it, as in `[half of butter]` or `[remaining butter]`. Text outside
+the marks never changes, so temperatures need no mark. Write `\[`, `\{` or `\<` for a plain bracket.
 
 A measured part with no unit that comes to less than one is printed with its name in the singular.
 So halving `[1 of the eggs]` gives "1/2 egg", since "1/2 of the eggs" would be a share of them all.
@@ -97,7 +97,8 @@ rule out a crash. These are proved of the whole card:
   an upper limit is known. Then it warns if a measured part or a share of the whole reaches that.
 - Each amount that's given as left after a step, or as never used, is exactly what's left then of an
   amount with that name. If only an upper limit is known, it's that limit, and is marked as one.
-- A weight is never added to a volume, or taken from one.
+- A weight is never added to a volume, or taken from one. Nor are different counts, such as cloves
+  and heads.
 
 These are proved of smaller pieces:
 - Rewriting an unmarked stretch of words, a pan, a timer or a new fixed amount leaves it unchanged.
@@ -107,7 +108,9 @@ These are proved of smaller pieces:
   its value is checked on every call.
 
 The rest is only tested:
-- Reading the marks and `--serves`, which spellings are the same name, and the sizes of units.
+- Splitting the steps, and reading the marks and `--serves`. That includes whether a mark is a part
+  or something to buy.
+- Which spellings are the same name, and each unit's size and whether it's a weight or a volume.
 - The amounts in the rewritten sentences, and joining a step's pieces together.
 - Which ingredients get a "Left" line or a "Never used" warning, the other warnings, the amounts
   that a warning of overuse quotes, and the lists of pans and timers.

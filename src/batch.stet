@@ -154,6 +154,7 @@ pub proof fn wanted_as_in_bowl(
   }
 
   if wanted is some(part) {
+    // Each kind of share is a product, of the total or of what's left.
     if portion is :share(share) {
       rational.product(bowl.total, batch.total.size, share, part.size)
     }

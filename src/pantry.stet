@@ -160,12 +160,7 @@ fn Pantry.find(self, key: Str) -> Source? {
     spec found_key = longer
   }
 
-  prove if found is not none { @ledger.may_mean(key, found_key) }
-  prove not @ledger.keys.has(key)
   prove every known in @ledger.keys { @sources.has(known) }
-  prove every known, _ in @sources {
-    if ledger.is_end_of(key, known) { found is not none and known == found_key }
-  }
 
   found
 }

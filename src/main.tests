@@ -234,6 +234,64 @@ test "a short name is refused if it fits two names, though one has no amount" wi
   })
 }
 
+test "dozens of eggs are added to single ones, and taken from them" {
+  input = """
+    Serves 4
+
+    Take [two dozen eggs].
+
+    Boil [6 of the eggs].
+
+    Fry [half a dozen of the eggs].
+
+    Beat [the remaining eggs], and glaze with [2 eggs].
+    """
+  expect card_text(input, 6) == """
+    Serves 6
+    Scaled from 4. Pans, times and temperatures are as written.
+
+    Ingredients
+      39  eggs
+
+    Method
+      1. Take 36 eggs.
+      2. Boil 9 of the eggs.
+         Left: 27 eggs
+      3. Fry 9 of the eggs.
+         Left: 18 eggs
+      4. Beat the remaining eggs (18), and glaze with 3 eggs.
+
+    """
+}
+
+test "overuse of a dozen is reported, and an unscaled dozen keeps its words" {
+  input = """
+    Serves 4
+
+    Take [a dozen eggs].
+
+    Boil [14 of the eggs].
+
+    Roast [a dozen cloves garlic], and crush [2 cloves garlic].
+    """
+  expect card_text(input, 4) == """
+    Serves 4
+
+    Warnings
+      ! Step 2 overuses the eggs: it takes 14, with only 12 left.
+
+    Ingredients
+             12  eggs
+      14 cloves  garlic
+
+    Method
+      1. Take a dozen eggs.
+      2. Boil 14 of the eggs.
+      3. Roast a dozen cloves garlic, and crush 2 cloves garlic.
+
+    """
+}
+
 // Changes one byte of the example, or cuts it short there.
 test "a damaged recipe gives a card or a mistake" (
   position: u16,

@@ -5,7 +5,6 @@
 - **Should a part be able to name "five spice" with no amount before it?** For now that rule refuses [the five spice] and [some of the five spice]. [The spice], [half of the five spice] and the spelling "five-spice" all work. The rule could let off any name that was listed earlier.
 - **Should a word before a unit belong to the unit?** [2 heaped tbsp flour] and [2 large cloves garlic] are counts of "heaped tbsp flour" and "large cloves garlic". They scale, but have their own lines on the list, and [1 tbsp of the flour] warns that it can't be compared with "2". If [100 g flour] is marked too, "the flour" means that. A heaped spoon could instead be one more measure of flour.
 - **Should names match more loosely?** "Garlic cloves" isn't "garlic", and "eggs beaten" and "butter (softened)" aren't "eggs" and "butter". Each has its own line, and [half of the butter] warns that no butter was listed. Ignoring such endings would join them, but would also join "cinnamon sticks" with "cinnamon".
-- **Is a dozen twelve?** It's a unit of its own, so [3 of the eggs] warns that it can't be compared with [a dozen eggs]. As twelve, they'd be followed, but listed as "12 eggs".
 - **Should "your" and "leftover" point back?** [50 g of your butter] and [leftover butter] are listed as more to buy, which is right for [200 g of your favorite cheese] and [leftover rice].
 - **Is [3/3 of the eggs] all of them?** Only a number below one is a share, so it's one egg, and [3/2 of the eggs] is 1 1/2 eggs. They could be shares, or be refused.
 
@@ -18,6 +17,7 @@
 6. If a step takes more than is left I'm warned, and if it doesn't I'm not.
 7. A sentence on the card never tells me to take a different amount from the one that was counted as taken.
 8. A part is never taken from another ingredient when one with exactly its name was marked earlier.
+9. A dozen of something gives me the same list, leftovers and warnings as 12 of it.
 
 ## Other rules
 - If an ingredient was measured twice, its parts come from the amount that's marked `divided`. If neither is, a recipe that takes a part is refused.
@@ -41,7 +41,8 @@
 - "This", "that", "these", "those" and "both" point back as "the" does. "Reserved" and "the other" mean "the remaining".
 - A part has to name its ingredient, so [50 g of it], [2 of them] and [its juice] are refused. So is a percentage of something.
 - A mark that might be scaled wrongly is refused: one with a range, a second number, a comma in its number, or a time or a temperature in square brackets. "70% chocolate" and "00 flour" are allowed, and so is a name that begins like a time if it has a unit, as in [1 cup minute rice].
-- An amount in words that runs on to a second number is refused too, as in [another two eggs], [a further two eggs] and [one pound four ounces beef].
+- An amount in words that runs on to a second number is refused too, as in [another two eggs], [a further two eggs], [a good dozen eggs] and [one pound four ounces beef].
+- "Dozen" needs no number before it, as in [the remaining dozen eggs], and may have hyphens, as in [a half-dozen eggs]. A fraction of a dozen is never a share. In [a baker's dozen rolls] and [a few dozen peas], it's part of the name.
 - [A third egg] and [the fourth egg] are refused, since they may be a fraction or a whole egg. [A third of an egg] and [a third cup milk] are fractions.
 - README.md's rule on numbers in words covers parts too. There "half of" and "50 g of" are amounts, and "the", "all", "some" and "the remaining" aren't. Case, and ASCII punctuation around the word, make no difference, and "zero" and "twenty-one" are whole numbers.
 - A line such as "2. Bake" begins a step if it begins a paragraph, or is next in a list that goes 1, 2, 3 or 1, 1, 1. After the end of a sentence, so does any number up to two past the last step's. Any other number is kept as text, since it may end a wrapped "gas mark 2". The card numbers its steps afresh.

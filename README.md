@@ -63,10 +63,14 @@ the marks never changes, so temperatures need no mark. Write `\[`, `\{` or `\<` 
 A measured part with no unit that comes to less than one is printed with its name in the singular.
 So halving `[1 of the eggs]` gives "1/2 egg", since "1/2 of the eggs" would be a share of them all.
 
-A number may be `2`, `1.5`, `3/4`, `1 1/2`, `1½`, or in words up to twelve. The weights are g, kg, oz
-and lb, and the volumes are ml, cl, dl, l, tsp, tbsp, fl oz, cup, pint, quart and gallon. Anything
-else is counted, such as cloves, cans or pinches. An ingredient that's both weighed and spooned gets
-a line on the list for each.
+A number may be `2`, `1.5`, `3/4`, `1 1/2`, `1½`, or in words up to twelve. A dozen is the number
+twelve, so `[two dozen eggs]` is 24 eggs, `[half a dozen of the eggs]` is 6 of them, and
+`[a dozen cloves garlic]` is 12 cloves. The card gives plain numbers, but a sentence keeps your words
+if scaling doesn't change the amount.
+
+The weights are g, kg, oz and lb, and the volumes are ml, cl, dl, l, tsp, tbsp, fl oz, cup, pint,
+quart and gallon. Anything else is counted, such as cloves, cans or pinches. An ingredient that's
+both weighed and spooned gets a line on the list for each.
 
 Only the amount at the start of a mark is scaled. So a mark is refused if "a", "an" or a whole number
 in words stands as a word of its own in the ingredient's name, and either the mark has no amount at

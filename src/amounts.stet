@@ -105,7 +105,7 @@ fn Words.spelled_number(self, start: Size) -> Found<Fraction>? {
 // A number, and any unit that was joined to it.
 data Number { fraction: Fraction, suffix: Text = "" }
 
-fn Words.number(self, start: Size) -> Found<Number>? {
+fn Words.plain_number(self, start: Size) -> Found<Number>? {
   if @spelled_number(start) is some(found) {
     return Found { value: Number { fraction: found.value }, length: found.length }
   }
@@ -122,6 +122,39 @@ fn Words.number(self, start: Size) -> Found<Number>? {
   }
 
   Found { value: Number { fraction, suffix }, length: 1 }
+}
+
+// Skips the "a" or "of a" that may follow a fraction, as in "half a cup".
+fn Words.after_article(self, number: Fraction, at: Size) -> Size {
+  article = if @at(at) == "of" { at + 1 } else { at }
+  if number.is_proper() and @at(article) is "a" | "an" { article + 1 } else { at }
+}
+
+// Reads "dozen", "half-dozen" or "two-dozen".
+fn dozen_word(word: Str) -> Fraction? {
+  match try word.trim_suffix(".").strip_suffix("dozen") {
+    "" => Fraction(12)
+    "half-" | "half-a-" => Fraction(6)
+    count => Fraction(12 * try whole_word(try count.strip_suffix("-")))
+  }
+}
+
+// Reads "dozen", "2 dozen" or "half a dozen", as a number of single things.
+pub fn Words.dozens(self, start: Size) -> Found<Fraction>? {
+  if dozen_word(@at(start)) is some(value) { return Found { value, length: 1 } }
+  found = try @plain_number(start)
+  count = found.value.fraction
+  if not found.value.suffix.is_empty() {
+    return Found { value: count.times(try dozen_word(found.value.suffix)), length: found.length }
+  }
+
+  at = @after_article(count, start + found.length)
+  Found { value: count.times(try dozen_word(@at(at).trim_suffix("s"))), length: at + 1 - start }
+}
+
+fn Words.number(self, start: Size) -> Found<Number>? {
+  found = @dozens(start) else return @plain_number(start)
+  Found { value: Number { fraction: found.value }, length: found.length }
 }
 
 // Reads a unit that begins with `first`, which may be the "fl" of "fl oz".
@@ -154,10 +187,7 @@ pub fn Words.amount(self, start: Size) -> Found<Amount>? {
     }
   }
 
-  if number.is_proper() {
-    if @at(end) == "of" and @at(end + 1) is "a" | "an" { end += 1 }
-    if @at(end) is "a" | "an" { end += 1 }
-  }
+  end = @after_article(number, end)
 
   // With nothing after it, a word such as "cloves" is the ingredient itself.
   if unit(@at(end), @at(end + 1)) is some(named)

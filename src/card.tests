@@ -398,3 +398,12 @@ test "dozens give the same card as their number in digits" (
   expect card.method[0].sentences.replace(dozens.words, "{dozens.number}")
     == in_digits.method[0].sentences
 }
+
+test "a fraction of a dozen is never a share" {
+  expect left_after_each(4, ["[6 eggs] [1/24 dozen of the eggs]"]) == ["5 1/2 eggs"]
+}
+
+test "a dozen that doesn't follow a number is part of the name" {
+  expect listed(8, "[a baker's dozen rolls] [a few dozen peas] [dozens of figs]")
+    == ["2 baker's dozens rolls", "dozen peas", "dozens of figs"]
+}

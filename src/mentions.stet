@@ -192,7 +192,8 @@ fn read_portion(words: Words, at: Size, flags: Flags) -> Found<Portion>? {
   if vague > 0 { return Found { value: :vague, length: vague } }
 
   found = try read_amount(words, at)
-  is_share = found.value.unit is :item and found.value.number.is_proper()
+  is_share =
+    found.value.unit is :item and found.value.number.is_proper() and words.dozens(at) is none
   portion: Portion = if is_share {
     :share(found.value.number)
   } else {
@@ -251,7 +252,10 @@ fn read_part(written: Str, flags: Flags, earlier_keys: Set<Text>) -> Part? {
 // "a further two eggs" or "one pound four ounces".
 fn runs_on(words: Words, amount: Found<Amount>) -> Bool {
   if amount.length == 1 and words.at(0) is "a" | "an" | "another" {
-    if is_filler(words.at(1)) { return amounts.is_spelled_whole(words.at(2)) }
+    if is_filler(words.at(1)) {
+      return amounts.is_spelled_whole(words.at(2)) or words.dozens(2) is not none
+    }
+
     return words.at(0) == "another" and amounts.is_spelled_whole(words.at(1))
   }
 
@@ -276,7 +280,7 @@ fn read_supply(written: Str, flags: Flags) -> Mention {
   }
 
   has_of = words.at(at) == "of"
-  is_food = (amount?.quantity.unit else :item) is not :item | :dozen
+  is_food = (amount?.quantity.unit else :item) is not :item
   name = read_name(original[at + if has_of { 1 } else { 0 }..], amount is not none, is_food)
   Mention {
     written,

@@ -27,7 +27,6 @@ pub table Unit | kind: Kind | hundredths: Int | one: Str  | many: Str | other_na
   centimeter   | :count     | 100             | "cm"      | "cm"
   clove        | :count     | 100             | "clove"   | "cloves"
   dash         | :count     | 100             | "dash"    | "dashes"
-  dozen        | :count     | 100             | "dozen"   | "dozen"
   drop         | :count     | 100             | "drop"    | "drops"
   handful      | :count     | 100             | "handful" | "handfuls"
   head         | :count     | 100             | "head"    | "heads"

@@ -10,12 +10,12 @@ import ./units { Unit }
 pub fn name_after(quantity: Quantity, name: Str) -> Text {
   if quantity.unit is not :item { return name }
 
-  // In "heaped tbsp flour" or "large clove garlic", it's the unit that's counted.
+  // In "rounded tbsp flour" or "baker's dozen eggs", it's the unit or the dozen that's counted.
   var words = name.words().map(word => "{word}")
   for at in 1..min(nouns.main_length(words), words.size - 1) {
     word = words[at].lower_ascii()
     is_pound_cake = word == "pound" and nouns.key(words[at + 1]) == "cake"
-    if Unit.named(word) is none or is_pound_cake { continue }
+    if (Unit.named(word) is none and word != "dozen") or is_pound_cake { continue }
 
     // An abbreviation such as "tbsp" has no plural.
     if units.is_abbreviation(word) { return name }

@@ -292,6 +292,60 @@ test "overuse of a dozen is reported, and an unscaled dozen keeps its words" {
     """
 }
 
+test "your butter and leftover butter aren't bought again" {
+  input = """
+    Serves 4
+
+    Weigh [200 g butter].
+
+    Melt [50 g of your butter].
+
+    Rub in [half of your leftover butter].
+
+    Dot with [leftover butter].
+    """
+  expect card_text(input, 8) == """
+    Serves 8
+    Scaled from 4. Pans, times and temperatures are as written.
+
+    Ingredients
+      400 g  butter
+
+    Method
+      1. Weigh 400 g butter.
+      2. Melt 100 g of the butter.
+         Left: 300 g butter
+      3. Rub in half of your leftover butter (150 g).
+         Left: 150 g butter
+      4. Dot with leftover butter (150 g).
+
+    """
+}
+
+test "leftover rice and your favorite cheese are still something to buy" {
+  input = """
+    Serves 4
+
+    Boil [100 g wild rice], and warm [300 g leftover rice].
+
+    Fry [the leftover rice] with [200 g of your favorite cheese].
+    """
+  expect card_text(input, 8) == """
+    Serves 8
+    Scaled from 4. Pans, times and temperatures are as written.
+
+    Ingredients
+      200 g  wild rice
+      600 g  leftover rice
+      400 g  your favorite cheese
+
+    Method
+      1. Boil 200 g wild rice, and warm 600 g leftover rice.
+      2. Fry the leftover rice (600 g) with 400 g of your favorite cheese.
+
+    """
+}
+
 // Changes one byte of the example, or cuts it short there.
 test "a damaged recipe gives a card or a mistake" (
   position: u16,

@@ -340,3 +340,53 @@ test "a dozen is refused where twelve would be" {
   expect read("{each("a further", "a good", "another two")} dozen eggs") fails :stray_number
   expect read(each("an extra half dozen eggs", "a dozen and a half eggs")) fails :stray_number
 }
+
+fn keys_of(names: [Str]) -> Set<Text> { Set.of(names.map(name => nouns.key(name))) }
+
+type Reading = means(Meaning) | refused(Problem)
+
+fn reading(mark: Str, earlier: [Str]) -> Reading {
+  mention = read(mark, keys_of(earlier)) catch problem { return :refused(problem) }
+  :means(mention.meaning)
+}
+
+table Pointer   | words: Str      | plain: Str {
+  your          | "your"          | "the"
+  leftover      | "leftover"      | "remaining"
+  the_leftover  | "the leftover"  | "the remaining"
+  your_leftover | "Your Leftover" | "the remaining"
+}
+
+test "before a whole earlier name, your and leftover are read as the and remaining" {
+  pointer = each(Pointer.all)
+  opening = each("", "all", "half of", "some of", "2", "50 g of", "the rest of", "a glug of")
+  mark =
+    "{opening} # {each("Egg", "wild rice", "all purpose flour")}{each("", ", fixed", ", divided")}"
+  earlier = ["eggs", "wild rice", "all purpose flour"]
+  expect reading(mark.replace("#", pointer.words), earlier)
+    == reading(mark.replace("#", pointer.plain), earlier)
+}
+
+test "my own or leftover butter is never bought again, whatever comes before it" (
+  words: List<Word>,
+  pointer: Pointer,
+) {
+  opening = words.first_items(4).map(word => word.text).filter(text => not text.has(',')).join(" ")
+  expect reading("{opening} {pointer.words} butter", ["butter"]) is not :means(:supply(_))
+}
+
+test "before any other words, your and leftover belong to the name" {
+  name =
+    "{each("your", "leftover", "your leftover")} {each("rice", "favorite cheese", "cheese rind")}"
+  earlier = ["wild rice", "cheese"]
+  expect reading("200 g of {name}", earlier) == :means(supply(name, measured(200, :gram)))
+  expect reading("the {name}", earlier)
+    == :means(:part(Part { name, portion: :share(Fraction(1)) }))
+}
+
+test "a listed name keeps its leftover, even once the rest of it is listed too" {
+  name = each("leftover rice", "cold leftover rice")
+  expect reading("{each("the", "your")} {name}", [name, "rice"])
+    == :means(:part(Part { name, portion: :share(Fraction(1)) }))
+  expect reading("50 g {name}", [name, "rice"]) == :means(supply(name, measured(50, :gram)))
+}

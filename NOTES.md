@@ -5,7 +5,6 @@
 - **Should a part be able to name "five spice" with no amount before it?** For now that rule refuses [the five spice] and [some of the five spice]. [The spice], [half of the five spice] and the spelling "five-spice" all work. The rule could let off any name that was listed earlier.
 - **Should a word before a unit belong to the unit?** [2 heaped tbsp flour] and [2 large cloves garlic] are counts of "heaped tbsp flour" and "large cloves garlic". They scale, but have their own lines on the list, and [1 tbsp of the flour] warns that it can't be compared with "2". If [100 g flour] is marked too, "the flour" means that. A heaped spoon could instead be one more measure of flour.
 - **Should names match more loosely?** "Garlic cloves" isn't "garlic", and "eggs beaten" and "butter (softened)" aren't "eggs" and "butter". Each has its own line, and [half of the butter] warns that no butter was listed. Ignoring such endings would join them, but would also join "cinnamon sticks" with "cinnamon".
-- **Should "your" and "leftover" point back?** [50 g of your butter] and [leftover butter] are listed as more to buy, which is right for [200 g of your favorite cheese] and [leftover rice].
 - **Is [3/3 of the eggs] all of them?** Only a number below one is a share, so it's one egg, and [3/2 of the eggs] is 1 1/2 eggs. They could be shares, or be refused.
 
 ## Rules that must always hold
@@ -39,6 +38,8 @@
 - If the words after "the" or "the remaining" are an earlier name, or the end of one, they're all read as the name, even if it begins like an amount, as "all purpose flour" does.
 - If the very same name is marked both with an amount and without, parts come from the amount.
 - "This", "that", "these", "those" and "both" point back as "the" does. "Reserved" and "the other" mean "the remaining".
+- Where "your" or "leftover" points back, it's refused wherever "the" or "remaining" would be, as in [a glug of your oil] or [50 g cold leftover butter].
+- Once "leftover rice" is listed, [100 g leftover rice] is more of it, even if "rice" has been listed since.
 - A part has to name its ingredient, so [50 g of it], [2 of them] and [its juice] are refused. So is a percentage of something.
 - A mark that might be scaled wrongly is refused: one with a range, a second number, a comma in its number, or a time or a temperature in square brackets. "70% chocolate" and "00 flour" are allowed, and so is a name that begins like a time if it has a unit, as in [1 cup minute rice].
 - An amount in words that runs on to a second number is refused too, as in [another two eggs], [a further two eggs], [a good dozen eggs] and [one pound four ounces beef].

@@ -60,6 +60,12 @@ It's the word "the" that makes a mention a part: `[50 g of butter]` is more butt
 a share or the rest can do without it, as in `[half of butter]` or `[remaining butter]`. Text outside
 the marks never changes, so temperatures need no mark. Write `\[`, `\{` or `\<` for a plain bracket.
 
+Before the whole of a name that was marked earlier, "your" means "the" and "leftover" means
+"remaining". So after `[200 g butter]`, `[50 g of your butter]`, `[leftover butter]` and
+`[half of your leftover butter]` are parts. Otherwise they belong to the name:
+`[200 g of your favorite cheese]` is listed, and so is `[300 g leftover rice]` if only wild rice came
+before. If "leftover rice" was itself listed, `[the leftover rice]` means that.
+
 A measured part with no unit that comes to less than one is printed with its name in the singular.
 So halving `[1 of the eggs]` gives "1/2 egg", since "1/2 of the eggs" would be a share of them all.
 

@@ -210,9 +210,32 @@ fn is_earlier_name(words: [Str], earlier_keys: Set<Text>) -> Bool {
   earlier_keys.has(key) or earlier_keys.any(earlier => earlier.ends_with(ending))
 }
 
+// Splits a mark into words. Before a whole earlier name, "your" becomes "the" and "leftover"
+// becomes "remaining".
+fn plain_words(written: Str, earlier_keys: Set<Text>) -> List<Str> {
+  var plain = written.words().list()
+  if not plain.any(word => word.lower_ascii() is "your" | "leftover") { return plain }
+
+  // The longest name wins, since "leftover rice" may itself have been listed.
+  words = Words(plain)
+  keys = plain.map(word => nouns.key(word))
+  for start in 0..plain.size {
+    if words.at(start) == "your" or not earlier_keys.has(keys[start..].join(" ")) { continue }
+    var at = start - 1
+    if words.at(at) == "leftover" {
+      plain[at] = "remaining"
+      at -= 1
+    }
+
+    if words.at(at) == "your" { plain[at] = "the" }
+    break
+  }
+
+  plain
+}
+
 // Returns none if the mark doesn't point back to an earlier one.
-fn read_part(written: Str, flags: Flags, earlier_keys: Set<Text>) -> Part? {
-  original = written.words().list()
+fn read_part(original: [Str], flags: Flags, earlier_keys: Set<Text>) -> Part? {
   words = Words(original)
   var source = read_source(words, 0), portion = Portion.share(Fraction(1))
   var at = source?.length else 0
@@ -264,8 +287,7 @@ fn runs_on(words: Words, amount: Found<Amount>) -> Bool {
   end > amount.length and amount.value.unit.kind is not :count and words.has_weight_or_volume(end)
 }
 
-fn read_supply(written: Str, flags: Flags) -> Mention {
-  original = written.words().list()
+fn read_supply(written: Str, original: [Str], flags: Flags) -> Mention {
   words = Words(original)
   var at = vague_length(words, 0), amount: Measured? = none
   if at == 0 and read_amount(words, 0) is some(found) {
@@ -295,6 +317,7 @@ pub fn read(mark: Str, earlier_keys: Set<Text> = Set()) -> Mention {
   if after_comma?.chars.first() is some(char) and char.is_digit() { fail Problem.comma_in_number }
   flags = read_flags(after_comma)
   written = phrase.trim()
-  part = read_part(written, flags, earlier_keys) else return read_supply(written, flags)
+  words = plain_words(written, earlier_keys)
+  part = read_part(words, flags, earlier_keys) else return read_supply(written, words, flags)
   Mention { written, meaning: :part(part) }
 }

@@ -81,3 +81,24 @@ test "each spelling of a weight or a volume is read as its short form is" {
     expect split("2 {spelling} milk") == split("2 {spellings[0]} milk")
   }
 }
+
+test "a level spoon or cup is the plain one, and a heaped one is a count, however it's spelled" {
+  spelling = each(
+    "tsp tsps teaspoon Teaspoons tbsp Tbsp. tbs tbsps tablespoon tablespoons cup cups".words()
+      .list()
+  )
+  number = each("2", "1 1/2", "a", "half a", "a third of a", "a dozen")
+  (value, plain, rest) = split("{number} {spelling} of flour") else panic("it has an amount")
+  expect split("{number} {each("level", "Level")} {spelling} of flour") == (value, plain, rest)
+
+  heaped =
+    split("{number} {each("heaped", "Heaping")} {spelling} of flour") else panic("it has an amount")
+  expect heaped.0 == value and heaped.2 == rest
+  expect heaped.1.kind is :count and heaped.1.many == "heaped {plain.many}"
+}
+
+test "before anything but a spoon or a cup, level and heaped belong to the name" {
+  name =
+    "{each("level", "heaped", "heaping")} {each("oz", "fl oz", "pints", "handfuls", "scoops")} oats"
+  expect split("2 {name}") == ("2", :item, name)
+}

@@ -12,28 +12,31 @@ table Food    | text: Str {
   white_flour | "white flour"
 }
 
-type Measure = weight | volume | things | cloves | heads
+type Measure = weight | volume | things | cloves | heads | tsp_heaps | tbsp_heaps | cup_heaps
 
 // `hundredths` is the size in hundredths of a gram, of a milliliter or of one thing.
-table Unit | measure: Measure | hundredths: Int | is_metric: Bool | one: Str | many: Str {
-  g        | :weight          | 100             | true            | "g"      | "g"
-  kg       | :weight          | 100_000         | true            | "kg"     | "kg"
-  oz       | :weight          | 2835            | false           | "oz"     | "oz"
-  lb       | :weight          | 16 * 2835       | false           | "lb"     | "lb"
-  ml       | :volume          | 100             | true            | "ml"     | "ml"
-  cl       | :volume          | 1000            | true            | "cl"     | "cl"
-  dl       | :volume          | 10_000          | true            | "dl"     | "dl"
-  l        | :volume          | 100_000         | true            | "l"      | "l"
-  tsp      | :volume          | 500             | false           | "tsp"    | "tsp"
-  tbsp     | :volume          | 1500            | false           | "tbsp"   | "tbsp"
-  fl_oz    | :volume          | 3000            | false           | "fl oz"  | "fl oz"
-  cup      | :volume          | 24_000          | false           | "cup"    | "cups"
-  pint     | :volume          | 48_000          | false           | "pint"   | "pints"
-  quart    | :volume          | 2 * 48_000      | false           | "quart"  | "quarts"
-  gallon   | :volume          | 8 * 48_000      | false           | "gallon" | "gallons"
-  item     | :things          | 100             | false           | ""       | ""
-  clove    | :cloves          | 100             | false           | "clove"  | "cloves"
-  head     | :heads           | 100             | false           | "head"   | "heads"
+table Unit    | measure: Measure | hundredths: Int | is_metric: Bool | one: Str      | many: Str {
+  g           | :weight          | 100             | true            | "g"           | "g"
+  kg          | :weight          | 100_000         | true            | "kg"          | "kg"
+  oz          | :weight          | 2835            | false           | "oz"          | "oz"
+  lb          | :weight          | 16 * 2835       | false           | "lb"          | "lb"
+  ml          | :volume          | 100             | true            | "ml"          | "ml"
+  cl          | :volume          | 1000            | true            | "cl"          | "cl"
+  dl          | :volume          | 10_000          | true            | "dl"          | "dl"
+  l           | :volume          | 100_000         | true            | "l"           | "l"
+  tsp         | :volume          | 500             | false           | "tsp"         | "tsp"
+  tbsp        | :volume          | 1500            | false           | "tbsp"        | "tbsp"
+  fl_oz       | :volume          | 3000            | false           | "fl oz"       | "fl oz"
+  cup         | :volume          | 24_000          | false           | "cup"         | "cups"
+  pint        | :volume          | 48_000          | false           | "pint"        | "pints"
+  quart       | :volume          | 2 * 48_000      | false           | "quart"       | "quarts"
+  gallon      | :volume          | 8 * 48_000      | false           | "gallon"      | "gallons"
+  item        | :things          | 100             | false           | ""            | ""
+  clove       | :cloves          | 100             | false           | "clove"       | "cloves"
+  head        | :heads           | 100             | false           | "head"        | "heads"
+  heaped_tsp  | :tsp_heaps       | 100             | false           | "heaped tsp"  | "heaped tsp"
+  heaped_tbsp | :tbsp_heaps      | 100             | false           | "heaped tbsp" | "heaped tbsp"
+  heaped_cup  | :cup_heaps       | 100             | false           | "heaped cup"  | "heaped cups"
 }
 
 type Number = Int where 1 <= it <= 30
@@ -383,7 +386,7 @@ fn expect_same_card(clauses: [Clause], from: Servings, to: Servings) {
 }
 
 // A recipe draws on only some of the units, or its parts could seldom be compared with its amounts.
-type Palette = basic | weights | volumes | spoons | counts | everything
+type Palette = basic | weights | volumes | spoons | heaps | counts | everything
 
 fn Palette.units(self) -> List<Unit> {
   match self {
@@ -391,6 +394,7 @@ fn Palette.units(self) -> List<Unit> {
     :weights => Unit.all.filter(unit => unit.measure is :weight)
     :volumes => Unit.all.filter(unit => unit.measure is :volume)
     :spoons => [:tsp, :tbsp, :cup]
+    :heaps => [:tbsp, :heaped_tsp, :heaped_tbsp, :heaped_cup]
     :counts => [:item, :clove, :head]
     :everything => Unit.all.filter(_ => true)
   }

@@ -3,7 +3,6 @@
 ## Open questions
 - **Should the rule on numbers in words go further?** It names only "a", "an", whole numbers and "and". So [juice of half lemon], [half-cup milk], [1 egg and half a yolk], [1 egg and another yolk], [1 egg & one yolk] and [1 cup milk or two tbsp cream] are accepted. The amount inside the name isn't scaled, and nothing warns of it. We'd advise adding fractions, "another", "&", "or" and "with", with an exception for "half and half".
 - **Should a part be able to name "five spice" with no amount before it?** For now that rule refuses [the five spice] and [some of the five spice]. [The spice], [half of the five spice] and the spelling "five-spice" all work. The rule could let off any name that was listed earlier.
-- **Should a word before a unit belong to the unit?** [2 heaped tbsp flour] and [2 large cloves garlic] are counts of "heaped tbsp flour" and "large cloves garlic". They scale, but have their own lines on the list, and [1 tbsp of the flour] warns that it can't be compared with "2". If [100 g flour] is marked too, "the flour" means that. A heaped spoon could instead be one more measure of flour.
 - **Should names match more loosely?** "Garlic cloves" isn't "garlic", and "eggs beaten" and "butter (softened)" aren't "eggs" and "butter". Each has its own line, and [half of the butter] warns that no butter was listed. Ignoring such endings would join them, but would also join "cinnamon sticks" with "cinnamon".
 - **Is [3/3 of the eggs] all of them?** Only a number below one is a share, so it's one egg, and [3/2 of the eggs] is 1 1/2 eggs. They could be shares, or be refused.
 
@@ -17,12 +16,14 @@
 7. A sentence on the card never tells me to take a different amount from the one that was counted as taken.
 8. A part is never taken from another ingredient when one with exactly its name was marked earlier.
 9. A dozen of something gives me the same list, leftovers and warnings as 12 of it.
+10. A heaped spoon is never added to a level one, or taken from one.
 
 ## Other rules
 - If an ingredient was measured twice, its parts come from the amount that's marked `divided`. If neither is, a recipe that takes a part is refused.
 - A measured part of a fixed amount doesn't scale.
 - Overuse isn't a failure. The card is printed with its warnings, and the exit code is 0.
 - Cups and spoons are American ones, at their kitchen sizes. That only matters where one unit is turned into another.
+- Any word but "level", "heaped" or "heaping" makes the unit after it part of the name. So [2 rounded tbsp flour] and [2 large cloves garlic] are scaled, but aren't listed as flour or garlic.
 - A teaspoon is 5 ml, a tablespoon 15 ml, a fluid ounce 30 ml, a cup 240 ml, a pint 480 ml and an ounce 28.35 g. A total that mixes metric with other units is shown in metric.
 - Otherwise a total is shown in the largest of its units. What's left follows the same rules, over the amount and the parts taken from it.
 - A number is awkward unless it's in quarters or thirds of a cup, quarters of a pound, halves of a tablespoon or a quart, or whole gallons. A metric one is awkward if it's below 1, or needs more than three decimal places. Pints and fluid ounces never move to a smaller unit.

@@ -78,6 +78,11 @@ The weights are g, kg, oz and lb, and the volumes are ml, cl, dl, l, tsp, tbsp, 
 quart and gallon. Anything else is counted, such as cloves, cans or pinches. An ingredient that's
 both weighed and spooned gets a line on the list for each.
 
+"Level", "heaped" or "heaping" may come between a number and tsp, tbsp or cup. `[1 level tsp salt]`
+is 1 tsp of salt. A heaped or heaping one is counted, like a clove, and is printed as "heaped tsp",
+"heaped tbsp" or "heaped cup". So `[100 g flour]` and `[2 heaped tbsp flour]` measure flour twice,
+and a later part is refused unless one of them is `divided`.
+
 Only the amount at the start of a mark is scaled. So a mark is refused if "a", "an" or a whole number
 in words stands as a word of its own in the ingredient's name, and either the mark has no amount at
 its start or that word comes straight after "and". That refuses `[juice of one lemon]`,
@@ -108,7 +113,7 @@ rule out a crash. These are proved of the whole card:
 - Each amount that's given as left after a step, or as never used, is exactly what's left then of an
   amount with that name. If only an upper limit is known, it's that limit, and is marked as one.
 - A weight is never added to a volume, or taken from one. Nor are different counts, such as cloves
-  and heads.
+  and heads. A heaped tsp, tbsp or cup is only ever added to, or taken from, the same heaped unit.
 
 These are proved of smaller pieces:
 - Rewriting an unmarked stretch of words, a pan, a timer or a new fixed amount leaves it unchanged.

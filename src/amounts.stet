@@ -157,11 +157,18 @@ fn Words.number(self, start: Size) -> Found<Number>? {
   Found { value: Number { fraction: found.value }, length: found.length }
 }
 
-// Reads a unit that begins with `first`, which may be the "fl" of "fl oz".
+// Reads a unit that begins with `first`, which may be the "fl" of "fl oz" or the "level" of "level
+// tsp".
 fn unit(first: Str, second: Str) -> Found<Unit>? {
   word = first.trim_suffix(".")
   if word is "fl" | "fluid" {
     return Found { value: try Unit.named("{word}{second.trim_suffix(".")}"), length: 2 }
+  }
+
+  if word is "level" | "heaped" | "heaping" {
+    level = try Unit.named(second.trim_suffix("."))
+    heaped = try units.heaped(level)  // Only what can be heaped can be level.
+    return Found { value: if word == "level" { level } else { heaped }, length: 2 }
   }
 
   Found { value: try Unit.named(word), length: 1 }

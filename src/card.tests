@@ -336,7 +336,7 @@ test "only the counted word of a name changes with its number" {
     ("lemon pound cake", "lemon pound cakes"),
     ("cinnamon stick", "cinnamon sticks"),
     ("Large Clove garlic", "Large Cloves garlic"),
-    ("heaped tablespoon flour", "heaped tablespoons flour"),
+    ("rounded tablespoon flour", "rounded tablespoons flour"),
     ("generous lb of beef", "generous lb of beef"),
   )
   aside = each(

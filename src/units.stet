@@ -5,41 +5,44 @@ pub type Kind = weight | volume | count
 
 // `hundredths` is the unit's size in hundredths of a gram, of a milliliter or of one thing. `item`
 // is the unit of "2 eggs".
-pub table Unit | kind: Kind | hundredths: Int | one: Str  | many: Str | other_names: Str = "" {
-  gram         | :weight    | 100             | "g"       | "g"       | "gr gram grams gramme grammes"
-  kilogram     | :weight    | 100_000         | "kg"      | "kg"      | "kilo kilos kilogram kilograms"
-  ounce        | :weight    | 2835            | "oz"      | "oz"      | "ounce ounces"
-  pound        | :weight    | 45_360          | "lb"      | "lb"      | "lbs pound pounds"
-  milliliter   | :volume    | 100             | "ml"      | "ml"      | "milliliter milliliters millilitre millilitres"
-  centiliter   | :volume    | 1000            | "cl"      | "cl"
-  deciliter    | :volume    | 10_000          | "dl"      | "dl"
-  liter        | :volume    | 100_000         | "l"       | "l"       | "liter liters litre litres"
-  teaspoon     | :volume    | 500             | "tsp"     | "tsp"     | "tsps teaspoon teaspoons"
-  tablespoon   | :volume    | 1500            | "tbsp"    | "tbsp"    | "tbs tbsps tablespoon tablespoons"
-  fluid_ounce  | :volume    | 3000            | "fl oz"   | "fl oz"   | "floz fluidounce fluidounces"
-  cup          | :volume    | 24_000          | "cup"     | "cups"
-  pint         | :volume    | 48_000          | "pint"    | "pints"   | "pt"
-  quart        | :volume    | 96_000          | "quart"   | "quarts"  | "qt"
-  gallon       | :volume    | 384_000         | "gallon"  | "gallons" | "gal"
-  item         | :count     | 100             | ""        | ""
-  bunch        | :count     | 100             | "bunch"   | "bunches"
-  can          | :count     | 100             | "can"     | "cans"
-  centimeter   | :count     | 100             | "cm"      | "cm"
-  clove        | :count     | 100             | "clove"   | "cloves"
-  dash         | :count     | 100             | "dash"    | "dashes"
-  drop         | :count     | 100             | "drop"    | "drops"
-  handful      | :count     | 100             | "handful" | "handfuls"
-  head         | :count     | 100             | "head"    | "heads"
-  inch         | :count     | 100             | "inch"    | "inches"
-  jar          | :count     | 100             | "jar"     | "jars"
-  packet       | :count     | 100             | "packet"  | "packets"
-  pinch        | :count     | 100             | "pinch"   | "pinches"
-  sheet        | :count     | 100             | "sheet"   | "sheets"
-  slice        | :count     | 100             | "slice"   | "slices"
-  sprig        | :count     | 100             | "sprig"   | "sprigs"
-  stalk        | :count     | 100             | "stalk"   | "stalks"
-  stick        | :count     | 100             | "stick"   | "sticks"
-  tin          | :count     | 100             | "tin"     | "tins"
+pub table Unit | kind: Kind | hundredths: Int | one: Str      | many: Str | other_names: Str = "" {
+  gram         | :weight    | 100             | "g"           | "g"       | "gr gram grams gramme grammes"
+  kilogram     | :weight    | 100_000         | "kg"          | "kg"      | "kilo kilos kilogram kilograms"
+  ounce        | :weight    | 2835            | "oz"          | "oz"      | "ounce ounces"
+  pound        | :weight    | 45_360          | "lb"          | "lb"      | "lbs pound pounds"
+  milliliter   | :volume    | 100             | "ml"          | "ml"      | "milliliter milliliters millilitre millilitres"
+  centiliter   | :volume    | 1000            | "cl"          | "cl"
+  deciliter    | :volume    | 10_000          | "dl"          | "dl"
+  liter        | :volume    | 100_000         | "l"           | "l"       | "liter liters litre litres"
+  teaspoon     | :volume    | 500             | "tsp"         | "tsp"     | "tsps teaspoon teaspoons"
+  tablespoon   | :volume    | 1500            | "tbsp"        | "tbsp"    | "tbs tbsps tablespoon tablespoons"
+  fluid_ounce  | :volume    | 3000            | "fl oz"       | "fl oz"   | "floz fluidounce fluidounces"
+  cup          | :volume    | 24_000          | "cup"         | "cups"
+  pint         | :volume    | 48_000          | "pint"        | "pints"   | "pt"
+  quart        | :volume    | 96_000          | "quart"       | "quarts"  | "qt"
+  gallon       | :volume    | 384_000         | "gallon"      | "gallons" | "gal"
+  item         | :count     | 100             | ""            | ""
+  bunch        | :count     | 100             | "bunch"       | "bunches"
+  can          | :count     | 100             | "can"         | "cans"
+  centimeter   | :count     | 100             | "cm"          | "cm"
+  clove        | :count     | 100             | "clove"       | "cloves"
+  dash         | :count     | 100             | "dash"        | "dashes"
+  drop         | :count     | 100             | "drop"        | "drops"
+  handful      | :count     | 100             | "handful"     | "handfuls"
+  head         | :count     | 100             | "head"        | "heads"
+  heaped_tsp   | :count     | 100             | "heaped tsp"  | "heaped tsp"
+  heaped_tbsp  | :count     | 100             | "heaped tbsp" | "heaped tbsp"
+  heaped_cup   | :count     | 100             | "heaped cup"  | "heaped cups"
+  inch         | :count     | 100             | "inch"        | "inches"
+  jar          | :count     | 100             | "jar"         | "jars"
+  packet       | :count     | 100             | "packet"      | "packets"
+  pinch        | :count     | 100             | "pinch"       | "pinches"
+  sheet        | :count     | 100             | "sheet"       | "sheets"
+  slice        | :count     | 100             | "slice"       | "slices"
+  sprig        | :count     | 100             | "sprig"       | "sprigs"
+  stalk        | :count     | 100             | "stalk"       | "stalks"
+  stick        | :count     | 100             | "stick"       | "sticks"
+  tin          | :count     | 100             | "tin"         | "tins"
 }
 
 // Two amounts can be added only if they have the same measure. Cloves and heads of garlic don't.
@@ -57,6 +60,22 @@ pub fn Unit.measure(self) -> Measure {
 claim every one: Unit, other: Unit {
   (one.measure() == other.measure())
     == (one == other or (one.kind == other.kind and one.kind is not :count))
+}
+
+pub table heaped(unit: Unit) -> Unit? {
+  :teaspoon   => :heaped_tsp
+  :tablespoon => :heaped_tbsp
+  :cup        => :heaped_cup
+  else        => none
+}
+
+// Nobody knows how much a heap holds, so it's never mixed with a level one, or with any other unit.
+claim every level: Unit, other: Unit {
+  if heaped(level) is some(heap) {
+    heap.measure() != level.measure()
+      and (other == heap or other.measure() != heap.measure())
+      and (other == level or heaped(other) != heap)
+  }
 }
 
 pub fn Unit.is_metric(self) -> Bool {

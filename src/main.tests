@@ -420,6 +420,32 @@ test "a part is refused if its flour was both weighed and heaped" with scenarios
   })
 }
 
+test "a part can point back to five spice" {
+  input = """
+    Serves 4
+
+    Measure [2 tsp Chinese five spice].
+
+    Rub in [half of the five spice].
+
+    Dust with [the remaining five spice].
+    """
+  expect card_text(input, 8) == """
+    Serves 8
+    Scaled from 4. Pans, times and temperatures are as written.
+
+    Ingredients
+      4 tsp  Chinese five spice
+
+    Method
+      1. Measure 4 tsp Chinese five spice.
+      2. Rub in half of the five spice (2 tsp).
+         Left: 2 tsp Chinese five spice
+      3. Dust with the remaining five spice (2 tsp).
+
+    """
+}
+
 // Changes one byte of the example, or cuts it short there.
 test "a damaged recipe gives a card or a mistake" (
   position: u16,

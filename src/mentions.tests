@@ -390,3 +390,25 @@ test "a listed name keeps its leftover, even once the rest of it is listed too" 
     == :means(:part(Part { name, portion: :share(Fraction(1)) }))
   expect reading("50 g {name}", [name, "rice"]) == :means(supply(name, measured(50, :gram)))
 }
+
+test "a part can point back to any name that could be listed, or to its end" (
+  words: List<NameWord>,
+) {
+  name = (words.first_items(4).map(word => word.text) + ["spice"]).join(" ")
+  listed = "{each("", "Chinese ")}{name}"
+  if [name, listed].any(text => reading("1 tsp of {text}", []) is :refused(_)) { return }
+
+  opening = each("the", "remaining", "the rest of the", "all of the", "some of the", "5 g of the")
+  expect reading("{opening} {name}", [listed]) is :means(:part(part)) and part.name == name
+  expect reading("your {listed}", [listed]) == reading("the {listed}", [listed])
+}
+
+test "an earlier name lets off only a part, and only with that name or its end" {
+  mark = each(
+    "Chinese five spice powder",
+    "a little five spice powder",
+    "some of the five spice",
+    "the hot five spice powder",
+  )
+  expect reading(mark, ["five spice powder"]) == :refused(:stray_number)
+}

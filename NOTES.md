@@ -2,7 +2,6 @@
 
 ## Open questions
 - **Should the rule on numbers in words go further?** It names only "a", "an", whole numbers and "and". So [juice of half lemon], [half-cup milk], [1 egg and half a yolk], [1 egg and another yolk], [1 egg & one yolk] and [1 cup milk or two tbsp cream] are accepted. The amount inside the name isn't scaled, and nothing warns of it. We'd advise adding fractions, "another", "&", "or" and "with", with an exception for "half and half".
-- **Should a part be able to name "five spice" with no amount before it?** For now that rule refuses [the five spice] and [some of the five spice]. [The spice], [half of the five spice] and the spelling "five-spice" all work. The rule could let off any name that was listed earlier.
 - **Should names match more loosely?** "Garlic cloves" isn't "garlic", and "eggs beaten" and "butter (softened)" aren't "eggs" and "butter". Each has its own line, and [half of the butter] warns that no butter was listed. Ignoring such endings would join them, but would also join "cinnamon sticks" with "cinnamon".
 - **Is [3/3 of the eggs] all of them?** Only a number below one is a share, so it's one egg, and [3/2 of the eggs] is 1 1/2 eggs. They could be shares, or be refused.
 
@@ -46,7 +45,7 @@
 - An amount in words that runs on to a second number is refused too, as in [another two eggs], [a further two eggs], [a good dozen eggs] and [one pound four ounces beef].
 - "Dozen" needs no number before it, as in [the remaining dozen eggs], and may have hyphens, as in [a half-dozen eggs]. A fraction of a dozen is never a share. In [a baker's dozen rolls] and [a few dozen peas], it's part of the name.
 - [A third egg] and [the fourth egg] are refused, since they may be a fraction or a whole egg. [A third of an egg] and [a third cup milk] are fractions.
-- README.md's rule on numbers in words covers parts too. There "half of" and "50 g of" are amounts, and "the", "all", "some" and "the remaining" aren't. Case, and ASCII punctuation around the word, make no difference, and "zero" and "twenty-one" are whole numbers.
+- README.md's rule on numbers in words covers a part too, unless its name is an earlier one or the end of one. There "half of" and "50 g of" are amounts, and "the", "all", "some" and "the remaining" aren't. Case, and ASCII punctuation around the word, make no difference, and "zero" and "twenty-one" are whole numbers.
 - A line such as "2. Bake" begins a step if it begins a paragraph, or is next in a list that goes 1, 2, 3 or 1, 1, 1. After the end of a sentence, so does any number up to two past the last step's. Any other number is kept as text, since it may end a wrapped "gas mark 2". The card numbers its steps afresh.
 - Only a recipe's first mistake is reported, with its line, and no card is printed.
 - A pan is listed once, however often it's marked with the same words.

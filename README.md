@@ -88,8 +88,9 @@ in words stands as a word of its own in the ingredient's name, and either the ma
 its start or that word comes straight after "and". That refuses `[juice of one lemon]`,
 `[about a cup of flour]` and `[1 egg and one yolk]`. Write `the juice of [1 lemon]` instead.
 `[1 tsp five spice]`, `[five-spice powder]`, `[2 cups half and half]` and `[a little oil]` are all
-allowed. If a later mark points back to five spice, use the hyphen in both: `[the five-spice]`. A
-mark with no number at all, such as `[scant cup flour]`, isn't scaled.
+allowed. A part is let off this rule if its name is an earlier name, or the end of one, so
+`[the remaining five spice]` can follow `[2 tsp Chinese five spice]`. A mark with no number at all,
+such as `[scant cup flour]`, isn't scaled.
 
 The card warns if a step takes more than is left, if a part has no earlier amount or can't be
 compared with it (a spoonful of weighed flour), if "the remaining" comes before any other part, and

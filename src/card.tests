@@ -264,12 +264,9 @@ test "the remaining all purpose flour is only what's left" {
   expect listed(4, "[00 flour]") == ["00 flour"]
 }
 
-test "the five spice isn't five of the spice, and falls under the rule on numbers in words" {
-  expect card_for(8, "[1 tsp five spice] [the five spice]") fails Mistake {
-    problem: :stray_number,
-    ..,
-  }
-
+test "the five spice isn't five of the spice" {
+  expect rewritten(8, "[1 tsp five spice] [the five spice]")
+    == "2 tsp five spice the five spice (2 tsp)"
   expect rewritten(8, "[2 eggs] [the two eggs]") == "4 eggs 4 of the eggs"
 }
 

@@ -107,9 +107,9 @@ fn points_back(name: [Str]) -> Bool {
 
 // The "one" in "juice of one lemon" or "1 egg and one yolk" wouldn't be scaled. Anywhere else after
 // an amount, a number in words is just part of the name, as in "1 tsp five spice".
-fn has_stray_spelled_number(name: [Str], has_amount: Bool) -> Bool {
+fn has_stray_spelled_number(name: Str, has_amount: Bool) -> Bool {
   var is_after_and = false
-  for word in name {
+  for word in name.words() {
     bare = bare_word(word)
     if (is_after_and or not has_amount) and amounts.is_spelled_whole(bare) { return true }
     is_after_and = bare == "and"
@@ -118,9 +118,8 @@ fn has_stray_spelled_number(name: [Str], has_amount: Bool) -> Bool {
   false
 }
 
-// `has_amount` says whether a number came before the name. `is_food` says that it's known not to be
-// a time or a temperature, as in "1 cup minute rice".
-fn read_name(words: [Str], has_amount: Bool, is_food: Bool) -> Text {
+// `is_food` says that it's known not to be a time or a temperature, as in "1 cup minute rice".
+fn read_name(words: [Str], is_food: Bool) -> Text {
   first = (words.first() else fail Problem.no_name).lower_ascii()
   unit = bare_word(words.first_where(word => not is_filler(bare_word(word))) else first)
   if unit is "t" | "c" and words.size > 1 { fail Problem.unclear_unit }
@@ -137,7 +136,6 @@ fn read_name(words: [Str], has_amount: Bool, is_food: Bool) -> Text {
   // This is a part in words that we can't read, and it mustn't be listed as something to buy.
   if points_back(words) { fail Problem.unclear_part }
 
-  if has_stray_spelled_number(words, has_amount) { fail Problem.stray_number }
   words.join(" ")
 }
 
@@ -267,8 +265,10 @@ fn read_part(original: [Str], flags: Flags, earlier_keys: Set<Text>) -> Part? {
   has_amount =
     portion is :amount(_) | :bare_fraction(_) or (portion is :share(share) and share.is_proper())
   if source?.value == :rest and portion is :share(share) { portion = :share_of_rest(share) }
-  is_food = is_earlier_name(original[at..], earlier_keys)
-  Part { name: read_name(original[at..], has_amount, is_food), portion }
+  is_earlier = is_earlier_name(original[at..], earlier_keys)
+  name = read_name(original[at..], is_food: is_earlier)
+  if not is_earlier and has_stray_spelled_number(name, has_amount) { fail Problem.stray_number }
+  Part { name, portion }
 }
 
 // Says whether the amount that opens a mark goes on to a second number, as in "another two eggs",
@@ -303,7 +303,8 @@ fn read_supply(written: Str, original: [Str], flags: Flags) -> Mention {
 
   has_of = words.at(at) == "of"
   is_food = (amount?.quantity.unit else :item) is not :item
-  name = read_name(original[at + if has_of { 1 } else { 0 }..], amount is not none, is_food)
+  name = read_name(original[at + if has_of { 1 } else { 0 }..], is_food)
+  if has_stray_spelled_number(name, amount is not none) { fail Problem.stray_number }
   Mention {
     written,
     meaning: :supply(Supply { name, amount, is_divided: flags.is_divided }),

@@ -1,9 +1,9 @@
 # Notes
 
 ## Open questions
-- **Should the rule on numbers in words go further?** It names only "a", "an", whole numbers and "and". So [juice of half lemon], [half-cup milk], [1 egg and half a yolk], [1 egg and another yolk], [1 egg & one yolk] and [1 cup milk or two tbsp cream] are accepted. The amount inside the name isn't scaled, and nothing warns of it. We'd advise adding fractions, "another", "&", "or" and "with", with an exception for "half and half".
-- **Should names match more loosely?** "Garlic cloves" isn't "garlic", and "eggs beaten" and "butter (softened)" aren't "eggs" and "butter". Each has its own line, and [half of the butter] warns that no butter was listed. Ignoring such endings would join them, but would also join "cinnamon sticks" with "cinnamon".
-- **Is [3/3 of the eggs] all of them?** Only a number below one is a share, so it's one egg, and [3/2 of the eggs] is 1 1/2 eggs. They could be shares, or be refused.
+- **Should "your" and "leftover" point back from the middle of a name?** They do, so after eggs, [1 tbsp oil for your eggs] is refused, as [1 tbsp oil for the eggs] is. Listing it would also list [a glug of your oil] as more oil to buy.
+- **Should [half of your remaining butter] be a part?** It's refused, since "remaining butter" isn't a name. It could be read as [half of your leftover butter] is.
+- **Which is [half of your cheese], if "your cheese" was listed, and then "cheese"?** It's the plain cheese, since "your" then means "the". The listed name could win, as "leftover rice" does.
 
 ## Rules that must always hold
 1. My amounts are scaled exactly, and never rounded.
@@ -38,12 +38,11 @@
 - If the words after "the" or "the remaining" are an earlier name, or the end of one, they're all read as the name, even if it begins like an amount, as "all purpose flour" does.
 - If the very same name is marked both with an amount and without, parts come from the amount.
 - "This", "that", "these", "those" and "both" point back as "the" does. "Reserved" and "the other" mean "the remaining".
-- Where "your" or "leftover" points back, it's refused wherever "the" or "remaining" would be, as in [a glug of your oil] or [50 g cold leftover butter].
 - Once "leftover rice" is listed, [100 g leftover rice] is more of it, even if "rice" has been listed since.
 - A part has to name its ingredient, so [50 g of it], [2 of them] and [its juice] are refused. So is a percentage of something.
 - A mark that might be scaled wrongly is refused: one with a range, a second number, a comma in its number, or a time or a temperature in square brackets. "70% chocolate" and "00 flour" are allowed, and so is a name that begins like a time if it has a unit, as in [1 cup minute rice].
 - An amount in words that runs on to a second number is refused too, as in [another two eggs], [a further two eggs], [a good dozen eggs] and [one pound four ounces beef].
-- "Dozen" needs no number before it, as in [the remaining dozen eggs], and may have hyphens, as in [a half-dozen eggs]. A fraction of a dozen is never a share. In [a baker's dozen rolls] and [a few dozen peas], it's part of the name.
+- "Dozen" needs no number before it, as in [the remaining dozen eggs], and may have hyphens, as in [a half-dozen eggs]. A fraction of a dozen is never a share. In [a baker's dozen rolls], [a few dozen peas] and [half of the dozen eggs], it's part of the name.
 - [A third egg] and [the fourth egg] are refused, since they may be a fraction or a whole egg. [A third of an egg] and [a third cup milk] are fractions.
 - README.md's rule on numbers in words covers a part too, unless its name is an earlier one or the end of one. There "half of" and "50 g of" are amounts, and "the", "all", "some" and "the remaining" aren't. Case, and ASCII punctuation around the word, make no difference, and "zero" and "twenty-one" are whole numbers.
 - A line such as "2. Bake" begins a step if it begins a paragraph, or is next in a list that goes 1, 2, 3 or 1, 1, 1. After the end of a sentence, so does any number up to two past the last step's. Any other number is kept as text, since it may end a wrapped "gas mark 2". The card numbers its steps afresh.

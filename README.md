@@ -96,6 +96,14 @@ The card warns if a step takes more than is left, if a part has no earlier amoun
 compared with it (a spoonful of weighed flour), if "the remaining" comes before any other part, and
 if some of a divided ingredient is never used.
 
+## Limits
+
+- `[1 egg and half a yolk]` and `[juice of half lemon]` leave the inner amount unscaled, with no
+  warning. Write `[1 egg] and [half a yolk]`, and `the juice of [half a lemon]`.
+- "Garlic cloves" isn't "garlic", so each has its own line, and `[the garlic]` doesn't find
+  `[2 garlic cloves]`. Write `[2 cloves garlic]`.
+- Only a number below one is a share, so `[3/3 of the eggs]` is one egg. Write `[all of the eggs]`.
+
 ## What's proved, and what's tested
 
 The proofs start from a recipe that has been read into its words and marks, and stop at the card's
@@ -125,7 +133,7 @@ These are proved of smaller pieces:
 
 The rest is only tested:
 - Splitting the steps, and reading the marks and `--serves`. That includes whether a mark is a part
-  or something to buy.
+  or something to buy, that a dozen is twelve, and whether a spoon is level or heaped.
 - Which spellings are the same name, and each unit's size and whether it's a weight or a volume.
 - The amounts in the rewritten sentences, and joining a step's pieces together.
 - Which ingredients get a "Left" line or a "Never used" warning, the other warnings, the amounts
@@ -135,4 +143,5 @@ The rest is only tested:
 The tests compare whole cards with a separate model, on generated recipes that mix all the weights
 and volumes, and have several marks to a step. They read a part's sentence back to see that it gives
 the amount that was counted, and add the sentences up to see that a cook runs out just when the card
-warns. They also damage a recipe at random, and run one of 30,000 steps.
+warns. They compare dozens with the same numbers in digits, and "your" and "leftover" with "the" and
+"remaining". They also damage a recipe at random, and run one of 30,000 steps.

@@ -404,3 +404,22 @@ test "a dozen that doesn't follow a number is part of the name" {
   expect listed(8, "[a baker's dozen rolls] [a few dozen peas] [dozens of figs]")
     == ["2 baker's dozens rolls", "dozen peas", "dozens of figs"]
 }
+
+test "an amount inside a name isn't scaled, so it needs a mark of its own" {
+  marks = "[1 egg and half a yolk], [juice of half lemon]"
+  expect rewritten(8, marks).contains(each("and half a yolk", "juice of half lemon"))
+  expect warnings(8, [marks]) == []
+  expect rewritten(8, "[1 egg] and [half a yolk], the juice of [half a lemon]")
+    == "2 eggs and 1 yolk, the juice of 1 lemon"
+}
+
+test "garlic cloves aren't garlic, but cloves of garlic are" {
+  expect warnings(4, ["[2 garlic cloves] [the garlic]"])
+    == ["Step 1 uses the garlic, but no earlier mark lists any."]
+  expect warnings(4, ["[2 cloves garlic] [the garlic]"]) == []
+}
+
+test "only a number below one is a share" {
+  expect left_after_each(4, ["[4 eggs] [3/3 of the eggs]"]) == ["3 eggs"]
+  expect left_after_each(4, ["[4 eggs] [all of the eggs]"]) == [""]
+}

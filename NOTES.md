@@ -22,7 +22,7 @@
 - A measured part of a fixed amount doesn't scale.
 - Overuse isn't a failure. The card is printed with its warnings, and the exit code is 0.
 - Cups and spoons are American ones, at their kitchen sizes. That only matters where one unit is turned into another.
-- Any word but "level", "heaped" or "heaping" makes the unit after it part of the name. So [2 rounded tbsp flour] and [2 large cloves garlic] are scaled, but aren't listed as flour or garlic.
+- Except in a level or heaped spoon or cup, a word between a number and its unit makes the unit part of the name. So [2 rounded tbsp flour] and [2 large cloves garlic] are scaled, but aren't listed as flour or garlic.
 - A teaspoon is 5 ml, a tablespoon 15 ml, a fluid ounce 30 ml, a cup 240 ml, a pint 480 ml and an ounce 28.35 g. A total that mixes metric with other units is shown in metric.
 - Otherwise a total is shown in the largest of its units. What's left follows the same rules, over the amount and the parts taken from it.
 - A number is awkward unless it's in quarters or thirds of a cup, quarters of a pound, halves of a tablespoon or a quart, or whole gallons. A metric one is awkward if it's below 1, or needs more than three decimal places. Pints and fluid ounces never move to a smaller unit.
@@ -33,7 +33,7 @@
 - A fraction with no "of", as in [the remaining half lemon], is of one thing if the ingredient has no unit. Otherwise it's a share of the whole, as in [the remaining 1/3 cheese].
 - A part of unknown size, or one that can't be compared, is more than nothing. So with "less than 200 g" left, taking 200 g is overuse. Taking less isn't warned of, since there may be enough, and nor is taking "the remaining".
 - A step's "Left" line has only the ingredients that it took a part of, and that aren't used up, in the order that it first took from them.
-- Names match whatever their case, and in the singular or the plural, by the rules of English.
+- Names match whatever their case, and in the singular or the plural, by the rules of English. Words at the end count, so "eggs beaten" isn't "eggs".
 - A part may use the end of a name, as "the butter" does for "unsalted butter". A whole name wins, and if two longer names fit, the recipe is refused. A name with no amount counts like any other.
 - If the words after "the" or "the remaining" are an earlier name, or the end of one, they're all read as the name, even if it begins like an amount, as "all purpose flour" does.
 - If the very same name is marked both with an amount and without, parts come from the amount.
@@ -41,7 +41,7 @@
 - Once "leftover rice" is listed, [100 g leftover rice] is more of it, even if "rice" has been listed since.
 - A part has to name its ingredient, so [50 g of it], [2 of them] and [its juice] are refused. So is a percentage of something.
 - A mark that might be scaled wrongly is refused: one with a range, a second number, a comma in its number, or a time or a temperature in square brackets. "70% chocolate" and "00 flour" are allowed, and so is a name that begins like a time if it has a unit, as in [1 cup minute rice].
-- An amount in words that runs on to a second number is refused too, as in [another two eggs], [a further two eggs], [a good dozen eggs] and [one pound four ounces beef].
+- An amount in words that runs on to a second number is refused too, as in [another two eggs], [a further two eggs], [a good dozen eggs] and [one pound four ounces beef]. That doesn't cover counts, so the "two tbsp" in [1 heaped cup two tbsp flour] is left unscaled.
 - "Dozen" needs no number before it, as in [the remaining dozen eggs], and may have hyphens, as in [a half-dozen eggs]. A fraction of a dozen is never a share. In [a baker's dozen rolls], [a few dozen peas] and [half of the dozen eggs], it's part of the name.
 - [A third egg] and [the fourth egg] are refused, since they may be a fraction or a whole egg. [A third of an egg] and [a third cup milk] are fractions.
 - README.md's rule on numbers in words covers a part too, unless its name is an earlier one or the end of one. There "half of" and "50 g of" are amounts, and "the", "all", "some" and "the remaining" aren't. Case, and ASCII punctuation around the word, make no difference, and "zero" and "twenty-one" are whole numbers.

@@ -1,9 +1,9 @@
 # Notes
 
 ## Open questions
-- **Should "your" and "leftover" point back from the middle of a name?** They do, so after eggs, [1 tbsp oil for your eggs] is refused, as [1 tbsp oil for the eggs] is. Listing it would also list [a glug of your oil] as more oil to buy.
-- **Should [half of your remaining butter] be a part?** It's refused, since "remaining butter" isn't a name. It could be read as [half of your leftover butter] is.
-- **Which is [half of your cheese], if "your cheese" was listed, and then "cheese"?** It's the plain cheese, since "your" then means "the". The listed name could win, as "leftover rice" does.
+- **Should a range be able to give its unit twice?** [2 tbsp to 3 tbsp oil] and [500 g to 1 kg flour] are still refused, since a range is two numbers. So the card's own ranges can't be pasted into a mark, though its "3/4 cup plus 2 tbsp" can.
+- **Is [ten or a dozen eggs] 10 to 12?** It's refused, since "dozen" covers both numbers, and ten dozen isn't below one.
+- **Should [half of your remaining butter] find "unsalted butter"?** It's refused, since "your" only points back to a whole name. There "your leftover butter" is read as another ingredient's name, and doing the same would make [50 g of your remaining butter] more to buy.
 
 ## Rules that must always hold
 1. My amounts are scaled exactly, and never rounded.
@@ -11,11 +11,13 @@
 3. Mentioning part of an ingredient never makes me buy more of it.
 4. A weight is never added to a volume, or taken from one.
 5. The list has all that I measured, so I don't run out halfway.
-6. If a step takes more than is left I'm warned, and if it doesn't I'm not.
+6. If a step takes more than is left I'm warned, and if it can't, whatever I choose within the ranges, I'm not.
 7. A sentence on the card never tells me to take a different amount from the one that was counted as taken.
 8. A part is never taken from another ingredient when one with exactly its name was marked earlier.
 9. A dozen of something gives me the same list, leftovers and warnings as 12 of it.
 10. A heaped spoon is never added to a level one, or taken from one.
+11. Whatever I choose within the ranges, I never run out without a warning, and what's left is within what the card says.
+12. A pack's size never scales. The packs on a line hold enough, with less than one to spare.
 
 ## Other rules
 - If an ingredient was measured twice, its parts come from the amount that's marked `divided`. If neither is, a recipe that takes a part is refused.
@@ -38,13 +40,23 @@
 - If the words after "the" or "the remaining" are an earlier name, or the end of one, they're all read as the name, even if it begins like an amount, as "all purpose flour" does.
 - If the very same name is marked both with an amount and without, parts come from the amount.
 - "This", "that", "these", "those" and "both" point back as "the" does. "Reserved" and "the other" mean "the remaining".
+- "Your" and "leftover" point back from the middle of a name too, so after eggs, [1 tbsp oil for your eggs] is refused.
+- If "your cheese" was listed, and then "cheese", [half of your cheese] is the plain cheese.
 - Once "leftover rice" is listed, [100 g leftover rice] is more of it, even if "rice" has been listed since.
 - A part has to name its ingredient, so [50 g of it], [2 of them] and [its juice] are refused. So is a percentage of something.
-- A mark that might be scaled wrongly is refused: one with a range, a second number, a comma in its number, or a time or a temperature in square brackets. "70% chocolate" and "00 flour" are allowed, and so is a name that begins like a time if it has a unit, as in [1 cup minute rice].
-- An amount in words that runs on to a second number is refused too, as in [another two eggs], [a further two eggs], [a good dozen eggs] and [one pound four ounces beef]. That doesn't cover counts, so the "two tbsp" in [1 heaped cup two tbsp flour] is left unscaled.
+- A mark that might be scaled wrongly is refused: one with a second number that isn't part of a range, a pack or an amount in two units, a comma in its number, or a time or a temperature in square brackets. "70% chocolate" and "00 flour" are allowed, and so is a name that begins like a time if it has a unit, as in [1 cup minute rice].
+- An amount in words that runs on to a second number is refused too, as in [another two eggs], [a further two eggs], [a good dozen eggs] and [one cup two tbsp flour]. That doesn't cover counts, so the "two tbsp" in [1 heaped cup two tbsp flour] is left unscaled.
 - "Dozen" needs no number before it, as in [the remaining dozen eggs], and may have hyphens, as in [a half-dozen eggs]. A fraction of a dozen is never a share. In [a baker's dozen rolls], [a few dozen peas] and [half of the dozen eggs], it's part of the name.
 - [A third egg] and [the fourth egg] are refused, since they may be a fraction or a whole egg. [A third of an egg] and [a third cup milk] are fractions.
 - README.md's rule on numbers in words covers a part too, unless its name is an earlier one or the end of one. There "half of" and "50 g of" are amounts, and "the", "all", "some" and "the remaining" aren't. Case, and ASCII punctuation around the word, make no difference, and "zero" and "twenty-one" are whole numbers.
+- A dash in a range may have spaces around it. A first number that has its own "dozen" keeps it, as in [half a dozen to a dozen eggs].
+- A part with no unit is a share if its range begins below one, so [1/2-1 of the eggs] is refused. If scaling takes it there, it's printed as "1/2 to 1 egg".
+- A part gets one warning at most. If it may be overuse and also can't be compared, I'm told of the overuse.
+- A pack's "x" may be "×", and needs no spaces. A number before a unit is all size, so [2 1/2 lb bags rice] is one bag.
+- Packs of one kind that hold the same, such as 1 kg and 1000 g bags, share a line, which gives the size as it first came. A size is never split with "plus".
+- A pack's word straight after a weight or a volume in digits always makes a pack, so the vegetable is written [500 g of bottle gourd].
+- A part that's a pack, as in [a 400 g can of the tomatoes], takes its contents, however the ingredient was bought. A warning of overuse gives cans as their contents.
+- Any number of terms may be joined by "plus", and none may be zero.
 - A line such as "2. Bake" begins a step if it begins a paragraph, or is next in a list that goes 1, 2, 3 or 1, 1, 1. After the end of a sentence, so does any number up to two past the last step's. Any other number is kept as text, since it may end a wrapped "gas mark 2". The card numbers its steps afresh.
 - Only a recipe's first mistake is reported, with its line, and no card is printed.
 - A pan is listed once, however often it's marked with the same words.

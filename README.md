@@ -62,7 +62,7 @@ the marks never changes, so temperatures need no mark. Write `\[`, `\{` or `\<` 
 
 Before the whole of a name that was marked earlier, "your" means "the" and "leftover" means
 "remaining". So after `[200 g butter]`, `[50 g of your butter]`, `[leftover butter]` and
-`[half of your leftover butter]` are parts. Otherwise they belong to the name:
+`[half of your remaining butter]` are parts. Otherwise those two words belong to the name:
 `[200 g of your favorite cheese]` is listed, and so is `[300 g leftover rice]` if only wild rice came
 before. If "leftover rice" was itself listed, `[the leftover rice]` means that.
 

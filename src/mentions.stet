@@ -220,7 +220,7 @@ fn plain_words(written: Str, earlier_keys: Set<Text>) -> List<Str> {
   for start in 0..plain.size {
     if words.at(start) == "your" or not earlier_keys.has(keys[start..].join(" ")) { continue }
     var at = start - 1
-    if words.at(at) == "leftover" {
+    if words.at(at) is "leftover" | "remaining" {
       plain[at] = "remaining"
       at -= 1
     }

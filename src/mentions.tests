@@ -350,11 +350,12 @@ fn reading(mark: Str, earlier: [Str]) -> Reading {
   :means(mention.meaning)
 }
 
-table Pointer   | words: Str      | plain: Str {
-  your          | "your"          | "the"
-  leftover      | "leftover"      | "remaining"
-  the_leftover  | "the leftover"  | "the remaining"
-  your_leftover | "Your Leftover" | "the remaining"
+table Pointer   | words: Str       | plain: Str {
+  your          | "your"           | "the"
+  leftover      | "leftover"       | "remaining"
+  the_leftover  | "the leftover"   | "the remaining"
+  your_leftover | "Your Leftover"  | "the remaining"
+  your_rest     | "your Remaining" | "the remaining"
 }
 
 test "before a whole earlier name, your and leftover are read as the and remaining" {
@@ -382,6 +383,11 @@ test "before any other words, your and leftover belong to the name" {
   expect reading("200 g of {name}", earlier) == :means(supply(name, measured(200, :gram)))
   expect reading("the {name}", earlier)
     == :means(:part(Part { name, portion: :share(Fraction(1)) }))
+}
+
+test "your remaining butter is refused, and never bought, if butter isn't a whole earlier name" {
+  mark = "{each("", "half of", "50 g of")} your remaining butter"
+  expect reading(mark, [each("unsalted butter", "eggs")]) == :refused(:unclear_part)
 }
 
 test "a listed name keeps its leftover, even once the rest of it is listed too" {

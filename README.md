@@ -83,6 +83,10 @@ is 1 tsp of salt. A heaped or heaping one is counted, like a clove, and is print
 "heaped tbsp" or "heaped cup". So `[100 g flour]` and `[2 heaped tbsp flour]` measure flour twice,
 and a later part is refused unless one of them is `divided`.
 
+Weights joined by "plus", volumes joined by "plus", and pounds followed by ounces are one amount,
+which is shown as their total would be. So you can write `[1 lb 2 oz flour]`, or the card's own
+`[3/4 cup plus 2 tbsp milk]`. Any other mixture is refused, such as `[1 cup plus 50 g flour]`.
+
 Only the amount at the start of a mark is scaled. So a mark is refused if "a", "an" or a whole number
 in words stands as a word of its own in the ingredient's name, and either the mark has no amount at
 its start or that word comes straight after "and". That refuses `[juice of one lemon]`,

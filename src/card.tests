@@ -127,6 +127,14 @@ test "a sentence tells the cook to take what's counted as taken" (
   expect size_as_read(phrase.trim_prefix("the other "), total) == taken
 }
 
+test "an amount in two units may be a part, or fixed, and keeps its words if it doesn't change" {
+  method = "[1 lb 2 oz flour] [1 cup plus 1 tbsp milk, fixed] [1 oz plus 1/2 lb of the flour]"
+  expect rewritten(4, method)
+    == "1 lb 2 oz flour 1 cup plus 1 tbsp milk 1 oz plus 1/2 lb of the flour"
+  expect rewritten(8, method) == "2 1/4 lb flour 1 cup plus 1 tbsp milk 1 lb plus 2 oz of the flour"
+  expect left_after_each(4, [method]) == ["1/2 lb plus 1 oz flour"]
+}
+
 test "a fixed part stays the same, and the rest makes up the difference" {
   expect rewritten(8, "[100 g butter]: [20 g of the butter, fixed], [the remaining butter]")
     == "200 g butter: 20 g of the butter, the remaining butter (180 g)"

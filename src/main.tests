@@ -446,6 +446,33 @@ test "a part can point back to five spice" {
     """
 }
 
+test "an amount in two units is scaled as its total" {
+  input = """
+    Serves 4
+
+    Weigh [1 lb 2 oz flour].
+
+    Sift [4 oz of the flour].
+
+    Add [the remaining flour] and [3/4 cup plus 2 tbsp milk].
+    """
+  expect card_text(input, 8) == """
+    Serves 8
+    Scaled from 4. Pans, times and temperatures are as written.
+
+    Ingredients
+        2 1/4 lb  flour
+      1 3/4 cups  milk
+
+    Method
+      1. Weigh 2 1/4 lb flour.
+      2. Sift 8 oz of the flour.
+         Left: 1 3/4 lb flour
+      3. Add the remaining flour (1 3/4 lb) and 1 3/4 cups milk.
+
+    """
+}
+
 // Changes one byte of the example, or cuts it short there.
 test "a damaged recipe gives a card or a mistake" (
   position: u16,

@@ -1,6 +1,7 @@
 // Reads what's between an ingredient's square brackets.
 import unicode
-import ./amounts { Amount, Found, Words }
+import ./amounts { Found, Words }
+import ./forms
 import ./fraction { Fraction }
 import ./mistakes { Problem }
 import ./nouns
@@ -145,9 +146,8 @@ fn vague_length(words: Words, at: Size) -> Size {
   if words.at(at) == "a" and words.at(at + 1) is "few" | "little" | "bit" { 2 } else { 0 }
 }
 
-fn measure(amount: Amount, flags: Flags) -> Measured {
-  if amount.number.is_zero() { fail Problem.zero_amount }
-  Measured { quantity: Quantity(amount.number, amount.unit), is_fixed: flags.is_fixed }
+fn measure(quantity: Quantity, flags: Flags) -> Measured {
+  Measured { quantity, is_fixed: flags.is_fixed }
 }
 
 type Source = whole | rest
@@ -171,8 +171,8 @@ fn read_source(words: Words, start: Size) -> Found<Source>? {
 }
 
 // Refuses "a third egg" and "the third egg", which may be a whole egg.
-fn read_amount(words: Words, start: Size) -> Found<Amount>? {
-  found = try words.amount(start)
+fn read_amount(words: Words, start: Size) -> Found<Quantity>? {
+  found = try forms.read(words, start)
   at = if words.at(start) is "a" | "an" { start + 1 } else { start }
   end = start + found.length
   is_ordinal = words.at(at) is "third" | "fourth" | "fifth" | "sixth" | "eighth" | "tenth"
@@ -190,10 +190,9 @@ fn read_portion(words: Words, at: Size, flags: Flags) -> Found<Portion>? {
   if vague > 0 { return Found { value: :vague, length: vague } }
 
   found = try read_amount(words, at)
-  is_share =
-    found.value.unit is :item and found.value.number.is_proper() and words.dozens(at) is none
+  is_share = found.value.unit is :item and found.value.size.is_proper() and words.dozens(at) is none
   portion: Portion = if is_share {
-    :share(found.value.number)
+    :share(found.value.size)
   } else {
     :amount(measure(found.value, flags))
   }
@@ -272,8 +271,8 @@ fn read_part(original: [Str], flags: Flags, earlier_keys: Set<Text>) -> Part? {
 }
 
 // Says whether the amount that opens a mark goes on to a second number, as in "another two eggs",
-// "a further two eggs" or "one pound four ounces".
-fn runs_on(words: Words, amount: Found<Amount>) -> Bool {
+// "a further two eggs" or "one cup two tbsp".
+fn runs_on(words: Words, amount: Found<Quantity>) -> Bool {
   if amount.length == 1 and words.at(0) is "a" | "an" | "another" {
     if is_filler(words.at(1)) {
       return amounts.is_spelled_whole(words.at(2)) or words.dozens(2) is not none

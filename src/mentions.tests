@@ -24,7 +24,7 @@ test "a number that wouldn't be scaled is refused" {
     "2 to 3 eggs",
     "two or three eggs",
     "2 - 3 eggs",
-    "1 lb 4 oz beef",
+    "1 kg 200 g beef",
     "200 g (7 oz) flour",
     "juice of 2 lemons",
     "about 200 g rice",
@@ -291,7 +291,7 @@ test "another two eggs aren't one of anything" {
   mark = each(
     "another two eggs",
     "a further two eggs",
-    "one pound four ounces beef",
+    "one cup four tablespoons flour",
     "1 & a half cups milk",
   )
   expect read(mark) fails :stray_number
@@ -304,7 +304,8 @@ test "an amount that runs on to a second number is refused, in digits or in word
     "a further # eggs",
     "an extra # cups of milk",
     "a good # pinches salt",
-    "1 lb # oz beef",
+    "1 kg # g beef",
+    "1 lb 2 oz # oz beef",
     "a cup # tablespoons flour",
     "1 & # halves",
   )

@@ -25,9 +25,11 @@ pub data Card {
 }
 
 spec fn overuses_in(warnings: [Warning]) -> [Overuse] {
-  warnings
-    .filter(warning => warning.trouble.is_overuse())
-    .map(warning => Overuse { step: warning.step, name: warning.name })
+  warnings.filter(warning => warning.trouble.risk() is not none).map(warning => Overuse {
+    step: warning.step,
+    name: warning.name,
+    risk: warning.trouble.risk(),
+  })
 }
 
 spec fn has_true_leftovers(method: [Instruction], steps: [Step], ratio: Fraction) -> Bool {
@@ -87,7 +89,7 @@ fn Kitchen.follow_ingredient(edit self, mark: Mark, step: Int) -> Text {
         @warnings.push(Warning { step, name: part.name, trouble })
       }
 
-      wording.part(mark.mention, part, taken.quantity)
+      wording.part(mark.mention, part, taken.range)
     }
   }
 }
@@ -165,7 +167,8 @@ pub fn Card.new(recipe: Recipe, servings: Servings) -> Card {
     shopping.is_list_for(result.ingredients, expected.needs_of(recipe.steps, ratio))
   }
 
-  // It warns of each part that's more than was left, in its step, and of no other overuse.
+  // It warns of each part that is or may be more than was left, in its step, and of no other
+  // overuse.
   spec end = expected.after_steps(recipe.steps, ratio)
   claim if succeeds { overuses_in(result.warnings) == end.overuses }
 

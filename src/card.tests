@@ -1,6 +1,7 @@
 import ./amounts { Words }
 import ./layout
-import ./quantity { Quantity, glue }
+import ./quantity { glue }
+import ./range { Range }
 import ./units { Unit }
 
 // The card for a method that's written for four.
@@ -88,14 +89,14 @@ test "a share is printed with its amount" {
 
 // How much a cook takes from `total` on reading "2 cups plus 1 tbsp of the milk", "1/2 egg" or
 // "1/2 of the eggs". A bare fraction of something is a share of it.
-fn size_as_read(phrase: Str, total: Quantity) -> Fraction {
+fn size_as_read(phrase: Str, total: Range) -> Fraction {
   var size = Fraction(0)
   for term in phrase.split_text(" plus ") {
     words = Words(term.words().list())
     found = words.amount(0) else panic("a term begins with an amount")
     amount = found.value
     is_share = amount.unit is :item and amount.number.is_proper() and words.at(found.length) == "of"
-    size = size.plus(amount.number.times(if is_share { total.size } else { amount.unit.size() }))
+    size = size.plus(amount.number.times(if is_share { total.most } else { amount.unit.size() }))
   }
 
   size
@@ -119,7 +120,7 @@ test "a sentence tells the cook to take what's counted as taken" (
   card =
     card_for(servings, "[20 {unit_name} eggs{if is_fixed { ", fixed" } else { "" }}]\n\n[{part}]")
   total = card.ingredients[0].total else panic("it was measured")
-  taken = total.size.minus(card.method[1].leftovers[0].quantity.size)
+  taken = total.most.minus(card.method[1].leftovers[0].range.most)
 
   // A share has its amount in brackets, and a cook may go by either.
   (phrase, in_brackets) = plain(card.method[1].sentences).trim_suffix(")").cut('(')
@@ -219,7 +220,7 @@ test "a cook runs out exactly if the card warns of overuse" (
     sentence = plain(card.method[index + 1].sentences)
     used = used.plus(if helping is :unknown { crumb } else { size_as_read(sentence, bought) })
     is_warned = layout.warnings(card).any(text => text.starts_with("Step {index + 2} overuses"))
-    expect is_warned == used.exceeds(bought.size)
+    expect is_warned == used.exceeds(bought.most)
   }
 }
 
@@ -314,7 +315,7 @@ test "a part that gives the amount that's left uses it up" (
 
   bought = card.ingredients[0].total else panic("it was measured")
   (_, amount) = unicode.split_prefix_where(card.method[1].sentences, char => not char.is_digit())
-  expect size_as_read(plain(amount), bought) == card.method[0].leftovers[0].quantity.size
+  expect size_as_read(plain(amount), bought) == card.method[0].leftovers[0].range.most
 }
 
 test "a fraction just before a name is a share, if the ingredient isn't counted" {

@@ -1,6 +1,6 @@
 // What a card has to say, worked out from the recipe's pieces. Only claims use it.
 import ./fraction { Fraction }
-import ./ledger { Ledger }
+import ./ledger { Ledger, Risk }
 import ./mentions { Meaning }
 import ./recipe { Piece, Step }
 import ./shopping { Need }
@@ -22,7 +22,7 @@ pub spec fn needs_of(steps: [Step], ratio: Fraction) -> [Need] {
   steps.flat_map(step => needs_of_step(step.pieces, ratio))
 }
 
-pub spec data Overuse { step: Int, name: Text }
+pub spec data Overuse { step: Int, name: Text, risk: Risk? }
 
 // How things stand partway through a recipe. `is_unclear` says that a part could mean two things.
 pub spec data Progress { ledger: Ledger, overuses: List<Overuse>, is_unclear: Bool }
@@ -32,8 +32,8 @@ pub spec fn Progress.after_meaning(self, meaning: Meaning, step: Int, ratio: Fra
     :supply(supply) => Progress { ..self, ledger: @ledger.with_supply(supply, ratio) }
     :part(part) => Progress {
       ledger: @ledger.without(part, ratio),
-      overuses: if @ledger.is_overused_by(part, ratio) {
-        @overuses + [Overuse { step, name: part.name }]
+      overuses: if @ledger.risk_of(part, ratio) is some(risk) {
+        @overuses + [Overuse { step, name: part.name, risk }]
       } else {
         @overuses
       },

@@ -2,58 +2,83 @@
 import ./fraction { Fraction }
 import ./mentions { Measured, Part, Portion, Supply }
 import ./nouns
+import ./range { End }
 import ./rational { Rational }
 import ./units { Measure }
 
-// One measured amount. If `is_exact` is false, there's less than `left`.
-pub spec data Bowl {
-  measure: Measure,
-  is_fixed: Bool,
-  total: Rational,
-  left: Rational,
-  is_exact: Bool,
+// How much of an amount was measured, and how much of that is left.
+pub spec data Level { total: Rational, left: Rational }
+
+// One measured amount. The least is left if the cook measures the least and takes the most, and the
+// reverse. If `is_exact` is false, there's less than a level says.
+pub spec data Bowl { measure: Measure, is_fixed: Bool, least: Level, most: Level, is_exact: Bool }
+
+pub spec fn Bowl.at(self, end: End) -> Level {
+  if end is :least { @least } else { @most }
 }
 
 pub spec fn Bowl.of(amount: Measured, ratio: Fraction) -> Bowl {
-  total = amount.size_at(ratio)
+  least = amount.size_at(ratio, :least)
+  most = amount.size_at(ratio, :most)
   Bowl {
-    measure: amount.quantity.unit.measure(),
+    measure: amount.range.unit.measure(),
     is_fixed: amount.is_fixed,
-    total,
-    left: total,
+    least: Level { total: least, left: least },
+    most: Level { total: most, left: most },
     is_exact: true,
   }
 }
 
-// Returns none if the portion is vague, or can't be compared with the amount.
-pub spec fn Bowl.wanted(self, portion: Portion, ratio: Fraction) -> Rational? {
+// What's taken from the level at `end`. Returns none if the portion is vague, or can't be compared
+// with the amount.
+pub spec fn Bowl.wanted(self, portion: Portion, ratio: Fraction, end: End) -> Rational? {
+  level = @at(end)
   match portion {
-    :share(share) => @total.times(rational.of(share))
-    :share_of_rest(share) => @left.times(rational.of(share))
-    :bare_fraction(share) if @measure != :count(:item) => @total.times(rational.of(share))
+    :share(share) => level.total.times(rational.of(share))
+    :share_of_rest(share) => level.left.times(rational.of(share))
+    :bare_fraction(share) if @measure != :count(:item) => level.total.times(rational.of(share))
     :bare_fraction(count) if @is_fixed => rational.of(count)
     :bare_fraction(count) => rational.of(count).times(rational.of(ratio))
-    :amount(amount) if amount.quantity.unit.measure() != @measure => none
-    :amount(amount) if @is_fixed => rational.of(amount.quantity.size)
-    :amount(amount) => amount.size_at(ratio)
+    :amount(amount) if amount.range.unit.measure() != @measure => none
+    :amount(amount) if @is_fixed => rational.of(amount.range.at(end.opposite()).size)
+    :amount(amount) => amount.size_at(ratio, end.opposite())
     :vague => none
   }
 }
 
-pub spec fn Bowl.is_overused_by(self, portion: Portion, ratio: Fraction) -> Bool {
-  if @left.is_zero() { return true }
-  wanted = @wanted(portion, ratio) else return false
+pub spec fn Bowl.runs_out(self, portion: Portion, ratio: Fraction, end: End) -> Bool {
+  left = @at(end).left
+  if left.is_zero() { return true }
+  wanted = @wanted(portion, ratio, end) else return false
   if @is_exact or portion is :share_of_rest(_) {
-    wanted.is_above(@left)
+    wanted.is_above(left)
   } else {
-    not @left.is_above(wanted)
+    not left.is_above(wanted)
   }
 }
 
+// Whether a part is overuse whatever the cook chooses, or only for some choices.
+pub spec type Risk = certain | possible
+
+pub spec fn Bowl.risk_of(self, portion: Portion, ratio: Fraction) -> Risk? {
+  if @runs_out(portion, ratio, :most) { return :certain }
+  if @runs_out(portion, ratio, :least) { :possible } else { none }
+}
+
+pub spec fn Bowl.level_without(self, portion: Portion, ratio: Fraction, end: End) -> Level {
+  level = @at(end)
+  if @runs_out(portion, ratio, end) { return Level { ..level, left: rational.zero() } }
+  wanted = @wanted(portion, ratio, end) else return level
+  Level { ..level, left: level.left.minus(wanted) }
+}
+
 pub spec fn Bowl.without(self, portion: Portion, ratio: Fraction) -> Bowl {
-  if @is_overused_by(portion, ratio) { return Bowl { ..self, left: rational.zero() } }
-  wanted = @wanted(portion, ratio) else return Bowl { ..self, is_exact: false }
-  Bowl { ..self, left: @left.minus(wanted) }
+  Bowl {
+    ..self,
+    least: @level_without(portion, ratio, :least),
+    most: @level_without(portion, ratio, :most),
+    is_exact: @is_exact and @wanted(portion, ratio, :most) is not none,
+  }
 }
 
 pub spec data Label { key: Text, is_divided: Bool }
@@ -109,8 +134,8 @@ pub spec fn Ledger.source_of(self, part: Part) -> Int? {
   range_list(0, @bowls.size).first_where(at => is_source(@labels, at, ingredient))
 }
 
-pub spec fn Ledger.is_overused_by(self, part: Part, ratio: Fraction) -> Bool {
-  @source_of(part) is some(at) and @bowls[at].is_overused_by(part.portion, ratio)
+pub spec fn Ledger.risk_of(self, part: Part, ratio: Fraction) -> Risk? {
+  @bowls[try @source_of(part)].risk_of(part.portion, ratio)
 }
 
 pub spec fn Ledger.without(self, part: Part, ratio: Fraction) -> Ledger {

@@ -6,24 +6,26 @@ import ./fraction { Fraction }
 import ./mistakes { Problem }
 import ./nouns
 import ./quantity { Quantity }
+import ./range { End, Range }
 import ./rational { Rational }
 import ./units { Unit }
 
 // An amount as the recipe gives it.
-pub data Measured { quantity: Quantity, is_fixed: Bool }
+pub data Measured { range: Range, is_fixed: Bool }
 
 // `ratio` is the servings wanted, over the servings that the recipe was written for.
-pub spec fn Measured.size_at(self, ratio: Fraction) -> Rational {
-  size = rational.of(@quantity.size)
+pub spec fn Measured.size_at(self, ratio: Fraction, end: End) -> Rational {
+  size = rational.of(@range.at(end).size)
   if @is_fixed { size } else { size.times(rational.of(ratio)) }
 }
 
-pub fn Measured.scaled(self, ratio: Fraction) -> Quantity {
-  claim @size_at(ratio).is_value_of(result.size)
-  claim result.unit == @quantity.unit
-  claim if @is_fixed { result == @quantity } else { result.size.is_product(@quantity.size, ratio) }
+pub fn Measured.scaled(self, ratio: Fraction) -> Range {
+  claim @size_at(ratio, :least).is_value_of(result.least)
+  claim @size_at(ratio, :most).is_value_of(result.most)
+  claim result.unit == @range.unit
+  claim if @is_fixed { result == @range } else { result.is_product(@range, ratio) }
 
-  if @is_fixed { @quantity } else { @quantity.times(ratio) }
+  if @is_fixed { @range } else { @range.times(ratio) }
 }
 
 // Something to buy, such as "200 g butter", or "salt" with no amount. `is_divided` says that later
@@ -147,7 +149,7 @@ fn vague_length(words: Words, at: Size) -> Size {
 }
 
 fn measure(quantity: Quantity, flags: Flags) -> Measured {
-  Measured { quantity, is_fixed: flags.is_fixed }
+  Measured { range: Range.only(quantity), is_fixed: flags.is_fixed }
 }
 
 type Source = whole | rest
@@ -296,12 +298,12 @@ fn read_supply(written: Str, original: [Str], flags: Flags) -> Mention {
   }
 
   if flags.is_divided and amount is none { fail Problem.misplaced_divided }
-  if (amount?.quantity.unit else :item) is :item and amounts.is_large_number(words.at(at)) {
+  if (amount?.range.unit else :item) is :item and amounts.is_large_number(words.at(at)) {
     fail Problem.number_in_words
   }
 
   has_of = words.at(at) == "of"
-  is_food = (amount?.quantity.unit else :item) is not :item
+  is_food = (amount?.range.unit else :item) is not :item
   name = read_name(original[at + if has_of { 1 } else { 0 }..], is_food)
   if has_stray_spelled_number(name, amount is not none) { fail Problem.stray_number }
   Mention {

@@ -1,5 +1,5 @@
 fn measured(number: Int, unit: Unit, is_fixed: Bool = false) -> Measured {
-  Measured { quantity: Quantity(Fraction(number), unit), is_fixed }
+  Measured { range: Range.only(Quantity(Fraction(number), unit)), is_fixed }
 }
 
 fn supply(name: Str, amount: Measured?) -> Meaning { :supply(Supply { name, amount }) }

@@ -1,41 +1,49 @@
 // Finds the amount that a part is taken from, and reports what's left after each step.
 import ./batch { Batch }
 import ./fraction { Fraction }
-import ./ledger { Bowl, Label, Ledger }
+import ./ledger { Bowl, Label, Ledger, Risk }
 import ./mentions { Part, Supply }
 import ./mistakes { Problem }
 import ./nouns
-import ./quantity { Quantity }
+import ./range { Range }
 
-// If `is_exact` is false, there's less than `quantity`.
-pub data Leftover { name: Text, quantity: Quantity, is_exact: Bool }
+// If `is_exact` is false, there's less than `range` says.
+pub data Leftover { name: Text, range: Range, is_exact: Bool }
 
 // Says whether one of the ledger's amounts has this name, and just this much left.
 pub spec fn Leftover.is_in(self, book: Ledger) -> Bool {
   any at, bowl in book.bowls {
     book.labels.get(at)?.key == nouns.key(@name)
-      and bowl.measure == @quantity.unit.measure()
-      and bowl.left.is_value_of(@quantity.size)
+      and bowl.measure == @range.unit.measure()
+      and bowl.least.left.is_value_of(@range.least)
+      and bowl.most.left.is_value_of(@range.most)
       and bowl.is_exact == @is_exact
   }
 }
 
 fn Leftover.of(name: Str, batch: Batch) -> Leftover {
-  Leftover { name, quantity: batch.left, is_exact: batch.is_exact }
+  Leftover { name, range: batch.left, is_exact: batch.is_exact }
 }
 
 // What can be wrong with a part.
 pub type Trouble =
-  | too_much(wanted: Quantity, left: Leftover)
+  | too_much(wanted: Range, left: Leftover)
   | none_left
-  | unlike(wanted: Quantity, total: Quantity)
+  | may_run_out
+  | unlike(wanted: Range, total: Range)
   | unlisted
   | nothing_taken_yet  // "The remaining" is all of it, so an earlier part probably wasn't marked.
 
-pub spec fn Trouble.is_overuse(self) -> Bool { self is :too_much(_, _) | :none_left }
+pub spec fn Trouble.risk(self) -> Risk? {
+  match self {
+    :too_much(_, _) | :none_left => :certain
+    :may_run_out => :possible
+    :unlike(_, _) | :unlisted | :nothing_taken_yet => none
+  }
+}
 
-// `quantity` is how much the part comes to, if that's known.
-pub data Taken { quantity: Quantity?, trouble: Trouble? }
+// `range` is how much the part comes to, if that's known.
+pub data Taken { range: Range?, trouble: Trouble? }
 
 // `is_started` is true once a part has been taken.
 data Stock { name: Text, batch: Batch, is_divided: Bool, is_started: Bool = false }
@@ -170,26 +178,25 @@ fn Stock.take_part(edit self, part: Part, ratio: Fraction) -> Taken {
   claim every bowl: Bowl {
     if (old @batch).matches(bowl) {
       @batch.matches(bowl.without(part.portion, ratio))
-        and (result.trouble?.is_overuse() == true) == bowl.is_overused_by(part.portion, ratio)
+        and result.trouble?.risk() == bowl.risk_of(part.portion, ratio)
     }
   }
 
   // Overuse is reported exactly when a part is more than what's left.
   claim if (old @batch).wanted(part.portion, ratio) is some(needed)
-      and needed.is_like(old @batch.left)
-      and not needed.size.is_zero() {
+      and needed.is_like(old @batch.left) {
     (result.trouble is some(:too_much(_, _) | :none_left))
-      == (old @batch).is_short_of(needed, part.portion is :share_of_rest(_))
+      == (old @batch).is_short_of(needed, batch.basis_of(part.portion), :most)
   }
 
   before = @batch
   wanted = before.wanted(part.portion, ratio)
   is_of_rest = part.portion is :share_of_rest(_)
-  outcome = @batch.draw(wanted, is_of_rest)
+  outcome = @batch.draw(wanted, batch.basis_of(part.portion))
   prove every bowl: Bowl {
     if before.matches(bowl) {
       @batch.matches(bowl.without(part.portion, ratio))
-        and (outcome is :too_much | :none_left) == bowl.is_overused_by(part.portion, ratio)
+        and outcome.risk() == bowl.risk_of(part.portion, ratio)
     }
   } by {
     batch.drawn_as_in_bowl(before, @batch, bowl, part.portion, ratio, wanted, outcome)
@@ -199,12 +206,13 @@ fn Stock.take_part(edit self, part: Part, ratio: Fraction) -> Taken {
     :enough => if is_of_rest and not @is_started { :nothing_taken_yet } else { none }
     :too_much => :too_much(wanted else panic("it has a size"), Leftover.of(@name, before))
     :none_left => :none_left
+    :may_run_out => :may_run_out
     :unlike => :unlike(wanted else panic("it has a size"), before.total)
   }
 
   @is_started = true
-  is_known = not is_of_rest or (before.is_exact and not before.left.size.is_zero())
-  Taken { quantity: if is_known { wanted } else { none }, trouble }
+  is_known = not is_of_rest or (before.is_exact and not before.left.most.is_zero())
+  Taken { range: if is_known { wanted } else { none }, trouble }
 }
 
 pub fn Pantry.take_part(edit self, part: Part, ratio: Fraction) -> Taken {
@@ -213,7 +221,7 @@ pub fn Pantry.take_part(edit self, part: Part, ratio: Fraction) -> Taken {
   // The part is taken from its amount, and it's overuse exactly when it's more than was left.
   claim if succeeds {
     @ledger == (old @ledger).without(part, ratio)
-      and (result.trouble?.is_overuse() == true) == (old @ledger).is_overused_by(part, ratio)
+      and result.trouble?.risk() == (old @ledger).risk_of(part, ratio)
   }
 
   claim @sources == old @sources and @stocks.size == old @stocks.size
@@ -236,13 +244,13 @@ pub fn Pantry.take_part(edit self, part: Part, ratio: Fraction) -> Taken {
 
   prove @ledger.source_of(part) is none
   Taken {
-    quantity: if part.portion is :amount(amount) { amount.scaled(ratio) } else { none },
+    range: if part.portion is :amount(amount) { amount.scaled(ratio) } else { none },
     trouble: if source is none { :unlisted } else { none },
   }
 }
 
 fn Stock.leftover(self) -> Leftover? {
-  if @batch.left.size.is_zero() { none } else { Leftover.of(@name, @batch) }
+  if @batch.left.most.is_zero() { none } else { Leftover.of(@name, @batch) }
 }
 
 // Returns what's left of the ingredients that the step took from.
@@ -253,14 +261,15 @@ pub fn Pantry.end_step(edit self) -> List<Leftover> {
   replace(edit @touched, Set()).filter_map(at => @stocks[at].leftover())
 }
 
-// Returns what's known to be left at the end. An amount that's never divided is used whole, in the
-// step that measures it.
+// Returns what's known to be left at the end, whatever the cook chose. An amount that's never
+// divided is used whole, in the step that measures it.
 pub fn Pantry.unused(self) -> List<Leftover> {
-  claim every left in result { left.is_in(@ledger) and left.is_exact }
+  claim every left in result {
+    left.is_in(@ledger) and left.is_exact and left.range.least.n() > 0
+  }
 
-  @stocks.filter_map(stock => if (stock.is_divided or stock.is_started) and stock.batch.is_exact {
-    stock.leftover()
-  } else {
-    none
+  @stocks.filter_map(stock => {
+    is_some_left = stock.batch.is_exact and not stock.batch.left.least.is_zero()
+    if (stock.is_divided or stock.is_started) and is_some_left { stock.leftover() } else { none }
   })
 }

@@ -2,27 +2,40 @@
 import ./fraction { Fraction }
 import ./mentions { Supply }
 import ./nouns
-import ./quantity { Quantity }
+import ./range { End, Range }
 import ./rational { Rational }
 import ./units { Measure }
 
 // `measure` is none for an ingredient that has no amount, such as "salt".
 pub data Slot { key: Text, measure: Measure? }
-pub data Item { name: Text, total: Quantity? }
+pub data Item { name: Text, total: Range? }
 
 // What one mark asks the cook to buy.
-pub spec data Need { slot: Slot, size: Rational }
+pub spec data Need { slot: Slot, least: Rational, most: Rational }
 
 pub spec fn need_of(supply: Supply, ratio: Fraction) -> Need {
-  Need { slot: slot_of(supply), size: supply.amount?.size_at(ratio) else rational.zero() }
+  Need {
+    slot: slot_of(supply),
+    least: supply.amount?.size_at(ratio, :least) else rational.zero(),
+    most: supply.amount?.size_at(ratio, :most) else rational.zero(),
+  }
 }
 
-spec fn total_needed(needs: [Need], slot: Slot) -> Rational {
+spec fn Need.at(self, end: End) -> Rational {
+  if end is :least { @least } else { @most }
+}
+
+spec fn total_needed(needs: [Need], slot: Slot, end: End) -> Rational {
   claim if not needs.any(need => need.slot == slot) { result == rational.zero() }
 
   last = needs.last() else return rational.zero()
-  before = total_needed(needs[..needs.size - 1], slot)
-  if last.slot == slot { before.plus(last.size) } else { before }
+  before = total_needed(needs[..needs.size - 1], slot, end)
+  if last.slot == slot { before.plus(last.at(end)) } else { before }
+}
+
+spec fn is_total_of(total: Range, needs: [Need], slot: Slot) -> Bool {
+  total_needed(needs, slot, :least).is_value_of(total.least)
+    and total_needed(needs, slot, :most).is_value_of(total.most)
 }
 
 pub spec fn Item.slot(self) -> Slot {
@@ -34,9 +47,7 @@ pub spec fn is_list_for(lines: [Item], needs: [Need]) -> Bool {
   (every need in needs { lines.count(line => line.slot() == need.slot) == 1 })
     and every line in lines {
       needs.any(need => need.slot == line.slot())
-        and if line.total is some(total) {
-          total_needed(needs, line.slot()).is_value_of(total.size)
-        }
+        and if line.total is some(total) { is_total_of(total, needs, line.slot()) }
     }
 }
 
@@ -51,7 +62,7 @@ pub type ShoppingList {
   // There's a slot for each need and no other, and its total is the sum of its needs.
   claim every slot: Slot { @items.has(slot) == @needs.any(need => need.slot == slot) }
   claim every slot, item in @items {
-    if item.total is some(total) { total_needed(@needs, slot).is_value_of(total.size) }
+    if item.total is some(total) { is_total_of(total, @needs, slot) }
   }
 
 pub fn ShoppingList.new() -> ShoppingList {
@@ -61,7 +72,7 @@ pub fn ShoppingList.new() -> ShoppingList {
 }
 
 pub fn slot_of(supply: Supply) -> Slot {
-  Slot { key: nouns.key(supply.name), measure: supply.amount?.quantity.unit.measure() }
+  Slot { key: nouns.key(supply.name), measure: supply.amount?.range.unit.measure() }
 }
 
 pub fn ShoppingList.add(edit self, supply: Supply, ratio: Fraction) {
@@ -72,7 +83,8 @@ pub fn ShoppingList.add(edit self, supply: Supply, ratio: Fraction) {
   claim if supply.amount is some(amount) {
     @items[slot_of(supply)].total is some(total)
       and match (old @items).get(slot_of(supply))?.total {
-        some(before) => total.size.is_sum(before.size, amount.scaled(ratio).size)
+        some(before) => total.least.is_sum(before.least, amount.scaled(ratio).least)
+          and total.most.is_sum(before.most, amount.scaled(ratio).most)
         none => total == amount.scaled(ratio)
       }
   }
@@ -86,16 +98,20 @@ pub fn ShoppingList.add(edit self, supply: Supply, ratio: Fraction) {
   spec earlier = @needs
   spec need = need_of(supply, ratio)
   @needs = proof_only(earlier + [need])
-  prove every other: Slot {
-    total_needed(@needs, other)
+  prove every other: Slot, end: End {
+    total_needed(@needs, other, end)
       == if other == slot {
-        total_needed(earlier, other).plus(need.size)
+        total_needed(earlier, other, end).plus(need.at(end))
       } else {
-        total_needed(earlier, other)
+        total_needed(earlier, other, end)
       }
   }
 
-  proof if added is some(more) { rational.zero_plus(need.size, more.size) }
+  proof if added is some(more) {
+    rational.zero_plus(need.least, more.least)
+    rational.zero_plus(need.most, more.most)
+  }
+
   known = @items.get(slot) else {
     @items[slot] = Item { name: supply.name, total: added }
     return
@@ -103,7 +119,20 @@ pub fn ShoppingList.add(edit self, supply: Supply, ratio: Fraction) {
 
   if known.total is some(before) and added is some(more) {
     total = before.plus(more)
-    proof rational.sum(total_needed(earlier, slot), need.size, before.size, more.size, total.size)
+    proof rational.sum(
+      total_needed(earlier, slot, :least),
+      need.least,
+      before.least,
+      more.least,
+      total.least,
+    )
+    proof rational.sum(
+      total_needed(earlier, slot, :most),
+      need.most,
+      before.most,
+      more.most,
+      total.most,
+    )
     @items[slot] = Item { name: known.name, total }
   }
 }

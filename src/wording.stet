@@ -3,12 +3,12 @@ import ./fraction { Fraction }
 import ./mentions { Mention, Part, Supply }
 import ./nouns
 import ./pantry { Leftover, Trouble }
-import ./quantity { Quantity }
+import ./range { Range }
 import ./units { Unit }
 
-// The name as it should follow the quantity: "egg" after 1, and "eggs" after 2.
-pub fn name_after(quantity: Quantity, name: Str) -> Text {
-  if quantity.unit is not :item { return name }
+// The name as it should follow the amount: "egg" after 1, and "eggs" after 2.
+pub fn name_after(range: Range, name: Str) -> Text {
+  if range.unit is not :item { return name }
 
   // In "rounded tbsp flour" or "baker's dozen eggs", it's the unit or the dozen that's counted.
   var words = name.words().map(word => "{word}")
@@ -19,17 +19,20 @@ pub fn name_after(quantity: Quantity, name: Str) -> Text {
 
     // An abbreviation such as "tbsp" has no plural.
     if units.is_abbreviation(word) { return name }
-    words[at] = nouns.agreeing(words[at], quantity.is_plural())
+    words[at] = nouns.agreeing(words[at], range.is_plural())
     return words.join(" ")
   }
 
-  nouns.agreeing(name, quantity.is_plural())
+  nouns.agreeing(name, range.is_plural())
 }
 
-fn named(quantity: Quantity, name: Str) -> Text { "{quantity.text()} {name_after(quantity, name)}" }
+fn named(range: Range, name: Str) -> Text { "{range.text()} {name_after(range, name)}" }
+
+fn upper_limit(range: Range) -> Text { "less than {range.at(:most).text()}" }
 
 pub fn leftover(left: Leftover) -> Text {
-  "{if left.is_exact { "" } else { "less than " }}{named(left.quantity, left.name)}"
+  amount = if left.is_exact { left.range.text() } else { upper_limit(left.range) }
+  "{amount} {name_after(left.range, left.name)}"
 }
 
 // An amount that scaling doesn't change keeps its author's words.
@@ -38,35 +41,34 @@ pub fn supply(mention: Mention, supplied: Supply, ratio: Fraction) -> Text {
 
   amount = supplied.amount else return mention.written
   scaled = amount.scaled(ratio)
-  if scaled == amount.quantity { return mention.written }
+  if scaled == amount.range { return mention.written }
   "{scaled.text()} {if mention.has_of { "of " } else { "" }}{name_after(scaled, supplied.name)}"
 }
 
 // `taken` is how much the part comes to, if that's known.
-pub fn part(mention: Mention, wanted: Part, taken: Quantity?) -> Text {
-  quantity = taken else return mention.written
-  if wanted.portion is :bare_fraction(count) and quantity.unit is :item {
-    return if quantity.size == count { mention.written } else { named(quantity, wanted.name) }
+pub fn part(mention: Mention, wanted: Part, taken: Range?) -> Text {
+  range = taken else return mention.written
+  if wanted.portion is :bare_fraction(count) and range.unit is :item {
+    return if range.most == count { mention.written } else { named(range, wanted.name) }
   }
 
-  :amount(amount) = wanted.portion else return "{mention.written} ({quantity.text()})"
-  if quantity == amount.quantity { return mention.written }
+  :amount(amount) = wanted.portion else return "{mention.written} ({range.text()})"
+  if range == amount.range { return mention.written }
 
   // Half an egg mustn't be "1/2 of the eggs", which is a share of them all.
-  if quantity.unit is :item and quantity.number().is_proper() {
-    return named(quantity, wanted.name)
-  }
+  if range.unit is :item and range.least.is_proper() { return named(range, wanted.name) }
 
-  "{quantity.text()} of the {wanted.name}"
+  "{range.text()} of the {wanted.name}"
 }
 
 pub fn warning(step: Int, name: Str, trouble: Trouble) -> Text {
   match trouble {
     :too_much(wanted, left) => {
-      only = if left.is_exact { "only" } else { "less than" }
-      "Step {step} overuses the {name}: it takes {wanted.text()}, with {only} {left.quantity.text()} left."
+      only = if left.is_exact { "only {left.range.text()}" } else { upper_limit(left.range) }
+      "Step {step} overuses the {name}: it takes {wanted.text()}, with {only} left."
     }
     :none_left => "Step {step} overuses the {name}: there's none left."
+    :may_run_out => "Step {step} may overuse the {name}, depending on the amounts chosen."
     :unlike(wanted, total) => "Step {step} takes {wanted.text()} of the {name} from {total.text()}. Those can't be compared, so what's left isn't known."
     :unlisted => "Step {step} uses the {name}, but no earlier mark lists any."
     :nothing_taken_yet =>

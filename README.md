@@ -47,6 +47,7 @@ The title is optional. Each paragraph is a step, and so is each line of a number
 | Mark | Meaning |
 |-|-|
 | `[200 g butter]`, `[2 eggs]`, `[1 1/2 cups of milk]`, `[half a lemon]` | An amount, which is scaled and listed |
+| `[2-3 tbsp oil]`, `[two or three eggs]` | A range, whose ends are both scaled |
 | `[1 bay leaf, fixed]` | An amount that's listed, and never scaled |
 | `[salt]`, `[a little oil]` | Listed with no amount |
 | `[half of the butter]`, `[2/3 of the butter]`, `[the butter]` | A share of an earlier amount, or all of it |
@@ -82,6 +83,14 @@ both weighed and spooned gets a line on the list for each.
 is 1 tsp of salt. A heaped or heaping one is counted, like a clove, and is printed as "heaped tsp",
 "heaped tbsp" or "heaped cup". So `[100 g flour]` and `[2 heaped tbsp flour]` measure flour twice,
 and a later part is refused unless one of them is `divided`.
+
+A range is two numbers joined by "to" or "or", or in digits by a hyphen or an en dash. A unit or
+"dozen" after the second covers both. The first has to be above zero and below the second, so
+`[1-1/2 cups milk]` is refused. A measured part may be a range, but a share may not. The list adds up
+the lower ends, and the upper ends. You may choose any amount within each range, whatever you chose
+in the others, so the card gives the least and the most that a share or what's left can be, as in
+"50 ml to 100 ml" or "up to 50 ml". If a part is too much for only some choices, it warns that the
+step "may overuse" it. "Never used" appears only if some is left whatever you choose.
 
 Weights joined by "plus", volumes joined by "plus", and pounds followed by ounces are one amount,
 which is shown as their total would be. So you can write `[1 lb 2 oz flour]`, or the card's own

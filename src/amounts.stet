@@ -35,6 +35,11 @@ pub type Words { lowered: List<Text> }
 
 pub fn Words.new(words: [Str]) -> Words { Words { lowered: words.map(word => word.lower_ascii()) } }
 pub fn Words.at(self, index: Int) -> Str { @lowered.get(index) else "" }
+pub fn Words.size(self) -> Size { @lowered.size }
+
+pub fn Words.is_in_digits(self, index: Int) -> Bool {
+  split_numeral(@at(index)).0.chars.any(char => is_numeral(char))
+}
 
 fn is_fraction_sign(char: Char) -> Bool { char is '¼'..='¾' | '⅐'..='⅞' }
 pub fn is_numeral(char: Char) -> Bool { unicode.is_digit(char) or is_fraction_sign(char) }
@@ -155,6 +160,16 @@ pub fn Words.dozens(self, start: Size) -> Found<Fraction>? {
 fn Words.number(self, start: Size) -> Found<Number>? {
   found = @dozens(start) else return @plain_number(start)
   Found { value: Number { fraction: found.value }, length: found.length }
+}
+
+// Reads a number that has no unit joined to it.
+pub fn Words.bare_number(self, start: Size) -> Found<Fraction>? {
+  found = try @number(start)
+  if found.value.suffix.is_empty() {
+    Found { value: found.value.fraction, length: found.length }
+  } else {
+    none
+  }
 }
 
 // Reads a unit that begins with `first`, which may be the "fl" of "fl oz" or the "level" of "level

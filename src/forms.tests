@@ -1,6 +1,4 @@
-import ./fraction { Fraction }
 import ./quantity { glue }
-import ./units { Unit }
 
 type Positive = Int where 1 <= it <= 2000
 
@@ -32,7 +30,7 @@ test "plus joins two weights or two volumes, and nothing else" {
   (one, other) = (each(Unit.all), each(Unit.all))
   text = "2 {one.many} plus 3 {other.many} flour"
   if one.kind == other.kind and one.kind is not :count {
-    expect read(Words(text.words().list()), 0)?.value.size
+    expect read(Words(text.words().list()), 0)?.value.most
       == Fraction(2 * one.hundredths + 3 * other.hundredths, 100)
   } else {
     expect split(text) fails :mixed_units
@@ -51,6 +49,47 @@ test "an amount on the card can be written in a mark" (
   shown = Quantity(Fraction(top, bottom), unit)
   words = "{shown.text().replace(glue, " ")} flour".words().list()
   found = read(Words(words), 0) else panic("it has an amount")
-  expect found.value.size == shown.size and found.value.is_like(shown)
+  expect found.value.is_single() and found.value.most == shown.size
+  expect found.value.is_like(Range.only(shown))
   expect found.length == words.size - 1
+}
+
+test "a range is joined by to or or, or in digits by a dash" {
+  numbers = each("2 to 3", "Two OR three", "2 or three", "2-3", "2–3", "2 - 3", "2 –3", "2- 3")
+  expect split("{numbers} tbsp oil") == ("2 tbsp to 3 tbsp", "oil")
+  expect split("{numbers} eggs") == ("2 to 3", "eggs")
+  expect split("two - three eggs") == ("2", "- three eggs")
+}
+
+test "either end of a range may be any number" {
+  expect split("200–250g rice") == ("200 g to 250 g", "rice")
+  expect split("{each("1 1/2-2", "1½–2", "1.5-2")} cups oats") == ("1 1/2 cups to 2 cups", "oats")
+  expect split("1-1 1/2 fl oz gin") == ("1 fl oz to 1 1/2 fl oz", "gin")
+  expect split("{each(".25-.5", "a quarter to half a", "1/4 or 1/2 of a")} cup oats")
+    == ("1/4 cup to 1/2 cup", "oats")
+  expect split("one-third to two-thirds cup oats") == ("1/3 cup to 2/3 cup", "oats")
+  expect split("1-2 heaped tsp sugar") == ("1 heaped tsp to 2 heaped tsp", "sugar")
+}
+
+test "a dozen after the second number covers the first, unless that has its own" {
+  numbers = each("1-2 dozen", "one or two-dozen", "a dozen to two dozen", "a dozen to 24")
+  expect split("{numbers} eggs") == ("12 to 24", "eggs")
+  expect split("{each("half to a dozen", "half a dozen to a dozen")} eggs") == ("6 to 12", "eggs")
+}
+
+test "a range goes up from above zero" {
+  numbers = each("1-1/2", "0-2", "2-2", "3 to 2", "two or two", "ten or a dozen", "a dozen or two")
+  expect split("{numbers} cups milk") fails :bad_range
+}
+
+test "a range can't be in two units" {
+  amount = each(
+    "1-2 lb 4 oz",
+    "1-2 lb four oz",
+    "1 lb 2-3 oz",
+    "1 lb two or three oz",
+    "1-2 cups Plus one tbsp",
+  )
+  expect split("{amount} beef") fails :mixed_forms
+  expect split("1 cup plus one or two tbsp milk") fails :mixed_units
 }

@@ -5,7 +5,6 @@ import ./forms
 import ./fraction { Fraction }
 import ./mistakes { Problem }
 import ./nouns
-import ./quantity { Quantity }
 import ./range { End, Range }
 import ./rational { Rational }
 import ./units { Unit }
@@ -148,9 +147,7 @@ fn vague_length(words: Words, at: Size) -> Size {
   if words.at(at) == "a" and words.at(at + 1) is "few" | "little" | "bit" { 2 } else { 0 }
 }
 
-fn measure(quantity: Quantity, flags: Flags) -> Measured {
-  Measured { range: Range.only(quantity), is_fixed: flags.is_fixed }
-}
+fn measure(range: Range, flags: Flags) -> Measured { Measured { range, is_fixed: flags.is_fixed } }
 
 type Source = whole | rest
 
@@ -173,7 +170,7 @@ fn read_source(words: Words, start: Size) -> Found<Source>? {
 }
 
 // Refuses "a third egg" and "the third egg", which may be a whole egg.
-fn read_amount(words: Words, start: Size) -> Found<Quantity>? {
+fn read_amount(words: Words, start: Size) -> Found<Range>? {
   found = try forms.read(words, start)
   at = if words.at(start) is "a" | "an" { start + 1 } else { start }
   end = start + found.length
@@ -185,6 +182,8 @@ fn read_amount(words: Words, start: Size) -> Found<Quantity>? {
   found
 }
 
+fn is_fraction(range: Range) -> Bool { range.unit is :item and range.least.is_proper() }
+
 // Reads how much is taken: "all", "some", "half" or "50 g".
 fn read_portion(words: Words, at: Size, flags: Flags) -> Found<Portion>? {
   if words.at(at) is "all" | "both" { return Found { value: :share(Fraction(1)), length: 1 } }
@@ -192,9 +191,9 @@ fn read_portion(words: Words, at: Size, flags: Flags) -> Found<Portion>? {
   if vague > 0 { return Found { value: :vague, length: vague } }
 
   found = try read_amount(words, at)
-  is_share = found.value.unit is :item and found.value.size.is_proper() and words.dozens(at) is none
+  is_share = is_fraction(found.value) and found.value.is_single() and words.dozens(at) is none
   portion: Portion = if is_share {
-    :share(found.value.size)
+    :share(found.value.most)
   } else {
     :amount(measure(found.value, flags))
   }
@@ -249,8 +248,11 @@ fn read_part(original: [Str], flags: Flags, earlier_keys: Set<Text>) -> Part? {
 
     // In "the other half of the butter", it's the second source that the half is taken from.
     second = read_source(words, at)
-    is_part = words.at(0) == "both" or (has_of and portion is :share(_))
+    is_ranged_share =
+      portion is :amount(amount) and is_fraction(amount.range) and not amount.range.is_single()
+    is_part = words.at(0) == "both" or (has_of and (portion is :share(_) or is_ranged_share))
     if source is none and second is none and not is_part { return none }
+    if is_ranged_share { fail Problem.ranged_share }
     if not has_of and second is none and portion is :share(share) and share.is_proper() {
       portion = :bare_fraction(share)
     }
@@ -274,7 +276,7 @@ fn read_part(original: [Str], flags: Flags, earlier_keys: Set<Text>) -> Part? {
 
 // Says whether the amount that opens a mark goes on to a second number, as in "another two eggs",
 // "a further two eggs" or "one cup two tbsp".
-fn runs_on(words: Words, amount: Found<Quantity>) -> Bool {
+fn runs_on(words: Words, amount: Found<Range>) -> Bool {
   if amount.length == 1 and words.at(0) is "a" | "an" | "another" {
     if is_filler(words.at(1)) {
       return amounts.is_spelled_whole(words.at(2)) or words.dozens(2) is not none

@@ -1,3 +1,5 @@
+import ./quantity { Quantity }
+
 fn measured(number: Int, unit: Unit, is_fixed: Bool = false) -> Measured {
   Measured { range: Range.only(Quantity(Fraction(number), unit)), is_fixed }
 }
@@ -20,10 +22,13 @@ test "a name with no amount" {
 
 test "a number that wouldn't be scaled is refused" {
   mark = each(
-    "2-3 eggs",
-    "2 to 3 eggs",
-    "two or three eggs",
-    "2 - 3 eggs",
+    "2-3-4 eggs",
+    "2 to 3 or 4 eggs",
+    "two-three eggs",
+    "2 tbsp to 3 tbsp oil",
+    "200g-250g rice",
+    "2-3-inch pieces ginger",
+    "1 cup (240 ml) milk",
     "1 kg 200 g beef",
     "200 g (7 oz) flour",
     "juice of 2 lemons",
@@ -167,6 +172,24 @@ test "measured and vague parts" {
   expect read("{each("some", "a little", "most")} of the butter").meaning == butter(:vague)
 }
 
+test "a measured part may be a range, but a share may not" {
+  range = Range { least: Fraction(50), most: Fraction(60), unit: :gram }
+  expect read(each("50-60 g of the butter", "the remaining 50 to 60 g butter")).meaning
+    == butter(:amount(Measured { range, is_fixed: false }))
+
+  shares = each("1/3-1/2", "a third to half", "half or two thirds", "1/2-1", "0.5 to 2")
+  expect read(
+    "{shares} {each("of the", "the", "of", "of the remaining")} butter"
+  ) fails :ranged_share
+  expect read("the remaining {shares} butter") fails :ranged_share
+  expect read("{shares} lemon").meaning is :supply(_)
+}
+
+test "a range of times, temperatures or large numbers in words is still refused" {
+  expect read(each("5-6 minutes", "180 to 200 C")) fails :not_an_ingredient
+  expect read("one or two hundred grams flour") fails :number_in_words
+}
+
 test "these only look like parts" {
   expect read("50 g of butter").meaning == supply("butter", measured(50, :gram))
   expect read("all purpose flour").meaning == supply("all purpose flour", none)
@@ -282,8 +305,15 @@ test "only a letter makes a number part of a name" (sign: Char) {
 }
 
 test "these names may have digits" {
-  name =
-    each("V8 juice", "omega-3 eggs", "\"00\" flour", "“00” flour", "chocolate (70%)", "1.5% milk")
+  name = each(
+    "V8 juice",
+    "omega-3 eggs",
+    "\"00\" flour",
+    "“00” flour",
+    "chocolate (70%)",
+    "1-2% milk",
+    "1.5% milk",
+  )
   expect read("5 g {name}").meaning == supply(name, measured(5, :gram))
 }
 

@@ -11,8 +11,11 @@ pub table Problem   | advice: Str {
   no_name           | "this needs an ingredient's name, as in [200 g flour]"
   zero_amount       | "an amount has to be more than zero"
   comma_in_number   | "a number can't have a comma. Write 1.5 or 1500"
-  stray_number      | "a mark has one amount, at its start. Put a range or a second number outside it"
+  stray_number      | "a mark has one amount, at its start. Put a second number outside it"
   mixed_units       | "\"plus\" joins a weight to a weight, or a volume to a volume. Give anything else its own mark"
+  mixed_forms       | "a mark may have a range or an amount in two units, but not both"
+  bad_range         | "a range goes from above zero up to a larger number. Write one and a half as 1 1/2"
+  ranged_share      | "a share can't be a range. Write [half of the milk] or [50-100 ml of the milk]"
   unknown_flag      | "a mark may end with \", fixed\" or \", divided\". Put any other words outside it"
   unclear_part      | "a part is written as [half of the flour], [50 g of the flour] or [the remaining flour]"
   fixed_share       | "only an amount can be fixed, as in [20 g of the butter, fixed]"

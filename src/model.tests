@@ -48,7 +48,12 @@ table Share  | words: Str      | top: Int | bottom: Int {
   two_thirds | "two thirds of" | 2        | 3
 }
 
-data Amount { number: Number, unit: Unit, is_fixed: Bool }
+type Spread = Int where 1 <= it <= 2
+
+// A range goes from `number` to `number + spread`.
+type Form = plain | range(spread: Spread)
+
+data Amount { number: Number, unit: Unit, is_fixed: Bool, form: Form = :plain }
 
 type Action =
   | measure(amount: Amount, is_divided: Bool)
@@ -126,27 +131,48 @@ fn shown(size: i128, unit: Unit) -> Text {
   "{in_unit(size - rest, unit)} plus {shown(rest, smaller)}"
 }
 
-fn named(size: i128, unit: Unit, food: Food) -> Text {
-  if unit is not :item { return "{shown(size, unit)} {food.text}" }
-  "{shown(size, unit)} {food.text.trim_suffix("s")}{if size > grains { "s" } else { "" }}"
+fn least(sizes: [i128]) -> i128 { sizes.min() else panic("there's a choice") }
+fn most(sizes: [i128]) -> i128 { sizes.max() else panic("there's a choice") }
+
+// Writes the least and the most of the possible sizes.
+fn spanned(sizes: [i128], unit: Unit) -> Text {
+  upper = shown(most(sizes), unit)
+  if least(sizes) == most(sizes) { return upper }
+  if least(sizes) == 0 { "up to {upper}" } else { "{shown(least(sizes), unit)} to {upper}" }
 }
 
-fn measured_part(size: i128, unit: Unit, food: Food) -> Text {
-  if unit is :item and size < grains { return named(size, unit, food) }
-  "{shown(size, unit)} of the {food.text}"
+fn named(sizes: [i128], unit: Unit, food: Food) -> Text {
+  if unit is not :item { return "{spanned(sizes, unit)} {food.text}" }
+  "{spanned(sizes, unit)} {food.text.trim_suffix("s")}{if most(sizes) > grains { "s" } else { "" }}"
 }
 
-fn Amount.size(self) -> i128 { @unit.size() * @number }
+fn measured_part(sizes: [i128], unit: Unit, food: Food) -> Text {
+  if unit is :item and least(sizes) < grains { return named(sizes, unit, food) }
+  "{spanned(sizes, unit)} of the {food.text}"
+}
+
+// The sizes that the cook may choose: each end of a range, and any whole number between them.
+fn Amount.choices(self) -> List<i128> {
+  spread = if @form is :range(spread) { spread } else { 0 }
+  List.filled_by(spread + 1, more => @unit.size() * (@number + more))
+}
+
+// The amount as its author writes it, and the words after it.
+fn Amount.text(self, food: Food, is_part: Bool) -> Text {
+  upper = [most(@choices())]
+  words = if is_part { measured_part(upper, @unit, food) } else { named(upper, @unit, food) }
+  if @form is :range(_) { "{@number}-{words}" } else { words }
+}
 
 fn Mark.text(self) -> Text {
   food = @food.text
   match @action {
-    :measure(amount, is_divided) => "[{named(amount.size(), amount.unit, @food)}{flag(amount.is_fixed, "fixed")}{flag(is_divided, "divided")}]"
+    :measure(amount, is_divided) =>
+      "[{amount.text(@food, false)}{flag(amount.is_fixed, "fixed")}{flag(is_divided, "divided")}]"
     :mention => "[a little {food}]"
     :take_share(share) => "[{share.words} the {food}]"
     :take_share_of_rest(share) => "[{share.words} the remaining {food}]"
-    :take_amount(amount) =>
-      "[{shown(amount.size(), amount.unit)} of the {food}{flag(amount.is_fixed, "fixed")}]"
+    :take_amount(amount) => "[{amount.text(@food, true)}{flag(amount.is_fixed, "fixed")}]"
     :take_some => "[some of the {food}]"
   }
 }
@@ -165,16 +191,22 @@ fn flag(is_set: Bool, name: Str) -> Text {
   if is_set { ", {name}" } else { "" }
 }
 
+// How things stand after one way of choosing within the ranges.
+data Case { total: i128, left: i128 }
+
+// The model doesn't reason about which choices leave the least. It follows them all.
 data Bowl {
   food: Food,
   amount: Amount,
-  total: i128,
-  left: i128,
+  cases: List<Case>,
   left_unit: Unit,
   is_divided: Bool,
   is_started: Bool = false,
   is_exact: Bool = true,
 }
+
+fn Bowl.totals(self) -> List<i128> { @cases.map(case => case.total) }
+fn Bowl.lefts(self) -> List<i128> { @cases.map(case => case.left) }
 
 // `measure` is none for a name with no amount.
 data Listing { food: Food, measure: Measure? }
@@ -192,8 +224,25 @@ data Model {
 
 type Unclear = which_name | which_amount
 
-fn Model.size(self, amount: Amount, is_fixed: Bool) -> i128 {
-  if is_fixed { amount.size() } else { amount.size() / @from * @to }
+fn Model.sizes(self, amount: Amount, is_fixed: Bool) -> List<i128> {
+  amount.choices().map(size => if is_fixed { size } else { size / @from * @to })
+}
+
+// The words on the card for a new amount or a measured part.
+fn Model.reworded(self, amount: Amount, is_fixed: Bool, food: Food, is_part: Bool) -> Text {
+  if is_fixed or @from == @to { return amount.text(food, is_part) }
+  sizes = @sizes(amount, false)
+  if is_part { measured_part(sizes, amount.unit, food) } else { named(sizes, amount.unit, food) }
+}
+
+// What the cook may take in one case. A part of unknown size is given as nothing.
+fn Model.takings(self, action: Action, bowl: Bowl, case: Case) -> List<i128> {
+  match action {
+    :take_share(share) => [case.total / share.bottom * share.top]
+    :take_share_of_rest(share) => [case.left / share.bottom * share.top]
+    :take_amount(amount) => @sizes(amount, amount.is_fixed or bowl.amount.is_fixed)
+    else => [0]
+  }
 }
 
 // The ingredient that a part means by `name`, if any has been listed.
@@ -216,18 +265,16 @@ fn Model.bowl_of(self, name: Food) -> Int? {
 fn Model.follow(edit self, mark: Mark, number: Int) -> Text {
   food = mark.food.text
   if mark.action is :measure(amount, is_divided) {
-    total = @size(amount, amount.is_fixed)
     @listings.push(Listing { food: mark.food, measure: amount.unit.measure })
     @bowls.push(Bowl {
       food: mark.food,
       amount,
-      total,
-      left: total,
+      cases: @sizes(amount, amount.is_fixed).map(total => Case { total, left: total }),
       left_unit: amount.unit,
       is_divided,
     })
 
-    return named(total, amount.unit, mark.food)
+    return @reworded(amount, amount.is_fixed, mark.food, false)
   }
 
   var words = "{mark.text().trim_prefix("[").trim_suffix("]")}"
@@ -242,53 +289,63 @@ fn Model.follow(edit self, mark: Mark, number: Int) -> Text {
     }
 
     :take_amount(amount) = mark.action else return words
-    return measured_part(@size(amount, amount.is_fixed), amount.unit, mark.food)
+    return @reworded(amount, amount.is_fixed, mark.food, true)
   }
 
   bowl = @bowls[at]
-  var wanted: i128 = 0, wanted_unit = bowl.amount.unit
-  if mark.action is :take_share(share) {
-    wanted = bowl.total / share.bottom * share.top
-    words.add(" ({shown(wanted, wanted_unit)})")
-  } else if mark.action is :take_share_of_rest(share) {
-    wanted = bowl.left / share.bottom * share.top
-    wanted_unit = bowl.left_unit
-    if bowl.is_exact and wanted > 0 { words.add(" ({shown(wanted, wanted_unit)})") }
-    if not bowl.is_started {
-      @warnings.add(
-        "! Step {number} uses the remaining {food}, but no earlier mark takes any of it. "
-      )
-    }
-  } else if mark.action is :take_amount(amount) {
-    wanted = @size(amount, amount.is_fixed or bowl.amount.is_fixed)
+  wanted = bowl.cases.flat_map(case => @takings(mark.action, bowl, case))
+  is_of_rest = mark.action is :take_share_of_rest(_)
+  var wanted_unit = if is_of_rest { bowl.left_unit } else { bowl.amount.unit }
+  if mark.action is :take_amount(amount) {
     wanted_unit = amount.unit
-    words = measured_part(wanted, wanted_unit, mark.food)
+    words = @reworded(amount, amount.is_fixed or bowl.amount.is_fixed, mark.food, true)
+  } else if mark.action is :take_share(_) or (is_of_rest and bowl.is_exact and most(wanted) > 0) {
+    words.add(" ({spanned(wanted, wanted_unit)})")
   }
 
-  var left = bowl.left, unit = bowl.left_unit, is_exact = bowl.is_exact
-  if left == 0 {
-    @warnings.add("! Step {number} overuses the {food}: there's none left. ")
-  } else if wanted_unit.measure != unit.measure {
-    @warnings.add("! Step {number} takes {shown(wanted, wanted_unit)} of the {food} from ")
-    @warnings.add(
-      "{shown(bowl.total, bowl.amount.unit)}. Those can't be compared, so what's left isn't known. "
-    )
-    is_exact = false
-  } else if wanted > left
-      or (wanted == left and not is_exact and mark.action is not :take_share_of_rest(_)) {
-    @warnings.add(
-      "! Step {number} overuses the {food}: it takes {shown(wanted, wanted_unit)}, with "
-    )
-    @warnings.add("{if is_exact { "only" } else { "less than" }} {shown(left, unit)} left. ")
-    left = 0
-  } else {
-    left -= wanted
-    unit = unit_for([unit, wanted_unit])
-    if mark.action is :take_some { is_exact = false }
+  is_like = wanted_unit.measure == bowl.left_unit.measure
+  var cases = Set<Case>(), overuses = 0
+  for case in bowl.cases {
+    for taking in @takings(mark.action, bowl, case) {
+      size = if is_like { taking } else { 0 }
+      is_overuse = case.left == 0
+        or size > case.left
+        or (size == case.left and not bowl.is_exact and not is_of_rest)
+      if is_overuse { overuses += 1 }
+      cases.add(Case { ..case, left: if is_overuse { 0 } else { case.left - size } })
+    }
   }
 
+  var warning = ""
+  if most(bowl.lefts()) == 0 {
+    warning = "overuses the {food}: there's none left."
+  } else if overuses == wanted.size {
+    left = if bowl.is_exact {
+      "only {spanned(bowl.lefts(), bowl.left_unit)}"
+    } else {
+      "less than {shown(most(bowl.lefts()), bowl.left_unit)}"
+    }
+
+    warning = "overuses the {food}: it takes {spanned(wanted, wanted_unit)}, with {left} left."
+  } else if overuses > 0 {
+    warning = "may overuse the {food}, depending on the amounts chosen."
+  } else if not is_like {
+    warning = "takes {spanned(wanted, wanted_unit)} of the {food} from {spanned(bowl.totals(), bowl.amount.unit)}."
+    warning.add(" Those can't be compared, so what's left isn't known.")
+  } else if is_of_rest and not bowl.is_started {
+    warning = "uses the remaining {food}, but no earlier mark takes any of it."
+  }
+
+  if not warning.is_empty() { @warnings.add("! Step {number} {warning} ") }
   @drawn_from.push_unique(at)
-  @bowls[at] = Bowl { ..bowl, left, left_unit: unit, is_exact, is_started: true }
+  @bowls[at] = Bowl {
+    ..bowl,
+    cases: cases.keys(),
+    left_unit: if is_like { unit_for([bowl.left_unit, wanted_unit]) } else { bowl.left_unit },
+    is_exact: bowl.is_exact and is_like and mark.action is not :take_some,
+    is_started: true,
+  }
+
   words
 }
 
@@ -308,8 +365,9 @@ fn Model.follow_step(edit self, clauses: [Clause], number: Int) -> Text {
     words.add("add {@follow(clause.mark, number)} ")
   }
 
-  left = @drawn_from.map(at => @bowls[at]).filter(bowl => bowl.left > 0).map(bowl => {
-    "{if bowl.is_exact { "" } else { "less than " }}{named(bowl.left, bowl.left_unit, bowl.food)}"
+  left = @drawn_from.map(at => @bowls[at]).filter(bowl => most(bowl.lefts()) > 0).map(bowl => {
+    if bowl.is_exact { return named(bowl.lefts(), bowl.left_unit, bowl.food) }
+    "less than {named([most(bowl.lefts())], bowl.left_unit, bowl.food)}"
   })
 
   if left.is_empty() { words } else { "{words}Left: {left.join(", ")} " }
@@ -326,8 +384,7 @@ fn Model.list(self) -> Text {
       }
 
       alike = bowls.filter(bowl => bowl.amount.unit.measure == measure)
-      var total: i128 = 0
-      for bowl in alike { total += bowl.total }
+      total = [alike.sum(bowl => least(bowl.totals())), alike.sum(bowl => most(bowl.totals()))]
       list.add("{named(total, unit_for(alike.map(bowl => bowl.amount.unit)), food)} ")
     }
   }
@@ -341,8 +398,8 @@ fn expected_card(clauses: [Clause], from: Servings, to: Servings) -> Text {
 
   var warnings = copy model.warnings
   for bowl in model.bowls {
-    if (bowl.is_started or bowl.is_divided) and bowl.is_exact and bowl.left > 0 {
-      warnings.add("! Never used: {named(bowl.left, bowl.left_unit, bowl.food)}. ")
+    if (bowl.is_started or bowl.is_divided) and bowl.is_exact and least(bowl.lefts()) > 0 {
+      warnings.add("! Never used: {named(bowl.lefts(), bowl.left_unit, bowl.food)}. ")
     }
   }
 
@@ -487,4 +544,19 @@ test "a part finds its ingredient as in the model, after any three marks of simi
 
   clauses.push(step_with(each(flours), :take_share(:half)))
   expect_same_card(clauses, 4, 8)
+}
+
+test "any three parts of a range match the model, which tries every choice" {
+  ten_to_twelve = Amount { number: 10, unit: :g, is_fixed: false, form: :range(2) }
+  parts: List<Action> = [
+    :take_amount(Amount { ..ten_to_twelve, number: 4 }),
+    :take_amount(Amount { ..ten_to_twelve, number: 5, form: :plain }),
+    :take_amount(Amount { ..ten_to_twelve, unit: :ml }),
+    :take_share(:half),
+    :take_share_of_rest(:half),
+    :take_share_of_rest(:all),
+    :take_some,
+  ]
+  actions = [Action.measure(ten_to_twelve, false), each(parts), each(parts), each(parts)]
+  expect_same_card(actions.map(action => step_with(:flour, action)), 4, 6)
 }

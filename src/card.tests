@@ -35,6 +35,20 @@ test "names and units agree with their new numbers" {
     == "2 heaped tbsp flour, 2 fat cloves garlic"
 }
 
+test "bags, bottles, boxes, cartons, packages and tubs are counted units" {
+  (one, many) = each(
+    ("bag", "bags"),
+    ("bottle", "bottles"),
+    ("box", "boxes"),
+    ("carton", "cartons"),
+    ("package", "packages"),
+    ("tub", "tubs"),
+  )
+  expect listed(6, "[1 {one} stock] [3 {many} of stock] [2 tea {many}]")
+    == ["6 {many} stock", "3 tea {many}"]
+  expect left_after_each(4, ["[2 {many} stock] [1 {one} of the stock]"]) == ["1 {one} stock"]
+}
+
 test "at its own size, a recipe keeps its author's words" {
   expect rewritten(4, "Add [half a lemon] and [1½ Tbsp. oil].")
     == "Add half a lemon and 1½ Tbsp. oil."

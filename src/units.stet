@@ -22,8 +22,12 @@ pub table Unit | kind: Kind | hundredths: Int | one: Str      | many: Str | othe
   quart        | :volume    | 96_000          | "quart"       | "quarts"  | "qt"
   gallon       | :volume    | 384_000         | "gallon"      | "gallons" | "gal"
   item         | :count     | 100             | ""            | ""
+  bag          | :count     | 100             | "bag"         | "bags"
+  bottle       | :count     | 100             | "bottle"      | "bottles"
+  box          | :count     | 100             | "box"         | "boxes"
   bunch        | :count     | 100             | "bunch"       | "bunches"
   can          | :count     | 100             | "can"         | "cans"
+  carton       | :count     | 100             | "carton"      | "cartons"
   centimeter   | :count     | 100             | "cm"          | "cm"
   clove        | :count     | 100             | "clove"       | "cloves"
   dash         | :count     | 100             | "dash"        | "dashes"
@@ -35,6 +39,7 @@ pub table Unit | kind: Kind | hundredths: Int | one: Str      | many: Str | othe
   heaped_cup   | :count     | 100             | "heaped cup"  | "heaped cups"
   inch         | :count     | 100             | "inch"        | "inches"
   jar          | :count     | 100             | "jar"         | "jars"
+  package      | :count     | 100             | "package"     | "packages"
   packet       | :count     | 100             | "packet"      | "packets"
   pinch        | :count     | 100             | "pinch"       | "pinches"
   sheet        | :count     | 100             | "sheet"       | "sheets"
@@ -43,6 +48,7 @@ pub table Unit | kind: Kind | hundredths: Int | one: Str      | many: Str | othe
   stalk        | :count     | 100             | "stalk"       | "stalks"
   stick        | :count     | 100             | "stick"       | "sticks"
   tin          | :count     | 100             | "tin"         | "tins"
+  tub          | :count     | 100             | "tub"         | "tubs"
 }
 
 // Two amounts can be added only if they have the same measure. Cloves and heads of garlic don't.

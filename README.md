@@ -48,6 +48,7 @@ The title is optional. Each paragraph is a step, and so is each line of a number
 |-|-|
 | `[200 g butter]`, `[2 eggs]`, `[1 1/2 cups of milk]`, `[half a lemon]` | An amount, which is scaled and listed |
 | `[2-3 tbsp oil]`, `[two or three eggs]` | A range, whose ends are both scaled |
+| `[2 x 400 g cans tomatoes]`, `[a 14-ounce can of beans]` | Packs, whose count is scaled, and whose size never is |
 | `[1 bay leaf, fixed]` | An amount that's listed, and never scaled |
 | `[salt]`, `[a little oil]` | Listed with no amount |
 | `[half of the butter]`, `[2/3 of the butter]`, `[the butter]` | A share of an earlier amount, or all of it |
@@ -92,9 +93,16 @@ in the others, so the card gives the least and the most that a share or what's l
 "50 ml to 100 ml" or "up to 50 ml". If a part is too much for only some choices, it warns that the
 step "may overuse" it. "Never used" appears only if some is left whatever you choose.
 
+A pack is a count, a weight or a volume in digits, and then can, tin, jar, packet, bag, bottle, box,
+carton, package or tub. A count in digits needs an "x" or brackets, as in `[2 (14 oz) cans beans]`,
+and `[400 g can tomatoes]` is one. If the count scales to a whole number, the sentence has
+"3 x 400 g cans of tomatoes", and otherwise "600 g of tomatoes". Each size and kind of pack has its
+own line on the list, with the exact contents and then "(buy 2 x 400 g cans)".
+
 Weights joined by "plus", volumes joined by "plus", and pounds followed by ounces are one amount,
 which is shown as their total would be. So you can write `[1 lb 2 oz flour]`, or the card's own
-`[3/4 cup plus 2 tbsp milk]`. Any other mixture is refused, such as `[1 cup plus 50 g flour]`.
+`[3/4 cup plus 2 tbsp milk]`. Any other mixture is refused, such as `[1 cup plus 50 g flour]`, and so
+is a mark that mixes ranges, packs and two units.
 
 Only the amount at the start of a mark is scaled. So a mark is refused if "a", "an" or a whole number
 in words stands as a word of its own in the ingredient's name, and either the mark has no amount at

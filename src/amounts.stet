@@ -130,7 +130,7 @@ fn Words.plain_number(self, start: Size) -> Found<Number>? {
 }
 
 // Skips the "a" or "of a" that may follow a fraction, as in "half a cup".
-fn Words.after_article(self, number: Fraction, at: Size) -> Size {
+pub fn Words.after_article(self, number: Fraction, at: Size) -> Size {
   article = if @at(at) == "of" { at + 1 } else { at }
   if number.is_proper() and @at(article) is "a" | "an" { article + 1 } else { at }
 }
@@ -189,8 +189,10 @@ fn unit(first: Str, second: Str) -> Found<Unit>? {
   Found { value: try Unit.named(word), length: 1 }
 }
 
+pub fn Words.unit_at(self, at: Size) -> Found<Unit>? { unit(@at(at), @at(at + 1)) }
+
 pub fn Words.has_weight_or_volume(self, at: Size) -> Bool {
-  unit(@at(at), @at(at + 1))?.value.kind is some(:weight | :volume)
+  @unit_at(at)?.value.kind is some(:weight | :volume)
 }
 
 pub data Amount { number: Fraction, unit: Unit }
@@ -212,7 +214,7 @@ pub fn Words.amount(self, start: Size) -> Found<Amount>? {
   end = @after_article(number, end)
 
   // With nothing after it, a word such as "cloves" is the ingredient itself.
-  if unit(@at(end), @at(end + 1)) is some(named)
+  if @unit_at(end) is some(named)
       and (named.value.kind is not :count or not @at(end + named.length).is_empty()) {
     return Found { value: Amount { number, unit: named.value }, length: end + named.length - start }
   }

@@ -17,7 +17,7 @@ fn rewritten(servings: Servings, method: Str) -> Text {
 
 fn listed(servings: Servings, method: Str) -> List<Text> {
   card_for(servings, method).ingredients.map(item => match item.total {
-    some(total) => plain("{total.text()} {wording.name_after(total, item.name)}")
+    some(total) => plain("{total.text()} {wording.listed_name(item)}")
     none => item.name
   })
 }
@@ -468,4 +468,31 @@ test "the rest may be nothing, so taking it may be overuse" {
   expect warnings(4, steps[..1]) == []
   expect rewritten(4, steps.join(" ")).ends_with("the remaining milk (up to 100 ml)")
   expect warnings(4, steps) == ["Step 2 may overuse the milk, depending on the amounts chosen."]
+}
+
+test "a sentence counts whole packs, and gives the contents of any others" {
+  expect rewritten(6, "[two 400g cans of peas], [a 400g can of peas]")
+    == "3 x 400 g cans of peas, 600 g of peas"
+  expect rewritten(8, "[half a 1 l tub yogurt], [a 1 l tub yogurt, fixed]")
+    == "1 x 1 l tub yogurt, a 1 l tub yogurt"
+}
+
+test "each size and kind of pack has its own line, whose total count is rounded up" {
+  method = "[a 1 kg bag rice] [a 1 kg box rice] [a 500 g bag rice] [1 bag rice] [1 kg rice] [a 1000 g bag rice]"
+  expect listed(5, method) == [
+    "2.5 kg rice (buy 3 x 1 kg bags)",
+    "1.25 kg rice (buy 2 x 1 kg boxes)",
+    "625 g rice (buy 2 x 500 g bags)",
+    "1 1/4 bags rice",
+    "1.25 kg rice",
+  ]
+  expect listed(4, "[a 400 g can peas] [a 400 ml can peas]")
+    == ["400 g peas (buy 1 x 400 g can)", "400 ml peas (buy 1 x 400 ml can)"]
+}
+
+test "a part may be a pack, and is never bought" {
+  method = "[3 x 400 g cans peas] [a 400 g can of the peas] [half a 400 g can of the peas]"
+  expect rewritten(12, method) == "9 x 400 g cans peas 3 x 400 g cans of the peas 600 g of the peas"
+  expect listed(12, method) == ["3600 g peas (buy 9 x 400 g cans)"]
+  expect left_after_each(12, [method]) == ["1800 g peas"]
 }

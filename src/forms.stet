@@ -1,10 +1,14 @@
-// Reads the amount in a mark, which may be a range, or in several units.
+// Reads the amount in a mark, which may be a range, a count of packs, or in several units.
 import ./amounts { Amount, Found, Words }
 import ./fraction { Fraction }
 import ./mistakes { Problem }
+import ./pack { Pack }
 import ./quantity { Quantity }
 import ./range { Range }
 import ./units { Unit }
+
+// If it's a count of packs, `range` is their contents.
+pub data Form { range: Range, pack: Pack? = none }
 
 // Words that have been split again at the signs within them, so that "2-3" is three pieces. `ends`
 // has how many pieces there are up to the end of each word.
@@ -12,17 +16,20 @@ data Pieces { words: Words, ends: List<Size> }
 
 table sign_for(char: Char) -> Str? {
   '-' or '–' => "-"
+  'x' or '×' => "x"
+  '('        => "("
+  ')'        => ")"
   else       => none
 }
 
-// A sign is only split off beside a number, so "two-thirds" stays whole.
+// A dash or an "x" is only split off beside a number, so "two-thirds" and "box" stay whole.
 fn spaced_out(word: Str) -> Text {
-  chars = word.char_list()
+  chars = word.replace("fl-", "fl ").replace("fluid-", "fluid ").char_list()
   var spaced = ""
   for at, char in chars {
     is_by_number =
       [at - 1, at + 1].any(beside => chars.get(beside) is some(next) and amounts.is_numeral(next))
-    if sign_for(char) is some(sign) and (is_by_number or chars.size == 1) {
+    if sign_for(char) is some(sign) and (is_by_number or chars.size == 1 or char is '(' | ')') {
       spaced.add(" {sign} ")
     } else {
       spaced.push_char(char)
@@ -54,7 +61,7 @@ fn positive(amount: Amount) -> Quantity {
 }
 
 // Reads "2-3 tbsp", "two or three" or "1 to 2 dozen".
-fn Pieces.range(self) -> Found<Range>? {
+fn Pieces.range(self) -> Found<Form>? {
   first = try @words.bare_number(0)
   second_at = first.length + 1
   is_joined = match @words.at(first.length) {
@@ -70,7 +77,54 @@ fn Pieces.range(self) -> Found<Range>? {
   least = if shares_dozen { first.value.times(Fraction(12)) } else { first.value }
   Amount { number: most, unit } = second.value
   if least.is_zero() or not most.exceeds(least) { fail Problem.bad_range }
-  Found { value: Range { least, most, unit }.times(unit.size()), length }
+  Found { value: Form { range: Range { least, most, unit }.times(unit.size()) }, length }
+}
+
+// Reads "400 g", "400g" or "14-ounce".
+fn Pieces.pack_size(self, at: Size) -> Found<Amount>? {
+  if not @words.is_in_digits(at) { return none }
+  found = try @words.amount(at)
+  end = at + found.length
+  if found.value.unit is not :item or @words.at(end) != "-" { return found }
+  unit = try @words.unit_at(end + 1)
+  Found {
+    value: Amount { ..found.value, unit: unit.value },
+    length: found.length + 1 + unit.length,
+  }
+}
+
+// Reads "400 g can" or "(14 oz) cans".
+fn Pieces.pack(self, start: Size) -> Found<Pack>? {
+  brackets = if @words.at(start) == "(" { 1 } else { 0 }
+  size = try @pack_size(start + brackets)
+  end = start + brackets + size.length
+  if size.value.unit.kind is :count or (brackets == 1 and @words.at(end) != ")") { return none }
+  kind = try @words.unit_at(end + brackets)
+  if not pack.is_kind(kind.value) { return none }
+  Found {
+    value: Pack { holds: positive(size.value), kind: kind.value },
+    length: end + brackets + 1 - start,
+  }
+}
+
+// Reads the "2 x", "two" or "half a" before a pack's size.
+fn Pieces.pack_count(self) -> Found<Fraction>? {
+  count = try @words.bare_number(0)
+  end = @words.after_article(count.value, count.length)
+  if @words.at(end) == "x" { return Found { value: count.value, length: end + 1 } }
+  if @words.is_in_digits(0) and @words.at(end) != "(" { return none }
+  Found { value: count.value, length: end }
+}
+
+// Reads "2 x 400 g cans", or "400 g can" with no count.
+fn Pieces.packs(self) -> Found<Form>? {
+  count = @pack_count() else Found { value: Fraction(1), length: 0 }
+  found = try @pack(count.length)
+  if count.value.is_zero() { fail Problem.zero_amount }
+  Found {
+    value: Form { range: Range.only(found.value.contents_of(count.value)), pack: found.value },
+    length: try @word_count(count.length + found.length),
+  }
 }
 
 // Reads the "plus 2 tbsp" or the "2 oz" that carries on from the term before `at`.
@@ -81,9 +135,14 @@ fn next_term(words: Words, at: Size, previous: Unit) -> Found<Amount>? {
   }
 
   if previous is not :pound { return none }
-  if Pieces(words, at).range()?.value.unit == :ounce { fail Problem.mixed_forms }
+  if Pieces(words, at).range()?.value.range.unit == :ounce { fail Problem.mixed_forms }
   ounces = try words.amount(at)
   if ounces.value.unit is :ounce { ounces } else { none }
+}
+
+// Says whether a pack's word follows a weight or a volume, as in "400-500 g can".
+fn ends_in_pack(words: Words, end: Size, unit: Unit) -> Bool {
+  unit.kind is not :count and words.unit_at(end) is some(next) and pack.is_kind(next.value)
 }
 
 // Reads "200 g", "1 lb 2 oz" or "3/4 cup plus 2 tbsp", as one total.
@@ -98,12 +157,18 @@ fn read_total(words: Words, start: Size) -> Found<Quantity>? {
     length += term.length
   }
 
+  if length > first.length and ends_in_pack(words, start + length, total.unit) {
+    fail Problem.mixed_forms
+  }
+
   Found { value: total, length }
 }
 
-pub fn read(words: Words, start: Size) -> Found<Range>? {
-  if Pieces(words, start).range() is some(found) {
-    if next_term(words, start + found.length, found.value.unit) is not none {
+pub fn read(words: Words, start: Size) -> Found<Form>? {
+  pieces = Pieces(words, start)
+  if (pieces.range() else pieces.packs()) is some(found) {
+    (end, unit) = (start + found.length, found.value.pack?.kind else found.value.range.unit)
+    if next_term(words, end, unit) is not none or ends_in_pack(words, end, unit) {
       fail Problem.mixed_forms
     }
 
@@ -111,5 +176,5 @@ pub fn read(words: Words, start: Size) -> Found<Range>? {
   }
 
   total = try read_total(words, start)
-  Found { value: Range.only(total.value), length: total.length }
+  Found { value: Form { range: Range.only(total.value) }, length: total.length }
 }

@@ -6,7 +6,7 @@ type Positive = Int where 1 <= it <= 2000
 fn split(text: Str) -> (Text, Text)? {
   words = text.words().list()
   found = try read(Words(words), 0)
-  (found.value.text().replace(glue, " "), words[found.length..].join(" "))
+  (found.value.range.text().replace(glue, " "), words[found.length..].join(" "))
 }
 
 test "terms are one amount, which is shown as their total would be" {
@@ -30,7 +30,7 @@ test "plus joins two weights or two volumes, and nothing else" {
   (one, other) = (each(Unit.all), each(Unit.all))
   text = "2 {one.many} plus 3 {other.many} flour"
   if one.kind == other.kind and one.kind is not :count {
-    expect read(Words(text.words().list()), 0)?.value.most
+    expect read(Words(text.words().list()), 0)?.value.range.most
       == Fraction(2 * one.hundredths + 3 * other.hundredths, 100)
   } else {
     expect split(text) fails :mixed_units
@@ -49,8 +49,8 @@ test "an amount on the card can be written in a mark" (
   shown = Quantity(Fraction(top, bottom), unit)
   words = "{shown.text().replace(glue, " ")} flour".words().list()
   found = read(Words(words), 0) else panic("it has an amount")
-  expect found.value.is_single() and found.value.most == shown.size
-  expect found.value.is_like(Range.only(shown))
+  expect found.value.range.is_single() and found.value.range.most == shown.size
+  expect found.value.range.is_like(Range.only(shown))
   expect found.length == words.size - 1
 }
 
@@ -92,4 +92,62 @@ test "a range can't be in two units" {
   )
   expect split("{amount} beef") fails :mixed_forms
   expect split("1 cup plus one or two tbsp milk") fails :mixed_units
+}
+
+// Returns the packs at the start of the text as the card would word them, and the words after them.
+fn split_packs(text: Str) -> (Text, Text)? {
+  words = text.words().list()
+  found = try read(Words(words), 0)
+  each_one = try found.value.pack
+  (
+    each_one.text(each_one.count_in(found.value.range.most)).replace(glue, " "),
+    words[found.length..].join(" "),
+  )
+}
+
+test "a count of packs in digits needs an x or brackets, and one in words doesn't" {
+  size = each("14 oz", "14oz", "14-ounce", "14 Oz.")
+  packs =
+    each("2 x #", "2X#", "2x #", "2 × #", "2 (#)", "2(#)", "2 x (#)", "two #", "two (#)", "two x #")
+  expect split_packs("{packs.replace("#", size)} cans of beans") == ("2 x 14 oz cans", "of beans")
+  expect split_packs("{each("2", "2 dozen", "1/2 a")} {size} cans beans") is none
+}
+
+test "a count may be a fraction or a dozen, and is one if it's left out" {
+  expect split_packs("{each("half a", "half of a", "1/2 x")} 400g can peas")
+    == ("1/2 x 400 g can", "peas")
+  expect split_packs("a dozen 12-fl-oz bottles beer") == ("12 x 12 fl oz bottles", "beer")
+  expect split_packs("{each("", "a", "another")} 2 1/2 lb bags rice")
+    == ("1 x 2 1/2 lb bag", "rice")
+}
+
+test "each kind of pack may be singular or plural" {
+  kind = each("can tin jar packet bag bottle box carton package tub".words().list())
+  word = each(copy kind, if kind == "box" { "boxes" } else { "{kind}s" })
+  expect split_packs("a 1 l {word} stock") == ("1 x 1 l {kind}", "stock")
+}
+
+test "a pack has a weight or a volume in digits, and then its kind" {
+  text = each(
+    "one pound bag",
+    "a 2 inch tin",
+    "2 x 400 g",
+    "2 (14 oz cans",
+    "a 20 g bunch",
+    "1 can (400 g)",
+    "1 cup of bottle",
+  )
+  expect split_packs("{text} peas") is none
+  expect split_packs("{each("0 x 400 g", "2 x 0 g")} cans peas") fails :zero_amount
+}
+
+test "a pack can't be a range, or in two units" {
+  text = each(
+    "400-500 g can",
+    "2-14 oz cans",
+    "1 lb 2 oz can",
+    "100 g plus 400 g can",
+    "a 400 g can plus two oz",
+  )
+  expect split("{text} peas") fails :mixed_forms
 }

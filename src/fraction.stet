@@ -96,6 +96,15 @@ fn Fraction.divided_out(self) -> big.NatDivision {
 
 pub fn Fraction.floor(self) -> Fraction { Fraction.whole(@divided_out().quotient) }
 
+pub fn Fraction.ceiling(self) -> Fraction {
+  claim result.d() == 1 and (result.n() - 1) * @d() < @n() <= result.n() * @d()
+
+  one = Nat.from_u64(1)
+  division = @divided_out()
+  top = if division.remainder.is_zero() { division.quotient } else { division.quotient.add(one) }
+  Fraction { top, bottom: one }
+}
+
 // Says whether it's a whole number of halves, thirds or whatever `parts` makes.
 pub fn Fraction.is_whole_in(self, parts: Int) -> Bool {
   require parts > 0

@@ -41,11 +41,8 @@ pub fn warnings(card: Card) -> List<Text> {
 }
 
 fn ingredients(card: Card) -> List<Text> {
-  rows: List<List<Text>> = card.ingredients.map(item => match item.total {
-    some(total) => [total.text(), wording.name_after(total, item.name)]
-    none => ["some", item.name]
-  })
-
+  rows: List<List<Text>> =
+    card.ingredients.map(item => [item.total?.text() else "some", wording.listed_name(item)])
   unicode.format_table(rows, [:right]).lines().map(line => "  {line}")
 }
 

@@ -610,6 +610,38 @@ test "one and a half with a hyphen isn't a range" with scenarios {
   })
 }
 
+test "packs are scaled by their count, and listed with how many to buy" {
+  input = """
+    Serves 4
+
+    Add [a 400 g can of tomatoes] and [200 g tomatoes].
+
+    Drain [2 (14 oz) cans beans].
+
+    Add [400g can tomatoes].
+
+    Stir in [one 400-ml tin of coconut milk, fixed] and [1 bottle beer].
+    """
+  expect card_text(input, 6) == """
+    Serves 6
+    Scaled from 4. Pans, times and temperatures are as written.
+
+    Ingredients
+             1200 g  tomatoes (buy 3 x 400 g cans)
+              300 g  tomatoes
+              42 oz  beans (buy 3 x 14 oz cans)
+             400 ml  coconut milk (buy 1 x 400 ml tin)
+      1 1/2 bottles  beer
+
+    Method
+      1. Add 600 g of tomatoes and 300 g tomatoes.
+      2. Drain 3 x 14 oz cans beans.
+      3. Add 600 g tomatoes.
+      4. Stir in one 400-ml tin of coconut milk and 1 1/2 bottles beer.
+
+    """
+}
+
 // Changes one byte of the example, or cuts it short there.
 test "a damaged recipe gives a card or a mistake" (
   position: u16,

@@ -1,16 +1,17 @@
 // Reads what's between an ingredient's square brackets.
 import unicode
 import ./amounts { Found, Words }
-import ./forms
+import ./forms { Form }
 import ./fraction { Fraction }
 import ./mistakes { Problem }
 import ./nouns
+import ./pack { Pack }
 import ./range { End, Range }
 import ./rational { Rational }
 import ./units { Unit }
 
-// An amount as the recipe gives it.
-pub data Measured { range: Range, is_fixed: Bool }
+// An amount as the recipe gives it. If it's a count of packs, `range` is their contents.
+pub data Measured { range: Range, is_fixed: Bool, pack: Pack? = none }
 
 // `ratio` is the servings wanted, over the servings that the recipe was written for.
 pub spec fn Measured.size_at(self, ratio: Fraction, end: End) -> Rational {
@@ -147,7 +148,9 @@ fn vague_length(words: Words, at: Size) -> Size {
   if words.at(at) == "a" and words.at(at + 1) is "few" | "little" | "bit" { 2 } else { 0 }
 }
 
-fn measure(range: Range, flags: Flags) -> Measured { Measured { range, is_fixed: flags.is_fixed } }
+fn measure(form: Form, flags: Flags) -> Measured {
+  Measured { range: form.range, is_fixed: flags.is_fixed, pack: form.pack }
+}
 
 type Source = whole | rest
 
@@ -169,15 +172,16 @@ fn read_source(words: Words, start: Size) -> Found<Source>? {
   if has_the { Found { value: :whole, length: 1 } } else { none }
 }
 
-// Refuses "a third egg" and "the third egg", which may be a whole egg.
-fn read_amount(words: Words, start: Size) -> Found<Range>? {
+// Refuses "a third egg" and "the third egg", which may be a whole egg, and so "a third 400 g can"
+// too.
+fn read_amount(words: Words, start: Size) -> Found<Form>? {
   found = try forms.read(words, start)
   at = if words.at(start) is "a" | "an" { start + 1 } else { start }
   end = start + found.length
   is_ordinal = words.at(at) is "third" | "fourth" | "fifth" | "sixth" | "eighth" | "tenth"
-  if is_ordinal and end == at + 1 and words.at(end) != "of" and read_source(words, end) is none {
-    fail Problem.unclear_fraction
-  }
+  is_before_name = end == at + 1 and words.at(end) != "of" and read_source(words, end) is none
+  is_before_pack = found.value.pack is not none and words.at(at + 1) is not "of" | "a" | "an"
+  if is_ordinal and (is_before_name or is_before_pack) { fail Problem.unclear_fraction }
 
   found
 }
@@ -191,9 +195,10 @@ fn read_portion(words: Words, at: Size, flags: Flags) -> Found<Portion>? {
   if vague > 0 { return Found { value: :vague, length: vague } }
 
   found = try read_amount(words, at)
-  is_share = is_fraction(found.value) and found.value.is_single() and words.dozens(at) is none
+  range = found.value.range
+  is_share = is_fraction(range) and range.is_single() and words.dozens(at) is none
   portion: Portion = if is_share {
-    :share(found.value.most)
+    :share(range.most)
   } else {
     :amount(measure(found.value, flags))
   }
@@ -276,7 +281,7 @@ fn read_part(original: [Str], flags: Flags, earlier_keys: Set<Text>) -> Part? {
 
 // Says whether the amount that opens a mark goes on to a second number, as in "another two eggs",
 // "a further two eggs" or "one cup two tbsp".
-fn runs_on(words: Words, amount: Found<Range>) -> Bool {
+fn runs_on(words: Words, amount: Found<Form>) -> Bool {
   if amount.length == 1 and words.at(0) is "a" | "an" | "another" {
     if is_filler(words.at(1)) {
       return amounts.is_spelled_whole(words.at(2)) or words.dozens(2) is not none
@@ -287,7 +292,9 @@ fn runs_on(words: Words, amount: Found<Range>) -> Bool {
 
   var end = amount.length
   while amounts.is_spelled_whole(words.at(end)) { end += 1 }
-  end > amount.length and amount.value.unit.kind is not :count and words.has_weight_or_volume(end)
+  end > amount.length
+    and amount.value.range.unit.kind is not :count
+    and words.has_weight_or_volume(end)
 }
 
 fn read_supply(written: Str, original: [Str], flags: Flags) -> Mention {

@@ -29,6 +29,12 @@ test "a number that wouldn't be scaled is refused" {
     "200g-250g rice",
     "2-3-inch pieces ginger",
     "1 cup (240 ml) milk",
+    "2 400 g cans peas",
+    "2 x 400 g peas",
+    "1-2 x 400 g cans peas",
+    "one or two 400 g cans peas",
+    "a 400-500 g can peas",
+    "2 x 1 lb 2 oz cans peas",
     "1 kg 200 g beef",
     "200 g (7 oz) flour",
     "juice of 2 lemons",
@@ -353,6 +359,8 @@ test "a name that begins with a number in words may follow a finished amount" {
 
 test "a third egg isn't a third of an egg" {
   expect read(each("a third egg", "the fourth egg")) fails :unclear_fraction
+  expect read("{each("a", "the")} third 400 g can of peas") fails :unclear_fraction
+  expect read("a third of a 400 g can peas").meaning == read("1/3 x 400 g can peas").meaning
 }
 
 test "a word that may be a place in order is a fraction only where that's clear" {

@@ -13,7 +13,7 @@ pub table Problem   | advice: Str {
   comma_in_number   | "a number can't have a comma. Write 1.5 or 1500"
   stray_number      | "a mark has one amount, at its start. Put a second number outside it"
   mixed_units       | "\"plus\" joins a weight to a weight, or a volume to a volume. Give anything else its own mark"
-  mixed_forms       | "a mark may have a range or an amount in two units, but not both"
+  mixed_forms       | "a mark may have only one of a range, a pack and an amount in two units"
   bad_range         | "a range goes from above zero up to a larger number. Write one and a half as 1 1/2"
   ranged_share      | "a share can't be a range. Write [half of the milk] or [50-100 ml of the milk]"
   unknown_flag      | "a mark may end with \", fixed\" or \", divided\". Put any other words outside it"

@@ -108,3 +108,8 @@ fn Quantity.term_text(self) -> Text {
 
 // Writes it as "62.5 g", or as "3/4 cup plus 2 tbsp" in place of 7/8 cup.
 pub fn Quantity.text(self) -> Text { @terms().map(term => term.term_text()).join(" plus ") }
+
+// Writes it with no "plus", however awkward the number.
+pub fn Quantity.one_term_text(self) -> Text {
+  if @terms() is [term] { term.term_text() } else { @term_text() }
+}

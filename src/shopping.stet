@@ -2,13 +2,19 @@
 import ./fraction { Fraction }
 import ./mentions { Supply }
 import ./nouns
+import ./pack { Pack }
 import ./range { End, Range }
 import ./rational { Rational }
-import ./units { Measure }
+import ./units { Measure, Unit }
+
+// A pack's kind and size, whichever unit that's given in.
+pub data PackKey { kind: Unit, size: Fraction }
+
+fn key_of(pack: Pack) -> PackKey { PackKey { kind: pack.kind, size: pack.holds.size } }
 
 // `measure` is none for an ingredient that has no amount, such as "salt".
-pub data Slot { key: Text, measure: Measure? }
-pub data Item { name: Text, total: Range? }
+pub data Slot { key: Text, measure: Measure?, pack: PackKey? }
+pub data Item { name: Text, total: Range?, pack: Pack? }
 
 // What one mark asks the cook to buy.
 pub spec data Need { slot: Slot, least: Rational, most: Rational }
@@ -39,7 +45,11 @@ spec fn is_total_of(total: Range, needs: [Need], slot: Slot) -> Bool {
 }
 
 pub spec fn Item.slot(self) -> Slot {
-  Slot { key: nouns.key(@name), measure: @total?.unit.measure() }
+  Slot {
+    key: nouns.key(@name),
+    measure: @total?.unit.measure(),
+    pack: @pack.map(pack => key_of(pack)),
+  }
 }
 
 // Every need has just one line, which has the exact total, and there are no other lines.
@@ -58,6 +68,7 @@ pub type ShoppingList {
   // Each total is in its slot's measure, so weights and volumes stay apart.
   claim every slot, item in @items { slot.measure == item.total?.unit.measure() }
   claim every slot, item in @items { slot.key == nouns.key(item.name) }
+  claim every slot, item in @items { slot.pack == item.pack.map(pack => key_of(pack)) }
 
   // There's a slot for each need and no other, and its total is the sum of its needs.
   claim every slot: Slot { @items.has(slot) == @needs.any(need => need.slot == slot) }
@@ -72,7 +83,11 @@ pub fn ShoppingList.new() -> ShoppingList {
 }
 
 pub fn slot_of(supply: Supply) -> Slot {
-  Slot { key: nouns.key(supply.name), measure: supply.amount?.range.unit.measure() }
+  Slot {
+    key: nouns.key(supply.name),
+    measure: supply.amount?.range.unit.measure(),
+    pack: supply.amount?.pack.map(pack => key_of(pack)),
+  }
 }
 
 pub fn ShoppingList.add(edit self, supply: Supply, ratio: Fraction) {
@@ -113,7 +128,7 @@ pub fn ShoppingList.add(edit self, supply: Supply, ratio: Fraction) {
   }
 
   known = @items.get(slot) else {
-    @items[slot] = Item { name: supply.name, total: added }
+    @items[slot] = Item { name: supply.name, total: added, pack: supply.amount?.pack }
     return
   }
 
@@ -133,7 +148,7 @@ pub fn ShoppingList.add(edit self, supply: Supply, ratio: Fraction) {
       more.most,
       total.most,
     )
-    @items[slot] = Item { name: known.name, total }
+    @items[slot] = Item { name: known.name, total, pack: known.pack }
   }
 }
 

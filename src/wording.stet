@@ -1,9 +1,10 @@
 // Words the amounts on the card.
 import ./fraction { Fraction }
-import ./mentions { Mention, Part, Supply }
+import ./mentions { Measured, Mention, Part, Supply }
 import ./nouns
 import ./pantry { Leftover, Trouble }
 import ./range { Range }
+import ./shopping { Item }
 import ./units { Unit }
 
 // The name as it should follow the amount: "egg" after 1, and "eggs" after 2.
@@ -35,6 +36,21 @@ pub fn leftover(left: Leftover) -> Text {
   "{amount} {name_after(left.range, left.name)}"
 }
 
+// The words after an item's amount on the list.
+pub fn listed_name(item: Item) -> Text {
+  total = item.total else return item.name
+  name = name_after(total, item.name)
+  pack = item.pack else return name
+  "{name} (buy {pack.text(pack.count_to_buy(total.most))})"
+}
+
+// Packs are counted if they come out whole. Otherwise it's their contents that are given.
+fn rescaled(amount: Measured, scaled: Range) -> Text {
+  pack = amount.pack else return scaled.text()
+  count = pack.count_in(scaled.most)
+  if count.is_whole_in(1) { pack.text(count) } else { scaled.text() }
+}
+
 // An amount that scaling doesn't change keeps its author's words.
 pub fn supply(mention: Mention, supplied: Supply, ratio: Fraction) -> Text {
   claim if supplied.amount is some(amount) and amount.is_fixed { result == mention.written }
@@ -42,7 +58,7 @@ pub fn supply(mention: Mention, supplied: Supply, ratio: Fraction) -> Text {
   amount = supplied.amount else return mention.written
   scaled = amount.scaled(ratio)
   if scaled == amount.range { return mention.written }
-  "{scaled.text()} {if mention.has_of { "of " } else { "" }}{name_after(scaled, supplied.name)}"
+  "{rescaled(amount, scaled)} {if mention.has_of { "of " } else { "" }}{name_after(scaled, supplied.name)}"
 }
 
 // `taken` is how much the part comes to, if that's known.
@@ -58,7 +74,7 @@ pub fn part(mention: Mention, wanted: Part, taken: Range?) -> Text {
   // Half an egg mustn't be "1/2 of the eggs", which is a share of them all.
   if range.unit is :item and range.least.is_proper() { return named(range, wanted.name) }
 
-  "{range.text()} of the {wanted.name}"
+  "{rescaled(amount, range)} of the {wanted.name}"
 }
 
 pub fn warning(step: Int, name: Str, trouble: Trouble) -> Text {

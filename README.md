@@ -97,7 +97,9 @@ A pack is a count, a weight or a volume in digits, and then can, tin, jar, packe
 carton, package or tub. A count in digits needs an "x" or brackets, as in `[2 (14 oz) cans beans]`,
 and `[400 g can tomatoes]` is one. If the count scales to a whole number, the sentence has
 "3 x 400 g cans of tomatoes", and otherwise "600 g of tomatoes". Each size and kind of pack has its
-own line on the list, with the exact contents and then "(buy 2 x 400 g cans)".
+own line on the list, with the exact contents and then "(buy 2 x 400 g cans)". Parts come from the
+scaled contents, and not from all that's bought. After cans, `[1 can of the tomatoes]` is one can's
+contents, but `[1 jar of the tomatoes]` can't be compared.
 
 Weights joined by "plus", volumes joined by "plus", and pounds followed by ounces are one amount,
 which is shown as their total would be. So you can write `[1 lb 2 oz flour]`, or the card's own

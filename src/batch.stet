@@ -2,6 +2,7 @@
 import ./fraction { Fraction }
 import ./ledger { Bowl, Risk }
 import ./mentions { Measured, Portion }
+import ./pack { Pack }
 import ./quantity { Quantity }
 import ./range { End, Range }
 import ./rational
@@ -11,6 +12,7 @@ pub type Batch {
   pub readonly total: Range,
   pub readonly left: Range,
   pub readonly is_fixed: Bool,
+  pub readonly pack: Pack?,  // What it was measured in, if anything.
   pub readonly is_exact: Bool = true,
 }
   claim @left.is_like(@total)
@@ -18,6 +20,7 @@ pub type Batch {
 pub spec fn Batch.matches(self, bowl: Bowl) -> Bool {
   bowl.measure == @total.unit.measure()
     and bowl.is_fixed == @is_fixed
+    and bowl.pack == @pack
     and bowl.least.total.is_value_of(@total.least)
     and bowl.most.total.is_value_of(@total.most)
     and bowl.least.left.is_value_of(@left.least)
@@ -31,7 +34,23 @@ pub fn Batch.new(amount: Measured, ratio: Fraction) -> Batch {
   claim result.is_fixed == amount.is_fixed and result.is_exact
 
   total = amount.scaled(ratio)
-  Batch { total, left: total, is_fixed: amount.is_fixed }
+  Batch { total, left: total, is_fixed: amount.is_fixed, pack: amount.pack }
+}
+
+// A measured part, scaled but still in its own unit.
+pub fn Batch.scaled_part(self, amount: Measured, ratio: Fraction) -> Range {
+  if @is_fixed { amount.range } else { amount.scaled(ratio) }
+}
+
+// After cans of a known size, a part in cans is their contents.
+fn Batch.unpacked(self, part: Range) -> Range {
+  pack = @pack else return part
+  if part.unit != pack.kind { return part }
+  Range {
+    least: pack.contents_of(part.least).size,
+    most: pack.contents_of(part.most).size,
+    unit: pack.holds.unit,
+  }
 }
 
 // How much a portion comes to, or none if it's vague.
@@ -45,7 +64,8 @@ pub fn Batch.wanted(self, portion: Portion, ratio: Fraction) -> Range? {
       and part.unit is :item
       and part.least == part.most
       and if @is_fixed { part.most == count } else { part.most.is_product(count, ratio) }
-    :amount(amount) => result == if @is_fixed { amount.range } else { amount.scaled(ratio) }
+    :amount(amount) =>
+      result == @unpacked(if @is_fixed { amount.range } else { amount.scaled(ratio) })
     :vague => result is none
   }
 
@@ -57,7 +77,7 @@ pub fn Batch.wanted(self, portion: Portion, ratio: Fraction) -> Range? {
     // If the whole doesn't grow, its parts mustn't either.
     :bare_fraction(count) =>
       Range.only(Quantity { size: if @is_fixed { count } else { count.times(ratio) }, unit: :item })
-    :amount(amount) => if @is_fixed { amount.range } else { amount.scaled(ratio) }
+    :amount(amount) => @unpacked(@scaled_part(amount, ratio))
     :vague => none
   }
 }
@@ -115,7 +135,7 @@ pub spec fn Batch.is_drawn_from(
   basis: Basis,
   outcome: Outcome,
 ) -> Bool {
-  if @total != before.total or @is_fixed != before.is_fixed { return false }
+  if @total != before.total or @is_fixed != before.is_fixed or @pack != before.pack { return false }
   if wanted is some(part) and part.unit.measure() == before.total.unit.measure() {
     @is_exact == before.is_exact
       and before.leaves(@left.least, part, basis, :least)
@@ -218,6 +238,18 @@ pub proof fn wanted_as_in_bowl(
 
     if portion is :share_of_rest(share) {
       rational.product(level.left, batch.left.at(end).size, share, size)
+    }
+
+    // So are the contents of a count of packs.
+    if portion is :amount(amount) and batch.pack is some(pack) and amount.range.unit == pack.kind {
+      count = batch.scaled_part(amount, ratio).at(end.opposite()).size
+      rational.own_value(count)
+      rational.product(
+        bowl.measured(amount, ratio, end),
+        count,
+        pack.holds.size,
+        part.at(end.opposite()).size,
+      )
     }
 
     rational.own_value(part.least)

@@ -496,3 +496,23 @@ test "a part may be a pack, and is never bought" {
   expect listed(12, method) == ["3600 g peas (buy 9 x 400 g cans)"]
   expect left_after_each(12, [method]) == ["1800 g peas"]
 }
+
+test "only the kind of pack that was measured has known contents" {
+  cans = "[2 x 400 g cans peas]"
+  expect left_after_each(4, ["{cans} [half a can of the peas]"]) == ["600 g peas"]
+  expect left_after_each(4, ["{cans} [1-2 cans of the peas]"]) == ["up to 400 g peas"]
+  expect warnings(4, ["{cans} [3 cans of the peas]"])
+    == ["Step 1 overuses the peas: it takes 1200 g, with only 800 g left."]
+
+  other = each("1 jar", "1 tin", "400 ml")
+  expect warnings(4, ["{cans} [{other} of the peas]"]) == [
+    "Step 1 takes {other} of the peas from 800 g. Those can't be compared, so what's left isn't known.",
+  ]
+  expect left_after_each(4, ["{cans} [800 g peas, divided] [1 can of the peas]"])
+    == ["less than 800 g peas"]
+}
+
+test "a can of fixed cans doesn't scale" {
+  method = "[2 x 400 g cans peas, fixed] [1 can of the peas] [the remaining peas]"
+  expect rewritten(8, method) == "2 x 400 g cans peas 1 can of the peas the remaining peas (400 g)"
+}

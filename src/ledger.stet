@@ -2,6 +2,7 @@
 import ./fraction { Fraction }
 import ./mentions { Measured, Part, Portion, Supply }
 import ./nouns
+import ./pack { Pack }
 import ./range { End }
 import ./rational { Rational }
 import ./units { Measure }
@@ -11,7 +12,14 @@ pub spec data Level { total: Rational, left: Rational }
 
 // One measured amount. The least is left if the cook measures the least and takes the most, and the
 // reverse. If `is_exact` is false, there's less than a level says.
-pub spec data Bowl { measure: Measure, is_fixed: Bool, least: Level, most: Level, is_exact: Bool }
+pub spec data Bowl {
+  measure: Measure,
+  is_fixed: Bool,
+  pack: Pack?,
+  least: Level,
+  most: Level,
+  is_exact: Bool,
+}
 
 pub spec fn Bowl.at(self, end: End) -> Level {
   if end is :least { @least } else { @most }
@@ -23,9 +31,19 @@ pub spec fn Bowl.of(amount: Measured, ratio: Fraction) -> Bowl {
   Bowl {
     measure: amount.range.unit.measure(),
     is_fixed: amount.is_fixed,
+    pack: amount.pack,
     least: Level { total: least, left: least },
     most: Level { total: most, left: most },
     is_exact: true,
+  }
+}
+
+// The size of a measured part, in its own measure, that's taken from the level at `end`.
+pub spec fn Bowl.measured(self, amount: Measured, ratio: Fraction, end: End) -> Rational {
+  if @is_fixed {
+    rational.of(amount.range.at(end.opposite()).size)
+  } else {
+    amount.size_at(ratio, end.opposite())
   }
 }
 
@@ -39,9 +57,15 @@ pub spec fn Bowl.wanted(self, portion: Portion, ratio: Fraction, end: End) -> Ra
     :bare_fraction(share) if @measure != :count(:item) => level.total.times(rational.of(share))
     :bare_fraction(count) if @is_fixed => rational.of(count)
     :bare_fraction(count) => rational.of(count).times(rational.of(ratio))
+    :amount(amount)
+      if @pack is some(pack) and amount.range.unit == pack.kind => if pack.holds.unit.measure()
+          != @measure {
+            none
+          } else {
+            @measured(amount, ratio, end).times(rational.of(pack.holds.size))
+          }
     :amount(amount) if amount.range.unit.measure() != @measure => none
-    :amount(amount) if @is_fixed => rational.of(amount.range.at(end.opposite()).size)
-    :amount(amount) => amount.size_at(ratio, end.opposite())
+    :amount(amount) => @measured(amount, ratio, end)
     :vague => none
   }
 }

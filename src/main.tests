@@ -642,6 +642,36 @@ test "packs are scaled by their count, and listed with how many to buy" {
     """
 }
 
+test "parts come from the scaled contents of packs, and a can is one can's contents" {
+  input = """
+    Serves 4
+
+    Open [2 x 400 g cans tomatoes].
+
+    Blend [1 can of the tomatoes].
+
+    Chop [100 g of the tomatoes].
+
+    Add [the remaining tomatoes].
+    """
+  expect card_text(input, 5) == """
+    Serves 5
+    Scaled from 4. Pans, times and temperatures are as written.
+
+    Ingredients
+      1000 g  tomatoes (buy 3 x 400 g cans)
+
+    Method
+      1. Open 1000 g tomatoes.
+      2. Blend 1 1/4 cans of the tomatoes.
+         Left: 500 g tomatoes
+      3. Chop 125 g of the tomatoes.
+         Left: 375 g tomatoes
+      4. Add the remaining tomatoes (375 g).
+
+    """
+}
+
 // Changes one byte of the example, or cuts it short there.
 test "a damaged recipe gives a card or a mistake" (
   position: u16,

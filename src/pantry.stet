@@ -42,7 +42,7 @@ pub spec fn Trouble.risk(self) -> Risk? {
   }
 }
 
-// `range` is how much the part comes to, if that's known.
+// `range` is how much the part comes to, if that's known. A measured part keeps its own unit.
 pub data Taken { range: Range?, trouble: Trouble? }
 
 // `is_started` is true once a part has been taken.
@@ -211,6 +211,10 @@ fn Stock.take_part(edit self, part: Part, ratio: Fraction) -> Taken {
   }
 
   @is_started = true
+  if part.portion is :amount(amount) {
+    return Taken { range: before.scaled_part(amount, ratio), trouble }
+  }
+
   is_known = not is_of_rest or (before.is_exact and not before.left.most.is_zero())
   Taken { range: if is_known { wanted } else { none }, trouble }
 }

@@ -12,7 +12,17 @@ table Food    | text: Str {
   white_flour | "white flour"
 }
 
-type Measure = weight | volume | things | cloves | heads | tsp_heaps | tbsp_heaps | cup_heaps
+type Measure =
+  | weight
+  | volume
+  | things
+  | cloves
+  | heads
+  | tsp_heaps
+  | tbsp_heaps
+  | cup_heaps
+  | cans
+  | jars
 
 // `hundredths` is the size in hundredths of a gram, of a milliliter or of one thing.
 table Unit    | measure: Measure | hundredths: Int | is_metric: Bool | one: Str      | many: Str {
@@ -37,6 +47,8 @@ table Unit    | measure: Measure | hundredths: Int | is_metric: Bool | one: Str 
   heaped_tsp  | :tsp_heaps       | 100             | false           | "heaped tsp"  | "heaped tsp"
   heaped_tbsp | :tbsp_heaps      | 100             | false           | "heaped tbsp" | "heaped tbsp"
   heaped_cup  | :cup_heaps       | 100             | false           | "heaped cup"  | "heaped cups"
+  can         | :cans            | 100             | false           | "can"         | "cans"
+  jar         | :jars            | 100             | false           | "jar"         | "jars"
 }
 
 type Number = Int where 1 <= it <= 30
@@ -49,9 +61,14 @@ table Share  | words: Str      | top: Int | bottom: Int {
 }
 
 type Spread = Int where 1 <= it <= 2
+type Count = Int where 1 <= it <= 3
+type Container = can | jar
 
-// A range goes from `number` to `number + spread`.
-type Form = plain | range(spread: Spread)
+type Form =
+  | plain
+  | range(spread: Spread)                      // from the number, up to `spread` more
+  | packs(count: Count, container: Container)  // each of which holds the number
+  | plus_one(other: Unit)
 
 data Amount { number: Number, unit: Unit, is_fixed: Bool, form: Form = :plain }
 
@@ -151,17 +168,41 @@ fn measured_part(sizes: [i128], unit: Unit, food: Food) -> Text {
   "{spanned(sizes, unit)} of the {food.text}"
 }
 
+fn Amount.size(self) -> i128 { @unit.size() * @number }
+
 // The sizes that the cook may choose: each end of a range, and any whole number between them.
 fn Amount.choices(self) -> List<i128> {
-  spread = if @form is :range(spread) { spread } else { 0 }
-  List.filled_by(spread + 1, more => @unit.size() * (@number + more))
+  match @form {
+    :plain => [@size()]
+    :range(spread) => List.filled_by(spread + 1, more => @size() + @unit.size() * more)
+    :packs(count, _) => [@size() * count]
+    :plus_one(other) => [@size() + other.size()]
+  }
+}
+
+// The size and the kind of its packs, if it has any.
+fn Amount.pack(self) -> (i128, Container)? {
+  if @form is :packs(_, container) { (@size(), container) } else { none }
+}
+
+fn Amount.packs_text(self, count: i128, container: Container) -> Text {
+  "{count} x {shown(@size(), @unit)} {container.name}{if count > 1 { "s" } else { "" }}"
+}
+
+fn followed_by(amount: Str, food: Food, is_part: Bool) -> Text {
+  "{amount} {if is_part { "of the " } else { "" }}{food.text}"
 }
 
 // The amount as its author writes it, and the words after it.
 fn Amount.text(self, food: Food, is_part: Bool) -> Text {
-  upper = [most(@choices())]
+  upper = if @form is :range(_) { [most(@choices())] } else { [@size()] }
   words = if is_part { measured_part(upper, @unit, food) } else { named(upper, @unit, food) }
-  if @form is :range(_) { "{@number}-{words}" } else { words }
+  match @form {
+    :plain => words
+    :range(_) => "{@number}-{words}"
+    :packs(count, container) => followed_by(@packs_text(count, container), food, is_part)
+    :plus_one(other) => "1 {other.one} plus {words}"
+  }
 }
 
 fn Mark.text(self) -> Text {
@@ -208,8 +249,11 @@ data Bowl {
 fn Bowl.totals(self) -> List<i128> { @cases.map(case => case.total) }
 fn Bowl.lefts(self) -> List<i128> { @cases.map(case => case.left) }
 
+// Says whether a part is counted in the cans or the jars that the bowl was filled from.
+fn Bowl.came_in(self, unit: Unit) -> Bool { @amount.pack()?.1.name == unit.one }
+
 // `measure` is none for a name with no amount.
-data Listing { food: Food, measure: Measure? }
+data Listing { food: Food, measure: Measure?, pack: (i128, Container)? = none }
 
 data Model {
   from: Servings,
@@ -232,6 +276,10 @@ fn Model.sizes(self, amount: Amount, is_fixed: Bool) -> List<i128> {
 fn Model.reworded(self, amount: Amount, is_fixed: Bool, food: Food, is_part: Bool) -> Text {
   if is_fixed or @from == @to { return amount.text(food, is_part) }
   sizes = @sizes(amount, false)
+  if amount.pack() is some((size, container)) and sizes[0] % size == 0 {
+    return followed_by(amount.packs_text(sizes[0] / size, container), food, is_part)
+  }
+
   if is_part { measured_part(sizes, amount.unit, food) } else { named(sizes, amount.unit, food) }
 }
 
@@ -240,7 +288,13 @@ fn Model.takings(self, action: Action, bowl: Bowl, case: Case) -> List<i128> {
   match action {
     :take_share(share) => [case.total / share.bottom * share.top]
     :take_share_of_rest(share) => [case.left / share.bottom * share.top]
-    :take_amount(amount) => @sizes(amount, amount.is_fixed or bowl.amount.is_fixed)
+    :take_amount(amount) => @sizes(amount, amount.is_fixed or bowl.amount.is_fixed).map(size => {
+      if bowl.came_in(amount.unit) {
+        size / 100 * bowl.amount.unit.hundredths * bowl.amount.number
+      } else {
+        size
+      }
+    })
     else => [0]
   }
 }
@@ -265,7 +319,7 @@ fn Model.bowl_of(self, name: Food) -> Int? {
 fn Model.follow(edit self, mark: Mark, number: Int) -> Text {
   food = mark.food.text
   if mark.action is :measure(amount, is_divided) {
-    @listings.push(Listing { food: mark.food, measure: amount.unit.measure })
+    @listings.push(Listing { food: mark.food, measure: amount.unit.measure, pack: amount.pack() })
     @bowls.push(Bowl {
       food: mark.food,
       amount,
@@ -297,7 +351,7 @@ fn Model.follow(edit self, mark: Mark, number: Int) -> Text {
   is_of_rest = mark.action is :take_share_of_rest(_)
   var wanted_unit = if is_of_rest { bowl.left_unit } else { bowl.amount.unit }
   if mark.action is :take_amount(amount) {
-    wanted_unit = amount.unit
+    if not bowl.came_in(amount.unit) { wanted_unit = amount.unit }
     words = @reworded(amount, amount.is_fixed or bowl.amount.is_fixed, mark.food, true)
   } else if mark.action is :take_share(_) or (is_of_rest and bowl.is_exact and most(wanted) > 0) {
     words.add(" ({spanned(wanted, wanted_unit)})")
@@ -383,9 +437,14 @@ fn Model.list(self) -> Text {
         continue
       }
 
-      alike = bowls.filter(bowl => bowl.amount.unit.measure == measure)
+      alike = bowls.filter(
+        bowl => bowl.amount.unit.measure == measure and bowl.amount.pack() == listing.pack
+      )
       total = [alike.sum(bowl => least(bowl.totals())), alike.sum(bowl => most(bowl.totals()))]
       list.add("{named(total, unit_for(alike.map(bowl => bowl.amount.unit)), food)} ")
+      if listing.pack is some((size, container)) {
+        list.add("(buy {alike[0].amount.packs_text((total[1] + size - 1) / size, container)}) ")
+      }
     }
   }
 
@@ -443,7 +502,7 @@ fn expect_same_card(clauses: [Clause], from: Servings, to: Servings) {
 }
 
 // A recipe draws on only some of the units, or its parts could seldom be compared with its amounts.
-type Palette = basic | weights | volumes | spoons | heaps | counts | everything
+type Palette = basic | weights | volumes | spoons | heaps | counts | containers | everything
 
 fn Palette.units(self) -> List<Unit> {
   match self {
@@ -453,12 +512,21 @@ fn Palette.units(self) -> List<Unit> {
     :spoons => [:tsp, :tbsp, :cup]
     :heaps => [:tbsp, :heaped_tsp, :heaped_tbsp, :heaped_cup]
     :counts => [:item, :clove, :head]
+    :containers => [:g, :oz, :ml, :can, :jar]
     :everything => Unit.all.filter(_ => true)
   }
 }
 
+// Only a weight or a volume can be a pack's size or have a second term, which is of its measure.
 fn Amount.limited_to(self, units: [Unit]) -> Amount {
-  Amount { ..self, unit: units[Int(@unit) % units.size] }
+  unit = units[Int(@unit) % units.size]
+  if unit.measure is not :weight | :volume and @form is not :range(_) {
+    return Amount { ..self, unit, form: :plain }
+  }
+
+  :plus_one(drawn) = @form else return Amount { ..self, unit }
+  lesser = units.filter(other => other.measure == unit.measure and unit_for([other, unit]) == unit)
+  Amount { ..self, unit, form: :plus_one(lesser[Int(drawn) % lesser.size]) }
 }
 
 fn Clause.limited_to(self, units: [Unit]) -> Clause {
@@ -559,4 +627,19 @@ test "any three parts of a range match the model, which tries every choice" {
   ]
   actions = [Action.measure(ten_to_twelve, false), each(parts), each(parts), each(parts)]
   expect_same_card(actions.map(action => step_with(:flour, action)), 4, 6)
+}
+
+test "any two packs are listed, and a part is taken from them, as in the model" {
+  two_cans = Amount { number: 16, unit: :oz, is_fixed: each(true, false), form: :packs(2, :can) }
+  (number, unit) = each((16, Unit.oz), (1, Unit.lb), (8, Unit.oz), (16, Unit.fl_oz))
+  other = Amount { number, unit, is_fixed: false, form: :packs(1, each(Container.all)) }
+  one = Amount { number: 1, unit: :can, is_fixed: false }
+  part = each(one, Amount { ..one, unit: :jar }, Amount { ..one, form: :range(2) }, other)
+  actions: List<Action> = [
+    :measure(two_cans, true),
+    :measure(other, false),
+    :take_amount(part),
+    :take_share(:half),
+  ]
+  expect_same_card(actions.map(action => step_with(:flour, action)), 4, each(4, 5, 6, 8))
 }

@@ -148,7 +148,7 @@ pub fn ShoppingList.add(edit self, supply: Supply, ratio: Fraction) {
       more.most,
       total.most,
     )
-    @items[slot] = Item { name: known.name, total, pack: known.pack }
+    @items[slot] = Item { name: known.name, total, pack: copy known.pack }
   }
 }
 

@@ -31,11 +31,10 @@ table parts_in(word: Str) -> Int? {
 }
 
 // The words of a mark in lower case, which are blank past their end.
-pub type Words { lowered: List<Text> }
+pub type Words { pub readonly lowered: List<Text> }
 
 pub fn Words.new(words: [Str]) -> Words { Words { lowered: words.map(word => word.lower_ascii()) } }
 pub fn Words.at(self, index: Int) -> Str { @lowered.get(index) else "" }
-pub fn Words.size(self) -> Size { @lowered.size }
 
 pub fn Words.is_in_digits(self, index: Int) -> Bool {
   split_numeral(@at(index)).0.chars.any(char => is_numeral(char))

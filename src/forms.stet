@@ -41,7 +41,7 @@ fn spaced_out(word: Str) -> Text {
 
 fn Pieces.new(words: Words, start: Size) -> Pieces {
   var spaced = "", ends = List<Size>()
-  for at in start..words.size() {
+  for at in start..words.lowered.size {
     word = spaced_out(words.at(at))
     spaced.add("{word} ")
     ends.push((ends.last() else 0) + word.words().count())
@@ -100,7 +100,7 @@ fn Pieces.pack(self, start: Size) -> Found<Pack>? {
   end = start + brackets + size.length
   if size.value.unit.kind is :count or (brackets == 1 and @words.at(end) != ")") { return none }
   kind = try @words.unit_at(end + brackets)
-  if not pack.is_kind(kind.value) { return none }
+  if not pack.kinds.has(kind.value) { return none }
   Found {
     value: Pack { holds: positive(size.value), kind: kind.value },
     length: end + brackets + 1 - start,
@@ -142,7 +142,7 @@ fn next_term(words: Words, at: Size, previous: Unit) -> Found<Amount>? {
 
 // Says whether a pack's word follows a weight or a volume, as in "400-500 g can".
 fn ends_in_pack(words: Words, end: Size, unit: Unit) -> Bool {
-  unit.kind is not :count and words.unit_at(end) is some(next) and pack.is_kind(next.value)
+  unit.kind is not :count and words.unit_at(end) is some(next) and pack.kinds.has(next.value)
 }
 
 // Reads "200 g", "1 lb 2 oz" or "3/4 cup plus 2 tbsp", as one total.
@@ -164,9 +164,20 @@ fn read_total(words: Words, start: Size) -> Found<Quantity>? {
   Found { value: total, length }
 }
 
+fn may_join_range(word: Str) -> Bool {
+  word is "to" | "or" or ((word.has('-') or word.contains("–")) and not word[0].is_letter())
+}
+
+// Most marks are neither, so a quick look at their words saves splitting them.
+fn read_range_or_packs(words: Words, start: Size) -> Found<Form>? {
+  has_joiner = words.lowered.any(word => may_join_range(word))
+  if has_joiner and Pieces(words, start).range() is some(found) { return found }
+  has_kind = words.lowered.any(word => pack.kinds.any(kind => word.contains(kind.one)))
+  if has_kind { Pieces(words, start).packs() } else { none }
+}
+
 pub fn read(words: Words, start: Size) -> Found<Form>? {
-  pieces = Pieces(words, start)
-  if (pieces.range() else pieces.packs()) is some(found) {
+  if read_range_or_packs(words, start) is some(found) {
     (end, unit) = (start + found.length, found.value.pack?.kind else found.value.range.unit)
     if next_term(words, end, unit) is not none or ends_in_pack(words, end, unit) {
       fail Problem.mixed_forms

@@ -34,10 +34,11 @@ fn cancel(number: Nat, factor: Nat) -> Nat {
   division.quotient
 }
 
-pub fn Fraction.reduced(top: Nat, bottom: Nat) -> Fraction {
+pub fn Fraction.reduced(take top: Nat, take bottom: Nat) -> Fraction {
   require not bottom.is_zero()
-  claim result.equals(top.value(), bottom.value())
+  claim result.equals(old top.value(), old bottom.value())
 
+  if bottom.to_u64() == 1 { return Fraction { top, bottom } }
   factor = top.gcd(bottom)
   Fraction { top: cancel(top, factor), bottom: cancel(bottom, factor) }
 }

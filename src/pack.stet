@@ -5,9 +5,18 @@ import ./units { Unit }
 
 pub data Pack { holds: Quantity, kind: Unit } where not holds.size.is_zero()
 
-pub fn is_kind(unit: Unit) -> Bool {
-  unit is :can | :tin | :jar | :packet | :bag | :bottle | :box | :carton | :package | :tub
-}
+pub const kinds: List<Unit> = [
+  :can,
+  :tin,
+  :jar,
+  :packet,
+  :bag,
+  :bottle,
+  :box,
+  :carton,
+  :package,
+  :tub,
+]
 
 pub fn Pack.contents_of(self, count: Fraction) -> Quantity { @holds.times(count) }
 

@@ -33,7 +33,9 @@ pub spec fn Range.is_product(self, range: Range, factor: Fraction) -> Bool {
 pub fn Range.times(self, factor: Fraction) -> Range {
   claim result.is_product(self, factor)
 
-  Range { least: @least.times(factor), most: @most.times(factor), unit: @unit }
+  most = @at(:most).times(factor)
+  if @is_single() { return Range.only(most) }
+  Range { least: @least.times(factor), most: most.size, unit: @unit }
 }
 
 pub fn Range.plus(self, other: Range) -> Range {

@@ -39,35 +39,66 @@ pub fn Batch.new(amount: Measured, ratio: Fraction) -> Batch {
 
 // A measured part, scaled but still in its own unit.
 pub fn Batch.scaled_part(self, amount: Measured, ratio: Fraction) -> Range {
+  claim result.unit == amount.range.unit
+  claim ledger.part_size(amount, @is_fixed, ratio, :least).is_value_of(result.least)
+  claim ledger.part_size(amount, @is_fixed, ratio, :most).is_value_of(result.most)
+
   if @is_fixed { amount.range } else { amount.scaled(ratio) }
 }
 
+spec fn Batch.is_unpacked(self, part: Range, amount: Measured, ratio: Fraction) -> Bool {
+  least = ledger.part_size(amount, @is_fixed, ratio, :least)
+  most = ledger.part_size(amount, @is_fixed, ratio, :most)
+  if @pack is some(pack) and amount.range.unit == pack.kind {
+    part.unit == pack.holds.unit
+      and least.times(rational.of(pack.holds.size)).is_value_of(part.least)
+      and most.times(rational.of(pack.holds.size)).is_value_of(part.most)
+  } else {
+    part.unit == amount.range.unit and least.is_value_of(part.least) and most.is_value_of(part.most)
+  }
+}
+
 // After cans of a known size, a part in cans is their contents.
-fn Batch.unpacked(self, part: Range) -> Range {
+fn Batch.unpacked(self, amount: Measured, ratio: Fraction) -> Range {
+  claim @is_unpacked(result, amount, ratio)
+
+  part = @scaled_part(amount, ratio)
   pack = @pack else return part
   if part.unit != pack.kind { return part }
-  Range {
-    least: pack.contents_of(part.least).size,
-    most: pack.contents_of(part.most).size,
-    unit: pack.holds.unit,
+  size = pack.holds.size
+  contents = part.times(size)
+  proof rational.product(
+    ledger.part_size(amount, @is_fixed, ratio, :least),
+    part.least,
+    size,
+    contents.least,
+  )
+  proof rational.product(
+    ledger.part_size(amount, @is_fixed, ratio, :most),
+    part.most,
+    size,
+    contents.most,
+  )
+  Range { ..contents, unit: pack.holds.unit }
+}
+
+pub spec fn Batch.comes_to(self, portion: Portion, ratio: Fraction, wanted: Range?) -> Bool {
+  part = wanted else return portion is :vague
+  match portion {
+    :share(share) => part.is_product(@total, share)
+    :share_of_rest(share) => part.is_product(@left, share)
+    :bare_fraction(share) if @total.unit is not :item => part.is_product(@total, share)
+    :bare_fraction(count) => part.unit is :item
+      and part.least == part.most
+      and if @is_fixed { part.most == count } else { part.most.is_product(count, ratio) }
+    :amount(amount) => @is_unpacked(part, amount, ratio)
+    :vague => false
   }
 }
 
 // How much a portion comes to, or none if it's vague.
 pub fn Batch.wanted(self, portion: Portion, ratio: Fraction) -> Range? {
-  claim match portion {
-    :share(share) => result is some(part) and part.is_product(@total, share)
-    :share_of_rest(share) => result is some(part) and part.is_product(@left, share)
-    :bare_fraction(share) if @total.unit is not :item =>
-      result is some(part) and part.is_product(@total, share)
-    :bare_fraction(count) => result is some(part)
-      and part.unit is :item
-      and part.least == part.most
-      and if @is_fixed { part.most == count } else { part.most.is_product(count, ratio) }
-    :amount(amount) =>
-      result == @unpacked(if @is_fixed { amount.range } else { amount.scaled(ratio) })
-    :vague => result is none
-  }
+  claim @comes_to(portion, ratio, result)
 
   match portion {
     :share(share) => @total.times(share)
@@ -77,7 +108,7 @@ pub fn Batch.wanted(self, portion: Portion, ratio: Fraction) -> Range? {
     // If the whole doesn't grow, its parts mustn't either.
     :bare_fraction(count) =>
       Range.only(Quantity { size: if @is_fixed { count } else { count.times(ratio) }, unit: :item })
-    :amount(amount) => @unpacked(@scaled_part(amount, ratio))
+    :amount(amount) => @unpacked(amount, ratio)
     :vague => none
   }
 }
@@ -215,7 +246,7 @@ pub proof fn wanted_as_in_bowl(
   wanted: Range?,
   end: End,
 ) {
-  require batch.matches(bowl), batch.wanted(portion, ratio) == wanted
+  require batch.matches(bowl), batch.comes_to(portion, ratio, wanted)
   claim match bowl.wanted(portion, ratio, end) {
     some(size) => wanted is some(part)
       and part.unit.measure() == bowl.measure
@@ -240,18 +271,6 @@ pub proof fn wanted_as_in_bowl(
       rational.product(level.left, batch.left.at(end).size, share, size)
     }
 
-    // So are the contents of a count of packs.
-    if portion is :amount(amount) and batch.pack is some(pack) and amount.range.unit == pack.kind {
-      count = batch.scaled_part(amount, ratio).at(end.opposite()).size
-      rational.own_value(count)
-      rational.product(
-        bowl.measured(amount, ratio, end),
-        count,
-        pack.holds.size,
-        part.at(end.opposite()).size,
-      )
-    }
-
     rational.own_value(part.least)
     rational.own_value(part.most)
   }
@@ -267,7 +286,7 @@ proof fn drawn_as_in_level(
   outcome: Outcome,
   end: End,
 ) {
-  require before.matches(bowl), before.wanted(portion, ratio) == wanted
+  require before.matches(bowl), before.comes_to(portion, ratio, wanted)
   require after.is_drawn_from(before, wanted, basis_of(portion), outcome)
   claim bowl.level_without(portion, ratio, end).left.is_value_of(after.left.at(end).size)
   claim bowl.runs_out(portion, ratio, end)
@@ -301,7 +320,7 @@ pub proof fn drawn_as_in_bowl(
   wanted: Range?,
   outcome: Outcome,
 ) {
-  require before.matches(bowl), before.wanted(portion, ratio) == wanted
+  require before.matches(bowl), before.comes_to(portion, ratio, wanted)
   require after.is_drawn_from(before, wanted, basis_of(portion), outcome)
   claim after.matches(bowl.without(portion, ratio))
   claim outcome.risk() == bowl.risk_of(portion, ratio)

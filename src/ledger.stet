@@ -38,13 +38,9 @@ pub spec fn Bowl.of(amount: Measured, ratio: Fraction) -> Bowl {
   }
 }
 
-// The size of a measured part, in its own measure, that's taken from the level at `end`.
-pub spec fn Bowl.measured(self, amount: Measured, ratio: Fraction, end: End) -> Rational {
-  if @is_fixed {
-    rational.of(amount.range.at(end.opposite()).size)
-  } else {
-    amount.size_at(ratio, end.opposite())
-  }
+// The size of a measured part, in its own measure. A part of a fixed amount doesn't scale.
+pub spec fn part_size(amount: Measured, is_of_fixed: Bool, ratio: Fraction, end: End) -> Rational {
+  if is_of_fixed { rational.of(amount.range.at(end).size) } else { amount.size_at(ratio, end) }
 }
 
 // What's taken from the level at `end`. Returns none if the portion is vague, or can't be compared
@@ -62,10 +58,10 @@ pub spec fn Bowl.wanted(self, portion: Portion, ratio: Fraction, end: End) -> Ra
           != @measure {
             none
           } else {
-            @measured(amount, ratio, end).times(rational.of(pack.holds.size))
+            part_size(amount, @is_fixed, ratio, end.opposite()).times(rational.of(pack.holds.size))
           }
     :amount(amount) if amount.range.unit.measure() != @measure => none
-    :amount(amount) => @measured(amount, ratio, end)
+    :amount(amount) => part_size(amount, @is_fixed, ratio, end.opposite())
     :vague => none
   }
 }

@@ -29,7 +29,22 @@ pub fn Pack.count_to_buy(self, contents: Fraction) -> Fraction {
   claim result.n() * @holds.size.n() * contents.d() >= contents.n() * @holds.size.d()
   claim (result.n() - 1) * @holds.size.n() * contents.d() < contents.n() * @holds.size.d()
 
-  @count_in(contents).ceiling()
+  count = @count_in(contents)
+  whole = count.ceiling()
+  proof rounded_up(whole.n(), count, @holds.size.n() * contents.d(), contents.n() * @holds.size.d())
+  whole
+}
+
+// `one` and `all` are a pack's size and the contents, over a common denominator.
+proof fn rounded_up(whole: Int, count: Fraction, one: Int, all: Int) {
+  require one > 0, count.equals(all, one)
+  require (whole - 1) * count.d() < count.n() <= whole * count.d()
+  claim (whole - 1) * one < all <= whole * one
+
+  mul_monotonic(count.n(), whole * count.d(), one)
+  mul_monotonic((whole - 1) * count.d() + 1, count.n(), one)
+  prove (whole * one - all) * count.d() >= 0
+  prove ((whole - 1) * one - all) * count.d() < 0
 }
 
 // Writes a whole number of them, as "3 x 400 g cans".

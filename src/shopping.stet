@@ -158,7 +158,11 @@ pub fn ShoppingList.lines(self) -> List<Item> {
 
   lines = grouped(@items)
   prove every line in lines { @items.get(line.slot()) == line }
-  prove every slot, _ in @items { @items.values().count(line => line.slot() == slot) == 1 }
+  prove every slot, _ in @items { @items.values().count(line => line.slot() == slot) == 1 } by {
+    counted_by_slots(@items.values(), @items.keys(), slot)
+    prove @items.keys().count_of(slot) == 1
+  }
+
   prove every slot, _ in @items { lines.count(line => line.slot() == slot) == 1 }
   lines
 }
@@ -188,4 +192,13 @@ fn grouped(items: Map<Slot, Item>) -> List<Item> {
 
 proof fn counted_by_groups(groups: [List<Item>], item: Item) {
   claim groups.flat_map(group => group).count_of(item) == groups.sum(group => group.count_of(item))
+}
+
+proof fn counted_by_slots(lines: [Item], slots: [Slot], slot: Slot) {
+  require lines.size == slots.size, every at, line in lines { line.slot() == slots[at] }
+  claim lines.count(line => line.slot() == slot) == slots.count_of(slot)
+
+  if not lines.is_empty() {
+    counted_by_slots(lines[..lines.size - 1], slots[..slots.size - 1], slot)
+  }
 }

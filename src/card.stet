@@ -179,7 +179,7 @@ pub fn Card.new(recipe: Recipe, servings: Servings) -> Card {
   }
 
   claim if succeeds {
-    every left in result.unused { left.is_in(end.ledger) }
+    every left in result.unused { left.is_in(end.ledger) and left.range.least.n() > 0 }
   }
 
   // A recipe is only refused if one of its parts could mean two things.

@@ -67,6 +67,8 @@ fn Batch.unpacked(self, amount: Measured, ratio: Fraction) -> Range {
   if part.unit != pack.kind { return part }
   size = pack.holds.size
   contents = part.times(size)
+
+  // Each end is a count, times what one pack holds.
   proof rational.product(
     ledger.part_size(amount, @is_fixed, ratio, :least),
     part.least,
@@ -272,7 +274,6 @@ pub proof fn wanted_as_in_bowl(
     }
 
     rational.own_value(part.least)
-    rational.own_value(part.most)
   }
 }
 
@@ -325,7 +326,6 @@ pub proof fn drawn_as_in_bowl(
   claim after.matches(bowl.without(portion, ratio))
   claim outcome.risk() == bowl.risk_of(portion, ratio)
 
-  wanted_as_in_bowl(before, bowl, portion, ratio, wanted, :most)
   drawn_as_in_level(before, after, bowl, portion, ratio, wanted, outcome, :least)
   drawn_as_in_level(before, after, bowl, portion, ratio, wanted, outcome, :most)
 }

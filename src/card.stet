@@ -137,7 +137,6 @@ fn Kitchen.follow_step(edit self, step: Step, number: Int) -> Instruction {
 
   var sentences = ""
   for at, piece in step.pieces {
-    invariant @ratio == old @ratio
     invariant @list.needs == old @list.needs + expected.needs_of_step(step.pieces[..at], @ratio)
 
     invariant @progress() == start.after_pieces(step.pieces[..at], number, @ratio)

@@ -132,6 +132,7 @@ proof fn left_within(cook: Bowl, card: Bowl) {
   require is_bowl_within(cook, card)
   claim card.least.left.is_at_most(cook.least.left) and cook.most.left.is_at_most(card.most.left)
 
+  // No greater a proportion, of no greater a total, is no more.
   rational.unweighted(
     card.least.left,
     weight(card.least, cook.least),
@@ -203,7 +204,6 @@ proof fn piece_within(
     }
 
     if made.mention.meaning is :part(taken) and mark.mention.meaning is :part(part) {
-      prove cook.ledger.source_of(taken) == card.ledger.source_of(part)
       if card.ledger.source_of(part) is some(at) {
         taken_within(
           cook.ledger.bowls[at],
@@ -261,7 +261,6 @@ proof fn taken_within(cook: Bowl, card: Bowl, chosen: Portion, written: Portion,
     sizes_within(amount, range, card.is_fixed, ratio)
   }
 
-  prove cook.wanted(chosen, ratio, :least) == cook.wanted(chosen, ratio, :most)
   stays_no_fuller(card, written, cook, chosen, ratio, :least)
   stays_no_fuller(cook, chosen, card, written, ratio, :most)
 }
@@ -341,22 +340,14 @@ proof fn stays_no_fuller(
 
   (x, y) = (a.at(end).left, b.at(end).left)
   (p, q) = (weight(a.at(end), b.at(end)), weight(b.at(end), a.at(end)))
-  prove 0 < q <= p
   rational.signs_in_order(x, p, y, q)
   if from_a is not :share_of_rest(_) { takes_no_less_by_weight(a, from_a, b, from_b, ratio, end) }
   if a.wanted(from_a, ratio, end) is some(more) and b.wanted(from_b, ratio, end) is some(less) {
-    rational.sign_of_difference(x, more)
-    rational.sign_of_difference(y, less)
     if from_a is :share_of_rest(share) {
       rational.rest_in_order(x, p, y, q, rational.of(share))
     } else {
       rational.difference_in_order(x, more, p, y, less, q)
       rational.signs_in_order(x.minus(more), p, y.minus(less), q)
     }
-
-    rational.signs_in_order(rational.zero(), p, y.minus(less), q)
   }
-
-  rational.signs_in_order(rational.zero(), p, y, q)
-  rational.signs_in_order(rational.zero(), p, rational.zero(), q)
 }

@@ -42,9 +42,6 @@ proof fn rounded_up(whole: Int, count: Fraction, one: Int, all: Int) {
   claim (whole - 1) * one < all <= whole * one
 
   mul_monotonic(count.n(), whole * count.d(), one)
-  mul_monotonic((whole - 1) * count.d() + 1, count.n(), one)
-  prove (whole * one - all) * count.d() >= 0
-  prove ((whole - 1) * one - all) * count.d() < 0
 }
 
 // Writes a whole number of them, as "3 x 400 g cans".

@@ -107,16 +107,11 @@ pub spec fn Rational.is_at_most_by(self, weight: Int, other: Rational, other_wei
 pub proof fn weighted(x: Rational, p: Int, y: Rational, q: Int) {
   require x.is_size(), y.is_size(), x.is_at_most(y), 0 < p <= q
   claim x.is_at_most_by(p, y, q)
-
-  mul_monotonic(x.n * y.d, y.n * x.d, p)
-  mul_monotonic(p, q, y.n * x.d)
 }
 
 pub proof fn unweighted(x: Rational, p: Int, y: Rational, q: Int) {
   require x.is_size(), y.is_size(), x.is_at_most_by(p, y, q), 0 <= q <= p, p > 0
   claim x.is_at_most(y)
-
-  mul_monotonic(q, p, y.n * x.d)
 }
 
 pub proof fn signs_in_order(x: Rational, p: Int, y: Rational, q: Int) {
@@ -125,18 +120,9 @@ pub proof fn signs_in_order(x: Rational, p: Int, y: Rational, q: Int) {
   claim if x.n == 0 and y.n >= 0 { x.is_at_most_by(p, y, q) }
 }
 
-pub proof fn sign_of_difference(x: Rational, y: Rational) {
-  require x.d > 0, y.d > 0
-  claim x.minus(y).d > 0
-    and x.is_above(y) == (x.minus(y).n > 0)
-    and y.is_above(x) == (x.minus(y).n < 0)
-}
-
 pub proof fn product_in_order(x: Rational, p: Int, y: Rational, q: Int, factor: Rational) {
   require x.is_at_most_by(p, y, q), factor.is_size()
   claim x.times(factor).is_at_most_by(p, y.times(factor), q)
-
-  mul_monotonic(x.n * y.d * p, y.n * x.d * q, factor.n * factor.d)
 }
 
 pub proof fn difference_in_order(
@@ -150,9 +136,6 @@ pub proof fn difference_in_order(
   require x.d > 0, y.d > 0, more.d > 0, less.d > 0
   require x.is_at_most_by(p, y, q), less.is_at_most_by(q, more, p)
   claim x.minus(more).is_at_most_by(p, y.minus(less), q)
-
-  mul_monotonic(x.n * y.d * p, y.n * x.d * q, more.d * less.d)
-  mul_monotonic(less.n * more.d * q, more.n * less.d * p, x.d * y.d)
 }
 
 // Each loses the same share of itself.
@@ -163,9 +146,6 @@ pub proof fn rest_in_order(x: Rational, p: Int, y: Rational, q: Int, share: Rati
   claim if share.n <= share.d {
     x.minus(x.times(share)).is_at_most_by(p, y.minus(y.times(share)), q)
   }
-
-  prove x.minus(x.times(share)).n == x.n * x.d * (share.d - share.n)
-  prove y.minus(y.times(share)).n == y.n * y.d * (share.d - share.n)
 
   if share.n <= share.d {
     mul_monotonic(x.n * y.d * p, y.n * x.d * q, x.d * y.d * share.d * (share.d - share.n))

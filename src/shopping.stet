@@ -160,10 +160,8 @@ pub fn ShoppingList.lines(self) -> List<Item> {
   prove every line in lines { @items.get(line.slot()) == line }
   prove every slot, _ in @items { @items.values().count(line => line.slot() == slot) == 1 } by {
     counted_by_slots(@items.values(), @items.keys(), slot)
-    prove @items.keys().count_of(slot) == 1
   }
 
-  prove every slot, _ in @items { lines.count(line => line.slot() == slot) == 1 }
   lines
 }
 

@@ -135,7 +135,6 @@ fn next_term(words: Words, at: Size, previous: Unit) -> Found<Amount>? {
   }
 
   if previous is not :pound { return none }
-  if Pieces(words, at).range()?.value.range.unit == :ounce { fail Problem.mixed_forms }
   ounces = try words.amount(at)
   if ounces.value.unit is :ounce { ounces } else { none }
 }
@@ -143,6 +142,11 @@ fn next_term(words: Words, at: Size, previous: Unit) -> Found<Amount>? {
 // Says whether a pack's word follows a weight or a volume, as in "400-500 g can".
 fn ends_in_pack(words: Words, end: Size, unit: Unit) -> Bool {
   unit.kind is not :count and words.unit_at(end) is some(next) and pack.kinds.has(next.value)
+}
+
+// Says whether pounds are followed by a range of ounces, as in "1 lb two or three oz".
+fn ends_in_range(words: Words, end: Size, unit: Unit) -> Bool {
+  unit is :pound and Pieces(words, end).range()?.value.range.unit == :ounce
 }
 
 // Reads "200 g", "1 lb 2 oz" or "3/4 cup plus 2 tbsp", as one total.
@@ -157,7 +161,9 @@ fn read_total(words: Words, start: Size) -> Found<Quantity>? {
     length += term.length
   }
 
-  if length > first.length and ends_in_pack(words, start + length, total.unit) {
+  end = start + length
+  if ends_in_range(words, end, previous)
+      or (length > first.length and ends_in_pack(words, end, previous)) {
     fail Problem.mixed_forms
   }
 
@@ -179,7 +185,9 @@ fn read_range_or_packs(words: Words, start: Size) -> Found<Form>? {
 pub fn read(words: Words, start: Size) -> Found<Form>? {
   if read_range_or_packs(words, start) is some(found) {
     (end, unit) = (start + found.length, found.value.pack?.kind else found.value.range.unit)
-    if next_term(words, end, unit) is not none or ends_in_pack(words, end, unit) {
+    if next_term(words, end, unit) is not none
+        or ends_in_pack(words, end, unit)
+        or ends_in_range(words, end, unit) {
       fail Problem.mixed_forms
     }
 

@@ -88,6 +88,7 @@ test "a range can't be in two units" {
     "1-2 lb four oz",
     "1 lb 2-3 oz",
     "1 lb two or three oz",
+    "1-2 lb two or three oz",
     "1-2 cups Plus one tbsp",
   )
   expect split("{amount} beef") fails :mixed_forms

@@ -25,3 +25,25 @@ awk 'BEGIN {
 "$PROGRAM" deep --serves 9223372036854775807 > out
 grep -q '^  9223372036854775807 kg  flour$' out
 if grep -q Warnings out; then echo "exact thirds had warnings"; exit 1; fi
+
+# 10,000 ranges are taken from one range, and 10,000 sizes of can are listed. Only the last step may
+# run out.
+awk 'BEGIN {
+  print "Serves 1\n\nWarm [20000-30000 ml milk]."
+  for (i = 1; i <= 10000; i++) printf "\nAdd [1-2 ml of the milk] and [a %d g can of peas].\n", i
+  print "\nAdd [the remaining milk]."
+}' > ranges
+"$PROGRAM" ranges --serves 2 > out
+grep -q ' 20000 g  peas (buy 2 x 10000 g cans)$' out
+grep -q '^  10002\. Add the remaining milk (up to 40000 ml)\.$' out
+grep -q '^  ! Step 10002 may overuse the milk' out
+[ "$(grep -c '^  ! ' out)" = 1 ]
+
+# One mark of 10,000 terms.
+awk 'BEGIN {
+  printf "Serves 1\n\nWeigh [1 lb 2 oz"
+  for (i = 2; i <= 5000; i++) printf " plus 1 lb 2 oz"
+  print " flour]."
+}' > terms
+"$PROGRAM" terms --serves 2 > out
+grep -q '^  11250 lb  flour$' out

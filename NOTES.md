@@ -47,7 +47,7 @@
 - A mark that might be scaled wrongly is refused: one with a second number that isn't part of a range, a pack or an amount in two units, a comma in its number, or a time or a temperature in square brackets. "70% chocolate" and "00 flour" are allowed, and so is a name that begins like a time if it has a unit, as in [1 cup minute rice].
 - An amount in words that runs on to a second number is refused too, as in [another two eggs], [a further two eggs], [a good dozen eggs] and [one cup two tbsp flour]. That doesn't cover counts, so the "two tbsp" in [1 heaped cup two tbsp flour] is left unscaled.
 - "Dozen" needs no number before it, as in [the remaining dozen eggs], and may have hyphens, as in [a half-dozen eggs]. A fraction of a dozen is never a share. In [a baker's dozen rolls], [a few dozen peas] and [half of the dozen eggs], it's part of the name.
-- [A third egg] and [the fourth egg] are refused, since they may be a fraction or a whole egg. [A third of an egg] and [a third cup milk] are fractions.
+- [A third egg], [the fourth egg] and [a third 400 g can of peas] are refused, since they may be a fraction or a whole one. [A third of an egg] and [a third cup milk] are fractions.
 - README.md's rule on numbers in words covers a part too, unless its name is an earlier one or the end of one. There "half of" and "50 g of" are amounts, and "the", "all", "some" and "the remaining" aren't. Case, and ASCII punctuation around the word, make no difference, and "zero" and "twenty-one" are whole numbers.
 - A dash in a range may have spaces around it. A first number that has its own "dozen" keeps it, as in [half a dozen to a dozen eggs].
 - A part with no unit is a share if its range begins below one, so [1/2-1 of the eggs] is refused. If scaling takes it there, it's printed as "1/2 to 1 egg".

@@ -132,23 +132,32 @@ if some of a divided ingredient is never used.
 The proofs start from a recipe that has been read into its words and marks, and stop at the card's
 contents, before they're put into words and laid out. They're about runs that finish, and don't
 rule out a crash. These are proved of the whole card:
-- The list has one line for each ingredient and each way that it's measured, and no others. Its
-  total is exactly the sum of those amounts, each scaled by the servings wanted over the servings
-  written, unless it's fixed. Parts, pans, timers and unmarked words add nothing to it.
+- The list has one line for each ingredient and each way that it's measured, and no others. Each
+  kind and size of pack, as it was written, is a way of its own. A line's total is exactly the sum
+  of those amounts, at each end of their ranges, each scaled by the servings wanted over the
+  servings written, unless it's fixed. Parts, pans, timers and unmarked words add nothing to it.
 - A part is taken from the ingredient with its own name if that was marked earlier, with an amount
   or without, and otherwise from one whose name ends with it. It comes from the latest `divided`
   amount, or else the only one. A recipe that has been read is refused exactly if a part could mean
   two ingredients or two amounts.
 - There's a warning of overuse, with the step and the name, exactly when a part is more than is left
-  of its amount, or none is left. After a part of unknown size, or one that can't be compared, only
-  an upper limit is known. Then it warns if a measured part or a share of the whole reaches that.
+  of its amount, or none is left, even if you measure the most and take the least. It says "may
+  overuse" exactly when that's only so if you measure the least and take the most. After a part of
+  unknown size, or one that can't be compared, only an upper limit is known. Then it warns if a
+  measured part or a share of the whole reaches that.
 - Each amount that's given as left after a step, or as never used, is exactly what's left then of an
-  amount with that name. If only an upper limit is known, it's that limit, and is marked as one.
+  amount with that name, in each of those two cases. If only an upper limit is known, it's that
+  limit, and is marked as one. "Never used" is only said if some is left in both.
+- Whatever you choose within the ranges, what's left is between those two. You never run out without
+  a warning, and you do run out wherever the warning has no "may". This takes every amount to be
+  above zero. Refusing one that isn't is only tested.
 - A weight is never added to a volume, or taken from one. Nor are different counts, such as cloves
   and heads. A heaped tsp, tbsp or cup is only ever added to, or taken from, the same heaped unit.
 
 These are proved of smaller pieces:
 - Rewriting an unmarked stretch of words, a pan, a timer or a new fixed amount leaves it unchanged.
+- The count of packs to buy for some contents is whole, and holds enough, with less than one to
+  spare. Putting that count on the list is only tested.
 - The terms that an amount is split into, as in "3/4 cup plus 2 tbsp", add up to exactly that
   amount, and are all of its measure.
 - Fractions are added, subtracted, multiplied and divided exactly. That reducing one doesn't change
@@ -156,15 +165,17 @@ These are proved of smaller pieces:
 
 The rest is only tested:
 - Splitting the steps, and reading the marks and `--serves`. That includes whether a mark is a part
-  or something to buy, that a dozen is twelve, and whether a spoon is level or heaped.
+  or something to buy, that a dozen is twelve, whether a spoon is level or heaped, a range's ends,
+  a pack's count and size, and the total of an amount in two units.
 - Which spellings are the same name, and each unit's size and whether it's a weight or a volume.
-- The amounts in the rewritten sentences, and joining a step's pieces together.
+- The amounts and the packs in the rewritten sentences, and joining a step's pieces together.
 - Which ingredients get a "Left" line or a "Never used" warning, the other warnings, the amounts
   that a warning of overuse quotes, and the lists of pans and timers.
 - Which unit an amount is shown in, writing its digits, plurals, and wording and laying out the card.
 
 The tests compare whole cards with a separate model, on generated recipes that mix all the weights
-and volumes, and have several marks to a step. They read a part's sentence back to see that it gives
-the amount that was counted, and add the sentences up to see that a cook runs out just when the card
-warns. They compare dozens with the same numbers in digits, and "your" and "leftover" with "the" and
-"remaining". They also damage a recipe at random, and run one of 30,000 steps.
+and volumes, with ranges, packs and two units, and have several marks to a step. The model follows
+every choice of a whole number within the ranges. They read a part's sentence back to see that it
+gives the amount that was counted, and add the sentences up to see that a cook runs out just when
+the card warns. They compare dozens with the same numbers in digits, and "your" and "leftover" with
+"the" and "remaining". They also damage a recipe at random, and run one of 30,000 steps.

@@ -214,6 +214,16 @@ pub fn Batch.draw(edit self, wanted: Range?, basis: Basis = :measured) -> Outcom
   // Taking a part never leaves more than there was.
   claim not @left.least.is_above(old @left.least) and not @left.most.is_above(old @left.most)
 
+  claim if wanted is some(part) and part.is_like(old @left) {
+    @is_exact == old @is_exact
+      and if (old self).is_short_of(part, basis, :most) {
+        result is :too_much | :none_left and @left.most.is_zero()
+      } else {
+        result is :enough | :may_run_out
+          and @left.most.is_difference(old @left.most, part.at(basis.end_taken_from(:most)).size)
+      }
+  }
+
   // A volume is never taken from a weight, or the reverse.
   claim if wanted is some(part) and part.unit.kind != @total.unit.kind {
     @left == old @left and result is :unlike | :none_left | :may_run_out

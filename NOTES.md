@@ -1,9 +1,7 @@
 # Notes
 
 ## Open questions
-- **Should a range be able to give its unit twice?** [2 tbsp to 3 tbsp oil] and [500 g to 1 kg flour] are still refused, since a range is two numbers. So the card's own ranges can't be pasted into a mark, though its "3/4 cup plus 2 tbsp" can.
-- **Is [ten or a dozen eggs] 10 to 12?** It's refused, since "dozen" covers both numbers, and ten dozen isn't below one.
-- **Should [half of your remaining butter] find "unsalted butter"?** It's refused, since "your" only points back to a whole name. There "your leftover butter" is read as another ingredient's name, and doing the same would make [50 g of your remaining butter] more to buy.
+- **May a part say two things that were done to it?** After almonds, [the chopped toasted almonds] is warned of as unlisted, since a part may have one such word. So is [50 g of your chopped toasted almonds], which mustn't be bought.
 
 ## Rules that must always hold
 1. My amounts are scaled exactly, and never rounded.
@@ -18,6 +16,8 @@
 10. A heaped spoon is never added to a level one, or taken from one.
 11. Whatever I choose within the ranges, I never run out without a warning, and what's left is within what the card says.
 12. A pack's size never scales. The packs on a line hold enough, with less than one to spare.
+13. Saying what's been done to a part never makes me buy more of it.
+14. A part's sentence never loses my word for what's been done to it.
 
 ## Other rules
 - If an ingredient was measured twice, its parts come from the amount that's marked `divided`. If neither is, a recipe that takes a part is refused.
@@ -37,10 +37,13 @@
 - A step's "Left" line has only the ingredients that it took a part of, and that aren't used up, in the order that it first took from them.
 - Names match whatever their case, and in the singular or the plural, by the rules of English. Words at the end count, so "eggs beaten" isn't "eggs".
 - A part may use the end of a name, as "the butter" does for "unsalted butter". A whole name wins, and if two longer names fit, the recipe is refused. A name with no amount counts like any other.
+- A word such as "melted" is only set aside if the part's name, with that word, is neither an earlier name nor the end of one. So [the grated cheddar] finds "grated cheddar", or else "finely grated cheddar", before plain cheddar.
 - If the words after "the" or "the remaining" are an earlier name, or the end of one, they're all read as the name, even if it begins like an amount, as "all purpose flour" does.
 - If the very same name is marked both with an amount and without, parts come from the amount.
 - "This", "that", "these", "those" and "both" point back as "the" does. "Reserved" and "the other" mean "the remaining".
-- "Your" and "leftover" point back from the middle of a name too, so after eggs, [1 tbsp oil for your eggs] is refused.
+- "Your" and "leftover" point back from the middle of a name too, so after eggs, [1 tbsp oil for your eggs] and [1 tbsp oil for your beaten eggs] are refused.
+- [Half of your remaining butter] is refused if only "unsalted butter" was listed, since "your" only points back to a whole name.
+- A word such as "melted" comes after "leftover" or "remaining". So after butter, [the melted leftover butter] is refused.
 - If "your cheese" was listed, and then "cheese", [half of your cheese] is the plain cheese.
 - Once "leftover rice" is listed, [100 g leftover rice] is more of it, even if "rice" has been listed since.
 - A part has to name its ingredient, so [50 g of it], [2 of them] and [its juice] are refused. So is a percentage of something.
@@ -49,7 +52,8 @@
 - "Dozen" needs no number before it, as in [the remaining dozen eggs], and may have hyphens, as in [a half-dozen eggs]. A fraction of a dozen is never a share. In [a baker's dozen rolls], [a few dozen peas] and [half of the dozen eggs], it's part of the name.
 - [A third egg], [the fourth egg] and [a third 400 g can of peas] are refused, since they may be a fraction or a whole one. [A third of an egg] and [a third cup milk] are fractions.
 - README.md's rule on numbers in words covers a part too, unless its name is an earlier one or the end of one. There "half of" and "50 g of" are amounts, and "the", "all", "some" and "the remaining" aren't. Case, and ASCII punctuation around the word, make no difference, and "zero" and "twenty-one" are whole numbers.
-- A dash in a range may have spaces around it. A first number that has its own "dozen" keeps it, as in [half a dozen to a dozen eggs].
+- A dash in a range may have spaces around it. A first number that has its own "dozen" keeps it, as in [half a dozen to a dozen eggs]. [Ten or a dozen eggs] is refused, since "dozen" covers both numbers.
+- A range gives its unit once, so [2 tbsp to 3 tbsp oil] and [500 g to 1 kg flour] are refused.
 - A part with no unit is a share if its range begins below one, so [1/2-1 of the eggs] is refused. If scaling takes it there, it's printed as "1/2 to 1 egg".
 - A part gets one warning at most. If it may be overuse and also can't be compared, I'm told of the overuse.
 - A pack's "x" may be "×", and needs no spaces. A number before a unit is all size, so [2 1/2 lb bags rice] is one bag.

@@ -516,3 +516,33 @@ test "a can of fixed cans doesn't scale" {
   method = "[2 x 400 g cans peas, fixed] [1 can of the peas] [the remaining peas]"
   expect rewritten(8, method) == "2 x 400 g cans peas 1 can of the peas the remaining peas (400 g)"
 }
+
+// These are written out from README.md.
+const treatment_words =
+  "beaten browned chilled chopped cooked cooled diced drained grated hot melted sifted sliced "
+    + "softened toasted warm"
+
+test "each word for what's been done may come before a name or its end, in any case" {
+  lower = each(treatment_words.words().list())
+  word = each("{lower}", lower.upper_ascii())
+  part = "half of the {word} {each("wild rice", "rice")}"
+  method = "[200 g wild rice] [{part}]"
+  expect rewritten(8, method) == "400 g wild rice {part} (200 g)"
+  expect left_after_each(8, [method]) == ["200 g wild rice"]
+  expect warnings(8, [method]) == ["Never used: 200 g wild rice."]
+}
+
+test "only one such word is set aside, and only before a name" {
+  name = each("chopped toasted almonds", "finely chopped almonds", "almonds chopped", "chopped")
+  expect warnings(4, ["[50 g almonds] [the {name}]"])
+    == ["Step 1 uses the {name}, but no earlier mark lists any."]
+}
+
+test "a name that fits with my word wins over one that fits without it" {
+  grated = each("grated cheddar", "finely grated cheddar")
+  amounts = each("[100 g {grated}] [40 g cheddar]", "[40 g cheddar] [100 g {grated}]")
+  expect left_after_each(4, ["{amounts} [half of the grated cheddar]"]) == ["50 g {grated}"]
+  expect left_after_each(4, ["{amounts} [half of the melted cheddar]"]) == ["20 g cheddar"]
+  expect left_after_each(4, ["{amounts} [half of the melted grated cheddar]"]) == ["50 g {grated}"]
+  expect left_after_each(4, ["[{grated}] [40 g cheddar] [half of the grated cheddar]"]) == [""]
+}

@@ -5,6 +5,7 @@ import ./nouns
 import ./pack { Pack }
 import ./range { End }
 import ./rational { Rational }
+import ./treatments
 import ./units { Measure }
 
 // How much of an amount was measured, and how much of that is left.
@@ -121,6 +122,14 @@ pub spec fn Ledger.may_mean(self, key: Text, ingredient: Text) -> Bool {
     and if @keys.has(key) { ingredient == key } else { is_end_of(key, ingredient) }
 }
 
+// The key that a part goes by. It leaves out a word such as "melted" only if nothing fits with it.
+pub spec fn Ledger.key_of(self, part: Part) -> Text {
+  key = nouns.key(part.name)
+  if any known in @keys { @may_mean(key, known) } { return key }
+  plain = treatments.name_without(part.name) else return key
+  nouns.key(plain)
+}
+
 // Says whether an ingredient's parts come from this bowl. It has to be the latest that's marked as
 // divided, or else the only one.
 pub spec fn is_source(labels: [Label], at: Int, ingredient: Text) -> Bool {
@@ -139,7 +148,7 @@ pub spec fn has_several_amounts(labels: [Label], ingredient: Text) -> Bool {
 
 // Says whether a part could be of two ingredients, or of two amounts.
 pub spec fn Ledger.is_unclear(self, part: Part) -> Bool {
-  key = nouns.key(part.name)
+  key = @key_of(part)
   any one in @keys {
     @may_mean(key, one)
       and (has_several_amounts(@labels, one)
@@ -149,7 +158,7 @@ pub spec fn Ledger.is_unclear(self, part: Part) -> Bool {
 
 // The position of the bowl that a part is taken from, if there is one.
 pub spec fn Ledger.source_of(self, part: Part) -> Int? {
-  key = nouns.key(part.name)
+  key = @key_of(part)
   ingredient = try @keys.first_where(known => @may_mean(key, known))
   range_list(0, @bowls.size).first_where(at => is_source(@labels, at, ingredient))
 }
@@ -176,9 +185,9 @@ pub spec fn Ledger.with_supply(self, supply: Supply, ratio: Fraction) -> Ledger 
 pub proof fn source_found(ledger: Ledger, part: Part, at: Int) {
   require 0 <= at < ledger.labels.size, ledger.labels.size == ledger.bowls.size
   require is_source(ledger.labels, at, ledger.labels[at].key)
-  require ledger.may_mean(nouns.key(part.name), ledger.labels[at].key)
+  require ledger.may_mean(ledger.key_of(part), ledger.labels[at].key)
   require every known in ledger.keys {
-    if ledger.may_mean(nouns.key(part.name), known) { known == ledger.labels[at].key }
+    if ledger.may_mean(ledger.key_of(part), known) { known == ledger.labels[at].key }
   }
 
   claim ledger.source_of(part) == at

@@ -39,7 +39,7 @@ pub type Portion =
   | amount(Measured)         // 50 g of the butter
   | vague                    // some of the butter
 
-// A later mention, which takes from an earlier supply.
+// A later mention, which takes from an earlier supply. `name` has any word such as "melted".
 pub data Part { name: Text, portion: Portion }
 
 pub type Meaning = supply(Supply) | part(Part)

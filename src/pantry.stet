@@ -6,6 +6,7 @@ import ./mentions { Part, Supply }
 import ./mistakes { Problem }
 import ./nouns
 import ./range { Range }
+import ./treatments
 
 // If `is_exact` is false, there's less than `range` says.
 pub data Leftover { name: Text, range: Range, is_exact: Bool }
@@ -173,6 +174,12 @@ fn Pantry.find(self, key: Str) -> Source? {
   found
 }
 
+// "The melted butter" is only plain butter if no earlier name fits both words.
+fn Pantry.find_part(self, part: Part) -> Source? {
+  if @find(nouns.key(part.name)) is some(source) { return source }
+  @find(nouns.key(try treatments.name_without(part.name)))
+}
+
 fn Stock.take_part(edit self, part: Part, ratio: Fraction) -> Taken {
   claim @name == old @name and @is_divided == old @is_divided
   claim every bowl: Bowl {
@@ -237,7 +244,7 @@ pub fn Pantry.take_part(edit self, part: Part, ratio: Fraction) -> Taken {
     }
   }
 
-  source = @find(nouns.key(part.name))
+  source = @find_part(part)
   if source is some(:several) { fail Problem.several_amounts }
   if source is some(:only(at) | :divided(at)) {
     proof ledger.source_found(@ledger, part, at)

@@ -845,6 +845,36 @@ test "the warm oil is refused after two oils" {
   expect card_text(input, 8) fails mistakes.Mistake { problem: :several_names, .. }
 }
 
+test "your melted butter is a part, and so is your leftover melted butter" {
+  input = """
+    Serves 4
+
+    Melt [200 g butter].
+
+    Brush on [50 g of your melted butter].
+
+    Pour over [half of your leftover melted butter].
+    """
+  expect card_text(input, 8) == """
+    Serves 8
+    Scaled from 4. Pans, times and temperatures are as written.
+
+    Warnings
+      ! Never used: 150 g butter.
+
+    Ingredients
+      400 g  butter
+
+    Method
+      1. Melt 400 g butter.
+      2. Brush on 100 g of the melted butter.
+         Left: 300 g butter
+      3. Pour over half of your leftover melted butter (150 g).
+         Left: 150 g butter
+
+    """
+}
+
 // Changes one byte of the example, or cuts it short there.
 test "a damaged recipe gives a card or a mistake" (
   position: u16,

@@ -8,6 +8,7 @@ import ./nouns
 import ./pack { Pack }
 import ./range { End, Range }
 import ./rational { Rational }
+import ./treatments
 import ./units { Unit }
 
 // An amount as the recipe gives it. If it's a count of packs, `range` is their contents.
@@ -225,6 +226,9 @@ fn plain_words(written: Str, earlier_keys: Set<Text>) -> List<Str> {
   for start in 0..plain.size {
     if words.at(start) == "your" or not earlier_keys.has(keys[start..].join(" ")) { continue }
     var at = start - 1
+
+    // However much has been done to "your chopped toasted almonds", they aren't more to buy.
+    while treatments.is_treatment(words.at(at)) { at -= 1 }
     if words.at(at) is "leftover" | "remaining" {
       plain[at] = "remaining"
       at -= 1

@@ -400,8 +400,8 @@ table Pointer   | words: Str       | plain: Str {
 test "before a whole earlier name, your and leftover are read as the and remaining" {
   pointer = each(Pointer.all)
   opening = each("", "all", "half of", "some of", "2", "50 g of", "the rest of", "a glug of")
-  mark =
-    "{opening} # {each("Egg", "wild rice", "all purpose flour")}{each("", ", fixed", ", divided")}"
+  name = "{each("", "Warm")} {each("Egg", "wild rice", "all purpose flour")}"
+  mark = "{opening} # {name}{each("", ", fixed", ", divided")}"
   earlier = ["eggs", "wild rice", "all purpose flour"]
   expect reading(mark.replace("#", pointer.words), earlier)
     == reading(mark.replace("#", pointer.plain), earlier)
@@ -415,9 +415,29 @@ test "my own or leftover butter is never bought again, whatever comes before it"
   expect reading("{opening} {pointer.words} butter", ["butter"]) is not :means(:supply(_))
 }
 
+test "saying what's been done to a part never turns it into something to buy" (words: List<Word>) {
+  opening = words.first_items(3).map(word => word.text).filter(text => not text.has(',')).join(" ")
+  pointer = each(["", "the", "of"] + Pointer.all.map(pointer => pointer.words))
+  name = each("butter", "hot sauce", "stock", "leftover rice")
+  earlier = ["butter", "hot sauce", "chicken stock", "leftover rice"]
+  if reading("{opening} {pointer} {name}", earlier) is not :means(:part(_)) { return }
+  expect reading("{opening} {pointer} {each("Melted", "melted cooled")} {name}", earlier)
+    is not :means(:supply(_))
+}
+
+test "your beaten eggs point back from the middle of a name, as your eggs do" {
+  expect reading("1 tbsp oil for your {each("", "beaten")} eggs", ["eggs"])
+    == :refused(:unclear_part)
+}
+
+test "a new amount keeps its word, even after the plain ingredient" {
+  expect reading("100 g {each("", "of")} grated cheddar", ["cheddar"])
+    == :means(supply("grated cheddar", measured(100, :gram)))
+}
+
 test "before any other words, your and leftover belong to the name" {
-  name =
-    "{each("your", "leftover", "your leftover")} {each("rice", "favorite cheese", "cheese rind")}"
+  rest = each("rice", "hot rice", "favorite cheese", "smoked cheese", "cheese rind")
+  name = "{each("your", "leftover", "your leftover")} {rest}"
   earlier = ["wild rice", "cheese"]
   expect reading("200 g of {name}", earlier) == :means(supply(name, measured(200, :gram)))
   expect reading("the {name}", earlier)
@@ -425,12 +445,12 @@ test "before any other words, your and leftover belong to the name" {
 }
 
 test "your remaining butter is refused, and never bought, if butter isn't a whole earlier name" {
-  mark = "{each("", "half of", "50 g of")} your remaining butter"
+  mark = "{each("", "half of", "50 g of")} your remaining {each("", "melted")} butter"
   expect reading(mark, [each("unsalted butter", "eggs")]) == :refused(:unclear_part)
 }
 
 test "a listed name keeps its leftover, even once the rest of it is listed too" {
-  name = each("leftover rice", "cold leftover rice")
+  name = each("leftover rice", "cold leftover rice", "leftover cooked rice")
   expect reading("{each("the", "your")} {name}", [name, "rice"])
     == :means(:part(Part { name, portion: :share(Fraction(1)) }))
   expect reading("50 g {name}", [name, "rice"]) == :means(supply(name, measured(50, :gram)))

@@ -207,9 +207,12 @@ fn read_portion(words: Words, at: Size, flags: Flags) -> Found<Portion>? {
   Found { value: portion, length: found.length }
 }
 
-// Says whether the words are one of the earlier names, or the end of one.
+// Says whether the words are one of the earlier names or the end of one, perhaps after a word such
+// as "melted".
 fn is_earlier_name(words: [Str], earlier_keys: Set<Text>) -> Bool {
-  key = nouns.key(words.join(" "))
+  // Whatever fits with that word fits without it.
+  name = words.join(" ")
+  key = nouns.key(treatments.name_without(name) else name)
   ending = " {key}"
   earlier_keys.has(key) or earlier_keys.any(earlier => earlier.ends_with(ending))
 }

@@ -464,7 +464,8 @@ test "a part can point back to any name that could be listed, or to its end" (
   if [name, listed].any(text => reading("1 tsp of {text}", []) is :refused(_)) { return }
 
   opening = each("the", "remaining", "the rest of the", "all of the", "some of the", "5 g of the")
-  expect reading("{opening} {name}", [listed]) is :means(:part(part)) and part.name == name
+  wanted = "{each("", "toasted ")}{name}"
+  expect reading("{opening} {wanted}", [listed]) is :means(:part(part)) and part.name == wanted
   expect reading("your {listed}", [listed]) == reading("the {listed}", [listed])
 }
 
@@ -473,7 +474,9 @@ test "an earlier name lets off only a part, and only with that name or its end" 
     "Chinese five spice powder",
     "a little five spice powder",
     "some of the five spice",
-    "the hot five spice powder",
+    "the smoked five spice powder",
+    "the hot five spice",
+    "toasted five spice powder",
   )
   expect reading(mark, ["five spice powder"]) == :refused(:stray_number)
 }

@@ -546,3 +546,32 @@ test "a name that fits with my word wins over one that fits without it" {
   expect left_after_each(4, ["{amounts} [half of the melted grated cheddar]"]) == ["50 g {grated}"]
   expect left_after_each(4, ["[{grated}] [40 g cheddar] [half of the grated cheddar]"]) == [""]
 }
+
+test "a part's sentence keeps my word, however it's scaled or reworded" (
+  at: u8,
+  servings: Few,
+  is_loud: Bool,
+) {
+  words = treatment_words.words().list()
+  lower = words[Int(at) % words.size]
+  word = if is_loud { lower.upper_ascii() } else { "{lower}" }
+  opening = each(
+    "the",
+    "half of the",
+    "some of the",
+    "leftover",
+    "1 of your",
+    "1-3 of the",
+    "the remaining half",
+    "a 400 g can of the",
+  )
+  name = each("eggs", "red", "cut", "cloves garlic")
+  card = card_for(servings, "[20 {name}]\n\n[{opening} {word} {name}]")
+  expect plain(card.method[1].sentences).words().has(word)
+}
+
+test "it's the ingredient that agrees with a part's number, and not my word" {
+  expect rewritten(16, "[2 pork cuts] [the remaining half sliced cut]").ends_with(" 2 sliced cuts")
+  expect rewritten(2, "[2 large cloves garlic] [1 of the chopped cloves garlic]")
+    .ends_with(" 1/2 chopped clove garlic")
+}

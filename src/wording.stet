@@ -5,6 +5,7 @@ import ./nouns
 import ./pantry { Leftover, Trouble }
 import ./range { Range }
 import ./shopping { Item }
+import ./treatments
 import ./units { Unit }
 
 // The name as it should follow the amount: "egg" after 1, and "eggs" after 2.
@@ -27,7 +28,16 @@ pub fn name_after(range: Range, name: Str) -> Text {
   nouns.agreeing(name, range.is_plural())
 }
 
-fn named(range: Range, name: Str) -> Text { "{range.text()} {name_after(range, name)}" }
+// A part's name after its amount. The word for what's been done to it is never made plural, even
+// where the rest looks like an aside, as in "sliced reds".
+fn part_name_after(range: Range, name: Str) -> Text {
+  agreed = name_after(range, name)
+  rest = treatments.name_without(name) else return agreed
+  word = name.cut(' ').0
+  if agreed.starts_with("{word} ") { agreed } else { "{word} {name_after(range, rest)}" }
+}
+
+fn named(range: Range, name: Str) -> Text { "{range.text()} {part_name_after(range, name)}" }
 
 fn upper_limit(range: Range) -> Text { "less than {range.at(:most).text()}" }
 

@@ -5,11 +5,20 @@ import ./layout
 import ./mistakes { Mistake }
 import ./recipe
 
-table Food    | text: Str {
-  flour       | "flour"
-  eggs        | "eggs"
-  rye_flour   | "rye flour"
-  white_flour | "white flour"
+table Food           | text: Str {
+  flour              | "flour"
+  eggs               | "eggs"
+  rye_flour          | "rye flour"
+  white_flour        | "white flour"
+  sifted_flour       | "sifted flour"
+  twice_sifted_flour | "twice sifted flour"
+}
+
+// What a part may say has been done to its food. "Smoked" isn't one of README.md's words.
+table Done | text: Str {
+  sifted   | "sifted"
+  warm     | "Warm"
+  smoked   | "smoked"
 }
 
 type Measure =
@@ -80,7 +89,16 @@ type Action =
   | take_amount(Amount)
   | take_some
 
-data Mark { food: Food, action: Action }
+// Only a part says what's been done.
+data Mark { food: Food, action: Action, done: Done? = none }
+
+fn Mark.name(self) -> Text {
+  if @done is some(done) and @action is not :measure(_, _) | :mention {
+    "{done.text} {@food.text}"
+  } else {
+    @food.text
+  }
+}
 
 type Pan = wok | griddle
 
@@ -158,14 +176,14 @@ fn spanned(sizes: [i128], unit: Unit) -> Text {
   if least(sizes) == 0 { "up to {upper}" } else { "{shown(least(sizes), unit)} to {upper}" }
 }
 
-fn named(sizes: [i128], unit: Unit, food: Food) -> Text {
-  if unit is not :item { return "{spanned(sizes, unit)} {food.text}" }
-  "{spanned(sizes, unit)} {food.text.trim_suffix("s")}{if most(sizes) > grains { "s" } else { "" }}"
+fn named(sizes: [i128], unit: Unit, food: Str) -> Text {
+  if unit is not :item { return "{spanned(sizes, unit)} {food}" }
+  "{spanned(sizes, unit)} {food.trim_suffix("s")}{if most(sizes) > grains { "s" } else { "" }}"
 }
 
-fn measured_part(sizes: [i128], unit: Unit, food: Food) -> Text {
+fn measured_part(sizes: [i128], unit: Unit, food: Str) -> Text {
   if unit is :item and least(sizes) < grains { return named(sizes, unit, food) }
-  "{spanned(sizes, unit)} of the {food.text}"
+  "{spanned(sizes, unit)} of the {food}"
 }
 
 fn Amount.size(self) -> i128 { @unit.size() * @number }
@@ -189,12 +207,12 @@ fn Amount.packs_text(self, count: i128, container: Container) -> Text {
   "{count} x {shown(@size(), @unit)} {container.name}{if count > 1 { "s" } else { "" }}"
 }
 
-fn followed_by(amount: Str, food: Food, is_part: Bool) -> Text {
-  "{amount} {if is_part { "of the " } else { "" }}{food.text}"
+fn followed_by(amount: Str, food: Str, is_part: Bool) -> Text {
+  "{amount} {if is_part { "of the " } else { "" }}{food}"
 }
 
 // The amount as its author writes it, and the words after it.
-fn Amount.text(self, food: Food, is_part: Bool) -> Text {
+fn Amount.text(self, food: Str, is_part: Bool) -> Text {
   upper = if @form is :range(_) { [most(@choices())] } else { [@size()] }
   words = if is_part { measured_part(upper, @unit, food) } else { named(upper, @unit, food) }
   match @form {
@@ -206,14 +224,14 @@ fn Amount.text(self, food: Food, is_part: Bool) -> Text {
 }
 
 fn Mark.text(self) -> Text {
-  food = @food.text
+  food = @name()
   match @action {
     :measure(amount, is_divided) =>
-      "[{amount.text(@food, false)}{flag(amount.is_fixed, "fixed")}{flag(is_divided, "divided")}]"
+      "[{amount.text(food, false)}{flag(amount.is_fixed, "fixed")}{flag(is_divided, "divided")}]"
     :mention => "[a little {food}]"
     :take_share(share) => "[{share.words} the {food}]"
     :take_share_of_rest(share) => "[{share.words} the remaining {food}]"
-    :take_amount(amount) => "[{amount.text(@food, true)}{flag(amount.is_fixed, "fixed")}]"
+    :take_amount(amount) => "[{amount.text(food, true)}{flag(amount.is_fixed, "fixed")}]"
     :take_some => "[some of the {food}]"
   }
 }
@@ -273,7 +291,7 @@ fn Model.sizes(self, amount: Amount, is_fixed: Bool) -> List<i128> {
 }
 
 // The words on the card for a new amount or a measured part.
-fn Model.reworded(self, amount: Amount, is_fixed: Bool, food: Food, is_part: Bool) -> Text {
+fn Model.reworded(self, amount: Amount, is_fixed: Bool, food: Str, is_part: Bool) -> Text {
   if is_fixed or @from == @to { return amount.text(food, is_part) }
   sizes = @sizes(amount, false)
   if amount.pack() is some((size, container)) and sizes[0] % size == 0 {
@@ -299,16 +317,22 @@ fn Model.takings(self, action: Action, bowl: Bowl, case: Case) -> List<i128> {
   }
 }
 
-// The ingredient that a part means by `name`, if any has been listed.
-fn Model.meant_by(self, name: Food) -> Food? {
+// The listed ingredient that has this name, or else one that ends with it.
+fn Model.called(self, name: Str) -> Food? {
   foods = Set.of(@listings.map(listing => listing.food)).keys()
-  if foods.has(name) { return name }
-  longer = foods.filter(food => name is :flour and food is :rye_flour | :white_flour)
+  if foods.first_where(food => food.text == name) is some(food) { return food }
+  longer = foods.filter(food => food.text.ends_with(" {name}"))
   if longer.size > 1 { fail Unclear.which_name }
   longer.first()
 }
 
-fn Model.bowl_of(self, name: Food) -> Int? {
+// The ingredient that a part means by `name`, if any has been listed.
+fn Model.meant_by(self, name: Str) -> Food? {
+  if @called(name) is some(food) { return food }
+  @called(try (name.strip_prefix("sifted ") else name.strip_prefix("Warm ")))
+}
+
+fn Model.bowl_of(self, name: Str) -> Int? {
   food = try @meant_by(name)
   if @bowls.find_last_where(bowl => bowl.food == food and bowl.is_divided) is some(at) { return at }
   if @bowls.count(bowl => bowl.food == food) > 1 { fail Unclear.which_amount }
@@ -317,7 +341,7 @@ fn Model.bowl_of(self, name: Food) -> Int? {
 
 // Returns the mark's words on the card. `number` is its step's.
 fn Model.follow(edit self, mark: Mark, number: Int) -> Text {
-  food = mark.food.text
+  food = mark.name()
   if mark.action is :measure(amount, is_divided) {
     @listings.push(Listing { food: mark.food, measure: amount.unit.measure, pack: amount.pack() })
     @bowls.push(Bowl {
@@ -328,7 +352,7 @@ fn Model.follow(edit self, mark: Mark, number: Int) -> Text {
       is_divided,
     })
 
-    return @reworded(amount, amount.is_fixed, mark.food, false)
+    return @reworded(amount, amount.is_fixed, food, false)
   }
 
   var words = "{mark.text().trim_prefix("[").trim_suffix("]")}"
@@ -337,13 +361,13 @@ fn Model.follow(edit self, mark: Mark, number: Int) -> Text {
     return words
   }
 
-  at = @bowl_of(mark.food) else {
-    if @meant_by(mark.food) is none {
+  at = @bowl_of(food) else {
+    if @meant_by(food) is none {
       @warnings.add("! Step {number} uses the {food}, but no earlier mark lists any. ")
     }
 
     :take_amount(amount) = mark.action else return words
-    return @reworded(amount, amount.is_fixed, mark.food, true)
+    return @reworded(amount, amount.is_fixed, food, true)
   }
 
   bowl = @bowls[at]
@@ -352,7 +376,7 @@ fn Model.follow(edit self, mark: Mark, number: Int) -> Text {
   var wanted_unit = if is_of_rest { bowl.left_unit } else { bowl.amount.unit }
   if mark.action is :take_amount(amount) {
     if not bowl.came_in(amount.unit) { wanted_unit = amount.unit }
-    words = @reworded(amount, amount.is_fixed or bowl.amount.is_fixed, mark.food, true)
+    words = @reworded(amount, amount.is_fixed or bowl.amount.is_fixed, food, true)
   } else if mark.action is :take_share(_) or (is_of_rest and bowl.is_exact and most(wanted) > 0) {
     words.add(" ({spanned(wanted, wanted_unit)})")
   }
@@ -420,8 +444,8 @@ fn Model.follow_step(edit self, clauses: [Clause], number: Int) -> Text {
   }
 
   left = @drawn_from.map(at => @bowls[at]).filter(bowl => most(bowl.lefts()) > 0).map(bowl => {
-    if bowl.is_exact { return named(bowl.lefts(), bowl.left_unit, bowl.food) }
-    "less than {named([most(bowl.lefts())], bowl.left_unit, bowl.food)}"
+    if bowl.is_exact { return named(bowl.lefts(), bowl.left_unit, bowl.food.text) }
+    "less than {named([most(bowl.lefts())], bowl.left_unit, bowl.food.text)}"
   })
 
   if left.is_empty() { words } else { "{words}Left: {left.join(", ")} " }
@@ -441,7 +465,7 @@ fn Model.list(self) -> Text {
         bowl => bowl.amount.unit.measure == measure and bowl.amount.pack() == listing.pack
       )
       total = [alike.sum(bowl => least(bowl.totals())), alike.sum(bowl => most(bowl.totals()))]
-      list.add("{named(total, unit_for(alike.map(bowl => bowl.amount.unit)), food)} ")
+      list.add("{named(total, unit_for(alike.map(bowl => bowl.amount.unit)), food.text)} ")
       if listing.pack is some((size, container)) {
         list.add("(buy {alike[0].amount.packs_text((total[1] + size - 1) / size, container)}) ")
       }
@@ -458,7 +482,7 @@ fn expected_card(clauses: [Clause], from: Servings, to: Servings) -> Text {
   var warnings = copy model.warnings
   for bowl in model.bowls {
     if (bowl.is_started or bowl.is_divided) and bowl.is_exact and least(bowl.lefts()) > 0 {
-      warnings.add("! Never used: {named(bowl.lefts(), bowl.left_unit, bowl.food)}. ")
+      warnings.add("! Never used: {named(bowl.lefts(), bowl.left_unit, bowl.food.text)}. ")
     }
   }
 
@@ -562,7 +586,7 @@ test "the card matches the model" (
 
 // Every food is measured first, so most "Left" lines have several of them.
 test "steps that take from several ingredients match the model" (
-  amounts: [Amount; 4],
+  amounts: [Amount; 6],
   more: List<Clause>,
   from: Servings,
   to: Servings,
@@ -612,6 +636,18 @@ test "a part finds its ingredient as in the model, after any three marks of simi
 
   clauses.push(step_with(each(flours), :take_share(:half)))
   expect_same_card(clauses, 4, 8)
+}
+
+test "a part that says what's been done finds its ingredient as in the model, after any two marks" {
+  flours: List<Food> = [:flour, :rye_flour, :sifted_flour, :twice_sifted_flour]
+  var clauses = List<Clause>()
+  for number in 1..=2 {
+    measure = Action.measure(Amount { number, unit: :g, is_fixed: false }, false)
+    clauses.push(step_with(each(flours), each(measure, Action.mention)))
+  }
+
+  mark = Mark { food: each(flours), action: :take_share(:half), done: each(Done.all) }
+  expect_same_card(clauses + [Clause { mark }], 4, 8)
 }
 
 test "any three parts of a range match the model, which tries every choice" {

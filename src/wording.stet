@@ -28,16 +28,38 @@ pub fn name_after(range: Range, name: Str) -> Text {
   nouns.agreeing(name, range.is_plural())
 }
 
-// A part's name after its amount. The word for what's been done to it is never made plural, even
-// where the rest looks like an aside, as in "sliced reds".
-fn part_name_after(range: Range, name: Str) -> Text {
-  agreed = name_after(range, name)
-  rest = treatments.name_without(name) else return agreed
-  word = name.cut(' ').0
-  if agreed.starts_with("{word} ") { agreed } else { "{word} {name_after(range, rest)}" }
+// Says whether a phrase has the word that a part's name begins with, if that says what's been done.
+spec fn keeps_treatment(phrase: Str, name: Str) -> Bool {
+  opaque
+  treatments.name_without(name) is none or phrase.contains(" {name.cut(' ').0} ")
 }
 
-fn named(range: Range, name: Str) -> Text { "{range.text()} {part_name_after(range, name)}" }
+// The word for what's been done to a part is never made plural, even where the rest of its name
+// looks like an aside, as in "sliced red".
+fn counted_part(range: Range, name: Str) -> Text {
+  claim keeps_treatment(result, name)
+
+  agreed = name_after(range, name)
+  word = name.cut(' ').0
+  amount = range.text()
+  if treatments.name_without(name) is some(rest) and not agreed.starts_with("{word} ") {
+    phrase = "{amount} {word} {name_after(range, rest)}"
+    prove appears_at(phrase, " {word} ", amount.size)
+    return phrase
+  }
+
+  phrase = "{amount} {agreed}"
+  prove if agreed.starts_with("{word} ") { appears_at(phrase, " {word} ", amount.size) }
+  phrase
+}
+
+fn measured_part(amount: Str, name: Str) -> Text {
+  claim keeps_treatment(result, name)
+
+  phrase = "{amount} of the {name}"
+  prove if name.cut(' ') is (word, some(_)) { appears_at(phrase, " {word} ", amount.size + 7) }
+  phrase
+}
 
 fn upper_limit(range: Range) -> Text { "less than {range.at(:most).text()}" }
 
@@ -73,18 +95,21 @@ pub fn supply(mention: Mention, supplied: Supply, ratio: Fraction) -> Text {
 
 // `taken` is how much the part comes to, if that's known.
 pub fn part(mention: Mention, wanted: Part, taken: Range?) -> Text {
+  // Rewording a part never loses or changes the word for what's been done to it.
+  claim result.starts_with(mention.written) or keeps_treatment(result, wanted.name)
+
   range = taken else return mention.written
   if wanted.portion is :bare_fraction(count) and range.unit is :item {
-    return if range.most == count { mention.written } else { named(range, wanted.name) }
+    return if range.most == count { mention.written } else { counted_part(range, wanted.name) }
   }
 
   :amount(amount) = wanted.portion else return "{mention.written} ({range.text()})"
   if range == amount.range { return mention.written }
 
   // Half an egg mustn't be "1/2 of the eggs", which is a share of them all.
-  if range.unit is :item and range.least.is_proper() { return named(range, wanted.name) }
+  if range.unit is :item and range.least.is_proper() { return counted_part(range, wanted.name) }
 
-  "{rescaled(amount, range)} of the {wanted.name}"
+  measured_part(rescaled(amount, range), wanted.name)
 }
 
 pub fn warning(step: Int, name: Str, trouble: Trouble) -> Text {

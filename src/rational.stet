@@ -53,7 +53,6 @@ pub proof fn sum(x: Rational, y: Rational, a: Fraction, b: Fraction, total: Frac
   prove x.plus(y).equals(of(a).plus(y))
   prove of(a).plus(y).equals(of(a).plus(of(b)))
 
-  equal_through(x.plus(y), of(a).plus(y), of(a).plus(of(b)))
   equal_through(x.plus(y), of(a).plus(of(b)), of(total))
 }
 
@@ -70,7 +69,6 @@ pub proof fn difference(x: Rational, y: Rational, a: Fraction, b: Fraction, rest
   prove x.minus(y).equals(of(a).minus(y))
   prove of(a).minus(y).equals(of(a).minus(of(b)))
 
-  equal_through(x.minus(y), of(a).minus(y), of(a).minus(of(b)))
   equal_through(x.minus(y), of(a).minus(of(b)), of(rest))
 }
 

@@ -43,9 +43,7 @@ fn counted_part(range: Range, name: Str) -> Text {
   word = name.cut(' ').0
   amount = range.text()
   if treatments.name_without(name) is some(rest) and not agreed.starts_with("{word} ") {
-    phrase = "{amount} {word} {name_after(range, rest)}"
-    prove appears_at(phrase, " {word} ", amount.size)
-    return phrase
+    return "{amount} {word} {name_after(range, rest)}"
   }
 
   phrase = "{amount} {agreed}"

@@ -26,6 +26,7 @@ test "a number that wouldn't be scaled is refused" {
     "2 to 3 or 4 eggs",
     "two-three eggs",
     "2 tbsp to 3 tbsp oil",
+    "500 g to 1 kg flour",
     "200g-250g rice",
     "2-3-inch pieces ginger",
     "1 cup (240 ml) milk",

@@ -16,6 +16,12 @@ grep -q '^  15000 g  salt$' out
 grep -q '^  30000\. Add the remaining spice-x10000 (100 g)\.$' out
 if grep -q Warnings out; then echo "a recipe that adds up had warnings"; exit 1; fi
 
+# The same steps, with a word for what's been done in every part.
+sed -e 's/of the spice/of your toasted spice/' -e 's/remaining spice/remaining cooled spice/' long > treated
+"$PROGRAM" treated --serves 6 > out
+grep -q '^  30000\. Add the remaining cooled spice-x10000 (100 g)\.$' out
+if grep -q Warnings out; then echo "parts with such words had warnings"; exit 1; fi
+
 # Thirds of thirds, whose denominators have hundreds of digits, still add up exactly.
 awk 'BEGIN {
   print "Serves 1\n\nWeigh [1 kg flour] and add [1 g of the flour]."

@@ -55,6 +55,7 @@ The title is optional. Each paragraph is a step, and so is each line of a number
 | `[the remaining butter]`, `[a third of the rest of the butter]` | What's left of it, or a share of that |
 | `[50 g of the butter]`, `[1 of the eggs]` | A measured part of it, which may be `fixed` too |
 | `[some of the flour]` | A part of unknown size, after which the rest has no amount |
+| `[half of the melted butter]` | Any of those parts, with a word for what's been done to it |
 | `[50 g sugar, divided]` | The amount that parts come from, if sugar is measured more than once |
 | `{large pan}`, `<25-30 minutes>` | A pan and a timer, which are listed and never scaled |
 
@@ -67,6 +68,15 @@ Before the whole of a name that was marked earlier, "your" means "the" and "left
 `[half of your remaining butter]` are parts. Otherwise those two words belong to the name:
 `[200 g of your favorite cheese]` is listed, and so is `[300 g leftover rice]` if only wild rice came
 before. If "leftover rice" was itself listed, `[the leftover rice]` means that.
+
+A part may have one of these words straight before its ingredient's name, in any case: beaten,
+browned, chilled, chopped, cooked, cooled, diced, drained, grated, hot, melted, sifted, sliced,
+softened, toasted, warm. So `[half of the melted butter]` and `[50 g of your melted butter]` are parts
+of the butter, and `[the hot stock]` finds chicken stock as `[the stock]` does. The sentence keeps your
+word, and so does a warning about that part. The list, "Left" and "Never used" give the name that you
+listed. A new amount, such as `[100 g grated cheddar]`, is listed as you wrote it, and then
+`[the grated cheddar]` means that, and not any plain cheddar. Any other word belongs to the name, so
+`[the smoked paprika]` doesn't find plain paprika.
 
 A measured part with no unit that comes to less than one is printed with its name in the singular.
 So halving `[1 of the eggs]` gives "1/2 egg", since "1/2 of the eggs" would be a share of them all.
@@ -137,9 +147,10 @@ rule out a crash. These are proved of the whole card:
   of those amounts, at each end of their ranges, each scaled by the servings wanted over the
   servings written, unless it's fixed. Parts, pans, timers and unmarked words add nothing to it.
 - A part is taken from the ingredient with its own name if that was marked earlier, with an amount
-  or without, and otherwise from one whose name ends with it. It comes from the latest `divided`
-  amount, or else the only one. A recipe that has been read is refused exactly if a part could mean
-  two ingredients or two amounts.
+  or without, and otherwise from one whose name ends with it. Only if there's neither is a word such
+  as "melted" set aside, and then the same goes for the rest of its name. It comes from the latest
+  `divided` amount, or else the only one. A recipe that has been read is refused exactly if a part
+  could mean two ingredients or two amounts.
 - There's a warning of overuse, with the step and the name, exactly when a part is more than is left
   of its amount, or none is left, even if you measure the most and take the least. It says "may
   overuse" exactly when that's only so if you measure the least and take the most. After a part of
@@ -156,6 +167,8 @@ rule out a crash. These are proved of the whole card:
 
 These are proved of smaller pieces:
 - Rewriting an unmarked stretch of words, a pan, a timer or a new fixed amount leaves it unchanged.
+- Rewriting a part that says what's been done to it keeps either all of the mark's words, or that
+  word as it was written.
 - The count of packs to buy for some contents is whole, and holds enough, with less than one to
   spare. Putting that count on the list is only tested.
 - The terms that an amount is split into, as in "3/4 cup plus 2 tbsp", add up to exactly that
@@ -168,14 +181,17 @@ The rest is only tested:
   or something to buy, that a dozen is twelve, whether a spoon is level or heaped, a range's ends,
   a pack's count and size, and the total of an amount in two units.
 - Which spellings are the same name, and each unit's size and whether it's a weight or a volume.
+- Which words say what's been done, splitting one from a name, and that a mark with one is still
+  read as a part.
 - The amounts and the packs in the rewritten sentences, and joining a step's pieces together.
 - Which ingredients get a "Left" line or a "Never used" warning, the other warnings, the amounts
   that a warning of overuse quotes, and the lists of pans and timers.
 - Which unit an amount is shown in, writing its digits, plurals, and wording and laying out the card.
 
 The tests compare whole cards with a separate model, on generated recipes that mix all the weights
-and volumes, with ranges, packs and two units, and have several marks to a step. The model follows
-every choice of a whole number within the ranges. They read a part's sentence back to see that it
-gives the amount that was counted, and add the sentences up to see that a cook runs out just when
-the card warns. They compare dozens with the same numbers in digits, and "your" and "leftover" with
-"the" and "remaining". They also damage a recipe at random, and run one of 30,000 steps.
+and volumes, with ranges, packs, two units and words for what's been done, and have several marks to
+a step. The model follows every choice of a whole number within the ranges. They read a part's
+sentence back to see that it gives the amount that was counted, and add the sentences up to see that
+a cook runs out just when the card warns. They compare dozens with the same numbers in digits, and
+"your" and "leftover" with "the" and "remaining". They also damage a recipe at random, and run one
+of 30,000 steps.

@@ -142,28 +142,33 @@ if some of a divided ingredient is never used.
 The proofs start from a recipe that has been read into its words and marks, and stop at the card's
 contents, before they're put into words and laid out. They're about runs that finish, and don't
 rule out a crash. These are proved of the whole card:
-- The list has one line for each ingredient and each way that it's measured, and no others. Each
-  kind and size of pack, as it was written, is a way of its own. A line's total is exactly the sum
-  of those amounts, at each end of their ranges, each scaled by the servings wanted over the
-  servings written, unless it's fixed. Parts, pans, timers and unmarked words add nothing to it.
+- The list has one line for each ingredient and each way that it's measured, such as by weight or in
+  400 g cans, and no others. A line's total is exactly the sum of those amounts, at each end of their
+  ranges, each scaled by the servings wanted over the servings written, unless it's fixed. Parts,
+  pans, timers and unmarked words add nothing to it.
 - A part is taken from the ingredient with its own name if that was marked earlier, with an amount
   or without, and otherwise from one whose name ends with it. Only if there's neither is a word such
   as "melted" set aside, and then the same goes for the rest of its name. It comes from the latest
   `divided` amount, or else the only one. A recipe that has been read is refused exactly if a part
   could mean two ingredients or two amounts.
-- There's a warning of overuse, with the step and the name, exactly when a part is more than is left
-  of its amount, or none is left, even if you measure the most and take the least. It says "may
-  overuse" exactly when that's only so if you measure the least and take the most. After a part of
-  unknown size, or one that can't be compared, only an upper limit is known. Then it warns if a
-  measured part or a share of the whole reaches that.
+- A step is warned of for overuse exactly when a part is more than is left of its amount, or none is
+  left. With ranges, the best case is that you measure the most and take the least, and the worst is
+  the reverse. It says "overuses" if you run out even in the best case, and "may overuse" if only in
+  the worst.
 - Each amount that's given as left after a step, or as never used, is exactly what's left then of an
-  amount with that name, in each of those two cases. If only an upper limit is known, it's that
-  limit, and is marked as one. "Never used" is only said if some is left in both.
-- Whatever you choose within the ranges, what's left is between those two. You never run out without
-  a warning, and you do run out wherever the warning has no "may". This takes every amount to be
-  above zero. Refusing one that isn't is only tested.
+  amount with that name, in the worst case and the best. "Never used" is only said if some is left
+  in both.
+- Whatever you choose within the ranges, what's left is between the worst case and the best. You
+  never run out without a warning, and you do run out wherever the warning has no "may". This takes
+  every amount to be above zero. Refusing one that isn't is only tested.
 - A weight is never added to a volume, or taken from one. Nor are different counts, such as cloves
   and heads. A heaped tsp, tbsp or cup is only ever added to, or taken from, the same heaped unit.
+
+Those rules on running out and on what's left need amounts that are known. After a part such as
+`[some of the flour]`, or one that can't be compared, the card only knows an upper limit, which it
+gives as "less than". It warns if a measured part or a share of the whole reaches that limit, but a
+smaller one may run you out with no warning. Parts of an ingredient with no amount aren't counted at
+all.
 
 These are proved of smaller pieces:
 - Rewriting an unmarked stretch of words, a pan, a timer or a new fixed amount leaves it unchanged.
@@ -180,7 +185,8 @@ The rest is only tested:
 - Splitting the steps, and reading the marks and `--serves`. That includes whether a mark is a part
   or something to buy, that a dozen is twelve, whether a spoon is level or heaped, a range's ends,
   a pack's count and size, and the total of an amount in two units.
-- Which spellings are the same name, and each unit's size and whether it's a weight or a volume.
+- Which spellings are the same name, which packs are alike enough to share a line on the list, and
+  each unit's size and whether it's a weight or a volume.
 - Which words say what's been done, splitting one from a name, and that a mark with one is still
   read as a part.
 - The amounts and the packs in the rewritten sentences, and joining a step's pieces together.

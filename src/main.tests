@@ -875,6 +875,26 @@ test "your melted butter is a part, and so is your leftover melted butter" {
     """
 }
 
+test "a range with a unit at both ends is refused, even with no spaces" {
+  input = """
+    Serves 4
+
+    Weigh [200 g–250 g flour].
+    """
+  expect card_text(input, 8) fails mistakes.Mistake { line: 3, .. }
+}
+
+test "a fraction in raised and lowered digits is refused, and other names with digits aren't" {
+  input = """
+    Serves 4
+
+    Beat [2 omega-3 eggs] with [200 ml V8 juice] and [1 ⅓ cups water].
+
+    Pour in [1 ¹\u{2044}₃ cups milk].
+    """
+  expect card_text(input, 8) fails mistakes.Mistake { line: 5, .. }
+}
+
 // Changes one byte of the example, or cuts it short there.
 test "a damaged recipe gives a card or a mistake" (
   position: u16,

@@ -301,6 +301,11 @@ test "a number that's joined to a name by punctuation isn't left unscaled" {
   expect read(each("flour:200g", "flour(200g)", "eggs×2", "butter/100g lard")) fails :stray_number
 }
 
+test "a number that's run on to the word before it isn't left unscaled" {
+  mark = each("1 lb-2 oz flour", "flour-200g", "approx.200 g flour", "1 lb2oz flour", "eggs X2")
+  expect read(mark) fails :stray_number
+}
+
 test "only a letter makes a number part of a name" (sign: Char) {
   if unicode.is_letter(sign) { return }
   expect read("flour {sign}200g") fails :stray_number | :comma_in_number

@@ -306,6 +306,12 @@ test "a number that's run on to the word before it isn't left unscaled" {
   expect read(mark) fails :stray_number
 }
 
+test "whether a mark is refused doesn't depend on its case" {
+  mark =
+    each("eggs x2", "x2 eggs", "2 eggs (x½)", "flour-200g", "5 g v8 juice", "2 x 5 g cans peas")
+  expect (reading(mark, []) is :refused(_)) == (reading(mark.upper_ascii(), []) is :refused(_))
+}
+
 test "only a letter makes a number part of a name" (sign: Char) {
   if unicode.is_letter(sign) { return }
   expect read("flour {sign}200g") fails :stray_number | :comma_in_number

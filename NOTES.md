@@ -18,6 +18,7 @@
 12. A pack's size never scales. The packs on a line hold enough, with less than one to spare.
 13. Saying what's been done to a part never makes me buy more of it.
 14. A part's sentence never loses my word for what's been done to it.
+15. No number in digits with a weight or a volume is left unscaled in a mark, unless it's fixed or a pack's size.
 
 ## Other rules
 - If an ingredient was measured twice, its parts come from the amount that's marked `divided`. If neither is, a recipe that takes a part is refused.
@@ -48,6 +49,7 @@
 - Once "leftover rice" is listed, [100 g leftover rice] is more of it, even if "rice" has been listed since.
 - A part has to name its ingredient, so [50 g of it], [2 of them] and [its juice] are refused. So is a percentage of something.
 - A mark that might be scaled wrongly is refused: one with a second number that isn't part of a range, a pack or an amount in two units, a comma in its number, or a time or a temperature in square brackets. "70% chocolate" and "00 flour" are allowed, and so is a name that begins like a time if it has a unit, as in [1 cup minute rice].
+- A weight or a volume in digits is refused in a name whatever signs join it up, as in [flour-200-g], and so is a heaped spoon or cup. Raised and lowered digits count there, but may otherwise be part of a name, as in "H₂O".
 - An amount in words that runs on to a second number is refused too, as in [another two eggs], [a further two eggs], [a good dozen eggs] and [one cup two tbsp flour]. That doesn't cover counts, so the "two tbsp" in [1 heaped cup two tbsp flour] is left unscaled.
 - "Dozen" needs no number before it, as in [the remaining dozen eggs], and may have hyphens, as in [a half-dozen eggs]. A fraction of a dozen is never a share. In [a baker's dozen rolls], [a few dozen peas] and [half of the dozen eggs], it's part of the name.
 - [A third egg], [the fourth egg] and [a third 400 g can of peas] are refused, since they may be a fraction or a whole one. [A third of an egg] and [a third cup milk] are fractions.

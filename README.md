@@ -125,6 +125,10 @@ allowed. A part is let off this rule if its name is an earlier name, or the end 
 `[the remaining five spice]` can follow `[2 tsp Chinese five spice]`. A mark with no number at all,
 such as `[scant cup flour]`, isn't scaled.
 
+A weight or a volume in digits is refused if it's run on to the word before it, as in
+`[200 g–250 g flour]`, `[1 lb-2 oz flour]` or `[flour-200g]`. So are `[eggs x2]`, in either case, and
+a fraction with raised or lowered digits, such as `¹/₃`. "⅓", "V8 juice" and "omega-3 eggs" are fine.
+
 The card warns if a step takes more than is left, if a part has no earlier amount or can't be
 compared with it (a spoonful of weighed flour), if "the remaining" comes before any other part, and
 if some of a divided ingredient is never used.
@@ -133,6 +137,8 @@ if some of a divided ingredient is never used.
 
 - `[1 egg and half a yolk]` and `[juice of half lemon]` leave the inner amount unscaled, with no
   warning. Write `[1 egg] and [half a yolk]`, and `the juice of [half a lemon]`.
+- Any other number that's run on to a word is part of the name, as in "omega-3". So
+  `[2 cloves-3 cloves garlic]` leaves the 3 unscaled, with no warning. Write `[2-3 cloves garlic]`.
 - "Garlic cloves" isn't "garlic", so each has its own line, and `[the garlic]` doesn't find
   `[2 garlic cloves]`. Write `[2 cloves garlic]`.
 - Only a number below one is a share, so `[3/3 of the eggs]` is one egg. Write `[all of the eggs]`.

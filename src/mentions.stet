@@ -82,12 +82,40 @@ fn is_stray_number(word: Str) -> Bool {
   // A hyphen or a point doesn't end a piece, for the sake of "omega-3" and "1.5%".
   unicode.split_where(word, char => is_sign(char) and char is not '-' | '–' | '.').any(piece => {
     bare = unicode.trim_where(piece, is_sign)
-    first = bare.trim_prefix("x").chars.first() else return false  // As in "eggs x2".
+    first = bare.lower_ascii().trim_prefix("x").chars.first() else return false  // As in "eggs x2".
     amounts.is_numeral(first) and bare != "00" and not word.contains("{bare}%")
   })
 }
 
 fn is_sign(char: Char) -> Bool { not unicode.is_letter(char) and not amounts.is_numeral(char) }
+
+// A digit may be raised or lowered, as in "H₂O".
+fn is_small_digit(char: Char) -> Bool { char is '⁰' | '¹' | '²' | '³' | '⁴'..='⁹' | '₀'..='₉' }
+fn is_any_digit(char: Char) -> Bool { amounts.is_numeral(char) or is_small_digit(char) }
+
+// Unlike the 3 in "omega-3", a number before a weight or a volume is an amount, whatever it's run
+// on to.
+fn has_stray_measure(name: Str) -> Bool {
+  unicode.split_where(name, is_any_digit)[1..].any(after => {
+    if after.starts_with("%") { return false }
+    pieces = unicode.split_where(after, char => not unicode.is_letter(char))
+    words = Words(pieces.filter(piece => not piece.is_empty()))
+    words.has_weight_or_volume(if words.at(0) is "heaped" | "heaping" { 1 } else { 0 })
+  })
+}
+
+// Says whether there's a fraction such as "¹/₃", with any kind of slash.
+fn has_small_fraction(text: Str) -> Bool {
+  if text.is_ascii() { return false }
+  chars = text.replace("⅟", "¹/").replace(" ", "").char_list()
+  for at in 2..chars.size {
+    numbers = [chars[at - 2], chars[at]]
+    is_slash = chars[at - 1] is '/' | '\u{2044}' | '\u{2215}' | '\u{ff0f}'
+    if is_slash and numbers.all(is_any_digit) and numbers.any(is_small_digit) { return true }
+  }
+
+  false
+}
 
 const digits = ascii_set("0123456789")
 const punctuation = ascii_set_where(byte => not byte.is_letter() and not byte.is_digit())
@@ -132,15 +160,17 @@ fn read_name(words: [Str], is_food: Bool) -> Text {
   }
 
   if words.any(word => word.lower_ascii() is "fixed" | "divided") { fail Problem.unknown_flag }
+  name = words.join(" ")
   if first is "to" | "or" | "and" | "&"
-      or words.any(word => word == "plus" or is_stray_number(word)) {
+      or words.any(word => word == "plus" or is_stray_number(word))
+      or has_stray_measure(name) {
     fail Problem.stray_number
   }
 
   // This is a part in words that we can't read, and it mustn't be listed as something to buy.
   if points_back(words) { fail Problem.unclear_part }
 
-  words.join(" ")
+  name
 }
 
 // Returns how many words there are in an opening such as "some" or "a few".
@@ -335,6 +365,7 @@ pub fn read(mark: Str, earlier_keys: Set<Text> = Set()) -> Mention {
   if after_comma?.chars.first() is some(char) and char.is_digit() { fail Problem.comma_in_number }
   flags = read_flags(after_comma)
   written = phrase.trim()
+  if has_small_fraction(written) { fail Problem.small_fraction }
   words = plain_words(written, earlier_keys)
   part = read_part(words, flags, earlier_keys) else return read_supply(written, words, flags)
   Mention { written, meaning: :part(part) }

@@ -306,6 +306,10 @@ test "a number that's run on to the word before it isn't left unscaled" {
   expect read(mark) fails :stray_number
 }
 
+test "a fraction in raised or lowered digits gets its own advice" {
+  expect read(each("1 ¹/₂ cups milk", "1¹/₂ eggs", "¹/₂ of the milk")) fails :small_fraction
+}
+
 test "whether a mark is refused doesn't depend on its case" {
   mark =
     each("eggs x2", "x2 eggs", "2 eggs (x½)", "flour-200g", "5 g v8 juice", "2 x 5 g cans peas")
@@ -331,6 +335,10 @@ test "these names may have digits" {
     "chocolate (70%)",
     "1-2% milk",
     "1.5% milk",
+    "H₂O",
+    "vitamin B₁/B₂",
+    "70% cup chocolate",
+    "V8 cans",
   )
   expect read("5 g {name}").meaning == supply(name, measured(5, :gram))
 }

@@ -11,6 +11,7 @@ pub table Problem   | advice: Str {
   no_name           | "this needs an ingredient's name, as in [200 g flour]"
   zero_amount       | "an amount has to be more than zero"
   comma_in_number   | "a number can't have a comma. Write 1.5 or 1500"
+  small_fraction    | "a fraction can't have raised or lowered digits. Write 1/3 or ⅓"
   stray_number      | "a mark has one amount, at its start. Put a second number outside it"
   mixed_units       | "\"plus\" joins a weight to a weight, or a volume to a volume. Give anything else its own mark"
   mixed_forms       | "a mark may have only one of a range, a pack and an amount in two units"

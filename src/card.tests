@@ -615,3 +615,11 @@ test "a fraction is scaled with its whole number or refused, whatever its digits
   list = listed(12, "[{whole}{fraction} {each("egg", "g egg")}]") catch _ { return }
   expect list[0].starts_with("{tripled} ") and list[0].bytes.count(byte => byte.is_digit()) == 1
 }
+
+test "a part that finds no ingredient is warned of, and isn't listed" {
+  (amount, name) =
+    each(("200 g butter", "butter melted"), ("300 g leftover rice", "leftover cooked rice"))
+  method = "[{amount}] [50 g of your {name}]"
+  expect listed(4, method) == [amount]
+  expect warnings(4, [method]) == ["Step 1 uses the {name}, but no earlier mark lists any."]
+}

@@ -895,6 +895,63 @@ test "a fraction in raised and lowered digits is refused, and other names with d
   expect card_text(input, 8) fails mistakes.Mistake { line: 5, .. }
 }
 
+test "your reserved butter and your other egg aren't bought again" {
+  input = """
+    Serves 4
+
+    Take [200 g butter] and [3 eggs].
+
+    Mix [150 g of the butter] with [2 of the eggs].
+
+    Brush with [50 g of your reserved butter] and [your other egg].
+    """
+  expect card_text(input, 8) == """
+    Serves 8
+    Scaled from 4. Pans, times and temperatures are as written.
+
+    Ingredients
+      400 g  butter
+          6  eggs
+
+    Method
+      1. Take 400 g butter and 6 eggs.
+      2. Mix 300 g of the butter with 4 of the eggs.
+         Left: 100 g butter, 2 eggs
+      3. Brush with 100 g of the butter and your other egg (2).
+
+    """
+}
+
+test "your lightly beaten eggs are warned of, and your favorite cheese is bought" {
+  input = """
+    Serves 4
+
+    Take [3 eggs] and [100 g cheese].
+
+    Add [1 of your lightly beaten eggs].
+
+    Top with [50 g of your favorite cheese].
+    """
+  expect card_text(input, 8) == """
+    Serves 8
+    Scaled from 4. Pans, times and temperatures are as written.
+
+    Warnings
+      ! Step 2 uses the lightly beaten eggs, but no earlier mark lists any.
+
+    Ingredients
+          6  eggs
+      200 g  cheese
+      100 g  your favorite cheese
+
+    Method
+      1. Take 6 eggs and 200 g cheese.
+      2. Add 2 of the lightly beaten eggs.
+      3. Top with 100 g of your favorite cheese.
+
+    """
+}
+
 // Changes one byte of the example, or cuts it short there.
 test "a damaged recipe gives a card or a mistake" (
   position: u16,

@@ -469,6 +469,11 @@ test "your remaining butter is refused, and never bought, if butter isn't a whol
   expect reading(mark, [each("unsalted butter", "eggs")]) == :refused(:unclear_part)
 }
 
+test "reserved butter that can't be read as a part is refused" {
+  mark = each("50 g of melted reserved butter", "a knob of reserved butter")
+  expect reading(mark, ["butter"]) == :refused(:unclear_part)
+}
+
 test "a listed name keeps its leftover, even once the rest of it is listed too" {
   name = each("leftover rice", "cold leftover rice", "leftover cooked rice")
   expect reading("{each("the", "your")} {name}", [name, "rice"])

@@ -415,9 +415,12 @@ table Pointer   | words: Str       | plain: Str {
   the_leftover  | "the leftover"   | "the remaining"
   your_leftover | "Your Leftover"  | "the remaining"
   your_rest     | "your Remaining" | "the remaining"
+  reserved      | "Reserved"       | "remaining"
+  your_reserved | "your reserved"  | "the remaining"
+  your_other    | "Your Other"     | "the other"
 }
 
-test "before a whole earlier name, your and leftover are read as the and remaining" {
+test "before a whole earlier name, other ways to point back are read as the and remaining" {
   pointer = each(Pointer.all)
   opening = each("", "all", "half of", "some of", "2", "50 g of", "the rest of", "a glug of")
   name = "{each("", "Warm")} {each("Egg", "wild rice", "all purpose flour")}"
@@ -443,6 +446,58 @@ test "saying what's been done to a part never turns it into something to buy" (w
   if reading("{opening} {pointer} {name}", earlier) is not :means(:part(_)) { return }
   expect reading("{opening} {pointer} {each("Melted", "melted cooled")} {name}", earlier)
     is not :means(:supply(_))
+}
+
+// Words that may follow "your", after butter, leftover rice and grated cheddar.
+table Filling | text: Str {
+  butter      | "butter"
+  leftover    | "leftover"
+  rice        | "rice"
+  grated      | "grated"
+  cheddar     | "cheddar"
+  melted      | "Melted"
+  cooled      | "(cooled)"
+  lightly     | "lightly"
+}
+
+// Tries each way of leaving out words for what's been done. At least one has to go.
+fn hides_a_name(words: [Filling], names: [Str], kept: Str = " ", is_shorter: Bool = false) -> Bool {
+  word = words.first() else return is_shorter and names.any(name => kept.contains(" {name} "))
+  hides_a_name(words[1..], names, "{kept}{word.text} ", is_shorter)
+    or (word is :grated | :melted | :cooled and hides_a_name(words[1..], names, kept, true))
+}
+
+test "your means the wherever I say what's been done to an earlier ingredient, and only there" (
+  more: List<Filling>,
+) {
+  words = [each(Filling.all), each(Filling.all)] + more.first_items(3)
+  name = words.map(word => word.text).join(" ")
+  earlier = ["butter", "leftover rice", "grated cheddar"]
+  if hides_a_name(words, earlier) {
+    opening = each("", "half of", "50 g of", "oil for")
+    expect reading("{opening} your {name}", earlier) == reading("{opening} the {name}", earlier)
+  } else if not earlier.any(known => name.ends_with(known)) {
+    expect reading("50 g of your {name}", earlier)
+      == :means(supply("your {name}", measured(50, :gram)))
+  }
+}
+
+test "a part that's called reserved is only bought if it would be when called remaining" (
+  words: List<Word>,
+) {
+  opening = words.first_items(3).map(word => word.text).filter(text => not text.has(',')).join(" ")
+  before = each("", "your", "melted", "knob of")
+  name = each("butter", "Stock", "hot stock", "leftover rice", "half lemon", "stock for basting")
+  earlier = ["butter", "chicken stock", "leftover rice", "lemons"]
+  if reading("{opening} {before} reserved {name}", earlier) is :means(:supply(_)) {
+    expect reading("{opening} {before} remaining {name}", earlier) is :means(:supply(_))
+  }
+}
+
+test "reserved belongs to a name that isn't of an earlier ingredient" {
+  name = each("your reserved pasta water", "ladle of reserved pasta water", "fat reserved")
+  earlier = each("pasta", "splash of reserved pasta water")
+  expect reading("50 g of {name}", [earlier]) == :means(supply(name, measured(50, :gram)))
 }
 
 test "your beaten eggs point back from the middle of a name, as your eggs do" {

@@ -1,7 +1,7 @@
 # Notes
 
 ## Open questions
-- **May a part say two things that were done to it?** After almonds, [the chopped toasted almonds] is warned of as unlisted, since a part may have one such word. So is [50 g of your chopped toasted almonds], which mustn't be bought.
+- **Should "reserved" be refused in every name, as "remaining" is?** For rule 16, it's also refused before words that would find an earlier ingredient, so after unsalted butter, [50 g of your reserved butter] is refused. Where they'd find none, it's listed: [a splash of reserved pasta water], but also [1 of your reserved large eggs] after eggs.
 
 ## Rules that must always hold
 1. My amounts are scaled exactly, and never rounded.
@@ -19,6 +19,7 @@
 13. Saying what's been done to a part never makes me buy more of it.
 14. A part's sentence never loses my word for what's been done to it.
 15. No number in digits with a weight or a volume is left unscaled in a mark, unless it's fixed or a pack's size.
+16. Calling a part "reserved" never makes me buy more than calling it "remaining".
 
 ## Other rules
 - If an ingredient was measured twice, its parts come from the amount that's marked `divided`. If neither is, a recipe that takes a part is refused.
@@ -42,9 +43,11 @@
 - If the words after "the" or "the remaining" are an earlier name, or the end of one, they're all read as the name, even if it begins like an amount, as "all purpose flour" does.
 - If the very same name is marked both with an amount and without, parts come from the amount.
 - "This", "that", "these", "those" and "both" point back as "the" does. "Reserved" and "the other" mean "the remaining".
+- A part may say only one thing that was done to it. After almonds, [the chopped toasted almonds] and [50 g of your chopped toasted almonds] are warned of as unlisted.
+- To decide whether "your" means "the", several words such as "melted" may be left out, and punctuation around one makes no difference, as in [50 g of your butter (melted)].
 - "Your" and "leftover" point back from the middle of a name too, so after eggs, [1 tbsp oil for your eggs] and [1 tbsp oil for your beaten eggs] are refused.
 - [Half of your remaining butter] is refused if only "unsalted butter" was listed, since "your" only points back to a whole name.
-- A word such as "melted" comes after "leftover" or "remaining". So after butter, [the melted leftover butter] is refused.
+- A word such as "melted" comes after "leftover", "reserved" or "remaining". So after butter, [the melted leftover butter] is refused.
 - If "your cheese" was listed, and then "cheese", [half of your cheese] is the plain cheese.
 - Once "leftover rice" is listed, [100 g leftover rice] is more of it, even if "rice" has been listed since.
 - A part has to name its ingredient, so [50 g of it], [2 of them] and [its juice] are refused. So is a percentage of something.

@@ -63,9 +63,10 @@ It's the word "the" that makes a mention a part: `[50 g of butter]` is more butt
 a share or the rest can do without it, as in `[half of butter]` or `[remaining butter]`. Text outside
 the marks never changes, so temperatures need no mark. Write `\[`, `\{` or `\<` for a plain bracket.
 
-Before the whole of a name that was marked earlier, "your" means "the" and "leftover" means
-"remaining". So after `[200 g butter]`, `[50 g of your butter]`, `[leftover butter]` and
-`[half of your remaining butter]` are parts. Otherwise those two words belong to the name:
+Before the whole of a name that was marked earlier, "your" means "the", "your other" means "the
+other", and "leftover" and "reserved" mean "remaining". So after `[200 g butter]`,
+`[50 g of your butter]`, `[leftover butter]` and `[half of your reserved butter]` are parts, and
+`[a knob of reserved butter]` is refused. Otherwise "your" and "leftover" usually belong to the name:
 `[200 g of your favorite cheese]` is listed, and so is `[300 g leftover rice]` if only wild rice came
 before. If "leftover rice" was itself listed, `[the leftover rice]` means that.
 
@@ -77,6 +78,11 @@ word, and so does a warning about that part. The list, "Left" and "Never used" g
 listed. A new amount, such as `[100 g grated cheddar]`, is listed as you wrote it, and then
 `[the grated cheddar]` means that, and not any plain cheddar. Any other word belongs to the name, so
 `[the smoked paprika]` doesn't find plain paprika.
+
+"Your" also means "the" if what follows it has one of those words and, with that word left out, has
+a whole earlier name anywhere in it. So `[1 of your lightly beaten eggs]` and
+`[50 g of your butter melted]` are never listed after eggs and butter. They find no ingredient, and
+the card warns of that.
 
 A measured part with no unit that comes to less than one is printed with its name in the singular.
 So halving `[1 of the eggs]` gives "1/2 egg", since "1/2 of the eggs" would be a share of them all.

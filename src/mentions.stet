@@ -247,28 +247,74 @@ fn is_earlier_name(words: [Str], earlier_keys: Set<Text>) -> Bool {
   earlier_keys.has(key) or earlier_keys.any(earlier => earlier.ends_with(ending))
 }
 
-// Splits a mark into words. Before a whole earlier name, "your" becomes "the" and "leftover"
-// becomes "remaining".
+fn says_treatment(word: Str) -> Bool { treatments.is_treatment(bare_word(word)) }
+
+// Says whether the words begin with the name, if any such as "melted" may be left out. Both are
+// given as keys.
+fn begins_with_name(words: [Text], name: Str) -> Bool {
+  var wanted = name
+  for word in words {
+    (first, more) = wanted.cut(' ')
+    if word == first {
+      wanted = more else return true
+    } else if not says_treatment(word) {
+      return false
+    }
+  }
+
+  false
+}
+
+// Says whether the words have a whole earlier name, and a word such as "melted" that isn't its own.
+fn has_treated_name(keys: [Text], earlier_keys: Set<Text>) -> Bool {
+  treatment_count = keys.count(says_treatment)
+  if treatment_count == 0 { return false }
+  for earlier in earlier_keys {
+    for start, key in keys {
+      if earlier.starts_with(key)
+          and begins_with_name(keys[start..], earlier)
+          and earlier.words().list().count(says_treatment) < treatment_count {
+        return true
+      }
+    }
+  }
+
+  false
+}
+
+// Splits a mark into words. Where they point back, "your" becomes "the", and "leftover" and
+// "reserved" become "remaining".
 fn plain_words(written: Str, earlier_keys: Set<Text>) -> List<Str> {
   var plain = written.words().list()
-  if not plain.any(word => word.lower_ascii() is "your" | "leftover") { return plain }
+  if not plain.any(word => word.lower_ascii() is "your" | "leftover" | "reserved") { return plain }
 
   // The longest name wins, since "leftover rice" may itself have been listed.
   words = Words(plain)
   keys = plain.map(word => nouns.key(word))
+  var name_start = plain.size
   for start in 0..plain.size {
     if words.at(start) == "your" or not earlier_keys.has(keys[start..].join(" ")) { continue }
+    name_start = start
     var at = start - 1
 
     // However much has been done to "your chopped toasted almonds", they aren't more to buy.
     while treatments.is_treatment(words.at(at)) { at -= 1 }
-    if words.at(at) is "leftover" | "remaining" {
+    if words.at(at) is "leftover" | "reserved" | "remaining" {
       plain[at] = "remaining"
+      at -= 1
+    } else if words.at(at) == "other" {
       at -= 1
     }
 
     if words.at(at) == "your" { plain[at] = "the" }
     break
+  }
+
+  // Nor are "your lightly beaten eggs" or "your butter melted", though they find no ingredient.
+  for at in 0..name_start {
+    if plain[at].lower_ascii() == "your" and has_treated_name(keys[at + 1..], earlier_keys) {
+      plain[at] = "the"
+    }
   }
 
   plain
@@ -334,7 +380,18 @@ fn runs_on(words: Words, amount: Found<Form>) -> Bool {
     and words.has_weight_or_volume(end)
 }
 
-fn read_supply(written: Str, original: [Str], flags: Flags) -> Mention {
+// Says whether a name ends with a part of an earlier ingredient, as "knob of reserved butter" does
+// after unsalted butter. "Reserved pasta water" may be something new, or have been listed itself.
+fn has_reserved_part(name: [Str], earlier_keys: Set<Text>) -> Bool {
+  at = name.find_last_where(word => word.lower_ascii() == "reserved") else return false
+  if is_earlier_name(name[at..], earlier_keys) { return false }
+  part = (read_part(name[at..], Flags {}, earlier_keys) catch _ { none }) else return false
+  words = part.name.words().list()
+  before_aside = words[..nouns.main_length(words.map(word => "{word}"))]
+  is_earlier_name(words, earlier_keys) or is_earlier_name(before_aside, earlier_keys)
+}
+
+fn read_supply(written: Str, original: [Str], flags: Flags, earlier_keys: Set<Text>) -> Mention {
   words = Words(original)
   var at = vague_length(words, 0), amount: Measured? = none
   if at == 0 and read_amount(words, 0) is some(found) {
@@ -352,6 +409,7 @@ fn read_supply(written: Str, original: [Str], flags: Flags) -> Mention {
   is_food = (amount?.range.unit else :item) is not :item
   name = read_name(original[at + if has_of { 1 } else { 0 }..], is_food)
   if has_stray_spelled_number(name, amount is not none) { fail Problem.stray_number }
+  if has_reserved_part(original[at..], earlier_keys) { fail Problem.unclear_part }
   Mention {
     written,
     meaning: :supply(Supply { name, amount, is_divided: flags.is_divided }),
@@ -367,6 +425,7 @@ pub fn read(mark: Str, earlier_keys: Set<Text> = Set()) -> Mention {
   written = phrase.trim()
   if has_small_fraction(written) { fail Problem.small_fraction }
   words = plain_words(written, earlier_keys)
-  part = read_part(words, flags, earlier_keys) else return read_supply(written, words, flags)
+  part = read_part(words, flags, earlier_keys)
+    else return read_supply(written, words, flags, earlier_keys)
   Mention { written, meaning: :part(part) }
 }

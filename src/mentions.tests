@@ -417,7 +417,7 @@ table Pointer   | words: Str       | plain: Str {
   your_rest     | "your Remaining" | "the remaining"
   reserved      | "Reserved"       | "remaining"
   your_reserved | "your reserved"  | "the remaining"
-  your_other    | "Your Other"     | "the other"
+  your_other    | "Your Other"     | "the Other"
 }
 
 test "before a whole earlier name, other ways to point back are read as the and remaining" {
@@ -489,9 +489,8 @@ test "a part that's called reserved is only bought if it would be when called re
   before = each("", "your", "melted", "knob of")
   name = each("butter", "Stock", "hot stock", "leftover rice", "half lemon", "stock for basting")
   earlier = ["butter", "chicken stock", "leftover rice", "lemons"]
-  if reading("{opening} {before} reserved {name}", earlier) is :means(:supply(_)) {
-    expect reading("{opening} {before} remaining {name}", earlier) is :means(:supply(_))
-  }
+  expect reading("{opening} {before} reserved {name}", earlier) is not :means(:supply(_))
+    or reading("{opening} {before} remaining {name}", earlier) is :means(:supply(_))
 }
 
 test "reserved belongs to a name that isn't of an earlier ingredient" {

@@ -952,6 +952,19 @@ test "your lightly beaten eggs are warned of, and your favorite cheese is bought
     """
 }
 
+test "the rest of the 200 g butter is refused" {
+  input = """
+    Serves 4
+
+    Weigh [200 g butter].
+
+    Rub in [50 g of the butter].
+
+    Melt [the rest of the 200 g butter].
+    """
+  expect card_text(input, 8) fails mistakes.Mistake { line: 7, .. }
+}
+
 // Changes one byte of the example, or cuts it short there.
 test "a damaged recipe gives a card or a mistake" (
   position: u16,

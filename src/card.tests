@@ -623,3 +623,47 @@ test "a part that finds no ingredient is warned of, and isn't listed" {
   expect listed(4, method) == [amount]
   expect warnings(4, [method]) == ["Step 1 uses the {name}, but no earlier mark lists any."]
 }
+
+table Whole  | amount: Str      | part: Str {
+  weight     | "200 g"          | "50 g"
+  two_units  | "1 lb 2 oz"      | "2 oz"
+  range      | "2-3 cups"       | "1 cup"
+  count      | "3"              | "1"
+  spelled    | "two"            | "1"
+  fraction   | "half"           | "a quarter"
+  dozen      | "dozen"          | "2"
+  half_dozen | "half a dozen"   | "2"
+  pack       | "400 g can of"   | "100 g"
+  packs      | "2 x 400 g cans" | "1 can"
+}
+
+test "the rest of something takes just what's left, or is refused" (servings: Few) {
+  whole = each(Whole.all)
+  rest = each("the rest of the", "Rest of", "the remainder of those", "all of the rest of the")
+  before_name = each("", "all the", "both", whole.amount)
+  steps: List<Text> = [
+    "[{whole.amount} figs] [{whole.part} of the figs]",
+    "[{rest} {before_name} figs]",
+  ]
+  card = card_for(servings, steps.join("\n\n")) catch _ {
+    expect not before_name.is_empty()
+    return
+  }
+
+  // Where the words are taken for a name, nothing is counted, and I'm told so.
+  if card.warnings is [warning] and warning.trouble is :unlisted and before_name != whole.amount {
+    return
+  }
+
+  expect layout.warnings(card) == [] and card.method[1].leftovers == []
+}
+
+test "the rest of an earlier name is what's left, though the name begins like an amount" {
+  name = each("five spice", "half fat cream", "quarter pounders", "dozen mix", "all purpose flour")
+  steps: List<Text> = [
+    "[200 g of {each("", "best ")}{name}] [50 g of the {name}]",
+    "[{each("", "all of ")}the rest of the {each("", "warm ")}{name}]",
+  ]
+  expect rewritten(8, steps.join(" ")).ends_with("{name} (300 g)")
+  expect warnings(8, steps) == []
+}

@@ -40,7 +40,8 @@
 - Names match whatever their case, and in the singular or the plural, by the rules of English. Words at the end count, so "eggs beaten" isn't "eggs".
 - A part may use the end of a name, as "the butter" does for "unsalted butter". A whole name wins, and if two longer names fit, the recipe is refused. A name with no amount counts like any other.
 - A word such as "melted" is only set aside if the part's name, with that word, is neither an earlier name nor the end of one. So [the grated cheddar] finds "grated cheddar", or else "finely grated cheddar", before plain cheddar.
-- If the words after "the" or "the remaining" are an earlier name, or the end of one, they're all read as the name, even if it begins like an amount, as "all purpose flour" does.
+- If the words after "the", "the remaining" or "the rest of" are an earlier name, or the end of one, they're all read as the name, even if it begins like an amount, as "all purpose flour" does.
+- [The rest of all the butter] and [the rest of both eggs] are what's left.
 - If the very same name is marked both with an amount and without, parts come from the amount.
 - "This", "that", "these", "those" and "both" point back as "the" does. "Reserved" and "the other" mean "the remaining".
 - A part may say only one thing that was done to it. After almonds, [the chopped toasted almonds] and [50 g of your chopped toasted almonds] are warned of as unlisted.

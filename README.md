@@ -63,6 +63,9 @@ It's the word "the" that makes a mention a part: `[50 g of butter]` is more butt
 a share or the rest can do without it, as in `[half of butter]` or `[remaining butter]`. Text outside
 the marks never changes, so temperatures need no mark. Write `\[`, `\{` or `\<` for a plain bracket.
 
+"The rest of" and "the remainder of" are refused before an amount, a pack or a dozen, as in
+`[the rest of the 200 g butter]`. `[the remaining 50 g butter]` is a measured part.
+
 Before the whole of a name that was marked earlier, "your" means "the", "your other" means "the
 other", and "leftover" and "reserved" mean "remaining". So after `[200 g butter]`,
 `[50 g of your butter]`, `[leftover butter]` and `[half of your reserved butter]` are parts, and

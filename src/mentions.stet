@@ -40,6 +40,11 @@ pub type Portion =
   | amount(Measured)         // 50 g of the butter
   | vague                    // some of the butter
 
+// Says whether it was given as a number, as "half" and "50 g" are and "all" and "some" aren't.
+fn Portion.is_amount(self) -> Bool {
+  self is :amount(_) | :bare_fraction(_) or (self is :share(share) and share.is_proper())
+}
+
 // A later mention, which takes from an earlier supply. `name` has any word such as "melted".
 pub data Part { name: Text, portion: Portion }
 
@@ -183,7 +188,8 @@ fn measure(form: Form, flags: Flags) -> Measured {
   Measured { range: form.range, is_fixed: flags.is_fixed, pack: form.pack }
 }
 
-type Source = whole | rest
+// Both of the last two mean what's left, but only "the remaining" may come before an amount.
+type Source = whole | remaining | rest_of
 
 fn is_definite(word: Str) -> Bool { word is "the" | "this" | "that" | "these" | "those" }
 
@@ -192,12 +198,12 @@ fn read_source(words: Words, start: Size) -> Found<Source>? {
   has_the = is_definite(words.at(start))
   at = if has_the { start + 1 } else { start }
   if words.at(at) is "remaining" | "reserved" or (has_the and words.at(at) == "other") {
-    return Found { value: :rest, length: at + 1 - start }
+    return Found { value: :remaining, length: at + 1 - start }
   }
 
   if words.at(at) is "rest" | "remainder" and words.at(at + 1) == "of" {
     end = if is_definite(words.at(at + 2)) { at + 3 } else { at + 2 }
-    return Found { value: :rest, length: end - start }
+    return Found { value: :rest_of, length: end - start }
   }
 
   if has_the { Found { value: :whole, length: 1 } } else { none }
@@ -345,7 +351,12 @@ fn read_part(original: [Str], flags: Flags, earlier_keys: Set<Text>) -> Part? {
       portion = :bare_fraction(share)
     }
 
-    source = second
+    if source?.value != :rest_of {
+      source = second
+    } else if portion.is_amount() {
+      fail Problem.rest_of_amount
+    }
+
     at += second?.length else 0
   } else if source is none {
     return none
@@ -353,10 +364,18 @@ fn read_part(original: [Str], flags: Flags, earlier_keys: Set<Text>) -> Part? {
 
   if flags.is_divided { fail Problem.misplaced_divided }
   if flags.is_fixed and portion is not :amount(_) { fail Problem.fixed_share }
-  has_amount =
-    portion is :amount(_) | :bare_fraction(_) or (portion is :share(share) and share.is_proper())
-  if source?.value == :rest and portion is :share(share) { portion = :share_of_rest(share) }
+  has_amount = portion.is_amount()
+  if source?.value is some(:remaining | :rest_of) and portion is :share(share) {
+    portion = :share_of_rest(share)
+  }
+
   is_earlier = is_earlier_name(original[at..], earlier_keys)
+
+  // As in "half of the rest of the dozen eggs".
+  if source?.value == :rest_of and not is_earlier and read_amount(words, at) is not none {
+    fail Problem.rest_of_amount
+  }
+
   name = read_name(original[at..], is_food: is_earlier)
   if not is_earlier and has_stray_spelled_number(name, has_amount) { fail Problem.stray_number }
   Part { name, portion }

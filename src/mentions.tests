@@ -179,6 +179,12 @@ test "measured and vague parts" {
   expect read("{each("some", "a little", "most")} of the butter").meaning == butter(:vague)
 }
 
+test "the rest of an amount is refused" {
+  rest = "{each("the rest of", "remainder of", "half of the rest of")} {each("", "the")}"
+  amount = each("200 g", "a", "half", "two", "dozen", "2-3", "400 g can of", "2 x 400 g cans")
+  expect read("{rest} {amount} figs") fails :rest_of_amount
+}
+
 test "a measured part may be a range, but a share may not" {
   range = Range { least: Fraction(50), most: Fraction(60), unit: :gram }
   expect read(each("50-60 g of the butter", "the remaining 50 to 60 g butter")).meaning

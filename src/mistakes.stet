@@ -19,6 +19,7 @@ pub table Problem   | advice: Str {
   ranged_share      | "a share can't be a range. Write [half of the milk] or [50-100 ml of the milk]"
   unknown_flag      | "a mark may end with \", fixed\" or \", divided\". Put any other words outside it"
   unclear_part      | "a part is written as [half of the flour], [50 g of the flour] or [the remaining flour]"
+  rest_of_amount    | "\"the rest of\" can't come before an amount. Write [the rest of the butter] or [the remaining 50 g butter]"
   fixed_share       | "only an amount can be fixed, as in [20 g of the butter, fixed]"
   several_amounts   | "this was measured more than once. Mark the amount that's meant, as in [50 g sugar, divided]"
   several_names     | "this could be more than one ingredient, so give its whole name"

@@ -565,3 +565,26 @@ test "an earlier name lets off only a part, and only with that name or its end" 
   )
   expect reading(mark, ["five spice powder"]) == :refused(:stray_number)
 }
+
+test "after the remaining, a singular unit is read as it is with a 1 before it" {
+  others: List<Text> = ["Tablespoon", "tbs", "lb.", "fluid ounce", "level tsp", "pint carton"]
+  unit = each(Unit.all.filter(unit => unit is not :item).map(unit => "{unit.one}") + others)
+  opening = each("the remaining", "The Other", "reserved", "half of the remaining")
+  name =
+    each("flour", "of flour", "of the flour", "of your sifted flour", "of sugar", "flour, fixed")
+  expect reading("{opening} {unit} {name}", ["flour"])
+    == reading("{opening} 1 {unit} {name}", ["flour"])
+}
+
+test "a unit belongs to the name if it's plural, stands alone or is part of an earlier name" {
+  name =
+    each("cups of flour", "lbs flour", "heaped cups flour", "clove", "cup noodles", "pound cake")
+  expect reading("the {each("remaining", "other")} {name}", [
+    "flour", "cup noodles", "lemon pound cake",
+  ]) == :means(:part(Part { name, portion: :share_of_rest(Fraction(1)) }))
+}
+
+test "a unit belongs to the name after the, or the rest of" {
+  expect reading("{each("the", "the rest of the")} cup of flour", ["flour"])
+    is :means(:part(Part { name: "cup of flour", .. }))
+}

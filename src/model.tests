@@ -78,6 +78,7 @@ type Form =
   | range(spread: Spread)                      // from the number, up to `spread` more
   | packs(count: Count, container: Container)  // each of which holds the number
   | plus_one(other: Unit)
+  | unnumbered  // one of the unit, which a part gives as "the other cup of"
 
 data Amount { number: Number, unit: Unit, is_fixed: Bool, form: Form = :plain }
 
@@ -191,7 +192,7 @@ fn Amount.size(self) -> i128 { @unit.size() * @number }
 // The sizes that the cook may choose: each end of a range, and any whole number between them.
 fn Amount.choices(self) -> List<i128> {
   match @form {
-    :plain => [@size()]
+    :plain | :unnumbered => [@size()]
     :range(spread) => List.filled_by(spread + 1, more => @size() + @unit.size() * more)
     :packs(count, _) => [@size() * count]
     :plus_one(other) => [@size() + other.size()]
@@ -220,6 +221,11 @@ fn Amount.text(self, food: Str, is_part: Bool) -> Text {
     :range(_) => "{@number}-{words}"
     :packs(count, container) => followed_by(@packs_text(count, container), food, is_part)
     :plus_one(other) => "1 {other.one} plus {words}"
+    :unnumbered => if is_part and @unit is not :item {
+      "the other {@unit.one} of {food}"
+    } else {
+      words
+    }
   }
 }
 
@@ -544,6 +550,7 @@ fn Palette.units(self) -> List<Unit> {
 // Only a weight or a volume can be a pack's size or have a second term, which is of its measure.
 fn Amount.limited_to(self, units: [Unit]) -> Amount {
   unit = units[Int(@unit) % units.size]
+  if @form is :unnumbered { return Amount { ..self, unit, number: 1 } }
   if unit.measure is not :weight | :volume and @form is not :range(_) {
     return Amount { ..self, unit, form: :plain }
   }

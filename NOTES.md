@@ -42,6 +42,7 @@
 - A word such as "melted" is only set aside if the part's name, with that word, is neither an earlier name nor the end of one. So [the grated cheddar] finds "grated cheddar", or else "finely grated cheddar", before plain cheddar.
 - If the words after "the", "the remaining" or "the rest of" are an earlier name, or the end of one, they're all read as the name, even if it begins like an amount, as "all purpose flour" does.
 - [The rest of all the butter] and [the rest of both eggs] are what's left.
+- [Remaining cup of flour] and [the reserved cup of flour] are one cup too. [Half of the remaining cup of flour] is refused, as it is with a 1. In [the cup of flour] and [the rest of the cup of flour], the unit is part of the name.
 - If the very same name is marked both with an amount and without, parts come from the amount.
 - "This", "that", "these", "those" and "both" point back as "the" does. "Reserved" and "the other" mean "the remaining".
 - A part may say only one thing that was done to it. After almonds, [the chopped toasted almonds] and [50 g of your chopped toasted almonds] are warned of as unlisted.

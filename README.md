@@ -64,7 +64,10 @@ a share or the rest can do without it, as in `[half of butter]` or `[remaining b
 the marks never changes, so temperatures need no mark. Write `\[`, `\{` or `\<` for a plain bracket.
 
 "The rest of" and "the remainder of" are refused before an amount, a pack or a dozen, as in
-`[the rest of the 200 g butter]`. `[the remaining 50 g butter]` is a measured part.
+`[the rest of the 200 g butter]`. `[the remaining 50 g butter]` is a measured part. So is
+`[the remaining cup of flour]`, since after "the remaining" or "the other", a singular unit before a
+name is one of that unit. Words that are an earlier name, such as "five spice" or "cup noodles", are
+still that name.
 
 Before the whole of a name that was marked earlier, "your" means "the", "your other" means "the
 other", and "leftover" and "reserved" mean "remaining". So after `[200 g butter]`,

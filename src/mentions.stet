@@ -362,14 +362,20 @@ fn read_part(original: [Str], flags: Flags, earlier_keys: Set<Text>) -> Part? {
     return none
   }
 
+  // "The remaining cup of flour" is "the remaining 1 cup of flour".
+  is_earlier = is_earlier_name(original[at..], earlier_keys)
+  if source?.value == :remaining and not is_earlier and words.has_singular_unit_and_name(at) {
+    var numbered = copy original
+    numbered.insert(at, "1")
+    return read_part(numbered, flags, earlier_keys)
+  }
+
   if flags.is_divided { fail Problem.misplaced_divided }
   if flags.is_fixed and portion is not :amount(_) { fail Problem.fixed_share }
   has_amount = portion.is_amount()
   if source?.value is some(:remaining | :rest_of) and portion is :share(share) {
     portion = :share_of_rest(share)
   }
-
-  is_earlier = is_earlier_name(original[at..], earlier_keys)
 
   // As in "half of the rest of the dozen eggs".
   if source?.value == :rest_of and not is_earlier and read_amount(words, at) is not none {

@@ -667,3 +667,37 @@ test "the rest of an earlier name is what's left, though the name begins like an
   expect rewritten(8, steps.join(" ")).ends_with("{name} (300 g)")
   expect warnings(8, steps) == []
 }
+
+const name_words: List<Text> = [
+  "rashers", "Bacon", "ribs", "celery", "egg", "well", "beaten", "feet", "clove", "for", "(thin)",
+]
+
+test "a name that I wrote after two or more keeps my words wherever there's more than one" (
+  words: List<u8>,
+  servings: Few,
+) {
+  name = (["large"] + words.first_items(4).map(at => pick(name_words, at))).join(" ")
+  count = each("20", "two dozen", "20-24")
+  part = each("2 of the", "2-8 of the", "some of the")
+  card = card_for(servings, "[{count} {name}]\n\n[{part} {name}]")
+  expect card.method[0].sentences.ends_with(" {name}")
+  expect wording.listed_name(card.ingredients[0]) == name
+  expect wording.leftover(card.method[1].leftovers[0]).ends_with(" {name}")
+  expect layout.warnings(card).all(warning => warning.ends_with(" {name}."))
+  if part != "2 of the" or servings > 1 { expect card.method[1].sentences.ends_with(" {name}") }
+}
+
+test "the list has my plural, whichever mark gave it" {
+  marks = each("[1 rasher bacon] [2 rashers bacon]", "[2 rashers bacon] [1 rasher bacon]")
+  expect listed(4, marks) == ["3 rashers bacon"]
+  expect listed(4, "[1-2 rashers bacon]") == ["1 to 2 rashers bacon"]
+}
+
+test "a name is still made to agree if I wrote less than two, or if there's one or less" {
+  expect rewritten(8, "[1 piece ginger], [1 1/2 lemon], [1 piece of ginger]")
+    == "2 piece gingers, 3 lemons, 2 pieces of ginger"
+  expect rewritten(2, "[2 rashers bacon], [2 pieces of ginger]")
+    == "1 rashers bacon, 1 piece of ginger"
+  expect listed(1, "[2 eggs] [2 eggs]") == ["1 egg"]
+  expect left_after_each(4, ["[2 eggs] [1 of the eggs]"]) == ["1 egg"]
+}

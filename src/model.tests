@@ -80,7 +80,14 @@ type Form =
   | plus_one(other: Unit)
   | unnumbered  // one of the unit, which a part gives as "the other cup of"
 
-data Amount { number: Number, unit: Unit, is_fixed: Bool, form: Form = :plain }
+// `is_verbatim` says that the author doesn't make the name agree, as in "2 flour".
+data Amount {
+  number: Number,
+  unit: Unit,
+  is_fixed: Bool,
+  form: Form = :plain,
+  is_verbatim: Bool = false,
+}
 
 type Action =
   | measure(amount: Amount, is_divided: Bool)
@@ -177,13 +184,15 @@ fn spanned(sizes: [i128], unit: Unit) -> Text {
   if least(sizes) == 0 { "up to {upper}" } else { "{shown(least(sizes), unit)} to {upper}" }
 }
 
-fn named(sizes: [i128], unit: Unit, food: Str) -> Text {
+// `plural` is the name as the author wrote it after a count of two or more, if they did.
+fn named(sizes: [i128], unit: Unit, food: Str, plural: Text? = none) -> Text {
   if unit is not :item { return "{spanned(sizes, unit)} {food}" }
+  if plural is some(words) and most(sizes) > grains { return "{spanned(sizes, unit)} {words}" }
   "{spanned(sizes, unit)} {food.trim_suffix("s")}{if most(sizes) > grains { "s" } else { "" }}"
 }
 
-fn measured_part(sizes: [i128], unit: Unit, food: Str) -> Text {
-  if unit is :item and least(sizes) < grains { return named(sizes, unit, food) }
+fn measured_part(sizes: [i128], unit: Unit, food: Str, plural: Text? = none) -> Text {
+  if unit is :item and least(sizes) < grains { return named(sizes, unit, food, plural) }
   "{spanned(sizes, unit)} of the {food}"
 }
 
@@ -197,6 +206,12 @@ fn Amount.choices(self) -> List<i128> {
     :packs(count, _) => [@size() * count]
     :plus_one(other) => [@size() + other.size()]
   }
+}
+
+// The name that the author writes after it, if it's a count of two or more.
+fn Amount.plural(self, food: Str, is_part: Bool = false) -> Text? {
+  if @unit is not :item or most(@choices()) < 2 * grains { return none }
+  if is_part or @is_verbatim { "{food}" } else { "{food.trim_suffix("s")}s" }
 }
 
 // The size and the kind of its packs, if it has any.
@@ -215,7 +230,12 @@ fn followed_by(amount: Str, food: Str, is_part: Bool) -> Text {
 // The amount as its author writes it, and the words after it.
 fn Amount.text(self, food: Str, is_part: Bool) -> Text {
   upper = if @form is :range(_) { [most(@choices())] } else { [@size()] }
-  words = if is_part { measured_part(upper, @unit, food) } else { named(upper, @unit, food) }
+  words = if is_part {
+    measured_part(upper, @unit, food)
+  } else {
+    named(upper, @unit, food, @plural(food))
+  }
+
   match @form {
     :plain => words
     :range(_) => "{@number}-{words}"
@@ -273,6 +293,10 @@ data Bowl {
 fn Bowl.totals(self) -> List<i128> { @cases.map(case => case.total) }
 fn Bowl.lefts(self) -> List<i128> { @cases.map(case => case.left) }
 
+fn Bowl.named(self, sizes: [i128]) -> Text {
+  named(sizes, @left_unit, @food.text, @amount.plural(@food.text))
+}
+
 // Says whether a part is counted in the cans or the jars that the bowl was filled from.
 fn Bowl.came_in(self, unit: Unit) -> Bool { @amount.pack()?.1.name == unit.one }
 
@@ -304,7 +328,9 @@ fn Model.reworded(self, amount: Amount, is_fixed: Bool, food: Str, is_part: Bool
     return followed_by(amount.packs_text(sizes[0] / size, container), food, is_part)
   }
 
-  if is_part { measured_part(sizes, amount.unit, food) } else { named(sizes, amount.unit, food) }
+  plural = amount.plural(food, is_part)
+  if is_part { return measured_part(sizes, amount.unit, food, plural) }
+  named(sizes, amount.unit, food, plural)
 }
 
 // What the cook may take in one case. A part of unknown size is given as nothing.
@@ -450,8 +476,8 @@ fn Model.follow_step(edit self, clauses: [Clause], number: Int) -> Text {
   }
 
   left = @drawn_from.map(at => @bowls[at]).filter(bowl => most(bowl.lefts()) > 0).map(bowl => {
-    if bowl.is_exact { return named(bowl.lefts(), bowl.left_unit, bowl.food.text) }
-    "less than {named([most(bowl.lefts())], bowl.left_unit, bowl.food.text)}"
+    if bowl.is_exact { return bowl.named(bowl.lefts()) }
+    "less than {bowl.named([most(bowl.lefts())])}"
   })
 
   if left.is_empty() { words } else { "{words}Left: {left.join(", ")} " }
@@ -471,7 +497,8 @@ fn Model.list(self) -> Text {
         bowl => bowl.amount.unit.measure == measure and bowl.amount.pack() == listing.pack
       )
       total = [alike.sum(bowl => least(bowl.totals())), alike.sum(bowl => most(bowl.totals()))]
-      list.add("{named(total, unit_for(alike.map(bowl => bowl.amount.unit)), food.text)} ")
+      plural = alike.filter_map(bowl => bowl.amount.plural(food.text)).first()
+      list.add("{named(total, unit_for(alike.map(bowl => bowl.amount.unit)), food.text, plural)} ")
       if listing.pack is some((size, container)) {
         list.add("(buy {alike[0].amount.packs_text((total[1] + size - 1) / size, container)}) ")
       }
@@ -488,7 +515,7 @@ fn expected_card(clauses: [Clause], from: Servings, to: Servings) -> Text {
   var warnings = copy model.warnings
   for bowl in model.bowls {
     if (bowl.is_started or bowl.is_divided) and bowl.is_exact and least(bowl.lefts()) > 0 {
-      warnings.add("! Never used: {named(bowl.lefts(), bowl.left_unit, bowl.food.text)}. ")
+      warnings.add("! Never used: {bowl.named(bowl.lefts())}. ")
     }
   }
 

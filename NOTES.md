@@ -31,6 +31,7 @@
 - Otherwise a total is shown in the largest of its units. What's left follows the same rules, over the amount and the parts taken from it.
 - A number is awkward unless it's in quarters or thirds of a cup, quarters of a pound, halves of a tablespoon or a quart, or whole gallons. A metric one is awkward if it's below 1, or needs more than three decimal places. Pints and fluid ounces never move to a smaller unit.
 - An awkward number moves to a smaller unit (7/8 cup is "3/4 cup plus 2 tbsp"), but never to a larger one. In the smallest unit it stays a fraction, as in "66 2/3 g" or "1 1/2 eggs".
+- A range is a count of two or more if its upper end is. The list has the first plural that I wrote for a name, in any of its marks. A sentence, "Left" and "Never used" go by their own mark.
 - An amount that scaling doesn't change keeps its author's words in the sentence.
 - An amount that no part is taken from, and that isn't marked `divided`, is used whole where it's measured. If several are marked, parts come from the latest.
 - "Half of the butter" is half of all that was measured, even if some has gone. After an overuse, none is left.

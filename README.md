@@ -90,6 +90,10 @@ a whole earlier name anywhere in it. So `[1 of your lightly beaten eggs]` and
 `[50 g of your butter melted]` are never listed after eggs and butter. They find no ingredient, and
 the card warns of that.
 
+A name that you wrote with no unit after a count of two or more keeps your words wherever its count
+is above one. So `[2 rashers bacon]` doubles to "4 rashers bacon", in the sentence, the list, "Left"
+and the warnings.
+
 A measured part with no unit that comes to less than one is printed with its name in the singular.
 So halving `[1 of the eggs]` gives "1/2 egg", since "1/2 of the eggs" would be a share of them all.
 
@@ -151,6 +155,9 @@ if some of a divided ingredient is never used.
   warning. Write `[1 egg] and [half a yolk]`, and `the juice of [half a lemon]`.
 - Any other number that's run on to a word is part of the name, as in "omega-3". So
   `[2 cloves-3 cloves garlic]` leaves the 3 unscaled, with no warning. Write `[2-3 cloves garlic]`.
+- If you wrote a count below two, or a count comes to one or less, the card guesses which word to
+  make plural or singular. `[1 piece ginger]` doubles to "2 piece gingers", and `[2 pieces ginger]`
+  halves to "1 pieces ginger". Write `[1 piece of ginger]` and `[2 pieces of ginger]`.
 - "Garlic cloves" isn't "garlic", so each has its own line, and `[the garlic]` doesn't find
   `[2 garlic cloves]`. Write `[2 cloves garlic]`.
 - Only a number below one is a share, so `[3/3 of the eggs]` is one egg. Write `[all of the eggs]`.

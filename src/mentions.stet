@@ -29,9 +29,16 @@ pub fn Measured.scaled(self, ratio: Fraction) -> Range {
   if @is_fixed { @range } else { @range.times(ratio) }
 }
 
+// A name that's written after a count of two or more is its author's own plural.
+pub fn Measured.plural(self, name: Str) -> Text? {
+  if @range.unit is :item and not Fraction(2).exceeds(@range.most) { "{name}" } else { none }
+}
+
 // Something to buy, such as "200 g butter", or "salt" with no amount. `is_divided` says that later
 // parts come from this amount, and not from another of the same ingredient.
 pub data Supply { name: Text, amount: Measured?, is_divided: Bool = false }
+
+pub fn Supply.plural(self) -> Text? { (try @amount).plural(@name) }
 
 pub type Portion =
   | share(Fraction)          // half of the butter

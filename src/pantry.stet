@@ -8,8 +8,8 @@ import ./nouns
 import ./range { Range }
 import ./treatments
 
-// If `is_exact` is false, there's less than `range` says.
-pub data Leftover { name: Text, range: Range, is_exact: Bool }
+// If `is_exact` is false, there's less than `range` says. `plural` is the author's own.
+pub data Leftover { name: Text, plural: Text?, range: Range, is_exact: Bool }
 
 // Says whether one of the ledger's amounts has this name, and just this much left.
 pub spec fn Leftover.is_in(self, book: Ledger) -> Bool {
@@ -22,8 +22,8 @@ pub spec fn Leftover.is_in(self, book: Ledger) -> Bool {
   }
 }
 
-fn Leftover.of(name: Str, batch: Batch) -> Leftover {
-  Leftover { name, range: batch.left, is_exact: batch.is_exact }
+fn Leftover.of(stock: Stock, batch: Batch) -> Leftover {
+  Leftover { name: stock.name, plural: stock.plural, range: batch.left, is_exact: batch.is_exact }
 }
 
 // What can be wrong with a part.
@@ -47,7 +47,7 @@ pub spec fn Trouble.risk(self) -> Risk? {
 pub data Taken { range: Range?, trouble: Trouble? }
 
 // `is_started` is true once a part has been taken.
-data Stock { name: Text, batch: Batch, is_divided: Bool, is_started: Bool = false }
+data Stock { name: Text, plural: Text?, batch: Batch, is_divided: Bool, is_started: Bool = false }
 
 // Where an ingredient's parts come from, as a position in `stocks`.
 type Source = only(Size) | divided(Size) | several | unmeasured
@@ -116,6 +116,7 @@ pub fn Pantry.add(edit self, supply: Supply, ratio: Fraction) {
 
   @stocks.push(Stock {
     name: supply.name,
+    plural: supply.plural(),
     batch: Batch(amount, ratio),
     is_divided: supply.is_divided,
   })
@@ -211,7 +212,7 @@ fn Stock.take_part(edit self, part: Part, ratio: Fraction) -> Taken {
 
   trouble: Trouble? = match outcome {
     :enough => if is_of_rest and not @is_started { :nothing_taken_yet } else { none }
-    :too_much => :too_much(wanted else panic("it has a size"), Leftover.of(@name, before))
+    :too_much => :too_much(wanted else panic("it has a size"), Leftover.of(self, before))
     :none_left => :none_left
     :may_run_out => :may_run_out
     :unlike => :unlike(wanted else panic("it has a size"), before.total)
@@ -261,7 +262,7 @@ pub fn Pantry.take_part(edit self, part: Part, ratio: Fraction) -> Taken {
 }
 
 fn Stock.leftover(self) -> Leftover? {
-  if @batch.left.most.is_zero() { none } else { Leftover.of(@name, @batch) }
+  if @batch.left.most.is_zero() { none } else { Leftover.of(self, @batch) }
 }
 
 // Returns what's left of the ingredients that the step took from.

@@ -14,7 +14,9 @@ fn key_of(pack: Pack) -> PackKey { PackKey { kind: pack.kind, size: pack.holds.s
 
 // `measure` is none for an ingredient that has no amount, such as "salt".
 pub data Slot { key: Text, measure: Measure?, pack: PackKey? }
-pub data Item { name: Text, total: Range?, pack: Pack? }
+
+// `name` is as it first came, and `plural` is as it first came after a count of two or more.
+pub data Item { name: Text, plural: Text?, total: Range?, pack: Pack? }
 
 // What one mark asks the cook to buy.
 pub spec data Need { slot: Slot, least: Rational, most: Rational }
@@ -128,7 +130,13 @@ pub fn ShoppingList.add(edit self, supply: Supply, ratio: Fraction) {
   }
 
   known = @items.get(slot) else {
-    @items[slot] = Item { name: supply.name, total: added, pack: supply.amount?.pack }
+    @items[slot] = Item {
+      name: supply.name,
+      plural: supply.plural(),
+      total: added,
+      pack: supply.amount?.pack,
+    }
+
     return
   }
 
@@ -148,7 +156,8 @@ pub fn ShoppingList.add(edit self, supply: Supply, ratio: Fraction) {
       more.most,
       total.most,
     )
-    @items[slot] = Item { name: known.name, total, pack: copy known.pack }
+    plural = known.plural else supply.plural()
+    @items[slot] = Item { name: known.name, plural, total, pack: copy known.pack }
   }
 }
 

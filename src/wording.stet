@@ -1,4 +1,5 @@
 // Words the amounts on the card.
+import unicode
 import ./fraction { Fraction }
 import ./mentions { Measured, Mention, Part, Supply }
 import ./nouns
@@ -8,9 +9,11 @@ import ./shopping { Item }
 import ./treatments
 import ./units { Unit }
 
-// The name as it should follow the amount: "egg" after 1, and "eggs" after 2.
-pub fn name_after(range: Range, name: Str) -> Text {
+// The name as it should follow the amount: "egg" after 1, and "eggs" after 2. It's only a guess
+// which word is counted, so the author's own `plural` is used if there is one.
+pub fn name_after(range: Range, name: Str, plural: Text?) -> Text {
   if range.unit is not :item { return name }
+  if plural is some(own) and range.is_plural() { return own }
 
   // In "rounded tbsp flour" or "baker's dozen eggs", it's the unit or the dozen that's counted.
   var words = name.words().map(word => "{word}")
@@ -36,14 +39,14 @@ spec fn keeps_treatment(phrase: Str, name: Str) -> Bool {
 
 // The word for what's been done to a part is never made plural, even where the rest of its name
 // looks like an aside, as in "sliced red".
-fn counted_part(range: Range, name: Str) -> Text {
+fn counted_part(range: Range, name: Str, plural: Text?) -> Text {
   claim keeps_treatment(result, name)
 
-  agreed = name_after(range, name)
+  agreed = name_after(range, name, plural)
   word = name.cut(' ').0
   amount = range.text()
   if treatments.name_without(name) is some(rest) and not agreed.starts_with("{word} ") {
-    return "{amount} {word} {name_after(range, rest)}"
+    return "{amount} {word} {name_after(range, rest, none)}"
   }
 
   phrase = "{amount} {agreed}"
@@ -63,13 +66,17 @@ fn upper_limit(range: Range) -> Text { "less than {range.at(:most).text()}" }
 
 pub fn leftover(left: Leftover) -> Text {
   amount = if left.is_exact { left.range.text() } else { upper_limit(left.range) }
-  "{amount} {name_after(left.range, left.name)}"
+  "{amount} {name_after(left.range, left.name, left.plural)}"
 }
 
 // The words after an item's amount on the list.
 pub fn listed_name(item: Item) -> Text {
   total = item.total else return item.name
-  name = name_after(total, item.name)
+
+  // "1 egg" and "2 Eggs" are "3 eggs", since the list keeps the case that a name first had.
+  guessed = name_after(total, item.name, none)
+  own = name_after(total, item.name, item.plural)
+  name = if unicode.equals_no_case(guessed, own) { guessed } else { own }
   pack = item.pack else return name
   "{name} (buy {pack.text(pack.count_to_buy(total.most))})"
 }
@@ -88,7 +95,8 @@ pub fn supply(mention: Mention, supplied: Supply, ratio: Fraction) -> Text {
   amount = supplied.amount else return mention.written
   scaled = amount.scaled(ratio)
   if scaled == amount.range { return mention.written }
-  "{rescaled(amount, scaled)} {if mention.has_of { "of " } else { "" }}{name_after(scaled, supplied.name)}"
+  name = name_after(scaled, supplied.name, supplied.plural())
+  "{rescaled(amount, scaled)} {if mention.has_of { "of " } else { "" }}{name}"
 }
 
 // `taken` is how much the part comes to, if that's known.
@@ -98,14 +106,20 @@ pub fn part(mention: Mention, wanted: Part, taken: Range?) -> Text {
 
   range = taken else return mention.written
   if wanted.portion is :bare_fraction(count) and range.unit is :item {
-    return if range.most == count { mention.written } else { counted_part(range, wanted.name) }
+    return if range.most == count {
+      mention.written
+    } else {
+      counted_part(range, wanted.name, none)
+    }
   }
 
   :amount(amount) = wanted.portion else return "{mention.written} ({range.text()})"
   if range == amount.range { return mention.written }
 
   // Half an egg mustn't be "1/2 of the eggs", which is a share of them all.
-  if range.unit is :item and range.least.is_proper() { return counted_part(range, wanted.name) }
+  if range.unit is :item and range.least.is_proper() {
+    return counted_part(range, wanted.name, amount.plural(wanted.name))
+  }
 
   measured_part(rescaled(amount, range), wanted.name)
 }

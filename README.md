@@ -209,7 +209,8 @@ These are proved of smaller pieces:
 The rest is only tested:
 - Splitting the steps, and reading the marks and `--serves`. That includes whether a mark is a part
   or something to buy, that a dozen is twelve, whether a spoon is level or heaped, a range's ends,
-  a pack's count and size, and the total of an amount in two units.
+  a pack's count and size, the total of an amount in two units, and refusing a mark that would be
+  scaled wrongly.
 - Which spellings are the same name, which packs are alike enough to share a line on the list, and
   each unit's size and whether it's a weight or a volume.
 - Which words say what's been done, splitting one from a name, and that a mark with one is still
@@ -224,5 +225,6 @@ and volumes, with ranges, packs, two units and words for what's been done, and h
 a step. The model follows every choice of a whole number within the ranges. They read a part's
 sentence back to see that it gives the amount that was counted, and add the sentences up to see that
 a cook runs out just when the card warns. They compare dozens with the same numbers in digits, and
-"your" and "leftover" with "the" and "remaining". They also damage a recipe at random, and run one
-of 30,000 steps.
+"your", "leftover" and "reserved" with "the" and "remaining". They run every weight and volume on to
+other words, to see that it's scaled or refused, and look for your own plurals all over the card.
+They also damage a recipe at random, and run one of 30,000 steps.

@@ -22,6 +22,16 @@ sed -e 's/of the spice/of your toasted spice/' -e 's/remaining spice/remaining c
 grep -q '^  30000\. Add the remaining cooled spice-x10000 (100 g)\.$' out
 if grep -q Warnings out; then echo "parts with such words had warnings"; exit 1; fi
 
+# The same steps, with the rest reserved, and then with words that find no ingredient.
+sed -e 's/the remaining spice/your reserved spice/' long > reserved
+"$PROGRAM" reserved --serves 6 > out
+grep -q '^  30000\. Add your reserved spice-x10000 (100 g)\.$' out
+if grep -q Warnings out; then echo "reserved parts had warnings"; exit 1; fi
+sed -e 's/of the spice/of your lightly toasted spice/' long > unlisted
+"$PROGRAM" unlisted --serves 6 > out
+[ "$(grep -c '^  ! Step .* uses the lightly toasted spice' out)" = 10000 ]
+if grep -q ' g  your' out; then echo "a part was listed"; exit 1; fi
+
 # Thirds of thirds, whose denominators have hundreds of digits, still add up exactly.
 awk 'BEGIN {
   print "Serves 1\n\nWeigh [1 kg flour] and add [1 g of the flour]."

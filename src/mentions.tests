@@ -313,7 +313,9 @@ test "a number that's run on to the word before it isn't left unscaled" {
 }
 
 test "a fraction in raised or lowered digits gets its own advice" {
-  expect read(each("1 ¹/₂ cups milk", "1¹/₂ eggs", "¹/₂ of the milk")) fails :small_fraction
+  expect read(
+    each("1 ¹/₂ cups milk", "1¹/₂ eggs", "¹/₂ of the milk", "flour ⅟200g")
+  ) fails :small_fraction
 }
 
 test "whether a mark is refused doesn't depend on its case" {
@@ -324,6 +326,12 @@ test "whether a mark is refused doesn't depend on its case" {
 
 test "only a letter makes a number part of a name" (sign: Char) {
   if unicode.is_letter(sign) { return }
+  if sign == '⅟' {
+    expect read("flour ⅟200g") fails :small_fraction
+    expect read("(⅟2) eggs") fails :small_fraction
+    return
+  }
+
   expect read("flour {sign}200g") fails :stray_number | :comma_in_number
   if sign is '°' | '˚' | '℃' | '℉' {
     expect read("({sign}2) eggs") fails :not_an_ingredient

@@ -72,9 +72,10 @@ still that name.
 Before the whole of a name that was marked earlier, "your" means "the", "your other" means "the
 other", and "leftover" and "reserved" mean "remaining". So after `[200 g butter]`,
 `[50 g of your butter]`, `[leftover butter]` and `[half of your reserved butter]` are parts, and
-`[a knob of reserved butter]` is refused. Otherwise "your" and "leftover" usually belong to the name:
-`[200 g of your favorite cheese]` is listed, and so is `[300 g leftover rice]` if only wild rice came
-before. If "leftover rice" was itself listed, `[the leftover rice]` means that.
+`[a knob of reserved butter]` is refused. Otherwise "your" and "leftover" belong to the name, unless
+the mark says what's been done, as below. `[200 g of your favorite cheese]` is listed, and so is
+`[300 g leftover rice]` if only wild rice came before. If "leftover rice" was itself listed,
+`[the leftover rice]` means that.
 
 A part may have one of these words straight before its ingredient's name, in any case: beaten,
 browned, chilled, chopped, cooked, cooled, diced, drained, grated, hot, melted, sifted, sliced,

@@ -1,25 +1,15 @@
 # Notes
 
-## Open questions
-- **Should "reserved" be refused in every name, as "remaining" is?** For rule 16, it's also refused before words that would find an earlier ingredient, so after unsalted butter, [50 g of your reserved butter] is refused. Where they'd find none, it's listed: [a splash of reserved pasta water], but also [1 of your reserved large eggs] after eggs.
-
 ## Rules that must always hold
-1. My amounts are scaled exactly, and never rounded.
-2. My times, temperatures, pans and fixed amounts stay as I wrote them.
-3. Mentioning part of an ingredient never makes me buy more of it.
-4. A weight is never added to a volume, or taken from one.
-5. The list has all that I measured, so I don't run out halfway.
-6. If a step takes more than is left I'm warned, and if it can't, whatever I choose within the ranges, I'm not.
-7. A sentence on the card never tells me to take a different amount from the one that was counted as taken.
+1. My amounts are scaled exactly, and never rounded. No number in digits with a weight or a volume is left unscaled in a mark, unless it's fixed or a pack's size.
+2. My times, temperatures, pans, fixed amounts and pack sizes never scale.
+3. Mentioning part of an ingredient never makes me buy more of it, and nor does saying what's been done to that part. Before words that find an earlier ingredient, "reserved" never makes me buy more than "remaining" would. Before words that find none, it may be listed as part of the name, as in [a splash of reserved pasta water], since that's common.
+4. A weight is never added to a volume, or taken from one. Nor is a heaped spoon added to a level one, or taken from one.
+5. The list has all that I measured, so I don't run out halfway. The packs on a line hold enough, with less than one to spare.
+6. Whatever I choose within the ranges, I never run out without a warning, and what's left is within what the card says. If no choice makes a step take more than is left, I'm not warned of overuse.
+7. A sentence on the card never tells me to take a different amount from the one that was counted as taken, and never loses my word for what's been done to a part.
 8. A part is never taken from another ingredient when one with exactly its name was marked earlier.
 9. A dozen of something gives me the same list, leftovers and warnings as 12 of it.
-10. A heaped spoon is never added to a level one, or taken from one.
-11. Whatever I choose within the ranges, I never run out without a warning, and what's left is within what the card says.
-12. A pack's size never scales. The packs on a line hold enough, with less than one to spare.
-13. Saying what's been done to a part never makes me buy more of it.
-14. A part's sentence never loses my word for what's been done to it.
-15. No number in digits with a weight or a volume is left unscaled in a mark, unless it's fixed or a pack's size.
-16. Calling a part "reserved" never makes me buy more than calling it "remaining".
 
 ## Other rules
 - If an ingredient was measured twice, its parts come from the amount that's marked `divided`. If neither is, a recipe that takes a part is refused.
@@ -46,6 +36,7 @@
 - [Remaining cup of flour] and [the reserved cup of flour] are one cup too. [Half of the remaining cup of flour] is refused, as it is with a 1. In [the cup of flour] and [the rest of the cup of flour], the unit is part of the name.
 - If the very same name is marked both with an amount and without, parts come from the amount.
 - "This", "that", "these", "those" and "both" point back as "the" does. "Reserved" and "the other" mean "the remaining".
+- "Reserved" makes a part wherever "the remaining" could stand, so [1 cup reserved pasta water] is warned of as unlisted. Anywhere else in a new name, it's refused if the words after it find an earlier ingredient, as in [50 g of your reserved butter] after unsalted butter. If they find none, the name is listed, as in [1 cup of your reserved pasta water].
 - A part may say only one thing that was done to it. After almonds, [the chopped toasted almonds] and [50 g of your chopped toasted almonds] are warned of as unlisted.
 - To decide whether "your" means "the", several words such as "melted" may be left out, and punctuation around one makes no difference, as in [50 g of your butter (melted)].
 - "Your" and "leftover" point back from the middle of a name too, so after eggs, [1 tbsp oil for your eggs] and [1 tbsp oil for your beaten eggs] are refused.

@@ -596,3 +596,31 @@ test "a unit belongs to the name after the, or the rest of" {
   expect reading("{each("the", "the rest of the")} cup of flour", ["flour"])
     is :means(:part(Part { name: "cup of flour", .. }))
 }
+
+test "a unit with no number may begin any amount after the remaining" {
+  amount = each("lb 2 oz", "cup plus 2 tbsp", "pint carton")
+  expect reading("the remaining {amount} flour", [])
+    == reading("the remaining 1 {amount} flour", [])
+  expect reading("the remaining {amount} flour", []) is :means(:part(Part { name: "flour", .. }))
+}
+
+fn advice_for(mark: Str) -> Problem? {
+  if reading(mark, []) is :refused(problem) { problem } else { none }
+}
+
+// A mark with two faults is told of just one, so the order of the checks shows.
+test advice_for {
+  "¹/₂ cup milk, chopped"                         => :unknown_flag
+  "another two eggs fixed"                        => :stray_number
+  "2 eggs x2 fixed"                               => :unknown_flag
+  "juice of 2 of the lemons"                      => :stray_number
+  "juice of one of the lemons"                    => :unclear_part
+  "the rest of 1/2-1 butter"                      => :ranged_share
+  "the rest of the 200 g butter, divided"         => :rest_of_amount
+  "the rest of half the butter, fixed"            => :rest_of_amount
+  "half of the rest of 1/2-1 butter"              => :rest_of_amount
+  "half of the rest of the 200 g butter, divided" => :misplaced_divided
+  "half of the rest of the 200 g butter, fixed"   => :fixed_share
+  "half of the remaining cup of the flour"        => :stray_number
+  "half of the remaining cup of flour fixed"      => :unknown_flag
+}

@@ -1,5 +1,6 @@
 // Reads a recipe's text into its title, its servings and its steps, and finds the marks in them.
 import unicode
+import ./marks
 import ./mentions { Mention }
 import ./mistakes { Mistake, Problem }
 import ./nouns
@@ -94,7 +95,7 @@ fn OpenMark.finish(self, inside: Str, edit listed_keys: Set<Text>) -> Piece {
   if text.is_empty() { fail @mistake(text, :empty_mark) }
   match @bracket {
     :ingredient => {
-      mention = mentions.read(text, listed_keys) catch problem { fail @mistake(text, problem) }
+      mention = marks.read(text, listed_keys) catch problem { fail @mistake(text, problem) }
       if mention.meaning is :supply(supply) { listed_keys.add(nouns.key(supply.name)) }
       :ingredient(Mark { line: @line, mention })
     }

@@ -1,4 +1,6 @@
+import ./mentions { Meaning }
 import ./quantity { Quantity }
+import ./units { Unit }
 
 fn measured(number: Int, unit: Unit, is_fixed: Bool = false) -> Measured {
   Measured { range: Range.only(Quantity(Fraction(number), unit)), is_fixed }

@@ -1,0 +1,412 @@
+// Reads what's between an ingredient's square brackets.
+import unicode
+import ./amounts { Found, Words }
+import ./forms { Form }
+import ./fraction { Fraction }
+import ./mentions { Measured, Mention, Part, Portion, Supply }
+import ./mistakes { Problem }
+import ./nouns
+import ./range { Range }
+import ./treatments
+
+data Flags { is_fixed: Bool = false, is_divided: Bool = false }
+
+fn read_flags(text: Str?) -> Flags {
+  var flags = Flags {}
+  listed = text else return flags
+  for flag in listed.split(',') {
+    match flag.trim().lower_ascii() {
+      "fixed" => flags.is_fixed = true
+      "divided" => flags.is_divided = true
+      else => fail Problem.unknown_flag
+    }
+  }
+
+  flags
+}
+
+table is_time_or_temperature(word: Str) -> Bool {
+  "second" or "seconds" or "sec" or "secs" or "minute" or "minutes" or "min" or "mins" => true
+  "hour" or "hours" or "hr" or "hrs" or "h" or "day" or "days" or "week" or "weeks" => true
+  "s" or "night" or "nights" or "month" or "months" => true
+  "degree" or "degrees" or "deg" or "c" or "f" or "celsius" or "centigrade" or "fahrenheit" => true
+  else => word.chars.first() is some('°' | 'º' | '˚' | '℃' | '℉')
+}
+
+// These may stand inside an amount, as in "5 more minutes".
+fn is_filler(word: Str) -> Bool {
+  word is "more" | "further" | "extra" | "additional" | "full" | "good" | "whole"
+}
+
+// A number in a name wouldn't be scaled. That's only right for "70% chocolate" and "00 flour".
+fn is_stray_number(word: Str) -> Bool {
+  // A hyphen or a point doesn't end a piece, for the sake of "omega-3" and "1.5%".
+  unicode.split_where(word, char => is_sign(char) and char is not '-' | '–' | '.').any(piece => {
+    bare = unicode.trim_where(piece, is_sign)
+    first = bare.lower_ascii().trim_prefix("x").chars.first() else return false  // As in "eggs x2".
+    amounts.is_numeral(first) and bare != "00" and not word.contains("{bare}%")
+  })
+}
+
+fn is_sign(char: Char) -> Bool { not unicode.is_letter(char) and not amounts.is_numeral(char) }
+
+// A digit may be raised or lowered, as in "H₂O".
+fn is_small_digit(char: Char) -> Bool { char is '⁰' | '¹' | '²' | '³' | '⁴'..='⁹' | '₀'..='₉' }
+fn is_any_digit(char: Char) -> Bool { amounts.is_numeral(char) or is_small_digit(char) }
+
+// Unlike the 3 in "omega-3", a number before a weight or a volume is an amount, whatever it's run
+// on to.
+fn has_stray_measure(name: Str) -> Bool {
+  unicode.split_where(name, is_any_digit)[1..].any(after => {
+    if after.starts_with("%") { return false }
+    pieces = unicode.split_where(after, char => not unicode.is_letter(char))
+    words = Words(pieces.filter(piece => not piece.is_empty()))
+    words.has_weight_or_volume(if words.at(0) is "heaped" | "heaping" { 1 } else { 0 })
+  })
+}
+
+// Says whether there's a fraction such as "¹/₃", with any kind of slash.
+fn has_small_fraction(text: Str) -> Bool {
+  if text.is_ascii() { return false }
+  chars = text.replace("⅟", "¹/").replace(" ", "").char_list()
+  for at in 2..chars.size {
+    numbers = [chars[at - 2], chars[at]]
+    is_slash = chars[at - 1] is '/' | '\u{2044}' | '\u{2215}' | '\u{ff0f}'
+    if is_slash and numbers.all(is_any_digit) and numbers.any(is_small_digit) { return true }
+  }
+
+  false
+}
+
+const digits = ascii_set("0123456789")
+const punctuation = ascii_set_where(byte => not byte.is_letter() and not byte.is_digit())
+
+// The word in lower case, without the punctuation around it.
+fn bare_word(word: Str) -> Text { word.trim_chars(punctuation).lower_ascii() }
+
+// Says whether a name has words that belong to a part, as in "a glug of the oil", "2 of them" or
+// "50% of butter".
+fn points_back(name: [Str]) -> Bool {
+  for at, word in name {
+    lower = word.lower_ascii()
+    if is_definite(lower) or lower == "remaining" { return true }
+    is_pronoun = bare_word(word) is "it" | "its" | "them" | "their"
+    if is_pronoun and (at == 0 or bare_word(name[at - 1]) == "of") { return true }
+    if lower == "of" and at > 0 and name[at - 1].ends_with("%") { return true }
+  }
+
+  false
+}
+
+// The "one" in "juice of one lemon" or "1 egg and one yolk" wouldn't be scaled. Anywhere else after
+// an amount, a number in words is just part of the name, as in "1 tsp five spice".
+fn has_stray_spelled_number(name: Str, has_amount: Bool) -> Bool {
+  var is_after_and = false
+  for word in name.words() {
+    bare = bare_word(word)
+    if (is_after_and or not has_amount) and amounts.is_spelled_whole(bare) { return true }
+    is_after_and = bare == "and"
+  }
+
+  false
+}
+
+// `is_food` says that it's known not to be a time or a temperature, as in "1 cup minute rice".
+fn read_name(words: [Str], is_food: Bool) -> Text {
+  first = (words.first() else fail Problem.no_name).lower_ascii()
+  unit = bare_word(words.first_where(word => not is_filler(bare_word(word))) else first)
+  if unit is "t" | "c" and words.size > 1 { fail Problem.unclear_unit }
+  if not is_food and is_time_or_temperature(unit.trim_chars(digits)) {
+    fail Problem.not_an_ingredient
+  }
+
+  if words.any(word => word.lower_ascii() is "fixed" | "divided") { fail Problem.unknown_flag }
+  name = words.join(" ")
+  if first is "to" | "or" | "and" | "&"
+      or words.any(word => word == "plus" or is_stray_number(word))
+      or has_stray_measure(name) {
+    fail Problem.stray_number
+  }
+
+  // This is a part in words that we can't read, and it mustn't be listed as something to buy.
+  if points_back(words) { fail Problem.unclear_part }
+
+  name
+}
+
+// Returns how many words there are in an opening such as "some" or "a few".
+fn vague_length(words: Words, at: Size) -> Size {
+  if words.at(at) is "some" | "most" | "more" { return 1 }
+  if words.at(at) == "a" and words.at(at + 1) is "few" | "little" | "bit" { 2 } else { 0 }
+}
+
+fn measure(form: Form, flags: Flags) -> Measured {
+  Measured { range: form.range, is_fixed: flags.is_fixed, pack: form.pack }
+}
+
+// Both of the last two mean what's left, but only "the remaining" may come before an amount.
+type Source = whole | remaining | rest_of
+
+fn is_definite(word: Str) -> Bool { word is "the" | "this" | "that" | "these" | "those" }
+
+// Reads the words that point back to an earlier mention: "the", "the remaining", "the rest of the".
+fn read_source(words: Words, start: Size) -> Found<Source>? {
+  has_the = is_definite(words.at(start))
+  at = if has_the { start + 1 } else { start }
+  if words.at(at) is "remaining" | "reserved" or (has_the and words.at(at) == "other") {
+    return Found { value: :remaining, length: at + 1 - start }
+  }
+
+  if words.at(at) is "rest" | "remainder" and words.at(at + 1) == "of" {
+    end = if is_definite(words.at(at + 2)) { at + 3 } else { at + 2 }
+    return Found { value: :rest_of, length: end - start }
+  }
+
+  if has_the { Found { value: :whole, length: 1 } } else { none }
+}
+
+// Refuses "a third egg" and "the third egg", which may be a whole egg, and so "a third 400 g can"
+// too.
+fn read_amount(words: Words, start: Size) -> Found<Form>? {
+  found = try forms.read(words, start)
+  at = if words.at(start) is "a" | "an" { start + 1 } else { start }
+  end = start + found.length
+  is_ordinal = words.at(at) is "third" | "fourth" | "fifth" | "sixth" | "eighth" | "tenth"
+  is_before_name = end == at + 1 and words.at(end) != "of" and read_source(words, end) is none
+  is_before_pack = found.value.pack is not none and words.at(at + 1) is not "of" | "a" | "an"
+  if is_ordinal and (is_before_name or is_before_pack) { fail Problem.unclear_fraction }
+
+  found
+}
+
+fn is_fraction(range: Range) -> Bool { range.unit is :item and range.least.is_proper() }
+
+// Reads how much is taken: "all", "some", "half" or "50 g".
+fn read_portion(words: Words, at: Size, flags: Flags) -> Found<Portion>? {
+  if words.at(at) is "all" | "both" { return Found { value: :share(Fraction(1)), length: 1 } }
+  vague = vague_length(words, at)
+  if vague > 0 { return Found { value: :vague, length: vague } }
+
+  found = try read_amount(words, at)
+  range = found.value.range
+  is_share = is_fraction(range) and range.is_single() and words.dozens(at) is none
+  portion: Portion = if is_share {
+    :share(range.most)
+  } else {
+    :amount(measure(found.value, flags))
+  }
+
+  Found { value: portion, length: found.length }
+}
+
+// Says whether the words are one of the earlier names or the end of one, perhaps after a word such
+// as "melted".
+fn is_earlier_name(words: [Str], earlier_keys: Set<Text>) -> Bool {
+  // Whatever fits with that word fits without it.
+  name = words.join(" ")
+  key = nouns.key(treatments.name_without(name) else name)
+  ending = " {key}"
+  earlier_keys.has(key) or earlier_keys.any(earlier => earlier.ends_with(ending))
+}
+
+fn says_treatment(word: Str) -> Bool { treatments.is_treatment(bare_word(word)) }
+
+// Says whether the words begin with the name, if any such as "melted" may be left out. Both are
+// given as keys.
+fn begins_with_name(words: [Text], name: Str) -> Bool {
+  var wanted = name
+  for word in words {
+    (first, more) = wanted.cut(' ')
+    if word == first {
+      wanted = more else return true
+    } else if not says_treatment(word) {
+      return false
+    }
+  }
+
+  false
+}
+
+// Says whether the words have a whole earlier name, and a word such as "melted" that isn't its own.
+fn has_treated_name(keys: [Text], earlier_keys: Set<Text>) -> Bool {
+  treatment_count = keys.count(says_treatment)
+  if treatment_count == 0 { return false }
+  for earlier in earlier_keys {
+    for start, key in keys {
+      if earlier.starts_with(key)
+          and begins_with_name(keys[start..], earlier)
+          and earlier.words().list().count(says_treatment) < treatment_count {
+        return true
+      }
+    }
+  }
+
+  false
+}
+
+// Splits a mark into words. Where they point back, "your" becomes "the", and "leftover" and
+// "reserved" become "remaining".
+fn plain_words(written: Str, earlier_keys: Set<Text>) -> List<Str> {
+  var plain = written.words().list()
+  if not plain.any(word => word.lower_ascii() is "your" | "leftover" | "reserved") { return plain }
+
+  // The longest name wins, since "leftover rice" may itself have been listed.
+  words = Words(plain)
+  keys = plain.map(word => nouns.key(word))
+  var name_start = plain.size
+  for start in 0..plain.size {
+    if words.at(start) == "your" or not earlier_keys.has(keys[start..].join(" ")) { continue }
+    name_start = start
+    var at = start - 1
+
+    // However much has been done to "your chopped toasted almonds", they aren't more to buy.
+    while treatments.is_treatment(words.at(at)) { at -= 1 }
+    if words.at(at) is "leftover" | "reserved" | "remaining" {
+      plain[at] = "remaining"
+      at -= 1
+    } else if words.at(at) == "other" {
+      at -= 1
+    }
+
+    if words.at(at) == "your" { plain[at] = "the" }
+    break
+  }
+
+  // Nor are "your lightly beaten eggs" or "your butter melted", though they find no ingredient.
+  for at in 0..name_start {
+    if plain[at].lower_ascii() == "your" and has_treated_name(keys[at + 1..], earlier_keys) {
+      plain[at] = "the"
+    }
+  }
+
+  plain
+}
+
+// Returns none if the mark doesn't point back to an earlier one.
+fn read_part(original: [Str], flags: Flags, earlier_keys: Set<Text>) -> Part? {
+  words = Words(original)
+  var source = read_source(words, 0), portion = Portion.share(Fraction(1))
+  var at = source?.length else 0
+
+  // In "the remaining all purpose flour", what looks like a portion is the start of the name.
+  is_all_name = source is not none and is_earlier_name(original[at..], earlier_keys)
+  if not is_all_name and read_portion(words, at, flags) is some(found) {
+    portion = found.value
+    at += found.length
+    has_of = words.at(at) == "of"
+    if has_of { at += 1 }
+
+    // In "the other half of the butter", it's the second source that the half is taken from.
+    second = read_source(words, at)
+    is_ranged_share =
+      portion is :amount(amount) and is_fraction(amount.range) and not amount.range.is_single()
+    is_part = words.at(0) == "both" or (has_of and (portion is :share(_) or is_ranged_share))
+    if source is none and second is none and not is_part { return none }
+    if is_ranged_share { fail Problem.ranged_share }
+    if not has_of and second is none and portion is :share(share) and share.is_proper() {
+      portion = :bare_fraction(share)
+    }
+
+    if source?.value != :rest_of {
+      source = second
+    } else if portion.is_amount() {
+      fail Problem.rest_of_amount
+    }
+
+    at += second?.length else 0
+  } else if source is none {
+    return none
+  }
+
+  // "The remaining cup of flour" is "the remaining 1 cup of flour".
+  is_earlier = is_earlier_name(original[at..], earlier_keys)
+  if source?.value == :remaining and not is_earlier and words.has_singular_unit_and_name(at) {
+    var numbered = copy original
+    numbered.insert(at, "1")
+    return read_part(numbered, flags, earlier_keys)
+  }
+
+  if flags.is_divided { fail Problem.misplaced_divided }
+  if flags.is_fixed and portion is not :amount(_) { fail Problem.fixed_share }
+  has_amount = portion.is_amount()
+  if source?.value is some(:remaining | :rest_of) and portion is :share(share) {
+    portion = :share_of_rest(share)
+  }
+
+  // As in "half of the rest of the dozen eggs".
+  if source?.value == :rest_of and not is_earlier and read_amount(words, at) is not none {
+    fail Problem.rest_of_amount
+  }
+
+  name = read_name(original[at..], is_food: is_earlier)
+  if not is_earlier and has_stray_spelled_number(name, has_amount) { fail Problem.stray_number }
+  Part { name, portion }
+}
+
+// Says whether the amount that opens a mark goes on to a second number, as in "another two eggs",
+// "a further two eggs" or "one cup two tbsp".
+fn runs_on(words: Words, amount: Found<Form>) -> Bool {
+  if amount.length == 1 and words.at(0) is "a" | "an" | "another" {
+    if is_filler(words.at(1)) {
+      return amounts.is_spelled_whole(words.at(2)) or words.dozens(2) is not none
+    }
+
+    return words.at(0) == "another" and amounts.is_spelled_whole(words.at(1))
+  }
+
+  var end = amount.length
+  while amounts.is_spelled_whole(words.at(end)) { end += 1 }
+  end > amount.length
+    and amount.value.range.unit.kind is not :count
+    and words.has_weight_or_volume(end)
+}
+
+// Says whether a name ends with a part of an earlier ingredient, as "knob of reserved butter" does
+// after unsalted butter. "Reserved pasta water" may be something new, or have been listed itself.
+fn has_reserved_part(name: [Str], earlier_keys: Set<Text>) -> Bool {
+  at = name.find_last_where(word => word.lower_ascii() == "reserved") else return false
+  if is_earlier_name(name[at..], earlier_keys) { return false }
+  part = (read_part(name[at..], Flags {}, earlier_keys) catch _ { none }) else return false
+  words = part.name.words().list()
+  before_aside = words[..nouns.main_length(words.map(word => "{word}"))]
+  is_earlier_name(words, earlier_keys) or is_earlier_name(before_aside, earlier_keys)
+}
+
+fn read_supply(written: Str, original: [Str], flags: Flags, earlier_keys: Set<Text>) -> Mention {
+  words = Words(original)
+  var at = vague_length(words, 0), amount: Measured? = none
+  if at == 0 and read_amount(words, 0) is some(found) {
+    if runs_on(words, found) { fail Problem.stray_number }
+    amount = measure(found.value, flags)
+    at = found.length
+  }
+
+  if flags.is_divided and amount is none { fail Problem.misplaced_divided }
+  if (amount?.range.unit else :item) is :item and amounts.is_large_number(words.at(at)) {
+    fail Problem.number_in_words
+  }
+
+  has_of = words.at(at) == "of"
+  is_food = (amount?.range.unit else :item) is not :item
+  name = read_name(original[at + if has_of { 1 } else { 0 }..], is_food)
+  if has_stray_spelled_number(name, amount is not none) { fail Problem.stray_number }
+  if has_reserved_part(original[at..], earlier_keys) { fail Problem.unclear_part }
+  Mention {
+    written,
+    meaning: :supply(Supply { name, amount, is_divided: flags.is_divided }),
+    has_of,
+  }
+}
+
+// `earlier_keys` has the key of each ingredient that the recipe has listed so far.
+pub fn read(mark: Str, earlier_keys: Set<Text> = Set()) -> Mention {
+  (phrase, after_comma) = mark.cut(',')
+  if after_comma?.chars.first() is some(char) and char.is_digit() { fail Problem.comma_in_number }
+  flags = read_flags(after_comma)
+  written = phrase.trim()
+  if has_small_fraction(written) { fail Problem.small_fraction }
+  words = plain_words(written, earlier_keys)
+  part = read_part(words, flags, earlier_keys)
+    else return read_supply(written, words, flags, earlier_keys)
+  Mention { written, meaning: :part(part) }
+}

@@ -19,6 +19,11 @@ const large_number_words =
 // Says whether the word begins a number that's too long to be read in words, as "twenty-one" does.
 pub fn is_large_number(word: Str) -> Bool { large_number_words.words().has(word.cut('-').0) }
 
+// These may stand inside an amount, as in "5 more minutes".
+pub fn is_filler(word: Str) -> Bool {
+  word is "more" | "further" | "extra" | "additional" | "full" | "good" | "whole"
+}
+
 table parts_in(word: Str) -> Int? {
   "half"                => 2
   "third" or "thirds"   => 3

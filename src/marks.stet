@@ -1,5 +1,4 @@
 // Reads what's between an ingredient's square brackets.
-import unicode
 import ./amounts { Found, Words }
 import ./forms { Form }
 import ./fraction { Fraction }
@@ -7,6 +6,7 @@ import ./mentions { Measured, Mention, Part, Portion, Supply }
 import ./mistakes { Problem }
 import ./nouns
 import ./range { Range }
+import ./stray_numbers
 import ./treatments
 
 data Flags { is_fixed: Bool = false, is_divided: Bool = false }
@@ -33,56 +33,7 @@ table is_time_or_temperature(word: Str) -> Bool {
   else => word.chars.first() is some('°' | 'º' | '˚' | '℃' | '℉')
 }
 
-// These may stand inside an amount, as in "5 more minutes".
-fn is_filler(word: Str) -> Bool {
-  word is "more" | "further" | "extra" | "additional" | "full" | "good" | "whole"
-}
-
-// A number in a name wouldn't be scaled. That's only right for "70% chocolate" and "00 flour".
-fn is_stray_number(word: Str) -> Bool {
-  // A hyphen or a point doesn't end a piece, for the sake of "omega-3" and "1.5%".
-  unicode.split_where(word, char => is_sign(char) and char is not '-' | '–' | '.').any(piece => {
-    bare = unicode.trim_where(piece, is_sign)
-    first = bare.lower_ascii().trim_prefix("x").chars.first() else return false  // As in "eggs x2".
-    amounts.is_numeral(first) and bare != "00" and not word.contains("{bare}%")
-  })
-}
-
-fn is_sign(char: Char) -> Bool { not unicode.is_letter(char) and not amounts.is_numeral(char) }
-
-// A digit may be raised or lowered, as in "H₂O".
-fn is_small_digit(char: Char) -> Bool { char is '⁰' | '¹' | '²' | '³' | '⁴'..='⁹' | '₀'..='₉' }
-fn is_any_digit(char: Char) -> Bool { amounts.is_numeral(char) or is_small_digit(char) }
-
-// Unlike the 3 in "omega-3", a number before a weight or a volume is an amount, whatever it's run
-// on to.
-fn has_stray_measure(name: Str) -> Bool {
-  unicode.split_where(name, is_any_digit)[1..].any(after => {
-    if after.starts_with("%") { return false }
-    pieces = unicode.split_where(after, char => not unicode.is_letter(char))
-    words = Words(pieces.filter(piece => not piece.is_empty()))
-    words.has_weight_or_volume(if words.at(0) is "heaped" | "heaping" { 1 } else { 0 })
-  })
-}
-
-// Says whether there's a fraction such as "¹/₃", with any kind of slash.
-fn has_small_fraction(text: Str) -> Bool {
-  if text.is_ascii() { return false }
-  chars = text.replace("⅟", "¹/").replace(" ", "").char_list()
-  for at in 2..chars.size {
-    numbers = [chars[at - 2], chars[at]]
-    is_slash = chars[at - 1] is '/' | '\u{2044}' | '\u{2215}' | '\u{ff0f}'
-    if is_slash and numbers.all(is_any_digit) and numbers.any(is_small_digit) { return true }
-  }
-
-  false
-}
-
 const digits = ascii_set("0123456789")
-const punctuation = ascii_set_where(byte => not byte.is_letter() and not byte.is_digit())
-
-// The word in lower case, without the punctuation around it.
-fn bare_word(word: Str) -> Text { word.trim_chars(punctuation).lower_ascii() }
 
 // Says whether a name has words that belong to a part, as in "a glug of the oil", "2 of them" or
 // "50% of butter".
@@ -90,22 +41,9 @@ fn points_back(name: [Str]) -> Bool {
   for at, word in name {
     lower = word.lower_ascii()
     if is_definite(lower) or lower == "remaining" { return true }
-    is_pronoun = bare_word(word) is "it" | "its" | "them" | "their"
-    if is_pronoun and (at == 0 or bare_word(name[at - 1]) == "of") { return true }
+    is_pronoun = nouns.bare(word) is "it" | "its" | "them" | "their"
+    if is_pronoun and (at == 0 or nouns.bare(name[at - 1]) == "of") { return true }
     if lower == "of" and at > 0 and name[at - 1].ends_with("%") { return true }
-  }
-
-  false
-}
-
-// The "one" in "juice of one lemon" or "1 egg and one yolk" wouldn't be scaled. Anywhere else after
-// an amount, a number in words is just part of the name, as in "1 tsp five spice".
-fn has_stray_spelled_number(name: Str, has_amount: Bool) -> Bool {
-  var is_after_and = false
-  for word in name.words() {
-    bare = bare_word(word)
-    if (is_after_and or not has_amount) and amounts.is_spelled_whole(bare) { return true }
-    is_after_and = bare == "and"
   }
 
   false
@@ -114,7 +52,7 @@ fn has_stray_spelled_number(name: Str, has_amount: Bool) -> Bool {
 // `is_food` says that it's known not to be a time or a temperature, as in "1 cup minute rice".
 fn read_name(words: [Str], is_food: Bool) -> Text {
   first = (words.first() else fail Problem.no_name).lower_ascii()
-  unit = bare_word(words.first_where(word => not is_filler(bare_word(word))) else first)
+  unit = nouns.bare(words.first_where(word => not amounts.is_filler(nouns.bare(word))) else first)
   if unit is "t" | "c" and words.size > 1 { fail Problem.unclear_unit }
   if not is_food and is_time_or_temperature(unit.trim_chars(digits)) {
     fail Problem.not_an_ingredient
@@ -122,11 +60,7 @@ fn read_name(words: [Str], is_food: Bool) -> Text {
 
   if words.any(word => word.lower_ascii() is "fixed" | "divided") { fail Problem.unknown_flag }
   name = words.join(" ")
-  if first is "to" | "or" | "and" | "&"
-      or words.any(word => word == "plus" or is_stray_number(word))
-      or has_stray_measure(name) {
-    fail Problem.stray_number
-  }
+  stray_numbers.refuse_in_digits(name)
 
   // This is a part in words that we can't read, and it mustn't be listed as something to buy.
   if points_back(words) { fail Problem.unclear_part }
@@ -209,7 +143,7 @@ fn is_earlier_name(words: [Str], earlier_keys: Set<Text>) -> Bool {
   earlier_keys.has(key) or earlier_keys.any(earlier => earlier.ends_with(ending))
 }
 
-fn says_treatment(word: Str) -> Bool { treatments.is_treatment(bare_word(word)) }
+fn says_treatment(word: Str) -> Bool { treatments.is_treatment(nouns.bare(word)) }
 
 // Says whether the words begin with the name, if any such as "melted" may be left out. Both are
 // given as keys.
@@ -339,26 +273,8 @@ fn read_part(original: [Str], flags: Flags, earlier_keys: Set<Text>) -> Part? {
   }
 
   name = read_name(original[at..], is_food: is_earlier)
-  if not is_earlier and has_stray_spelled_number(name, has_amount) { fail Problem.stray_number }
+  if not is_earlier { stray_numbers.refuse_in_words(name, has_amount) }
   Part { name, portion }
-}
-
-// Says whether the amount that opens a mark goes on to a second number, as in "another two eggs",
-// "a further two eggs" or "one cup two tbsp".
-fn runs_on(words: Words, amount: Found<Form>) -> Bool {
-  if amount.length == 1 and words.at(0) is "a" | "an" | "another" {
-    if is_filler(words.at(1)) {
-      return amounts.is_spelled_whole(words.at(2)) or words.dozens(2) is not none
-    }
-
-    return words.at(0) == "another" and amounts.is_spelled_whole(words.at(1))
-  }
-
-  var end = amount.length
-  while amounts.is_spelled_whole(words.at(end)) { end += 1 }
-  end > amount.length
-    and amount.value.range.unit.kind is not :count
-    and words.has_weight_or_volume(end)
 }
 
 // Says whether a name ends with a part of an earlier ingredient, as "knob of reserved butter" does
@@ -376,7 +292,7 @@ fn read_supply(written: Str, original: [Str], flags: Flags, earlier_keys: Set<Te
   words = Words(original)
   var at = vague_length(words, 0), amount: Measured? = none
   if at == 0 and read_amount(words, 0) is some(found) {
-    if runs_on(words, found) { fail Problem.stray_number }
+    stray_numbers.refuse_run_on(words, found.length, found.value.range.unit)
     amount = measure(found.value, flags)
     at = found.length
   }
@@ -389,7 +305,7 @@ fn read_supply(written: Str, original: [Str], flags: Flags, earlier_keys: Set<Te
   has_of = words.at(at) == "of"
   is_food = (amount?.range.unit else :item) is not :item
   name = read_name(original[at + if has_of { 1 } else { 0 }..], is_food)
-  if has_stray_spelled_number(name, amount is not none) { fail Problem.stray_number }
+  stray_numbers.refuse_in_words(name, has_amount: amount is not none)
   if has_reserved_part(original[at..], earlier_keys) { fail Problem.unclear_part }
   Mention {
     written,
@@ -404,7 +320,7 @@ pub fn read(mark: Str, earlier_keys: Set<Text> = Set()) -> Mention {
   if after_comma?.chars.first() is some(char) and char.is_digit() { fail Problem.comma_in_number }
   flags = read_flags(after_comma)
   written = phrase.trim()
-  if has_small_fraction(written) { fail Problem.small_fraction }
+  stray_numbers.refuse_small_fraction(written)
   words = plain_words(written, earlier_keys)
   part = read_part(words, flags, earlier_keys)
     else return read_supply(written, words, flags, earlier_keys)

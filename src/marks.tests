@@ -1,3 +1,4 @@
+import unicode
 import ./mentions { Meaning }
 import ./quantity { Quantity }
 import ./units { Unit }

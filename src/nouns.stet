@@ -37,6 +37,11 @@ const irregular: List<(Text, Text)> = [
 const hissing_endings: List<Text> = ["ch", "sh", "ss", "x"]
 const prepositions: List<Text> = ["at", "for", "from", "in", "into", "of", "per", "to", "with"]
 
+const punctuation = ascii_set_where(byte => not byte.is_letter() and not byte.is_digit())
+
+// The word in lower case, without the punctuation around it.
+pub fn bare(word: Str) -> Text { word.trim_chars(punctuation).lower_ascii() }
+
 // Swaps one ASCII ending for another. The letters that they share keep their case.
 fn with_ending(word: Str, from: Str, to: Str) -> Text {
   var shared = 0

@@ -1,5 +1,6 @@
 // Reads what's between an ingredient's square brackets.
 import ./amounts { Found, Words }
+import ./earlier_names { EarlierNames }
 import ./forms { Form }
 import ./fraction { Fraction }
 import ./mentions { Measured, Mention, Part, Portion, Supply }
@@ -133,54 +134,9 @@ fn read_portion(words: Words, at: Size, flags: Flags) -> Found<Portion>? {
   Found { value: portion, length: found.length }
 }
 
-// Says whether the words are one of the earlier names or the end of one, perhaps after a word such
-// as "melted".
-fn is_earlier_name(words: [Str], earlier_keys: Set<Text>) -> Bool {
-  // Whatever fits with that word fits without it.
-  name = words.join(" ")
-  key = nouns.key(treatments.name_without(name) else name)
-  ending = " {key}"
-  earlier_keys.has(key) or earlier_keys.any(earlier => earlier.ends_with(ending))
-}
-
-fn says_treatment(word: Str) -> Bool { treatments.is_treatment(nouns.bare(word)) }
-
-// Says whether the words begin with the name, if any such as "melted" may be left out. Both are
-// given as keys.
-fn begins_with_name(words: [Text], name: Str) -> Bool {
-  var wanted = name
-  for word in words {
-    (first, more) = wanted.cut(' ')
-    if word == first {
-      wanted = more else return true
-    } else if not says_treatment(word) {
-      return false
-    }
-  }
-
-  false
-}
-
-// Says whether the words have a whole earlier name, and a word such as "melted" that isn't its own.
-fn has_treated_name(keys: [Text], earlier_keys: Set<Text>) -> Bool {
-  treatment_count = keys.count(says_treatment)
-  if treatment_count == 0 { return false }
-  for earlier in earlier_keys {
-    for start, key in keys {
-      if earlier.starts_with(key)
-          and begins_with_name(keys[start..], earlier)
-          and earlier.words().list().count(says_treatment) < treatment_count {
-        return true
-      }
-    }
-  }
-
-  false
-}
-
 // Splits a mark into words. Where they point back, "your" becomes "the", and "leftover" and
 // "reserved" become "remaining".
-fn plain_words(written: Str, earlier_keys: Set<Text>) -> List<Str> {
+fn plain_words(written: Str, earlier: EarlierNames) -> List<Str> {
   var plain = written.words().list()
   if not plain.any(word => word.lower_ascii() is "your" | "leftover" | "reserved") { return plain }
 
@@ -189,7 +145,7 @@ fn plain_words(written: Str, earlier_keys: Set<Text>) -> List<Str> {
   keys = plain.map(word => nouns.key(word))
   var name_start = plain.size
   for start in 0..plain.size {
-    if words.at(start) == "your" or not earlier_keys.has(keys[start..].join(" ")) { continue }
+    if words.at(start) == "your" or not earlier.has_whole(keys[start..]) { continue }
     name_start = start
     var at = start - 1
 
@@ -208,7 +164,7 @@ fn plain_words(written: Str, earlier_keys: Set<Text>) -> List<Str> {
 
   // Nor are "your lightly beaten eggs" or "your butter melted", though they find no ingredient.
   for at in 0..name_start {
-    if plain[at].lower_ascii() == "your" and has_treated_name(keys[at + 1..], earlier_keys) {
+    if plain[at].lower_ascii() == "your" and earlier.has_treated_within(keys[at + 1..]) {
       plain[at] = "the"
     }
   }
@@ -217,13 +173,13 @@ fn plain_words(written: Str, earlier_keys: Set<Text>) -> List<Str> {
 }
 
 // Returns none if the mark doesn't point back to an earlier one.
-fn read_part(original: [Str], flags: Flags, earlier_keys: Set<Text>) -> Part? {
+fn read_part(original: [Str], flags: Flags, earlier: EarlierNames) -> Part? {
   words = Words(original)
   var source = read_source(words, 0), portion = Portion.share(Fraction(1))
   var at = source?.length else 0
 
   // In "the remaining all purpose flour", what looks like a portion is the start of the name.
-  is_all_name = source is not none and is_earlier_name(original[at..], earlier_keys)
+  is_all_name = source is not none and earlier.has_match_for(original[at..])
   if not is_all_name and read_portion(words, at, flags) is some(found) {
     portion = found.value
     at += found.length
@@ -253,11 +209,11 @@ fn read_part(original: [Str], flags: Flags, earlier_keys: Set<Text>) -> Part? {
   }
 
   // "The remaining cup of flour" is "the remaining 1 cup of flour".
-  is_earlier = is_earlier_name(original[at..], earlier_keys)
+  is_earlier = earlier.has_match_for(original[at..])
   if source?.value == :remaining and not is_earlier and words.has_singular_unit_and_name(at) {
     var numbered = copy original
     numbered.insert(at, "1")
-    return read_part(numbered, flags, earlier_keys)
+    return read_part(numbered, flags, earlier)
   }
 
   if flags.is_divided { fail Problem.misplaced_divided }
@@ -279,16 +235,16 @@ fn read_part(original: [Str], flags: Flags, earlier_keys: Set<Text>) -> Part? {
 
 // Says whether a name ends with a part of an earlier ingredient, as "knob of reserved butter" does
 // after unsalted butter. "Reserved pasta water" may be something new, or have been listed itself.
-fn has_reserved_part(name: [Str], earlier_keys: Set<Text>) -> Bool {
+fn has_reserved_part(name: [Str], earlier: EarlierNames) -> Bool {
   at = name.find_last_where(word => word.lower_ascii() == "reserved") else return false
-  if is_earlier_name(name[at..], earlier_keys) { return false }
-  part = (read_part(name[at..], Flags {}, earlier_keys) catch _ { none }) else return false
+  if earlier.has_match_for(name[at..]) { return false }
+  part = (read_part(name[at..], Flags {}, earlier) catch _ { none }) else return false
   words = part.name.words().list()
   before_aside = words[..nouns.main_length(words.map(word => "{word}"))]
-  is_earlier_name(words, earlier_keys) or is_earlier_name(before_aside, earlier_keys)
+  earlier.has_match_for(words) or earlier.has_match_for(before_aside)
 }
 
-fn read_supply(written: Str, original: [Str], flags: Flags, earlier_keys: Set<Text>) -> Mention {
+fn read_supply(written: Str, original: [Str], flags: Flags, earlier: EarlierNames) -> Mention {
   words = Words(original)
   var at = vague_length(words, 0), amount: Measured? = none
   if at == 0 and read_amount(words, 0) is some(found) {
@@ -306,7 +262,7 @@ fn read_supply(written: Str, original: [Str], flags: Flags, earlier_keys: Set<Te
   is_food = (amount?.range.unit else :item) is not :item
   name = read_name(original[at + if has_of { 1 } else { 0 }..], is_food)
   stray_numbers.refuse_in_words(name, has_amount: amount is not none)
-  if has_reserved_part(original[at..], earlier_keys) { fail Problem.unclear_part }
+  if has_reserved_part(original[at..], earlier) { fail Problem.unclear_part }
   Mention {
     written,
     meaning: :supply(Supply { name, amount, is_divided: flags.is_divided }),
@@ -314,15 +270,13 @@ fn read_supply(written: Str, original: [Str], flags: Flags, earlier_keys: Set<Te
   }
 }
 
-// `earlier_keys` has the key of each ingredient that the recipe has listed so far.
-pub fn read(mark: Str, earlier_keys: Set<Text> = Set()) -> Mention {
+pub fn read(mark: Str, earlier: EarlierNames = EarlierNames()) -> Mention {
   (phrase, after_comma) = mark.cut(',')
   if after_comma?.chars.first() is some(char) and char.is_digit() { fail Problem.comma_in_number }
   flags = read_flags(after_comma)
   written = phrase.trim()
   stray_numbers.refuse_small_fraction(written)
-  words = plain_words(written, earlier_keys)
-  part = read_part(words, flags, earlier_keys)
-    else return read_supply(written, words, flags, earlier_keys)
+  words = plain_words(written, earlier)
+  part = read_part(words, flags, earlier) else return read_supply(written, words, flags, earlier)
   Mention { written, meaning: :part(part) }
 }

@@ -417,12 +417,12 @@ test "a dozen is refused where twelve would be" {
   expect read(each("an extra half dozen eggs", "a dozen and a half eggs")) fails :stray_number
 }
 
-fn keys_of(names: [Str]) -> Set<Text> { Set.of(names.map(name => nouns.key(name))) }
-
 type Reading = means(Meaning) | refused(Problem)
 
 fn reading(mark: Str, earlier: [Str]) -> Reading {
-  mention = read(mark, keys_of(earlier)) catch problem { return :refused(problem) }
+  var listed_names = EarlierNames()
+  for name in earlier { listed_names.add(name) }
+  mention = read(mark, listed_names) catch problem { return :refused(problem) }
   :means(mention.meaning)
 }
 

@@ -1,9 +1,9 @@
 // Reads a recipe's text into its title, its servings and its steps, and finds the marks in them.
 import unicode
+import ./earlier_names { EarlierNames }
 import ./marks
 import ./mentions { Mention }
 import ./mistakes { Mistake, Problem }
-import ./nouns
 
 pub type Servings = Int where it >= 1, "has to be 1 or more"
 pub type Piece = words(Text) | pan(Text) | timer(Text) | ingredient(Mark)
@@ -90,13 +90,13 @@ fn OpenMark.mistake(self, inside: Str, problem: Problem) -> Mistake {
   Mistake { line: @line, excerpt, problem }
 }
 
-fn OpenMark.finish(self, inside: Str, edit listed_keys: Set<Text>) -> Piece {
+fn OpenMark.finish(self, inside: Str, edit earlier: EarlierNames) -> Piece {
   text = tidy(inside)
   if text.is_empty() { fail @mistake(text, :empty_mark) }
   match @bracket {
     :ingredient => {
-      mention = marks.read(text, listed_keys) catch problem { fail @mistake(text, problem) }
-      if mention.meaning is :supply(supply) { listed_keys.add(nouns.key(supply.name)) }
+      mention = marks.read(text, earlier) catch problem { fail @mistake(text, problem) }
+      if mention.meaning is :supply(supply) { earlier.add(supply.name) }
       :ingredient(Mark { line: @line, mention })
     }
     :pan => :pan(text)
@@ -107,12 +107,12 @@ fn OpenMark.finish(self, inside: Str, edit listed_keys: Set<Text>) -> Piece {
 // `pending` is the text since the last bracket.
 type StepReader { pieces: List<Piece> = [], pending: Text = "", mark: OpenMark? = none }
 
-fn StepReader.add(edit self, char: Char, line: Int, edit listed_keys: Set<Text>) {
+fn StepReader.add(edit self, char: Char, line: Int, edit earlier: EarlierNames) {
   if Bracket.all.first_where(bracket => bracket.open == char) is some(bracket) {
     @end_words()
     @mark = OpenMark { bracket, line }
   } else if @mark is some(mark) and mark.bracket.close == char {
-    @pieces.push(mark.finish(replace(edit @pending, ""), edit listed_keys))
+    @pieces.push(mark.finish(replace(edit @pending, ""), edit earlier))
     @mark = none
   } else if char is ']' | '}' {
     if @mark is some(mark) { fail mark.mistake(@pending, :unclosed_mark) }
@@ -127,8 +127,8 @@ fn StepReader.end_words(edit self) {
   if not @pending.is_empty() { @pieces.push(:words(replace(edit @pending, ""))) }
 }
 
-// `listed_keys` has the ingredients that have been listed so far, and gains this step's.
-fn read_step(lines: [Line], edit listed_keys: Set<Text>) -> Step {
+// `earlier` has the ingredients that have been listed so far, and gains this step's.
+fn read_step(lines: [Line], edit earlier: EarlierNames) -> Step {
   var reader = StepReader {}
   for index, line in lines {
     if index > 0 { reader.pending.add(" ") }
@@ -138,7 +138,7 @@ fn read_step(lines: [Line], edit listed_keys: Set<Text>) -> Step {
         _ = reader.pending.pop()
         reader.pending.push_char(char)
       } else {
-        reader.add(char, line.number, edit listed_keys)
+        reader.add(char, line.number, edit earlier)
       }
 
       is_escaped = char == '\\'
@@ -168,8 +168,8 @@ pub fn read(bytes: [u8]) -> Recipe {
   at = if title is none { 0 } else { 1 }
   header = lines.get(at) else fail Mistake { line: first.number, problem: :no_servings }
   servings = read_servings(header) else fail Mistake { line: header.number, problem: :no_servings }
-  var listed_keys = Set<Text>()
-  steps = split_steps(lines[at + 1..]).map(step => read_step(step, edit listed_keys))
+  var earlier = EarlierNames()
+  steps = split_steps(lines[at + 1..]).map(step => read_step(step, edit earlier))
   if steps.is_empty() { fail Mistake { line: header.number, problem: :no_steps } }
   Recipe { title, servings, steps }
 }

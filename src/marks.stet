@@ -6,9 +6,9 @@ import ./fraction { Fraction }
 import ./mentions { Measured, Mention, Part, Portion, Supply }
 import ./mistakes { Problem }
 import ./nouns
+import ./pointers
 import ./range { Range }
 import ./stray_numbers
-import ./treatments
 
 data Flags { is_fixed: Bool = false, is_divided: Bool = false }
 
@@ -36,20 +36,6 @@ table is_time_or_temperature(word: Str) -> Bool {
 
 const digits = ascii_set("0123456789")
 
-// Says whether a name has words that belong to a part, as in "a glug of the oil", "2 of them" or
-// "50% of butter".
-fn points_back(name: [Str]) -> Bool {
-  for at, word in name {
-    lower = word.lower_ascii()
-    if is_definite(lower) or lower == "remaining" { return true }
-    is_pronoun = nouns.bare(word) is "it" | "its" | "them" | "their"
-    if is_pronoun and (at == 0 or nouns.bare(name[at - 1]) == "of") { return true }
-    if lower == "of" and at > 0 and name[at - 1].ends_with("%") { return true }
-  }
-
-  false
-}
-
 // `is_food` says that it's known not to be a time or a temperature, as in "1 cup minute rice".
 fn read_name(words: [Str], is_food: Bool) -> Text {
   first = (words.first() else fail Problem.no_name).lower_ascii()
@@ -64,7 +50,7 @@ fn read_name(words: [Str], is_food: Bool) -> Text {
   stray_numbers.refuse_in_digits(name)
 
   // This is a part in words that we can't read, and it mustn't be listed as something to buy.
-  if points_back(words) { fail Problem.unclear_part }
+  if pointers.is_within(words) { fail Problem.unclear_part }
 
   name
 }
@@ -79,27 +65,6 @@ fn measure(form: Form, flags: Flags) -> Measured {
   Measured { range: form.range, is_fixed: flags.is_fixed, pack: form.pack }
 }
 
-// Both of the last two mean what's left, but only "the remaining" may come before an amount.
-type Source = whole | remaining | rest_of
-
-fn is_definite(word: Str) -> Bool { word is "the" | "this" | "that" | "these" | "those" }
-
-// Reads the words that point back to an earlier mention: "the", "the remaining", "the rest of the".
-fn read_source(words: Words, start: Size) -> Found<Source>? {
-  has_the = is_definite(words.at(start))
-  at = if has_the { start + 1 } else { start }
-  if words.at(at) is "remaining" | "reserved" or (has_the and words.at(at) == "other") {
-    return Found { value: :remaining, length: at + 1 - start }
-  }
-
-  if words.at(at) is "rest" | "remainder" and words.at(at + 1) == "of" {
-    end = if is_definite(words.at(at + 2)) { at + 3 } else { at + 2 }
-    return Found { value: :rest_of, length: end - start }
-  }
-
-  if has_the { Found { value: :whole, length: 1 } } else { none }
-}
-
 // Refuses "a third egg" and "the third egg", which may be a whole egg, and so "a third 400 g can"
 // too.
 fn read_amount(words: Words, start: Size) -> Found<Form>? {
@@ -107,7 +72,7 @@ fn read_amount(words: Words, start: Size) -> Found<Form>? {
   at = if words.at(start) is "a" | "an" { start + 1 } else { start }
   end = start + found.length
   is_ordinal = words.at(at) is "third" | "fourth" | "fifth" | "sixth" | "eighth" | "tenth"
-  is_before_name = end == at + 1 and words.at(end) != "of" and read_source(words, end) is none
+  is_before_name = end == at + 1 and words.at(end) != "of" and pointers.read(words, end) is none
   is_before_pack = found.value.pack is not none and words.at(at + 1) is not "of" | "a" | "an"
   if is_ordinal and (is_before_name or is_before_pack) { fail Problem.unclear_fraction }
 
@@ -134,48 +99,10 @@ fn read_portion(words: Words, at: Size, flags: Flags) -> Found<Portion>? {
   Found { value: portion, length: found.length }
 }
 
-// Splits a mark into words. Where they point back, "your" becomes "the", and "leftover" and
-// "reserved" become "remaining".
-fn plain_words(written: Str, earlier: EarlierNames) -> List<Str> {
-  var plain = written.words().list()
-  if not plain.any(word => word.lower_ascii() is "your" | "leftover" | "reserved") { return plain }
-
-  // The longest name wins, since "leftover rice" may itself have been listed.
-  words = Words(plain)
-  keys = plain.map(word => nouns.key(word))
-  var name_start = plain.size
-  for start in 0..plain.size {
-    if words.at(start) == "your" or not earlier.has_whole(keys[start..]) { continue }
-    name_start = start
-    var at = start - 1
-
-    // However much has been done to "your chopped toasted almonds", they aren't more to buy.
-    while treatments.is_treatment(words.at(at)) { at -= 1 }
-    if words.at(at) is "leftover" | "reserved" | "remaining" {
-      plain[at] = "remaining"
-      at -= 1
-    } else if words.at(at) == "other" {
-      at -= 1
-    }
-
-    if words.at(at) == "your" { plain[at] = "the" }
-    break
-  }
-
-  // Nor are "your lightly beaten eggs" or "your butter melted", though they find no ingredient.
-  for at in 0..name_start {
-    if plain[at].lower_ascii() == "your" and earlier.has_treated_within(keys[at + 1..]) {
-      plain[at] = "the"
-    }
-  }
-
-  plain
-}
-
 // Returns none if the mark doesn't point back to an earlier one.
 fn read_part(original: [Str], flags: Flags, earlier: EarlierNames) -> Part? {
   words = Words(original)
-  var source = read_source(words, 0), portion = Portion.share(Fraction(1))
+  var source = pointers.read(words, 0), portion = Portion.share(Fraction(1))
   var at = source?.length else 0
 
   // In "the remaining all purpose flour", what looks like a portion is the start of the name.
@@ -187,7 +114,7 @@ fn read_part(original: [Str], flags: Flags, earlier: EarlierNames) -> Part? {
     if has_of { at += 1 }
 
     // In "the other half of the butter", it's the second source that the half is taken from.
-    second = read_source(words, at)
+    second = pointers.read(words, at)
     is_ranged_share =
       portion is :amount(amount) and is_fraction(amount.range) and not amount.range.is_single()
     is_part = words.at(0) == "both" or (has_of and (portion is :share(_) or is_ranged_share))
@@ -235,8 +162,8 @@ fn read_part(original: [Str], flags: Flags, earlier: EarlierNames) -> Part? {
 
 // Says whether a name ends with a part of an earlier ingredient, as "knob of reserved butter" does
 // after unsalted butter. "Reserved pasta water" may be something new, or have been listed itself.
-fn has_reserved_part(name: [Str], earlier: EarlierNames) -> Bool {
-  at = name.find_last_where(word => word.lower_ascii() == "reserved") else return false
+fn ends_with_part(name: [Str], earlier: EarlierNames) -> Bool {
+  at = pointers.find_last_doubtful(name) else return false
   if earlier.has_match_for(name[at..]) { return false }
   part = (read_part(name[at..], Flags {}, earlier) catch _ { none }) else return false
   words = part.name.words().list()
@@ -262,7 +189,7 @@ fn read_supply(written: Str, original: [Str], flags: Flags, earlier: EarlierName
   is_food = (amount?.range.unit else :item) is not :item
   name = read_name(original[at + if has_of { 1 } else { 0 }..], is_food)
   stray_numbers.refuse_in_words(name, has_amount: amount is not none)
-  if has_reserved_part(original[at..], earlier) { fail Problem.unclear_part }
+  if ends_with_part(original[at..], earlier) { fail Problem.unclear_part }
   Mention {
     written,
     meaning: :supply(Supply { name, amount, is_divided: flags.is_divided }),
@@ -276,7 +203,7 @@ pub fn read(mark: Str, earlier: EarlierNames = EarlierNames()) -> Mention {
   flags = read_flags(after_comma)
   written = phrase.trim()
   stray_numbers.refuse_small_fraction(written)
-  words = plain_words(written, earlier)
+  words = pointers.plain_words(written, earlier)
   part = read_part(words, flags, earlier) else return read_supply(written, words, flags, earlier)
   Mention { written, meaning: :part(part) }
 }

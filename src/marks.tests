@@ -426,7 +426,7 @@ fn reading(mark: Str, earlier: [Str]) -> Reading {
   :means(mention.meaning)
 }
 
-table Pointer   | words: Str       | plain: Str {
+table Synonym   | words: Str       | plain: Str {
   your          | "your"           | "the"
   leftover      | "leftover"       | "remaining"
   the_leftover  | "the leftover"   | "the remaining"
@@ -438,7 +438,7 @@ table Pointer   | words: Str       | plain: Str {
 }
 
 test "before a whole earlier name, other ways to point back are read as the and remaining" {
-  pointer = each(Pointer.all)
+  pointer = each(Synonym.all)
   opening = each("", "all", "half of", "some of", "2", "50 g of", "the rest of", "a glug of")
   name = "{each("", "Warm")} {each("Egg", "wild rice", "all purpose flour")}"
   mark = "{opening} # {name}{each("", ", fixed", ", divided")}"
@@ -449,7 +449,7 @@ test "before a whole earlier name, other ways to point back are read as the and 
 
 test "my own or leftover butter is never bought again, whatever comes before it" (
   words: List<Word>,
-  pointer: Pointer,
+  pointer: Synonym,
 ) {
   opening = words.first_items(4).map(word => word.text).filter(text => not text.has(',')).join(" ")
   expect reading("{opening} {pointer.words} butter", ["butter"]) is not :means(:supply(_))
@@ -457,7 +457,7 @@ test "my own or leftover butter is never bought again, whatever comes before it"
 
 test "saying what's been done to a part never turns it into something to buy" (words: List<Word>) {
   opening = words.first_items(3).map(word => word.text).filter(text => not text.has(',')).join(" ")
-  pointer = each(["", "the", "of"] + Pointer.all.map(pointer => pointer.words))
+  pointer = each(["", "the", "of"] + Synonym.all.map(pointer => pointer.words))
   name = each("butter", "hot sauce", "stock", "leftover rice")
   earlier = ["butter", "hot sauce", "chicken stock", "leftover rice"]
   if reading("{opening} {pointer} {name}", earlier) is not :means(:part(_)) { return }

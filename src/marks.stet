@@ -5,6 +5,7 @@ import ./forms { Form }
 import ./fraction { Fraction }
 import ./mentions { Measured, Mention, Part, Portion, Supply }
 import ./mistakes { Problem }
+import ./names
 import ./nouns
 import ./pointers
 import ./range { Range }
@@ -24,35 +25,6 @@ fn read_flags(text: Str?) -> Flags {
   }
 
   flags
-}
-
-table is_time_or_temperature(word: Str) -> Bool {
-  "second" or "seconds" or "sec" or "secs" or "minute" or "minutes" or "min" or "mins" => true
-  "hour" or "hours" or "hr" or "hrs" or "h" or "day" or "days" or "week" or "weeks" => true
-  "s" or "night" or "nights" or "month" or "months" => true
-  "degree" or "degrees" or "deg" or "c" or "f" or "celsius" or "centigrade" or "fahrenheit" => true
-  else => word.chars.first() is some('°' | 'º' | '˚' | '℃' | '℉')
-}
-
-const digits = ascii_set("0123456789")
-
-// `is_food` says that it's known not to be a time or a temperature, as in "1 cup minute rice".
-fn read_name(words: [Str], is_food: Bool) -> Text {
-  first = (words.first() else fail Problem.no_name).lower_ascii()
-  unit = nouns.bare(words.first_where(word => not amounts.is_filler(nouns.bare(word))) else first)
-  if unit is "t" | "c" and words.size > 1 { fail Problem.unclear_unit }
-  if not is_food and is_time_or_temperature(unit.trim_chars(digits)) {
-    fail Problem.not_an_ingredient
-  }
-
-  if words.any(word => word.lower_ascii() is "fixed" | "divided") { fail Problem.unknown_flag }
-  name = words.join(" ")
-  stray_numbers.refuse_in_digits(name)
-
-  // This is a part in words that we can't read, and it mustn't be listed as something to buy.
-  if pointers.is_within(words) { fail Problem.unclear_part }
-
-  name
 }
 
 // Returns how many words there are in an opening such as "some" or "a few".
@@ -155,8 +127,15 @@ fn read_part(original: [Str], flags: Flags, earlier: EarlierNames) -> Part? {
     fail Problem.rest_of_amount
   }
 
-  name = read_name(original[at..], is_food: is_earlier)
-  if not is_earlier { stray_numbers.refuse_in_words(name, has_amount) }
+  context: names.Context = if is_earlier {
+    :earlier
+  } else if has_amount {
+    :after_amount
+  } else {
+    :alone
+  }
+
+  name = names.read(original[at..], context)
   Part { name, portion }
 }
 
@@ -169,6 +148,11 @@ fn ends_with_part(name: [Str], earlier: EarlierNames) -> Bool {
   words = part.name.words().list()
   before_aside = words[..nouns.main_length(words.map(word => "{word}"))]
   earlier.has_match_for(words) or earlier.has_match_for(before_aside)
+}
+
+fn context_after(amount: Measured?) -> names.Context {
+  unit = amount?.range.unit else return :alone
+  if unit is :item { :after_amount } else { :after_new_unit }
 }
 
 fn read_supply(written: Str, original: [Str], flags: Flags, earlier: EarlierNames) -> Mention {
@@ -186,9 +170,7 @@ fn read_supply(written: Str, original: [Str], flags: Flags, earlier: EarlierName
   }
 
   has_of = words.at(at) == "of"
-  is_food = (amount?.range.unit else :item) is not :item
-  name = read_name(original[at + if has_of { 1 } else { 0 }..], is_food)
-  stray_numbers.refuse_in_words(name, has_amount: amount is not none)
+  name = names.read(original[at + if has_of { 1 } else { 0 }..], context_after(amount))
   if ends_with_part(original[at..], earlier) { fail Problem.unclear_part }
   Mention {
     written,

@@ -1,18 +1,16 @@
 // Reads the amount in a mark, which may be a range, a count of packs, or in several units.
 import ./amounts { Amount, Found, Words }
 import ./fraction { Fraction }
+import ./mentions { Measured }
 import ./mistakes { Problem }
 import ./pack { Pack }
 import ./quantity { Quantity }
 import ./range { Range }
 import ./units { Unit }
 
-// If it's a count of packs, `range` is their contents.
-pub data Form { range: Range, pack: Pack? = none }
-
-// Words that have been split again at the signs within them, so that "2-3" is three pieces. `ends`
-// has how many pieces there are up to the end of each word.
-data Pieces { words: Words, ends: List<Size> }
+// Words that have been split again at the signs within them, so that "2-3" is three tokens. `ends`
+// has how many tokens there are up to the end of each word.
+data Tokens { words: Words, ends: List<Size> }
 
 table sign_for(char: Char) -> Str? {
   '-' or '–' => "-"
@@ -39,7 +37,7 @@ fn spaced_out(word: Str) -> Text {
   spaced
 }
 
-fn Pieces.new(words: Words, start: Size) -> Pieces {
+fn Tokens.new(words: Words, start: Size) -> Tokens {
   var spaced = "", ends = List<Size>()
   for at in start..words.lowered.size {
     word = spaced_out(words.at(at))
@@ -47,12 +45,12 @@ fn Pieces.new(words: Words, start: Size) -> Pieces {
     ends.push((ends.last() else 0) + word.words().count())
   }
 
-  Pieces { words: Words(spaced.words().list()), ends }
+  Tokens { words: Words(spaced.words().list()), ends }
 }
 
-// How many words the first pieces make, or none if they stop in the middle of one.
-fn Pieces.word_count(self, pieces: Int) -> Size? {
-  (try @ends.find_where(end => end == pieces)) + 1
+// How many words the first tokens make, or none if they stop in the middle of one.
+fn Tokens.word_count(self, tokens: Int) -> Size? {
+  (try @ends.find_where(end => end == tokens)) + 1
 }
 
 fn positive(amount: Amount) -> Quantity {
@@ -61,7 +59,7 @@ fn positive(amount: Amount) -> Quantity {
 }
 
 // Reads "2-3 tbsp", "two or three" or "1 to 2 dozen".
-fn Pieces.range(self) -> Found<Form>? {
+fn Tokens.range(self) -> Found<Measured>? {
   first = try @words.bare_number(0)
   second_at = first.length + 1
   is_joined = match @words.at(first.length) {
@@ -77,11 +75,11 @@ fn Pieces.range(self) -> Found<Form>? {
   least = if shares_dozen { first.value.times(Fraction(12)) } else { first.value }
   Amount { number: most, unit } = second.value
   if least.is_zero() or not most.exceeds(least) { fail Problem.bad_range }
-  Found { value: Form { range: Range { least, most, unit }.times(unit.size()) }, length }
+  Found { value: Measured { range: Range { least, most, unit }.times(unit.size()) }, length }
 }
 
 // Reads "400 g", "400g" or "14-ounce".
-fn Pieces.pack_size(self, at: Size) -> Found<Amount>? {
+fn Tokens.pack_size(self, at: Size) -> Found<Amount>? {
   if not @words.is_in_digits(at) { return none }
   found = try @words.amount(at)
   end = at + found.length
@@ -94,7 +92,7 @@ fn Pieces.pack_size(self, at: Size) -> Found<Amount>? {
 }
 
 // Reads "400 g can" or "(14 oz) cans".
-fn Pieces.pack(self, start: Size) -> Found<Pack>? {
+fn Tokens.pack(self, start: Size) -> Found<Pack>? {
   brackets = if @words.at(start) == "(" { 1 } else { 0 }
   size = try @pack_size(start + brackets)
   end = start + brackets + size.length
@@ -108,7 +106,7 @@ fn Pieces.pack(self, start: Size) -> Found<Pack>? {
 }
 
 // Reads the "2 x", "two" or "half a" before a pack's size.
-fn Pieces.pack_count(self) -> Found<Fraction>? {
+fn Tokens.pack_count(self) -> Found<Fraction>? {
   count = try @words.bare_number(0)
   end = @words.after_article(count.value, count.length)
   if @words.at(end) == "x" { return Found { value: count.value, length: end + 1 } }
@@ -117,12 +115,12 @@ fn Pieces.pack_count(self) -> Found<Fraction>? {
 }
 
 // Reads "2 x 400 g cans", or "400 g can" with no count.
-fn Pieces.packs(self) -> Found<Form>? {
+fn Tokens.packs(self) -> Found<Measured>? {
   count = @pack_count() else Found { value: Fraction(1), length: 0 }
   found = try @pack(count.length)
   if count.value.is_zero() { fail Problem.zero_amount }
   Found {
-    value: Form { range: Range.only(found.value.contents_of(count.value)), pack: found.value },
+    value: Measured { range: Range.only(found.value.contents_of(count.value)), pack: found.value },
     length: try @word_count(count.length + found.length),
   }
 }
@@ -146,7 +144,7 @@ fn ends_in_pack(words: Words, end: Size, unit: Unit) -> Bool {
 
 // Says whether pounds are followed by a range of ounces, as in "1 lb two or three oz".
 fn ends_in_range(words: Words, end: Size, unit: Unit) -> Bool {
-  unit is :pound and Pieces(words, end).range()?.value.range.unit == :ounce
+  unit is :pound and Tokens(words, end).range()?.value.range.unit == :ounce
 }
 
 // Reads "200 g", "1 lb 2 oz" or "3/4 cup plus 2 tbsp", as one total.
@@ -175,14 +173,15 @@ fn may_join_range(word: Str) -> Bool {
 }
 
 // Most marks are neither, so a quick look at their words saves splitting them.
-fn read_range_or_packs(words: Words, start: Size) -> Found<Form>? {
+fn read_range_or_packs(words: Words, start: Size) -> Found<Measured>? {
   has_joiner = words.lowered.any(word => may_join_range(word))
-  if has_joiner and Pieces(words, start).range() is some(found) { return found }
+  if has_joiner and Tokens(words, start).range() is some(found) { return found }
   has_kind = words.lowered.any(word => pack.kinds.any(kind => word.contains(kind.one)))
-  if has_kind { Pieces(words, start).packs() } else { none }
+  if has_kind { Tokens(words, start).packs() } else { none }
 }
 
-pub fn read(words: Words, start: Size) -> Found<Form>? {
+// The amount isn't fixed, since only its mark's flags can say that.
+pub fn read(words: Words, start: Size) -> Found<Measured>? {
   if read_range_or_packs(words, start) is some(found) {
     (end, unit) = (start + found.length, found.value.pack?.kind else found.value.range.unit)
     if next_term(words, end, unit) is not none
@@ -195,5 +194,5 @@ pub fn read(words: Words, start: Size) -> Found<Form>? {
   }
 
   total = try read_total(words, start)
-  Found { value: Form { range: Range.only(total.value) }, length: total.length }
+  Found { value: Measured { range: Range.only(total.value) }, length: total.length }
 }

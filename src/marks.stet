@@ -1,7 +1,7 @@
 // Reads what's between an ingredient's square brackets.
 import ./amounts { Found, Words }
 import ./earlier_names { EarlierNames }
-import ./forms { Form }
+import ./forms
 import ./fraction { Fraction }
 import ./mentions { Measured, Mention, Part, Portion, Supply }
 import ./mistakes { Problem }
@@ -33,13 +33,9 @@ fn vague_length(words: Words, at: Size) -> Size {
   if words.at(at) == "a" and words.at(at + 1) is "few" | "little" | "bit" { 2 } else { 0 }
 }
 
-fn measure(form: Form, flags: Flags) -> Measured {
-  Measured { range: form.range, is_fixed: flags.is_fixed, pack: form.pack }
-}
-
 // Refuses "a third egg" and "the third egg", which may be a whole egg, and so "a third 400 g can"
 // too.
-fn read_amount(words: Words, start: Size) -> Found<Form>? {
+fn read_amount(words: Words, start: Size) -> Found<Measured>? {
   found = try forms.read(words, start)
   at = if words.at(start) is "a" | "an" { start + 1 } else { start }
   end = start + found.length
@@ -65,7 +61,7 @@ fn read_portion(words: Words, at: Size, flags: Flags) -> Found<Portion>? {
   portion: Portion = if is_share {
     :share(range.most)
   } else {
-    :amount(measure(found.value, flags))
+    :amount(Measured { ..found.value, is_fixed: flags.is_fixed })
   }
 
   Found { value: portion, length: found.length }
@@ -160,7 +156,7 @@ fn read_supply(written: Str, original: [Str], flags: Flags, earlier: EarlierName
   var at = vague_length(words, 0), amount: Measured? = none
   if at == 0 and read_amount(words, 0) is some(found) {
     stray_numbers.refuse_run_on(words, found.length, found.value.range.unit)
-    amount = measure(found.value, flags)
+    amount = Measured { ..found.value, is_fixed: flags.is_fixed }
     at = found.length
   }
 

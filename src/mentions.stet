@@ -5,7 +5,7 @@ import ./range { End, Range }
 import ./rational { Rational }
 
 // An amount as the recipe gives it. If it's a count of packs, `range` is their contents.
-pub data Measured { range: Range, is_fixed: Bool, pack: Pack? = none }
+pub data Measured { range: Range, is_fixed: Bool = false, pack: Pack? = none }
 
 // `ratio` is the servings wanted, over the servings that the recipe was written for.
 pub spec fn Measured.size_at(self, ratio: Fraction, end: End) -> Rational {

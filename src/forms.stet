@@ -147,6 +147,17 @@ fn ends_in_range(words: Words, end: Size, unit: Unit) -> Bool {
   unit is :pound and Tokens(words, end).range()?.value.range.unit == :ounce
 }
 
+// Refuses an amount that goes on at `end` into a second form. `unit` is the last one that it had.
+// `is_plain` says that it has no form of its own yet, so a pack's word after it mixes nothing. That
+// word is then part of the name, as in "one pound bag", since a pack's size has to be in digits.
+fn refuse_second_form(words: Words, end: Size, unit: Unit, is_plain: Bool) {
+  if next_term(words, end, unit) is not none
+      or (not is_plain and ends_in_pack(words, end, unit))
+      or ends_in_range(words, end, unit) {
+    fail Problem.mixed_forms
+  }
+}
+
 // Reads "200 g", "1 lb 2 oz" or "3/4 cup plus 2 tbsp", as one total.
 fn read_total(words: Words, start: Size) -> Found<Quantity>? {
   first = try words.amount(start)
@@ -159,12 +170,7 @@ fn read_total(words: Words, start: Size) -> Found<Quantity>? {
     length += term.length
   }
 
-  end = start + length
-  if ends_in_range(words, end, previous)
-      or (length > first.length and ends_in_pack(words, end, previous)) {
-    fail Problem.mixed_forms
-  }
-
+  refuse_second_form(words, start + length, previous, is_plain: length == first.length)
   Found { value: total, length }
 }
 
@@ -183,13 +189,8 @@ fn read_range_or_packs(words: Words, start: Size) -> Found<Measured>? {
 // The amount isn't fixed, since only its mark's flags can say that.
 pub fn read(words: Words, start: Size) -> Found<Measured>? {
   if read_range_or_packs(words, start) is some(found) {
-    (end, unit) = (start + found.length, found.value.pack?.kind else found.value.range.unit)
-    if next_term(words, end, unit) is not none
-        or ends_in_pack(words, end, unit)
-        or ends_in_range(words, end, unit) {
-      fail Problem.mixed_forms
-    }
-
+    unit = found.value.pack?.kind else found.value.range.unit
+    refuse_second_form(words, start + found.length, unit, is_plain: false)
     return found
   }
 

@@ -199,9 +199,9 @@ pub fn Words.has_weight_or_volume(self, at: Size) -> Bool {
   @unit_at(at)?.value.kind is some(:weight | :volume)
 }
 
-// Says whether it's "cup of flour" or "tbsp oil", and not "cups of flour" or just "clove".
-pub fn Words.has_singular_unit_and_name(self, at: Size) -> Bool {
-  end = at + (@unit_at(at) else return false).length
+// Says whether they're "cup of flour" or "tbsp oil", and not "cups of flour" or just "clove".
+pub fn Words.has_singular_unit_and_name(self) -> Bool {
+  end = (@unit_at(0) else return false).length
   word = @at(end - 1).trim_suffix(".")
   is_singular = not word.ends_with("s") or units.is_abbreviation(word)
   is_singular and not @at(if @at(end) == "of" { end + 1 } else { end }).is_empty()

@@ -159,10 +159,10 @@ fn refuse_second_form(words: Words, end: Size, unit: Unit, is_plain: Bool) {
 }
 
 // Reads "200 g", "1 lb 2 oz" or "3/4 cup plus 2 tbsp", as one total.
-fn read_total(words: Words, start: Size) -> Found<Quantity>? {
-  first = try words.amount(start)
+fn read_total(words: Words) -> Found<Quantity>? {
+  first = try words.amount(0)
   var total = positive(first.value), previous = first.value.unit, length = first.length
-  while next_term(words, start + length, previous) is some(term) {
+  while next_term(words, length, previous) is some(term) {
     more = positive(term.value)
     if total.unit.kind is :count or not total.is_like(more) { fail Problem.mixed_units }
     total = total.plus(more)
@@ -170,7 +170,7 @@ fn read_total(words: Words, start: Size) -> Found<Quantity>? {
     length += term.length
   }
 
-  refuse_second_form(words, start + length, previous, is_plain: length == first.length)
+  refuse_second_form(words, length, previous, is_plain: length == first.length)
   Found { value: total, length }
 }
 
@@ -179,21 +179,21 @@ fn may_join_range(word: Str) -> Bool {
 }
 
 // Most marks are neither, so a quick look at their words saves splitting them.
-fn read_range_or_packs(words: Words, start: Size) -> Found<Measured>? {
+fn read_range_or_packs(words: Words) -> Found<Measured>? {
   has_joiner = words.lowered.any(word => may_join_range(word))
-  if has_joiner and Tokens(words, start).range() is some(found) { return found }
+  if has_joiner and Tokens(words, 0).range() is some(found) { return found }
   has_kind = words.lowered.any(word => pack.kinds.any(kind => word.contains(kind.one)))
-  if has_kind { Tokens(words, start).packs() } else { none }
+  if has_kind { Tokens(words, 0).packs() } else { none }
 }
 
 // The amount isn't fixed, since only its mark's flags can say that.
-pub fn read(words: Words, start: Size) -> Found<Measured>? {
-  if read_range_or_packs(words, start) is some(found) {
+pub fn read(words: Words) -> Found<Measured>? {
+  if read_range_or_packs(words) is some(found) {
     unit = found.value.pack?.kind else found.value.range.unit
-    refuse_second_form(words, start + found.length, unit, is_plain: false)
+    refuse_second_form(words, found.length, unit, is_plain: false)
     return found
   }
 
-  total = try read_total(words, start)
+  total = try read_total(words)
   Found { value: Measured { range: Range.only(total.value) }, length: total.length }
 }

@@ -5,7 +5,7 @@ type Positive = Int where 1 <= it <= 2000
 // Returns the amount at the start of the text as the card would word it, and the words after it.
 fn split(text: Str) -> (Text, Text)? {
   words = text.words().list()
-  found = try read(Words(words), 0)
+  found = try read(Words(words))
   (found.value.range.text().replace(glue, " "), words[found.length..].join(" "))
 }
 
@@ -30,7 +30,7 @@ test "plus joins two weights or two volumes, and nothing else" {
   (one, other) = (each(Unit.all), each(Unit.all))
   text = "2 {one.many} plus 3 {other.many} flour"
   if one.kind == other.kind and one.kind is not :count {
-    expect read(Words(text.words().list()), 0)?.value.range.most
+    expect read(Words(text.words().list()))?.value.range.most
       == Fraction(2 * one.hundredths + 3 * other.hundredths, 100)
   } else {
     expect split(text) fails :mixed_units
@@ -48,7 +48,7 @@ test "an amount on the card can be written in a mark" (
 ) {
   shown = Quantity(Fraction(top, bottom), unit)
   words = "{shown.text().replace(glue, " ")} flour".words().list()
-  found = read(Words(words), 0) else panic("it has an amount")
+  found = read(Words(words)) else panic("it has an amount")
   expect found.value.range.is_single() and found.value.range.most == shown.size
   expect found.value.range.is_like(Range.only(shown))
   expect found.length == words.size - 1
@@ -98,7 +98,7 @@ test "a range can't be in two units" {
 // Returns the packs at the start of the text as the card would word them, and the words after them.
 fn split_packs(text: Str) -> (Text, Text)? {
   words = text.words().list()
-  found = try read(Words(words), 0)
+  found = try read(Words(words))
   each_one = try found.value.pack
   (
     each_one.text(each_one.count_in(found.value.range.most)).replace(glue, " "),

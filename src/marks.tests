@@ -1,6 +1,8 @@
 import unicode
-import ./mentions { Meaning }
+import ./fraction { Fraction }
+import ./mentions { Meaning, Part, Portion }
 import ./quantity { Quantity }
+import ./range { Range }
 import ./units { Unit }
 
 fn measured(number: Int, unit: Unit, is_fixed: Bool = false) -> Measured {

@@ -1,5 +1,6 @@
 // English singulars and plurals, so that "1 egg" doubles to "2 eggs" and both name one ingredient.
 import unicode
+import ./units { Unit }
 
 // The kitchen words that the rules below would get wrong, in one direction or the other.
 const irregular: List<(Text, Text)> = [
@@ -102,14 +103,31 @@ pub fn main_length(words: [Text]) -> Size {
   length
 }
 
-// Makes a name such as "large egg at room temperature" agree with its number.
+// Finds a unit or a dozen inside the first `length` words of a name, as in "rounded tbsp flour" or
+// "baker's dozen eggs".
+fn find_inner_unit(words: [Text], length: Size) -> Size? {
+  for at in 1..min(length, words.size - 1) {
+    word = words[at].lower_ascii()
+    is_pound_cake = word == "pound" and key(words[at + 1]) == "cake"
+    if (Unit.named(word) is not none or word == "dozen") and not is_pound_cake { return at }
+  }
+
+  none
+}
+
+// Makes a name such as "large egg at room temperature" agree with its number. It's only a guess
+// which word is counted: a unit inside the name, or else the last word before any aside.
 pub fn agreeing(name: Str, is_plural: Bool) -> Text {
   var words = name.words().map(word => "{word}")
   if words.is_empty() { return name }
+  length = main_length(words)
+  unit_at = find_inner_unit(words, length)
 
-  // What's counted is the last word before any aside.
-  at = main_length(words) - 1
-  words[at] = if is_plural { plural(words[at]) } else { singular(words[at]) }
+  // An abbreviation such as "tbsp" has no plural.
+  if unit_at is some(at) and units.is_abbreviation(words[at].lower_ascii()) { return name }
+
+  counted = unit_at else (length - 1)
+  words[counted] = if is_plural { plural(words[counted]) } else { singular(words[counted]) }
   words.join(" ")
 }
 

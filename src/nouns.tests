@@ -12,6 +12,9 @@ const pairs: List<(Text, Text)> = [
   ("glass of wine", "glasses of wine"),
   ("egg at room temperature", "eggs at room temperature"),
   ("onion (red)", "onions (red)"),
+  ("fat clove garlic", "fat cloves garlic"),
+  ("rounded tbsp flour", "rounded tbsp flour"),
+  ("lemon pound cake", "lemon pound cakes"),
   ("shrimp", "shrimp"),
   ("asparagus", "asparagus"),
   ("jalapeño", "jalapeños"),

@@ -7,27 +7,12 @@ import ./pantry { Leftover, Trouble }
 import ./range { Range }
 import ./shopping { Item }
 import ./treatments
-import ./units { Unit }
 
 // The name as it should follow the amount: "egg" after 1, and "eggs" after 2. It's only a guess
 // which word is counted, so the author's own `plural` is used if there is one.
 pub fn name_after(range: Range, name: Str, plural: Text?) -> Text {
   if range.unit is not :item { return name }
   if plural is some(own) and range.is_plural() { return own }
-
-  // In "rounded tbsp flour" or "baker's dozen eggs", it's the unit or the dozen that's counted.
-  var words = name.words().map(word => "{word}")
-  for at in 1..min(nouns.main_length(words), words.size - 1) {
-    word = words[at].lower_ascii()
-    is_pound_cake = word == "pound" and nouns.key(words[at + 1]) == "cake"
-    if (Unit.named(word) is none and word != "dozen") or is_pound_cake { continue }
-
-    // An abbreviation such as "tbsp" has no plural.
-    if units.is_abbreviation(word) { return name }
-    words[at] = nouns.agreeing(words[at], range.is_plural())
-    return words.join(" ")
-  }
-
   nouns.agreeing(name, range.is_plural())
 }
 

@@ -18,7 +18,7 @@ fn rewritten(servings: Servings, method: Str) -> Text {
 fn listed(servings: Servings, method: Str) -> List<Text> {
   card_for(servings, method).ingredients.map(item => match item.total {
     some(total) => plain("{total.text()} {wording.listed_name(item)}")
-    none => item.name
+    none => item.name.text
   })
 }
 

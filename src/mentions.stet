@@ -1,5 +1,6 @@
 // What a mark says about an ingredient, once it has been read.
 import ./fraction { Fraction }
+import ./nouns { Noun }
 import ./pack { Pack }
 import ./range { End, Range }
 import ./rational { Rational }
@@ -23,15 +24,16 @@ pub fn Measured.scaled(self, ratio: Fraction) -> Range {
 }
 
 // A name that's written after a count of two or more is its author's own plural.
-pub fn Measured.plural(self, name: Str) -> Text? {
-  if @range.unit is :item and not Fraction(2).exceeds(@range.most) { "{name}" } else { none }
+pub fn Measured.noun(self, name: Str) -> Noun {
+  is_plural = @range.unit is :item and not Fraction(2).exceeds(@range.most)
+  Noun { text: name, plural: if is_plural { :as_written } else { :guessed } }
 }
 
 // Something to buy, such as "200 g butter", or "salt" with no amount. `is_divided` says that later
 // parts come from this amount, and not from another of the same ingredient.
 pub data Supply { name: Text, amount: Measured?, is_divided: Bool = false }
 
-pub fn Supply.plural(self) -> Text? { (try @amount).plural(@name) }
+pub fn Supply.noun(self) -> Noun { @amount?.noun(@name) else Noun { text: @name } }
 
 pub type Portion =
   | share(Fraction)          // half of the butter

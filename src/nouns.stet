@@ -117,7 +117,7 @@ fn find_inner_unit(words: [Text], length: Size) -> Size? {
 
 // Makes a name such as "large egg at room temperature" agree with its number. It's only a guess
 // which word is counted: a unit inside the name, or else the last word before any aside.
-pub fn agreeing(name: Str, is_plural: Bool) -> Text {
+fn agreeing(name: Str, is_plural: Bool) -> Text {
   var words = name.words().map(word => "{word}")
   if words.is_empty() { return name }
   length = main_length(words)
@@ -129,6 +129,37 @@ pub fn agreeing(name: Str, is_plural: Bool) -> Text {
   counted = unit_at else (length - 1)
   words[counted] = if is_plural { plural(words[counted]) } else { singular(words[counted]) }
   words.join(" ")
+}
+
+// Where a name's plural comes from.
+pub type Plural =
+  | guessed
+  | as_written   // Its author wrote it after a count of two or more.
+  | later(Text)  // A later mark of the same ingredient had such a count.
+
+// An ingredient's name, which can be made to agree with any count.
+pub data Noun { text: Text, plural: Plural = :guessed }
+
+fn Noun.own_plural(self) -> Str? {
+  match @plural {
+    :guessed => none
+    :as_written => @text
+    :later(words) => words
+  }
+}
+
+pub fn Noun.agreeing(self, is_plural: Bool) -> Text {
+  if is_plural and @own_plural() is some(own) { own } else { agreeing(@text, is_plural) }
+}
+
+// Keeps this spelling, and the first plural that the author wrote.
+pub fn Noun.merged_with(self, later: Noun) -> Noun {
+  if @plural is not :guessed { return self }
+  own = later.own_plural() else return self
+
+  // "1 egg" and "2 Eggs" are "3 eggs", since a name keeps the case that it first had.
+  guess = agreeing(@text, true)
+  Noun { ..self, plural: :later(if unicode.equals_no_case(guess, own) { guess } else { own }) }
 }
 
 // A plural doesn't always show its singular: compare "cherries" with "smoothies", or "peaches" with

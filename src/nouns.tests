@@ -51,3 +51,14 @@ test "a word has the same key as its plural and its singular, whatever it ends w
     }
   }
 }
+
+test "a name keeps its first spelling and its first plural, whatever comes later" {
+  guessed = Noun { text: "rasher bacon" }
+  merged = guessed
+    .merged_with(Noun { text: "Rashers bacon", plural: :as_written })
+    .merged_with(each(guessed, Noun { text: "rashers Bacon", plural: :as_written }))
+  expect (merged.agreeing(false), merged.agreeing(true)) == ("rasher bacon", "Rashers bacon")
+
+  eggs = Noun { text: "egg" }.merged_with(Noun { text: "Eggs", plural: :as_written })
+  expect eggs.agreeing(true) == "eggs"
+}

@@ -4,17 +4,17 @@ import ./fraction { Fraction }
 import ./ledger { Bowl, Label, Ledger, Risk }
 import ./mentions { Part, Supply }
 import ./mistakes { Problem }
-import ./nouns
+import ./nouns { Noun }
 import ./range { Range }
 import ./treatments
 
-// If `is_exact` is false, there's less than `range` says. `plural` is the author's own.
-pub data Leftover { name: Text, plural: Text?, range: Range, is_exact: Bool }
+// If `is_exact` is false, there's less than `range` says.
+pub data Leftover { name: Noun, range: Range, is_exact: Bool }
 
 // Says whether one of the ledger's amounts has this name, and just this much left.
 pub spec fn Leftover.is_in(self, book: Ledger) -> Bool {
   any at, bowl in book.bowls {
-    book.labels.get(at)?.key == nouns.key(@name)
+    book.labels.get(at)?.key == nouns.key(@name.text)
       and bowl.measure == @range.unit.measure()
       and bowl.least.left.is_value_of(@range.least)
       and bowl.most.left.is_value_of(@range.most)
@@ -23,7 +23,7 @@ pub spec fn Leftover.is_in(self, book: Ledger) -> Bool {
 }
 
 fn Leftover.of(stock: Stock, batch: Batch) -> Leftover {
-  Leftover { name: stock.name, plural: stock.plural, range: batch.left, is_exact: batch.is_exact }
+  Leftover { name: stock.name, range: batch.left, is_exact: batch.is_exact }
 }
 
 // What can be wrong with a part.
@@ -47,7 +47,7 @@ pub spec fn Trouble.risk(self) -> Risk? {
 pub data Taken { range: Range?, trouble: Trouble? }
 
 // `is_started` is true once a part has been taken.
-data Stock { name: Text, plural: Text?, batch: Batch, is_divided: Bool, is_started: Bool = false }
+data Stock { name: Noun, batch: Batch, is_divided: Bool, is_started: Bool = false }
 
 // Where an ingredient's parts come from, as a position in `stocks`.
 type Source = only(Size) | divided(Size) | several | unmeasured
@@ -70,7 +70,7 @@ pub type Pantry {
   // It has the ledger's names and amounts.
   claim @stocks.size == @ledger.bowls.size and @stocks.size == @ledger.labels.size
   claim every at, stock in @stocks { stock.batch.matches(@ledger.bowls[at]) }
-  claim every at, stock in @stocks { nouns.key(stock.name) == @ledger.labels[at].key }
+  claim every at, stock in @stocks { nouns.key(stock.name.text) == @ledger.labels[at].key }
   claim every key in @ledger.keys { @sources.has(key) }
   claim every key, _ in @sources { @ledger.keys.has(key) }
   claim every label in @ledger.labels { @sources.has(label.key) }
@@ -79,7 +79,7 @@ pub type Pantry {
   // A name only leads to a stock of that name.
   claim every key, source in @sources {
     if source is :only(at) | :divided(at) {
-      at < @stocks.size and nouns.key(@stocks[at].name) == key
+      at < @stocks.size and nouns.key(@stocks[at].name.text) == key
     }
   }
 
@@ -115,8 +115,7 @@ pub fn Pantry.add(edit self, supply: Supply, ratio: Fraction) {
   }
 
   @stocks.push(Stock {
-    name: supply.name,
-    plural: supply.plural(),
+    name: supply.noun(),
     batch: Batch(amount, ratio),
     is_divided: supply.is_divided,
   })
@@ -241,7 +240,7 @@ pub fn Pantry.take_part(edit self, part: Part, ratio: Fraction) -> Taken {
   // If an ingredient with the part's own name was marked, nothing is taken from any other.
   claim if @has(part.name) {
     every at, stock in old @stocks {
-      if nouns.key(stock.name) != nouns.key(part.name) { @stocks[at] == stock }
+      if nouns.key(stock.name.text) != nouns.key(part.name) { @stocks[at] == stock }
     }
   }
 

@@ -1,7 +1,7 @@
 // The gathered list, which has a total for each ingredient and each way of measuring it.
 import ./fraction { Fraction }
 import ./mentions { Supply }
-import ./nouns
+import ./nouns { Noun }
 import ./pack { Pack }
 import ./range { End, Range }
 import ./rational { Rational }
@@ -15,8 +15,7 @@ fn key_of(pack: Pack) -> PackKey { PackKey { kind: pack.kind, size: pack.holds.s
 // `measure` is none for an ingredient that has no amount, such as "salt".
 pub data Slot { key: Text, measure: Measure?, pack: PackKey? }
 
-// `name` is as it first came, and `plural` is as it first came after a count of two or more.
-pub data Item { name: Text, plural: Text?, total: Range?, pack: Pack? }
+pub data Item { name: Noun, total: Range?, pack: Pack? }
 
 // What one mark asks the cook to buy.
 pub spec data Need { slot: Slot, least: Rational, most: Rational }
@@ -48,7 +47,7 @@ spec fn is_total_of(total: Range, needs: [Need], slot: Slot) -> Bool {
 
 pub spec fn Item.slot(self) -> Slot {
   Slot {
-    key: nouns.key(@name),
+    key: nouns.key(@name.text),
     measure: @total?.unit.measure(),
     pack: @pack.map(pack => key_of(pack)),
   }
@@ -69,7 +68,7 @@ pub type ShoppingList {
 }
   // Each total is in its slot's measure, so weights and volumes stay apart.
   claim every slot, item in @items { slot.measure == item.total?.unit.measure() }
-  claim every slot, item in @items { slot.key == nouns.key(item.name) }
+  claim every slot, item in @items { slot.key == nouns.key(item.name.text) }
   claim every slot, item in @items { slot.pack == item.pack.map(pack => key_of(pack)) }
 
   // There's a slot for each need and no other, and its total is the sum of its needs.
@@ -130,13 +129,7 @@ pub fn ShoppingList.add(edit self, supply: Supply, ratio: Fraction) {
   }
 
   known = @items.get(slot) else {
-    @items[slot] = Item {
-      name: supply.name,
-      plural: supply.plural(),
-      total: added,
-      pack: supply.amount?.pack,
-    }
-
+    @items[slot] = Item { name: supply.noun(), total: added, pack: supply.amount?.pack }
     return
   }
 
@@ -156,8 +149,8 @@ pub fn ShoppingList.add(edit self, supply: Supply, ratio: Fraction) {
       more.most,
       total.most,
     )
-    plural = known.plural else supply.plural()
-    @items[slot] = Item { name: known.name, plural, total, pack: copy known.pack }
+    name = known.name.merged_with(supply.noun())
+    @items[slot] = Item { name, total, pack: copy known.pack }
   }
 }
 

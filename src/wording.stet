@@ -1,19 +1,15 @@
 // Words the amounts on the card.
-import unicode
 import ./fraction { Fraction }
 import ./mentions { Measured, Mention, Part, Supply }
-import ./nouns
+import ./nouns { Noun }
 import ./pantry { Leftover, Trouble }
 import ./range { Range }
 import ./shopping { Item }
 import ./treatments
 
-// The name as it should follow the amount: "egg" after 1, and "eggs" after 2. It's only a guess
-// which word is counted, so the author's own `plural` is used if there is one.
-pub fn name_after(range: Range, name: Str, plural: Text?) -> Text {
-  if range.unit is not :item { return name }
-  if plural is some(own) and range.is_plural() { return own }
-  nouns.agreeing(name, range.is_plural())
+// The name as it should follow the amount: "egg" after 1, and "eggs" after 2.
+fn name_after(range: Range, name: Noun) -> Text {
+  if range.unit is :item { name.agreeing(range.is_plural()) } else { name.text }
 }
 
 // Says whether a phrase has the word that a part's name begins with, if that says what's been done.
@@ -24,14 +20,14 @@ spec fn keeps_treatment(phrase: Str, name: Str) -> Bool {
 
 // The word for what's been done to a part is never made plural, even where the rest of its name
 // looks like an aside, as in "sliced red".
-fn counted_part(range: Range, name: Str, plural: Text?) -> Text {
-  claim keeps_treatment(result, name)
+fn counted_part(range: Range, name: Noun) -> Text {
+  claim keeps_treatment(result, name.text)
 
-  agreed = name_after(range, name, plural)
-  word = name.cut(' ').0
+  agreed = name_after(range, name)
+  word = name.text.cut(' ').0
   amount = range.text()
-  if treatments.name_without(name) is some(rest) and not agreed.starts_with("{word} ") {
-    return "{amount} {word} {name_after(range, rest, none)}"
+  if treatments.name_without(name.text) is some(rest) and not agreed.starts_with("{word} ") {
+    return "{amount} {word} {name_after(range, Noun { text: rest })}"
   }
 
   phrase = "{amount} {agreed}"
@@ -51,17 +47,13 @@ fn upper_limit(range: Range) -> Text { "less than {range.at(:most).text()}" }
 
 pub fn leftover(left: Leftover) -> Text {
   amount = if left.is_exact { left.range.text() } else { upper_limit(left.range) }
-  "{amount} {name_after(left.range, left.name, left.plural)}"
+  "{amount} {name_after(left.range, left.name)}"
 }
 
 // The words after an item's amount on the list.
 pub fn listed_name(item: Item) -> Text {
-  total = item.total else return item.name
-
-  // "1 egg" and "2 Eggs" are "3 eggs", since the list keeps the case that a name first had.
-  guessed = name_after(total, item.name, none)
-  own = name_after(total, item.name, item.plural)
-  name = if unicode.equals_no_case(guessed, own) { guessed } else { own }
+  total = item.total else return item.name.text
+  name = name_after(total, item.name)
   pack = item.pack else return name
   "{name} (buy {pack.text(pack.count_to_buy(total.most))})"
 }
@@ -80,7 +72,7 @@ pub fn supply(mention: Mention, supplied: Supply, ratio: Fraction) -> Text {
   amount = supplied.amount else return mention.written
   scaled = amount.scaled(ratio)
   if scaled == amount.range { return mention.written }
-  name = name_after(scaled, supplied.name, supplied.plural())
+  name = name_after(scaled, supplied.noun())
   "{rescaled(amount, scaled)} {if mention.has_of { "of " } else { "" }}{name}"
 }
 
@@ -94,7 +86,7 @@ pub fn part(mention: Mention, wanted: Part, taken: Range?) -> Text {
     return if range.most == count {
       mention.written
     } else {
-      counted_part(range, wanted.name, none)
+      counted_part(range, Noun { text: wanted.name })
     }
   }
 
@@ -103,7 +95,7 @@ pub fn part(mention: Mention, wanted: Part, taken: Range?) -> Text {
 
   // Half an egg mustn't be "1/2 of the eggs", which is a share of them all.
   if range.unit is :item and range.least.is_proper() {
-    return counted_part(range, wanted.name, amount.plural(wanted.name))
+    return counted_part(range, amount.noun(wanted.name))
   }
 
   measured_part(rescaled(amount, range), wanted.name)

@@ -206,23 +206,13 @@ fn Batch.rest_at(self, end: End, part: Range, basis: Basis) -> Fraction? {
 }
 
 // Takes `wanted` from what's left. It's none for a part of unknown size.
-pub fn Batch.draw(edit self, wanted: Range?, basis: Basis = :measured) -> Outcome {
+pub fn Batch.draw(edit self, wanted: Range?, basis: Basis) -> Outcome {
+  // This is the rule. All that it leaves open is which kind of overuse it is, which comes next.
   claim @is_drawn_from(old self, wanted, basis, result)
-  claim @total == old @total and @is_fixed == old @is_fixed
   claim (result is :none_left) == (old @left.most).is_zero()
 
-  // Taking a part never leaves more than there was.
+  // The last two would catch a slip in the rule itself. A part never leaves more than there was.
   claim not @left.least.is_above(old @left.least) and not @left.most.is_above(old @left.most)
-
-  claim if wanted is some(part) and part.is_like(old @left) {
-    @is_exact == old @is_exact
-      and if (old self).is_short_of(part, basis, :most) {
-        result is :too_much | :none_left and @left.most.is_zero()
-      } else {
-        result is :enough | :may_run_out
-          and @left.most.is_difference(old @left.most, part.at(basis.end_taken_from(:most)).size)
-      }
-  }
 
   // A volume is never taken from a weight, or the reverse.
   claim if wanted is some(part) and part.unit.kind != @total.unit.kind {

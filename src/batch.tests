@@ -7,26 +7,26 @@ fn batch_of(range: Range) -> Batch { Batch(scaling(range), Fraction(1)) }
 
 test "a share is of the whole, unless it's of what's left" {
   var butter = batch_of(of(200))
-  expect butter.draw(of(50)) == :enough
+  expect butter.draw(of(50), :measured) == :enough
   expect butter.wanted(:share(Fraction(1, 2)), Fraction(1)) == of(100)
   expect butter.wanted(:share_of_rest(Fraction(1, 2)), Fraction(1)) == of(75)
 }
 
 test "the last of it can be taken, and no more" {
   var butter = batch_of(of(200))
-  expect butter.draw(of(200)) == :enough
-  expect butter.draw(each(some(of(1)), none)) == :none_left
+  expect butter.draw(of(200), :measured) == :enough
+  expect butter.draw(each(some(of(1)), none), :measured) == :none_left
 
   var sugar = batch_of(of(200))
-  expect sugar.draw(of(201)) == :too_much
+  expect sugar.draw(of(201), :measured) == :too_much
   expect sugar.left == of(0)
 }
 
 test "a part of unknown size leaves only an upper limit" {
   var flour = batch_of(of(200))
-  expect flour.draw(of(1, :tablespoon)) == :unlike
+  expect flour.draw(of(1, :tablespoon), :measured) == :unlike
   expect flour.left == of(200) and not flour.is_exact
-  expect flour.draw(of(250)) == :too_much
+  expect flour.draw(of(250), :measured) == :too_much
 }
 
 test "a part of a fixed amount is fixed too" {
@@ -38,15 +38,15 @@ test "a share grows with the amount that was chosen, but a measured part is chos
   var shared = batch_of(between(200, 300)), measured = batch_of(between(200, 300))
   expect shared.draw(between(100, 150), :of_whole) == :enough
   expect shared.left == between(100, 150)
-  expect measured.draw(between(100, 150)) == :enough
+  expect measured.draw(between(100, 150), :measured) == :enough
   expect measured.left == between(50, 200)
 }
 
 test "a part may be too much for some choices, or for all" {
   var milk = batch_of(between(200, 300))
-  expect milk.draw(of(250)) == :may_run_out
+  expect milk.draw(of(250), :measured) == :may_run_out
   expect milk.left == between(0, 50)
-  expect milk.draw(each(some(of(1)), some(of(1, :cup)), none)) == :may_run_out
-  expect milk.draw(between(51, 60)) == :too_much
-  expect milk.draw(of(1)) == :none_left
+  expect milk.draw(each(some(of(1)), some(of(1, :cup)), none), :measured) == :may_run_out
+  expect milk.draw(between(51, 60), :measured) == :too_much
+  expect milk.draw(of(1), :measured) == :none_left
 }

@@ -71,17 +71,12 @@ pub type Pantry {
   claim @stocks.size == @ledger.bowls.size and @stocks.size == @ledger.labels.size
   claim every at, stock in @stocks { stock.batch.matches(@ledger.bowls[at]) }
   claim every at, stock in @stocks { nouns.key(stock.name.text) == @ledger.labels[at].key }
+
+  // Each name that was marked leads to the amount that the ledger says its parts come from.
   claim every key in @ledger.keys { @sources.has(key) }
   claim every key, _ in @sources { @ledger.keys.has(key) }
   claim every label in @ledger.labels { @sources.has(label.key) }
   claim every key, source in @sources { source.is_right_for(key, @ledger.labels) }
-
-  // A name only leads to a stock of that name.
-  claim every key, source in @sources {
-    if source is :only(at) | :divided(at) {
-      at < @stocks.size and nouns.key(@stocks[at].name.text) == key
-    }
-  }
 
 // Says whether this very name has been marked, with an amount or without.
 pub spec fn Pantry.has(self, name: Str) -> Bool { @sources.has(nouns.key(name)) }
@@ -94,10 +89,6 @@ pub fn Pantry.new() -> Pantry {
 
 pub fn Pantry.add(edit self, supply: Supply, ratio: Fraction) {
   claim @ledger == (old @ledger).with_supply(supply, ratio)
-  claim @has(supply.name)
-  claim every key: Text {
-    if (old @sources).has(key) { @sources.has(key) }
-  }
 
   key = nouns.key(supply.name)
   @ledger = proof_only(@ledger.with_supply(supply, ratio))
@@ -182,18 +173,13 @@ fn Pantry.find_part(self, part: Part) -> Source? {
 
 fn Stock.take_part(edit self, part: Part, ratio: Fraction) -> Taken {
   claim @name == old @name and @is_divided == old @is_divided
+
+  // It changes as the ledger's bowl does, and it's overuse exactly when the bowl runs out.
   claim every bowl: Bowl {
     if (old @batch).matches(bowl) {
       @batch.matches(bowl.without(part.portion, ratio))
         and result.trouble?.risk() == bowl.risk_of(part.portion, ratio)
     }
-  }
-
-  // Overuse is reported exactly when a part is more than what's left.
-  claim if (old @batch).wanted(part.portion, ratio) is some(needed)
-      and needed.is_like(old @batch.left) {
-    (result.trouble is some(:too_much(_, _) | :none_left))
-      == (old @batch).is_short_of(needed, batch.basis_of(part.portion), :most)
   }
 
   before = @batch

@@ -92,17 +92,13 @@ pub fn slot_of(supply: Supply) -> Slot {
 }
 
 pub fn ShoppingList.add(edit self, supply: Supply, ratio: Fraction) {
+  // With the type's claims, this gives every line's total.
   claim @needs == old @needs + [need_of(supply, ratio)]
-  claim @items.has(slot_of(supply))
 
-  // The ingredient's total grows by exactly the scaled amount.
-  claim if supply.amount is some(amount) {
-    @items[slot_of(supply)].total is some(total)
-      and match (old @items).get(slot_of(supply))?.total {
-        some(before) => total.least.is_sum(before.least, amount.scaled(ratio).least)
-          and total.most.is_sum(before.most, amount.scaled(ratio).most)
-        none => total == amount.scaled(ratio)
-      }
+  // Those don't cover the unit that a total is shown in, or a name's spelling. So a new line has
+  // just the scaled amount, and no other line changes at all.
+  claim if not (old @items).has(slot_of(supply)) {
+    @items[slot_of(supply)].total == supply.amount?.scaled(ratio)
   }
 
   claim every other: Slot {

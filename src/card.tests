@@ -1,26 +1,8 @@
-import ./amounts { Words }
+import ./card_helpers {
+  Few, card_for, left_after_each, listed, pick, rewritten, size_as_read, unglued, warnings,
+}
 import ./layout
-import ./quantity { glue }
-import ./range { Range }
 import ./units { Unit }
-
-// The card for a method that's written for four.
-fn card_for(servings: Servings, method: Str) -> Card {
-  Card(recipe.read("Serves 4\n{method}"), servings)
-}
-
-fn plain(text: Str) -> Text { text.replace(glue, " ") }
-
-fn rewritten(servings: Servings, method: Str) -> Text {
-  plain(card_for(servings, method).method.map(step => step.sentences).join(" "))
-}
-
-fn listed(servings: Servings, method: Str) -> List<Text> {
-  card_for(servings, method).ingredients.map(item => match item.total {
-    some(total) => plain("{total.text()} {wording.listed_name(item)}")
-    none => item.name.text
-  })
-}
 
 test "amounts are scaled exactly" {
   expect rewritten(6, "Mix [200g flour] and [1 cup of milk].")
@@ -80,11 +62,6 @@ test "a part is scaled, but never listed" {
   expect listed(4, "[half of the butter] [50 g of the sugar]") == []
 }
 
-fn left_after_each(servings: Servings, steps: [Str]) -> List<Text> {
-  card_for(servings, steps.join("\n\n")).method
-    .map(step => plain(step.leftovers.map(left => wording.leftover(left)).join(", ")))
-}
-
 test "what's left is followed from step to step" {
   steps = [
     "Weigh [200 g butter] and beat [3 eggs].",
@@ -100,23 +77,6 @@ test "a share is printed with its amount" {
   expect rewritten(8, "[1 cup milk]: [2 tbsp of the milk], [half the milk], [the rest of the milk]")
     == "2 cups milk: 4 tbsp of the milk, half the milk (1 cup), the rest of the milk (3/4 cup)"
 }
-
-// How much a cook takes from `total` on reading "2 cups plus 1 tbsp of the milk", "1/2 egg" or
-// "1/2 of the eggs". A bare fraction of something is a share of it.
-fn size_as_read(phrase: Str, total: Range) -> Fraction {
-  var size = Fraction(0)
-  for term in phrase.split_text(" plus ") {
-    words = Words(term.words().list())
-    found = words.amount(0) else panic("a term begins with an amount")
-    amount = found.value
-    is_share = amount.unit is :item and amount.number.is_proper() and words.at(found.length) == "of"
-    size = size.plus(amount.number.times(if is_share { total.most } else { amount.unit.size() }))
-  }
-
-  size
-}
-
-type Few = Int where 1 <= it <= 12
 
 // The part is a share if it has no unit and is less than one.
 test "a sentence tells the cook to take what's counted as taken" (
@@ -137,7 +97,7 @@ test "a sentence tells the cook to take what's counted as taken" (
   taken = total.most.minus(card.method[1].leftovers[0].range.most)
 
   // A share has its amount in brackets, and a cook may go by either.
-  (phrase, in_brackets) = plain(card.method[1].sentences).trim_suffix(")").cut('(')
+  (phrase, in_brackets) = unglued(card.method[1].sentences).trim_suffix(")").cut('(')
   if in_brackets is some(shown) { expect size_as_read(shown, total) == taken }
   expect size_as_read(phrase.trim_prefix("the other "), total) == taken
 }
@@ -167,10 +127,6 @@ test "a part is refused if it could be of two amounts" {
     problem: :several_amounts,
     ..,
   }
-}
-
-fn warnings(servings: Servings, steps: [Str]) -> List<Text> {
-  layout.warnings(card_for(servings, steps.join("\n\n"))).map(warning => plain(warning))
 }
 
 test "a recipe that adds up has no warnings, at any size" (servings: Servings) {
@@ -231,7 +187,7 @@ test "a cook runs out exactly if the card warns of overuse" (
   crumb = Fraction(1, 1_000_000_000)
   var used = Fraction(0)
   for index, helping in helpings {
-    sentence = plain(card.method[index + 1].sentences)
+    sentence = unglued(card.method[index + 1].sentences)
     used = used.plus(if helping is :unknown { crumb } else { size_as_read(sentence, bought) })
     is_warned = layout.warnings(card).any(text => text.starts_with("Step {index + 2} overuses"))
     expect is_warned == used.exceeds(bought.most)
@@ -329,7 +285,7 @@ test "a part that gives the amount that's left uses it up" (
 
   bought = card.ingredients[0].total else panic("it was measured")
   (_, amount) = unicode.split_prefix_where(card.method[1].sentences, char => not char.is_digit())
-  expect size_as_read(plain(amount), bought) == card.method[0].leftovers[0].range.most
+  expect size_as_read(unglued(amount), bought) == card.method[0].leftovers[0].range.most
 }
 
 test "a fraction just before a name is a share, if the ingredient isn't counted" {
@@ -567,7 +523,7 @@ test "a part's sentence keeps my word, however it's scaled or reworded" (
   )
   name = each("eggs", "red", "cut", "cloves garlic")
   card = card_for(servings, "[20 {name}]\n\n[{opening} {word} {name}]")
-  expect plain(card.method[1].sentences).words().has(word)
+  expect unglued(card.method[1].sentences).words().has(word)
 }
 
 test "it's the ingredient that agrees with a part's number, and not my word" {
@@ -581,8 +537,6 @@ const scraps: List<Text> = ["½", "1 lb", "200 g", "a", "approx", "flour", "to",
 
 // The card gives a number that it has scaled in plain digits, and none of them comes to these.
 const unscaled_numbers: List<Text> = ["37", "3.7", "3/7", "⅞", "1⅞", "³⁷", "³/₇", "３７"]
-
-fn pick(choices: [Text], at: u8) -> Text { choices[Int(at) % choices.size] }
 
 fn names_of(unit: Unit) -> List<Text> {
   ["{unit.one}", "{unit.many}"] + unit.other_names.words().map(name => "{name}")

@@ -1,12 +1,25 @@
-import ./quantity { glue }
+import ./card_helpers { unglued }
 
 type Positive = Int where 1 <= it <= 2000
 
-// Returns the amount at the start of the text as the card would word it, and the words after it.
-fn split(text: Str) -> (Text, Text)? {
+// Returns the amount at the start of the text, and the words after it.
+fn read_start(text: Str) -> (Measured, Text)? {
   words = text.words().list()
   found = try read(Words(words))
-  (found.value.range.text().replace(glue, " "), words[found.length..].join(" "))
+  (found.value, words[found.length..].join(" "))
+}
+
+// The same, with the amount as the card would word it.
+fn split(text: Str) -> (Text, Text)? {
+  (amount, rest) = try read_start(text)
+  (unglued(amount.range.text()), rest)
+}
+
+// The same, worded as a count of packs. Returns none if it isn't one.
+fn split_packs(text: Str) -> (Text, Text)? {
+  (amount, rest) = try read_start(text)
+  each_one = try amount.pack
+  (unglued(each_one.text(each_one.count_in(amount.range.most))), rest)
 }
 
 test "terms are one amount, which is shown as their total would be" {
@@ -30,7 +43,7 @@ test "plus joins two weights or two volumes, and nothing else" {
   (one, other) = (each(Unit.all), each(Unit.all))
   text = "2 {one.many} plus 3 {other.many} flour"
   if one.kind == other.kind and one.kind is not :count {
-    expect read(Words(text.words().list()))?.value.range.most
+    expect read_start(text)?.0.range.most
       == Fraction(2 * one.hundredths + 3 * other.hundredths, 100)
   } else {
     expect split(text) fails :mixed_units
@@ -47,7 +60,7 @@ test "an amount on the card can be written in a mark" (
   unit: Unit,
 ) {
   shown = Quantity(Fraction(top, bottom), unit)
-  words = "{shown.text().replace(glue, " ")} flour".words().list()
+  words = "{unglued(shown.text())} flour".words().list()
   found = read(Words(words)) else panic("it has an amount")
   expect found.value.range.is_single() and found.value.range.most == shown.size
   expect found.value.range.is_like(Range.only(shown))
@@ -93,17 +106,6 @@ test "a range can't be in two units" {
   )
   expect split("{amount} beef") fails :mixed_forms
   expect split("1 cup plus one or two tbsp milk") fails :mixed_units
-}
-
-// Returns the packs at the start of the text as the card would word them, and the words after them.
-fn split_packs(text: Str) -> (Text, Text)? {
-  words = text.words().list()
-  found = try read(Words(words))
-  each_one = try found.value.pack
-  (
-    each_one.text(each_one.count_in(found.value.range.most)).replace(glue, " "),
-    words[found.length..].join(" "),
-  )
 }
 
 test "a count of packs in digits needs an x or brackets, and one in words doesn't" {

@@ -1,15 +1,9 @@
 import unicode
 import ./fraction { Fraction }
+import ./mark_helpers { NameWord, Opening, Synonym, Word, measured, opening_of, reading, supply }
 import ./mentions { Meaning, Part, Portion }
-import ./quantity { Quantity }
 import ./range { Range }
 import ./units { Unit }
-
-fn measured(number: Int, unit: Unit, is_fixed: Bool = false) -> Measured {
-  Measured { range: Range.only(Quantity(Fraction(number), unit)), is_fixed }
-}
-
-fn supply(name: Str, amount: Measured?) -> Meaning { :supply(Supply { name, amount }) }
 
 test "an amount and a name" {
   expect read("200 g unsalted butter").meaning == supply("unsalted butter", measured(200, :gram))
@@ -78,35 +72,6 @@ test "an amount that wouldn't be scaled is refused, whether it's in digits or in
   for number in spelled_numbers() + ["1"] {
     expect read(mark.replace("#", number)) fails :stray_number | :number_in_words
   }
-}
-
-table Opening  | text: Str            | has_amount: Bool {
-  bare         | ""                   | false
-  vague        | "a little"           | false
-  counted      | "2"                  | true
-  article      | "a"                  | true
-  spooned      | "one tsp of"         | true
-  whole        | "the"                | false
-  all_of       | "all of the"         | false
-  rest         | "the rest of the"    | false
-  vague_part   | "some of the"        | false
-  share        | "half of the"        | true
-  weighed_part | "50 g of the"        | true
-  weighed_rest | "the remaining 50 g" | true
-}
-
-table NameWord | text: Str    | is_number: Bool {
-  joiner       | "and"        | false
-  loud_joiner  | "AND"        | false
-  article      | "a"          | true
-  loud_article | "An"         | true
-  five         | "five"       | true
-  compound     | "twenty-one" | true
-  aside        | "(one)"      | true
-  half         | "half"       | false
-  five_spice   | "five-spice" | false
-  sixty_day    | "sixty-day"  | false
-  anise        | "anise"      | false
 }
 
 test "a name is read whole, unless it has a number in words that may be an amount" (
@@ -228,26 +193,6 @@ test "other words that point back to an earlier mention" {
     == butter(:amount(measured(50, :gram)))
   expect read(each("both eggs", "both of the eggs", "those eggs")).meaning
     == :part(Part { name: "eggs", portion: :share(Fraction(1)) })
-}
-
-table Word  | text: Str {
-  half      | "half"
-  of        | "of"
-  the       | "the"
-  a         | "a"
-  all       | "all"
-  rest      | "rest"
-  few       | "few"
-  remaining | "remaining"
-  two       | "2"
-  fraction  | "1/2"
-  zero      | "0"
-  joined    | "4fl"
-  ounce     | "oz"
-  cloves    | "cloves"
-  butter    | "butter"
-  fixed     | ", fixed"
-  comma     | ","
 }
 
 test "no phrase that points back is ever listed" (words: List<Word>) {
@@ -419,26 +364,6 @@ test "a dozen is refused where twelve would be" {
   expect read(each("an extra half dozen eggs", "a dozen and a half eggs")) fails :stray_number
 }
 
-type Reading = means(Meaning) | refused(Problem)
-
-fn reading(mark: Str, earlier: [Str]) -> Reading {
-  var listed_names = EarlierNames()
-  for name in earlier { listed_names.add(name) }
-  mention = read(mark, listed_names) catch problem { return :refused(problem) }
-  :means(mention.meaning)
-}
-
-table Synonym   | words: Str       | plain: Str {
-  your          | "your"           | "the"
-  leftover      | "leftover"       | "remaining"
-  the_leftover  | "the leftover"   | "the remaining"
-  your_leftover | "Your Leftover"  | "the remaining"
-  your_rest     | "your Remaining" | "the remaining"
-  reserved      | "Reserved"       | "remaining"
-  your_reserved | "your reserved"  | "the remaining"
-  your_other    | "Your Other"     | "the Other"
-}
-
 test "before a whole earlier name, other ways to point back are read as the and remaining" {
   pointer = each(Synonym.all)
   opening = each("", "all", "half of", "some of", "2", "50 g of", "the rest of", "a glug of")
@@ -453,12 +378,12 @@ test "my own or leftover butter is never bought again, whatever comes before it"
   words: List<Word>,
   pointer: Synonym,
 ) {
-  opening = words.first_items(4).map(word => word.text).filter(text => not text.has(',')).join(" ")
+  opening = opening_of(words.first_items(4))
   expect reading("{opening} {pointer.words} butter", ["butter"]) is not :means(:supply(_))
 }
 
 test "saying what's been done to a part never turns it into something to buy" (words: List<Word>) {
-  opening = words.first_items(3).map(word => word.text).filter(text => not text.has(',')).join(" ")
+  opening = opening_of(words.first_items(3))
   pointer = each(["", "the", "of"] + Synonym.all.map(pointer => pointer.words))
   name = each("butter", "hot sauce", "stock", "leftover rice")
   earlier = ["butter", "hot sauce", "chicken stock", "leftover rice"]
@@ -504,7 +429,7 @@ test "your means the wherever I say what's been done to an earlier ingredient, a
 test "a part that's called reserved is only bought if it would be when called remaining" (
   words: List<Word>,
 ) {
-  opening = words.first_items(3).map(word => word.text).filter(text => not text.has(',')).join(" ")
+  opening = opening_of(words.first_items(3))
   before = each("", "your", "melted", "knob of")
   name = each("butter", "Stock", "hot stock", "leftover rice", "half lemon", "stock for basting")
   earlier = ["butter", "chicken stock", "leftover rice", "lemons"]

@@ -1,10 +1,12 @@
+import ./card_helpers { unglued }
+
 type Positive = Int where 1 <= it <= 2000
 
 fn of(top: Int, bottom: Int, unit: Unit, kind: Unit = :can) -> Pack {
   Pack { holds: Quantity(Fraction(top, bottom), unit), kind }
 }
 
-fn shown(pack: Pack, count: Int) -> Text { pack.text(Fraction(count)).replace(glue, " ") }
+fn shown(pack: Pack, count: Int) -> Text { unglued(pack.text(Fraction(count))) }
 
 test "a size is worded as any amount is, but is never split" {
   expect shown(of(400, 1, :gram), 3) == "3 x 400 g cans"

@@ -1,7 +1,9 @@
+import ./card_helpers { unglued }
+
 type Positive = Int where 1 <= it <= 2000
 
 fn of(top: Int, bottom: Int, unit: Unit) -> Quantity { Quantity(Fraction(top, bottom), unit) }
-fn shown(quantity: Quantity) -> Text { quantity.text().replace(glue, " ") }
+fn shown(quantity: Quantity) -> Text { unglued(quantity.text()) }
 
 test "a handy number keeps its unit" {
   expect shown(of(3, 2, :cup)) == "1 1/2 cups"

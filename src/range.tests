@@ -1,10 +1,10 @@
-import ./quantity { glue }
+import ./card_helpers { unglued }
 
 fn of(least: Int, most: Int, unit: Unit) -> Range {
   Range { least: Fraction(least), most: Fraction(most), unit: unit }.times(unit.size())
 }
 
-fn shown(range: Range) -> Text { range.text().replace(glue, " ") }
+fn shown(range: Range) -> Text { unglued(range.text()) }
 
 test "each end is worded as an amount of its own" {
   expect shown(of(2, 3, :tablespoon).times(Fraction(3, 2))) == "3 tbsp to 4 1/2 tbsp"

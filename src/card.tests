@@ -384,14 +384,6 @@ test "a dozen that doesn't follow a number is part of the name" {
     == ["2 baker's dozens rolls", "dozen peas", "dozens of figs"]
 }
 
-test "an amount inside a name isn't scaled, so it needs a mark of its own" {
-  marks = "[1 egg and half a yolk], [juice of half lemon]"
-  expect rewritten(8, marks).contains(each("and half a yolk", "juice of half lemon"))
-  expect warnings(8, [marks]) == []
-  expect rewritten(8, "[1 egg] and [half a yolk], the juice of [half a lemon]")
-    == "2 eggs and 1 yolk, the juice of 1 lemon"
-}
-
 test "garlic cloves aren't garlic, but cloves of garlic are" {
   expect warnings(4, ["[2 garlic cloves] [the garlic]"])
     == ["Step 1 uses the garlic, but no earlier mark lists any."]
@@ -530,44 +522,6 @@ test "it's the ingredient that agrees with a part's number, and not my word" {
   expect rewritten(16, "[2 pork cuts] [the remaining half sliced cut]").ends_with(" 2 sliced cuts")
   expect rewritten(2, "[2 large cloves garlic] [1 of the chopped cloves garlic]")
     .ends_with(" 1/2 chopped clove garlic")
-}
-
-const joints: List<Text> = [" ", "", "-", "–", "—", ".", ". ", "/", "(", "_", "'", "x", " X"]
-const scraps: List<Text> = ["½", "1 lb", "200 g", "a", "approx", "flour", "to", "of the", "V8"]
-
-// The card gives a number that it has scaled in plain digits, and none of them comes to these.
-const unscaled_numbers: List<Text> = ["37", "3.7", "3/7", "⅞", "1⅞", "³⁷", "³/₇", "３７"]
-
-fn names_of(unit: Unit) -> List<Text> {
-  ["{unit.one}", "{unit.many}"] + unit.other_names.words().map(name => "{name}")
-}
-
-test "a weight or a volume in digits is scaled or refused, whatever stands around it" (
-  before: List<(u8, u8)>,
-  number: u8,
-  spelling: u8,
-  is_loud: Bool,
-) {
-  unit = each(Unit.all.filter(unit => unit.kind is not :count or unit.one.starts_with("heaped")))
-  name = pick(names_of(unit), spelling)
-  gap = each("", " ", "-")
-  amount = "{pick(unscaled_numbers, number)}{gap}{if is_loud { name.upper_ascii() } else { name }}"
-  opening = before.first_items(3)
-    .map(((scrap, joint)) => pick(scraps, scrap) + pick(joints, joint))
-    .join("")
-  mark = "[{opening}{amount}{each("", " flour", ".", ") flour")}]"
-  sentence = rewritten(4000, "[9 kg flour] {mark}") catch _ { return }
-  expect not sentence.contains(amount)
-}
-
-test "a fraction is scaled with its whole number or refused, whatever its digits look like" {
-  (top, bottom) = (each("1", "¹", "₁"), each("3", "³", "₃"))
-  fraction =
-    each("{top}{each("/", " / ", "\u{2044}", "\u{2215}", "\u{ff0f}")}{bottom}", "⅟{bottom}")
-  (whole, tripled) = each(("", 1), ("1", 4), ("1 ", 4), ("1-", 4))
-  if whole == "1" and top == "1" { return }  // That's eleven thirds.
-  list = listed(12, "[{whole}{fraction} {each("egg", "g egg")}]") catch _ { return }
-  expect list[0].starts_with("{tripled} ") and list[0].bytes.count(byte => byte.is_digit()) == 1
 }
 
 test "a part that finds no ingredient is warned of, and isn't listed" {

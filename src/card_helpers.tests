@@ -1,8 +1,10 @@
 // What the tests share for making a card and reading it back.
+import server/scenarios
 import ./amounts { Words }
 import ./card { Card }
 import ./fraction { Fraction }
 import ./layout
+import ./main
 import ./quantity { glue }
 import ./range { Range }
 import ./recipe { Servings }
@@ -53,3 +55,6 @@ pub fn size_as_read(phrase: Str, total: Range) -> Fraction {
 
 pub type Few = Int where 1 <= it <= 12
 pub fn pick(choices: [Text], at: u8) -> Text { choices[Int(at) % choices.size] }
+
+// Lets the scene run the real command, on a simulated machine.
+pub fn with_tool(scene: fn()) { scenarios.run(main.main, autostart: false, scene) }

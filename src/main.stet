@@ -16,7 +16,7 @@ data Options {
 
 Options is cli.Cli { file as "FILE", serves as "-s --serves N" }
 
-fn card_text(input: [u8], servings: Servings? = none) -> Text uses nothing {
+pub fn card_text(input: [u8], servings: Servings? = none) -> Text uses nothing {
   written = recipe.read(input)
   layout.text(Card(written, servings else written.servings))
 }
@@ -28,7 +28,7 @@ fn report_error(exit_code: u8, message: Str) -> u8 {
   io.report(exit_code, "recipe: {system.unquoted_line(message)}")
 }
 
-fn main() -> u8 {
+pub fn main() -> u8 {
   options = cli.read<Options>("recipe") catch e { return cli.report(e) }
   input = read_input(options.file) catch e { return report_error(2, "{e}") }
   output = card_text(input, options.serves) catch mistake {

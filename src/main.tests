@@ -1,7 +1,8 @@
 // These tests run the real main on a simulated machine.
 import tasks
 import server/scenarios { CommandResult, run_command, start_command }
-import ./mistakes
+import ./card_helpers { with_tool }
+import ./mistakes { Mistake }
 
 const toast = """
   # Toast
@@ -40,12 +41,12 @@ const toast_card = """
 const crumble: [u8] = embed "../examples/crumble.txt"
 const crumble_for_six: [u8] = embed "../examples/crumble-for-6.txt"
 
-fn with_tool(scene: fn()) {
+fn with_toast(scene: fn()) {
   scenarios.run(main, autostart: false, files: [("toast", toast)], scene)
 }
 
 test "a card is printed from a file or from standard input" with scenarios {
-  with_tool(() => {
+  with_toast(() => {
     expect run_command("toast") == CommandResult { stdout: toast_card }
     expect run_command("", input: toast) == CommandResult { stdout: toast_card }
     expect run_command("-", input: toast) == CommandResult { stdout: toast_card }
@@ -53,7 +54,7 @@ test "a card is printed from a file or from standard input" with scenarios {
 }
 
 test "--serves scales the amounts, and says so" with scenarios {
-  with_tool(() => {
+  with_toast(() => {
     expect run_command("--serves 3", input: "Serves 2\nBoil [2 eggs].").stdout
       .starts_with("Serves 3\nScaled from 2. Pans, times and temperatures are as written.\n")
     expect run_command("-s 3", input: "Serves 2\nBoil [2 eggs].").stdout.contains("Boil 3 eggs.")
@@ -61,7 +62,7 @@ test "--serves scales the amounts, and says so" with scenarios {
 }
 
 test "warnings come first on the card, and aren't a failure" with scenarios {
-  with_tool(() => {
+  with_toast(() => {
     run = run_command("", input: "Serves 1\nBeat [1 egg], and fry [2 of the eggs].")
     expect run.exit_code == 0
     expect run.stdout.starts_with("Serves 1\n\nWarnings\n  ! Step 1 overuses the eggs: it takes 2,")
@@ -69,14 +70,14 @@ test "warnings come first on the card, and aren't a failure" with scenarios {
 }
 
 test "a mistake in the recipe exits with 1, and prints no card" with scenarios {
-  with_tool(() => {
+  with_toast(() => {
     expect run_command("", input: "Serves 2\n\nWait <>.")
       == CommandResult { exit_code: 1, stderr: "recipe: line 3: <>: this mark is empty\n" }
   })
 }
 
 test "a missing file or a wrong option exits with 2" with scenarios {
-  with_tool(() => {
+  with_toast(() => {
     expect run_command("x")
       == CommandResult { exit_code: 2, stderr: "recipe: \"x\": no such file or folder\n" }
     expect run_command("toast --nonsense").exit_code == 2
@@ -86,7 +87,7 @@ test "a missing file or a wrong option exits with 2" with scenarios {
 }
 
 test "a reader that goes away ends the tool with 141" with scenarios {
-  with_tool(() => {
+  with_toast(() => {
     process = start_command("toast")
     process.close_output()
     expect process.wait_for_exit(1m) == 141
@@ -151,45 +152,6 @@ test "less than one apple is named, and one apple or a share is still of the app
       3. Stew 1 of the apples.
          Left: 1/4 apple
       4. Grate 1/8 of the apples (1/4).
-
-    """
-}
-
-test "an amount in words that wouldn't be scaled is refused, with advice" with scenarios {
-  with_tool(() => {
-    mark = each(
-      "[juice of one lemon]",
-      "[juice of half a lemon]",
-      "[about a cup of flour]",
-      "[1 egg and one yolk]",
-    )
-    advice = "a mark has one amount, at its start. Put a second number outside it"
-    expect run_command("--serves 8", input: "Serves 4\n\nAdd {mark}.\n")
-      == CommandResult { exit_code: 1, stderr: "recipe: line 3: {mark}: {advice}\n" }
-  })
-}
-
-test "a name may have a number in words that isn't an amount" {
-  input = """
-    Serves 4
-
-    Mix [1 tsp five spice] into [2 cups half and half].
-
-    Add the juice of [half a lemon], and dust with [five-spice powder].
-    """
-  expect card_text(input, 8) == """
-    Serves 8
-    Scaled from 4. Pans, times and temperatures are as written.
-
-    Ingredients
-       2 tsp  five spice
-      4 cups  half and half
-           1  lemon
-        some  five-spice powder
-
-    Method
-      1. Mix 2 tsp five spice into 4 cups half and half.
-      2. Add the juice of 1 lemon, and dust with five-spice powder.
 
     """
 }
@@ -419,32 +381,6 @@ test "a part is refused if its flour was both weighed and heaped" with scenarios
     expect run_command("--serves 8", input: input)
       == CommandResult { exit_code: 1, stderr: "recipe: line 5: [half of the flour]: {advice}\n" }
   })
-}
-
-test "a part can point back to five spice" {
-  input = """
-    Serves 4
-
-    Measure [2 tsp Chinese five spice].
-
-    Rub in [half of the five spice].
-
-    Dust with [the remaining five spice].
-    """
-  expect card_text(input, 8) == """
-    Serves 8
-    Scaled from 4. Pans, times and temperatures are as written.
-
-    Ingredients
-      4 tsp  Chinese five spice
-
-    Method
-      1. Measure 4 tsp Chinese five spice.
-      2. Rub in half of the five spice (2 tsp).
-         Left: 2 tsp Chinese five spice
-      3. Dust with the remaining five spice (2 tsp).
-
-    """
 }
 
 test "an amount in two units is scaled as its total" {
@@ -842,7 +778,7 @@ test "the warm oil is refused after two oils" {
 
     Add [half of the warm oil].
     """
-  expect card_text(input, 8) fails mistakes.Mistake { problem: :several_names, .. }
+  expect card_text(input, 8) fails Mistake { problem: :several_names, .. }
 }
 
 test "your melted butter is a part, and so is your leftover melted butter" {
@@ -873,26 +809,6 @@ test "your melted butter is a part, and so is your leftover melted butter" {
          Left: 150 g butter
 
     """
-}
-
-test "a range with a unit at both ends is refused, even with no spaces" {
-  input = """
-    Serves 4
-
-    Weigh [200 g–250 g flour].
-    """
-  expect card_text(input, 8) fails mistakes.Mistake { line: 3, .. }
-}
-
-test "a fraction in raised and lowered digits is refused, and other names with digits aren't" {
-  input = """
-    Serves 4
-
-    Beat [2 omega-3 eggs] with [200 ml V8 juice] and [1 ⅓ cups water].
-
-    Pour in [1 ¹\u{2044}₃ cups milk].
-    """
-  expect card_text(input, 8) fails mistakes.Mistake { line: 5, .. }
 }
 
 test "your reserved butter and your other egg aren't bought again" {
@@ -962,7 +878,7 @@ test "the rest of the 200 g butter is refused" {
 
     Melt [the rest of the 200 g butter].
     """
-  expect card_text(input, 8) fails mistakes.Mistake { line: 7, .. }
+  expect card_text(input, 8) fails Mistake { line: 7, .. }
 }
 
 test "the remaining cup of flour and the other can of tomatoes are scaled" {

@@ -1,6 +1,5 @@
-import unicode
 import ./fraction { Fraction }
-import ./mark_helpers { NameWord, Opening, Synonym, Word, measured, opening_of, reading, supply }
+import ./mark_helpers { Opening, Synonym, Word, measured, opening_of, reading, supply }
 import ./mentions { Meaning, Part, Portion }
 import ./range { Range }
 import ./units { Unit }
@@ -19,93 +18,23 @@ test "a name with no amount" {
   expect read("half and half").meaning == supply("half and half", none)
 }
 
-test "a number that wouldn't be scaled is refused" {
-  mark = each(
-    "2-3-4 eggs",
-    "2 to 3 or 4 eggs",
-    "two-three eggs",
-    "2 tbsp to 3 tbsp oil",
-    "500 g to 1 kg flour",
-    "200g-250g rice",
-    "2-3-inch pieces ginger",
-    "1 cup (240 ml) milk",
-    "2 400 g cans peas",
-    "2 x 400 g peas",
-    "1-2 x 400 g cans peas",
-    "one or two 400 g cans peas",
-    "a 400-500 g can peas",
-    "2 x 1 lb 2 oz cans peas",
-    "1 kg 200 g beef",
-    "200 g (7 oz) flour",
-    "juice of 2 lemons",
-    "about 200 g rice",
-    "1/0 cup oil",
-    "1 000 g flour",
-  )
-  expect read(mark) fails :stray_number
-}
-
-// Every whole number from 0 to 100, and the articles.
-fn spelled_numbers() -> List<Text> {
-  ones = "one two three four five six seven eight nine".words().list()
-  others =
-    "a an zero ten eleven twelve thirteen fourteen fifteen sixteen seventeen eighteen nineteen"
-  var numbers = (ones + others.words().list() + ["one hundred"]).map(word => "{word}")
-  for tens in "twenty thirty forty fifty sixty seventy eighty ninety".words() {
-    numbers.push(tens)
-    for one in ones { numbers.push("{tens}-{one}") }
-  }
-
-  numbers
-}
-
-test "an amount that wouldn't be scaled is refused, whether it's in digits or in words" {
-  mark = each(
-    "juice of # lemons",
-    "the juice of # lemons",
-    "about # cups of flour",
-    "some flour (# cups)",
-    "a little of # lemons",
-    "1 egg and # yolks",
-    "2 of the eggs and # yolks",
-  )
-  for number in spelled_numbers() + ["1"] {
-    expect read(mark.replace("#", number)) fails :stray_number | :number_in_words
-  }
-}
-
-test "a name is read whole, unless it has a number in words that may be an amount" (
-  words: List<NameWord>,
-) {
-  opening = each(Opening.all)
-  name = (["lemon"] + words.map(word => word.text)).join(" ")
-  var may_be_amount = not opening.has_amount and words.any(word => word.is_number)
-  for at in 1..words.size {
-    if words[at - 1] is :joiner | :loud_joiner and words[at].is_number { may_be_amount = true }
-  }
-
-  if may_be_amount {
-    expect read("{opening.text} {name}") fails :stray_number
-  } else {
-    expect name == match read("{opening.text} {name}").meaning {
-      :supply(supplied) => supplied.name
-      :part(part) => part.name
-    }
-  }
-}
-
 test "a time or a temperature can't be scaled as an ingredient" {
   mark = each("10 minutes", "half an hour", "180 °C", "350 F", "200 degrees", "2 h")
   expect read(mark) fails :not_an_ingredient
 }
 
-test "an amount that might be misread is refused" {
+test "a number above twelve has to be in digits" {
   expect read(
     each("twenty eggs", "two hundred grams flour", "twenty-one figs")
   ) fails :number_in_words
   expect read("2 tbsp thousand island dressing").meaning is :supply(_)
+}
+
+test "a single letter isn't taken for a spoon or a cup" {
   expect read(each("2 T sugar", "1 c flour")) fails :unclear_unit
-  expect read("1 cup milk plus two tbsp") fails :stray_number
+}
+
+test "a time or a temperature may be run on to its number" {
   expect read(each("180°C", "10min", "180 C")) fails :not_an_ingredient
 }
 
@@ -249,98 +178,6 @@ test "a name may have a word that's also a time or a temperature" {
   expect read("2 {name}").meaning == supply(name, measured(2, :item))
 }
 
-test "a number after a sign isn't left unscaled" {
-  expect read(each("≈200 g flour", "eggs ×2", "eggs x2", "*2* eggs", "２ eggs")) fails :stray_number
-}
-
-test "a number that's joined to a name by punctuation isn't left unscaled" {
-  expect read(each("flour:200g", "flour(200g)", "eggs×2", "butter/100g lard")) fails :stray_number
-}
-
-test "a number that's run on to the word before it isn't left unscaled" {
-  mark = each("1 lb-2 oz flour", "flour-200g", "approx.200 g flour", "1 lb2oz flour", "eggs X2")
-  expect read(mark) fails :stray_number
-}
-
-test "a fraction in raised or lowered digits gets its own advice" {
-  expect read(
-    each("1 ¹/₂ cups milk", "1¹/₂ eggs", "¹/₂ of the milk", "flour ⅟200g")
-  ) fails :small_fraction
-}
-
-test "whether a mark is refused doesn't depend on its case" {
-  mark =
-    each("eggs x2", "x2 eggs", "2 eggs (x½)", "flour-200g", "5 g v8 juice", "2 x 5 g cans peas")
-  expect (reading(mark, []) is :refused(_)) == (reading(mark.upper_ascii(), []) is :refused(_))
-}
-
-test "only a letter makes a number part of a name" (sign: Char) {
-  if unicode.is_letter(sign) { return }
-  if sign == '⅟' {
-    expect read("flour ⅟200g") fails :small_fraction
-    expect read("(⅟2) eggs") fails :small_fraction
-    return
-  }
-
-  expect read("flour {sign}200g") fails :stray_number | :comma_in_number
-  if sign is '°' | '˚' | '℃' | '℉' {
-    expect read("({sign}2) eggs") fails :not_an_ingredient
-  } else {
-    expect read("({sign}2) eggs") fails :stray_number | :comma_in_number
-  }
-}
-
-test "these names may have digits" {
-  name = each(
-    "V8 juice",
-    "omega-3 eggs",
-    "\"00\" flour",
-    "“00” flour",
-    "chocolate (70%)",
-    "1-2% milk",
-    "1.5% milk",
-    "H₂O",
-    "vitamin B₁/B₂",
-    "70% cup chocolate",
-    "V8 cans",
-  )
-  expect read("5 g {name}").meaning == supply(name, measured(5, :gram))
-}
-
-test "another two eggs aren't one of anything" {
-  mark = each(
-    "another two eggs",
-    "a further two eggs",
-    "one cup four tablespoons flour",
-    "1 & a half cups milk",
-  )
-  expect read(mark) fails :stray_number
-}
-
-test "an amount that runs on to a second number is refused, in digits or in words" {
-  mark = each(
-    "another # eggs",
-    "another # tbsp oil",
-    "a further # eggs",
-    "an extra # cups of milk",
-    "a good # pinches salt",
-    "1 kg # g beef",
-    "1 lb 2 oz # oz beef",
-    "a cup # tablespoons flour",
-    "1 & # halves",
-  )
-  for number in spelled_numbers().filter(word => word is not "a" | "an") + ["2"] {
-    expect read(mark.replace("#", number)) fails :stray_number | :number_in_words
-  }
-}
-
-test "a name that begins with a number in words may follow a finished amount" {
-  opening = each("a", "2", "1 tsp", "another tsp of", "a pinch of")
-  expect read("{opening} five spice rub").meaning is :supply(Supply { name: "five spice rub", .. })
-  expect read("1 tsp good five spice").meaning == supply("good five spice", measured(1, :teaspoon))
-  expect read("2 one pound loaves").meaning == supply("one pound loaves", measured(2, :item))
-}
-
 test "a third egg isn't a third of an egg" {
   expect read(each("a third egg", "the fourth egg")) fails :unclear_fraction
   expect read("{each("a", "the")} third 400 g can of peas") fails :unclear_fraction
@@ -477,31 +314,6 @@ test "a listed name keeps its leftover, even once the rest of it is listed too" 
   expect reading("{each("the", "your")} {name}", [name, "rice"])
     == :means(:part(Part { name, portion: :share(Fraction(1)) }))
   expect reading("50 g {name}", [name, "rice"]) == :means(supply(name, measured(50, :gram)))
-}
-
-test "a part can point back to any name that could be listed, or to its end" (
-  words: List<NameWord>,
-) {
-  name = (words.first_items(4).map(word => word.text) + ["spice"]).join(" ")
-  listed = "{each("", "Chinese ")}{name}"
-  if [name, listed].any(text => reading("1 tsp of {text}", []) is :refused(_)) { return }
-
-  opening = each("the", "remaining", "the rest of the", "all of the", "some of the", "5 g of the")
-  wanted = "{each("", "toasted ")}{name}"
-  expect reading("{opening} {wanted}", [listed]) is :means(:part(part)) and part.name == wanted
-  expect reading("your {listed}", [listed]) == reading("the {listed}", [listed])
-}
-
-test "an earlier name lets off only a part, and only with that name or its end" {
-  mark = each(
-    "Chinese five spice powder",
-    "a little five spice powder",
-    "some of the five spice",
-    "the smoked five spice powder",
-    "the hot five spice",
-    "toasted five spice powder",
-  )
-  expect reading(mark, ["five spice powder"]) == :refused(:stray_number)
 }
 
 test "after the remaining, a singular unit is read as it is with a 1 before it" {

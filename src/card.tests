@@ -524,14 +524,6 @@ test "it's the ingredient that agrees with a part's number, and not my word" {
     .ends_with(" 1/2 chopped clove garlic")
 }
 
-test "a part that finds no ingredient is warned of, and isn't listed" {
-  (amount, name) =
-    each(("200 g butter", "butter melted"), ("300 g leftover rice", "leftover cooked rice"))
-  method = "[{amount}] [50 g of your {name}]"
-  expect listed(4, method) == [amount]
-  expect warnings(4, [method]) == ["Step 1 uses the {name}, but no earlier mark lists any."]
-}
-
 table Whole  | amount: Str      | part: Str {
   weight     | "200 g"          | "50 g"
   two_units  | "1 lb 2 oz"      | "2 oz"

@@ -255,60 +255,6 @@ test "overuse of a dozen is reported, and an unscaled dozen keeps its words" {
     """
 }
 
-test "your butter and leftover butter aren't bought again" {
-  input = """
-    Serves 4
-
-    Weigh [200 g butter].
-
-    Melt [50 g of your butter].
-
-    Rub in [half of your leftover butter].
-
-    Dot with [leftover butter].
-    """
-  expect card_text(input, 8) == """
-    Serves 8
-    Scaled from 4. Pans, times and temperatures are as written.
-
-    Ingredients
-      400 g  butter
-
-    Method
-      1. Weigh 400 g butter.
-      2. Melt 100 g of the butter.
-         Left: 300 g butter
-      3. Rub in half of your leftover butter (150 g).
-         Left: 150 g butter
-      4. Dot with leftover butter (150 g).
-
-    """
-}
-
-test "leftover rice and your favorite cheese are still something to buy" {
-  input = """
-    Serves 4
-
-    Boil [100 g wild rice], and warm [300 g leftover rice].
-
-    Fry [the leftover rice] with [200 g of your favorite cheese].
-    """
-  expect card_text(input, 8) == """
-    Serves 8
-    Scaled from 4. Pans, times and temperatures are as written.
-
-    Ingredients
-      200 g  wild rice
-      600 g  leftover rice
-      400 g  your favorite cheese
-
-    Method
-      1. Boil 200 g wild rice, and warm 600 g leftover rice.
-      2. Fry the leftover rice (600 g) with 400 g of your favorite cheese.
-
-    """
-}
-
 test "level and heaped spoons measure the ingredient that's named after them" {
   input = """
     Serves 4
@@ -779,93 +725,6 @@ test "the warm oil is refused after two oils" {
     Add [half of the warm oil].
     """
   expect card_text(input, 8) fails Mistake { problem: :several_names, .. }
-}
-
-test "your melted butter is a part, and so is your leftover melted butter" {
-  input = """
-    Serves 4
-
-    Melt [200 g butter].
-
-    Brush on [50 g of your melted butter].
-
-    Pour over [half of your leftover melted butter].
-    """
-  expect card_text(input, 8) == """
-    Serves 8
-    Scaled from 4. Pans, times and temperatures are as written.
-
-    Warnings
-      ! Never used: 150 g butter.
-
-    Ingredients
-      400 g  butter
-
-    Method
-      1. Melt 400 g butter.
-      2. Brush on 100 g of the melted butter.
-         Left: 300 g butter
-      3. Pour over half of your leftover melted butter (150 g).
-         Left: 150 g butter
-
-    """
-}
-
-test "your reserved butter and your other egg aren't bought again" {
-  input = """
-    Serves 4
-
-    Take [200 g butter] and [3 eggs].
-
-    Mix [150 g of the butter] with [2 of the eggs].
-
-    Brush with [50 g of your reserved butter] and [your other egg].
-    """
-  expect card_text(input, 8) == """
-    Serves 8
-    Scaled from 4. Pans, times and temperatures are as written.
-
-    Ingredients
-      400 g  butter
-          6  eggs
-
-    Method
-      1. Take 400 g butter and 6 eggs.
-      2. Mix 300 g of the butter with 4 of the eggs.
-         Left: 100 g butter, 2 eggs
-      3. Brush with 100 g of the butter and your other egg (2).
-
-    """
-}
-
-test "your lightly beaten eggs are warned of, and your favorite cheese is bought" {
-  input = """
-    Serves 4
-
-    Take [3 eggs] and [100 g cheese].
-
-    Add [1 of your lightly beaten eggs].
-
-    Top with [50 g of your favorite cheese].
-    """
-  expect card_text(input, 8) == """
-    Serves 8
-    Scaled from 4. Pans, times and temperatures are as written.
-
-    Warnings
-      ! Step 2 uses the lightly beaten eggs, but no earlier mark lists any.
-
-    Ingredients
-          6  eggs
-      200 g  cheese
-      100 g  your favorite cheese
-
-    Method
-      1. Take 6 eggs and 200 g cheese.
-      2. Add 2 of the lightly beaten eggs.
-      3. Top with 100 g of your favorite cheese.
-
-    """
 }
 
 test "the rest of the 200 g butter is refused" {

@@ -2,7 +2,7 @@
 import ./earlier_names { EarlierNames }
 import ./fraction { Fraction }
 import ./marks
-import ./mentions { Meaning, Measured, Supply }
+import ./mentions { Meaning, Measured, Part, Portion, Supply }
 import ./mistakes { Problem }
 import ./quantity { Quantity }
 import ./range { Range }
@@ -13,6 +13,7 @@ pub fn measured(number: Int, unit: Unit, is_fixed: Bool = false) -> Measured {
 }
 
 pub fn supply(name: Str, amount: Measured?) -> Meaning { :supply(Supply { name, amount }) }
+pub fn butter(portion: Portion) -> Meaning { :part(Part { name: "butter", portion }) }
 pub type Reading = means(Meaning) | refused(Problem)
 
 // How a mark is read, after these names have been listed.

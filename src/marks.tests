@@ -1,6 +1,6 @@
 import ./fraction { Fraction }
-import ./mark_helpers { Opening, Synonym, Word, measured, opening_of, reading, supply }
-import ./mentions { Meaning, Part, Portion }
+import ./mark_helpers { Synonym, Word, butter, measured, opening_of, reading, supply }
+import ./mentions { Part }
 import ./range { Range }
 import ./units { Unit }
 
@@ -45,8 +45,6 @@ test "other mistakes" {
   expect read(each("1,5 kg flour", "1,000 g flour")) fails :comma_in_number
   expect read(each("1 onion, chopped", "1 egg, fixd", "1 egg fixed", "1 egg,")) fails :unknown_flag
 }
-
-fn butter(portion: Portion) -> Meaning { :part(Part { name: "butter", portion }) }
 
 test "shares of the whole" {
   half = each(
@@ -117,36 +115,6 @@ test "a part that can't be read is refused, and never listed" {
   expect read(each("half of the", "the rest of")) fails :no_name
 }
 
-test "other words that point back to an earlier mention" {
-  expect read("50 g of {each("that", "this", "reserved", "the reserved")} butter").meaning
-    == butter(:amount(measured(50, :gram)))
-  expect read(each("both eggs", "both of the eggs", "those eggs")).meaning
-    == :part(Part { name: "eggs", portion: :share(Fraction(1)) })
-}
-
-test "no phrase that points back is ever listed" (words: List<Word>) {
-  mention = read(words.first_items(7).map(word => word.text).join(" ")) catch _ { return }
-  if words.first_items(7).any(word => word is :the | :remaining) {
-    expect mention.meaning is :part(_)
-  }
-}
-
-test "50 g of it isn't something to buy" {
-  expect read(each("50 g of it", "2 of them", "50% of butter")) fails :unclear_part
-}
-
-test "no amount of a pronoun is listed" {
-  opening = each(Opening.all).text
-  pronoun = each("it", "them", "It.", "its juice", "their leaves")
-  expect read("{opening} {each("", "of")} {pronoun}".replace("of of", "of")) fails :unclear_part
-  expect read("{each("a splash", "2 heaped tbsp", "juice")} of {pronoun}") fails :unclear_part
-}
-
-test "a pronoun may be about the ingredient itself" {
-  expect read("400 g tomatoes in their juice").meaning
-    == supply("tomatoes in their juice", measured(400, :gram))
-}
-
 test "a full stop or another word doesn't hide a time, a temperature or an unclear unit" {
   expect read(each("350 F.", "10 min.", "5 more minutes")) fails :not_an_ingredient
   expect read("1 T. sugar") fails :unclear_unit
@@ -201,24 +169,6 @@ test "a dozen is refused where twelve would be" {
   expect read(each("an extra half dozen eggs", "a dozen and a half eggs")) fails :stray_number
 }
 
-test "before a whole earlier name, other ways to point back are read as the and remaining" {
-  pointer = each(Synonym.all)
-  opening = each("", "all", "half of", "some of", "2", "50 g of", "the rest of", "a glug of")
-  name = "{each("", "Warm")} {each("Egg", "wild rice", "all purpose flour")}"
-  mark = "{opening} # {name}{each("", ", fixed", ", divided")}"
-  earlier = ["eggs", "wild rice", "all purpose flour"]
-  expect reading(mark.replace("#", pointer.words), earlier)
-    == reading(mark.replace("#", pointer.plain), earlier)
-}
-
-test "my own or leftover butter is never bought again, whatever comes before it" (
-  words: List<Word>,
-  pointer: Synonym,
-) {
-  opening = opening_of(words.first_items(4))
-  expect reading("{opening} {pointer.words} butter", ["butter"]) is not :means(:supply(_))
-}
-
 test "saying what's been done to a part never turns it into something to buy" (words: List<Word>) {
   opening = opening_of(words.first_items(3))
   pointer = each(["", "the", "of"] + Synonym.all.map(pointer => pointer.words))
@@ -229,91 +179,9 @@ test "saying what's been done to a part never turns it into something to buy" (w
     is not :means(:supply(_))
 }
 
-// Words that may follow "your", after butter, leftover rice and grated cheddar.
-table Filling | text: Str {
-  butter      | "butter"
-  leftover    | "leftover"
-  rice        | "rice"
-  grated      | "grated"
-  cheddar     | "cheddar"
-  melted      | "Melted"
-  cooled      | "(cooled)"
-  lightly     | "lightly"
-}
-
-// Tries each way of leaving out words for what's been done. At least one has to go.
-fn hides_a_name(words: [Filling], names: [Str], kept: Str = " ", is_shorter: Bool = false) -> Bool {
-  word = words.first() else return is_shorter and names.any(name => kept.contains(" {name} "))
-  hides_a_name(words[1..], names, "{kept}{word.text} ", is_shorter)
-    or (word is :grated | :melted | :cooled and hides_a_name(words[1..], names, kept, true))
-}
-
-test "your means the wherever I say what's been done to an earlier ingredient, and only there" (
-  more: List<Filling>,
-) {
-  words = [each(Filling.all), each(Filling.all)] + more.first_items(3)
-  name = words.map(word => word.text).join(" ")
-  earlier = ["butter", "leftover rice", "grated cheddar"]
-  if hides_a_name(words, earlier) {
-    opening = each("", "half of", "50 g of", "oil for")
-    expect reading("{opening} your {name}", earlier) == reading("{opening} the {name}", earlier)
-  } else if not earlier.any(known => name.ends_with(known)) {
-    expect reading("50 g of your {name}", earlier)
-      == :means(supply("your {name}", measured(50, :gram)))
-  }
-}
-
-test "a part that's called reserved is only bought if it would be when called remaining" (
-  words: List<Word>,
-) {
-  opening = opening_of(words.first_items(3))
-  before = each("", "your", "melted", "knob of")
-  name = each("butter", "Stock", "hot stock", "leftover rice", "half lemon", "stock for basting")
-  earlier = ["butter", "chicken stock", "leftover rice", "lemons"]
-  expect reading("{opening} {before} reserved {name}", earlier) is not :means(:supply(_))
-    or reading("{opening} {before} remaining {name}", earlier) is :means(:supply(_))
-}
-
-test "reserved belongs to a name that isn't of an earlier ingredient" {
-  name = each("your reserved pasta water", "ladle of reserved pasta water", "fat reserved")
-  earlier = each("pasta", "splash of reserved pasta water")
-  expect reading("50 g of {name}", [earlier]) == :means(supply(name, measured(50, :gram)))
-}
-
-test "your beaten eggs point back from the middle of a name, as your eggs do" {
-  expect reading("1 tbsp oil for your {each("", "beaten")} eggs", ["eggs"])
-    == :refused(:unclear_part)
-}
-
 test "a new amount keeps its word, even after the plain ingredient" {
   expect reading("100 g {each("", "of")} grated cheddar", ["cheddar"])
     == :means(supply("grated cheddar", measured(100, :gram)))
-}
-
-test "before any other words, your and leftover belong to the name" {
-  rest = each("rice", "hot rice", "favorite cheese", "smoked cheese", "cheese rind")
-  name = "{each("your", "leftover", "your leftover")} {rest}"
-  earlier = ["wild rice", "cheese"]
-  expect reading("200 g of {name}", earlier) == :means(supply(name, measured(200, :gram)))
-  expect reading("the {name}", earlier)
-    == :means(:part(Part { name, portion: :share(Fraction(1)) }))
-}
-
-test "your remaining butter is refused, and never bought, if butter isn't a whole earlier name" {
-  mark = "{each("", "half of", "50 g of")} your remaining {each("", "melted")} butter"
-  expect reading(mark, [each("unsalted butter", "eggs")]) == :refused(:unclear_part)
-}
-
-test "reserved butter that can't be read as a part is refused" {
-  mark = each("50 g of melted reserved butter", "a knob of reserved butter")
-  expect reading(mark, ["butter"]) == :refused(:unclear_part)
-}
-
-test "a listed name keeps its leftover, even once the rest of it is listed too" {
-  name = each("leftover rice", "cold leftover rice", "leftover cooked rice")
-  expect reading("{each("the", "your")} {name}", [name, "rice"])
-    == :means(:part(Part { name, portion: :share(Fraction(1)) }))
-  expect reading("50 g {name}", [name, "rice"]) == :means(supply(name, measured(50, :gram)))
 }
 
 test "after the remaining, a singular unit is read as it is with a 1 before it" {

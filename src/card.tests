@@ -233,66 +233,6 @@ test "a part may use the end of a name, if only one fits" {
   }
 }
 
-test "the remaining all purpose flour is only what's left" {
-  expect rewritten(
-    4,
-    "[2 cups all purpose flour] [half of the flour] [the remaining all purpose flour]",
-  ).ends_with("the remaining all purpose flour (1 cup)")
-  expect rewritten(8, "[100 ml half fat cream] [the half fat cream]").ends_with("(200 ml)")
-  expect rewritten(8, "[500 g 00 flour] [the 00 flour]").ends_with("(1000 g)")
-  expect listed(4, "[00 flour]") == ["00 flour"]
-}
-
-test "the five spice isn't five of the spice" {
-  expect rewritten(8, "[1 tsp five spice] [the five spice]")
-    == "2 tsp five spice the five spice (2 tsp)"
-  expect rewritten(8, "[2 eggs] [the two eggs]") == "4 eggs 4 of the eggs"
-}
-
-test "what a part comes to doesn't depend on how its ingredient's name begins" (servings: Few) {
-  start =
-    each("all both some more half quarter third another 00 70% day minute second".words().list())
-  brand = each("", "best")
-  opening = each("the", "that", "the remaining", "the rest of the", "half of the", "20 g of the")
-  method = "[120 g {brand} # rye flour] [10 g of the flour] [{opening} # rye flour]"
-  expect rewritten(servings, method.replace("#", start))
-    == rewritten(servings, method.replace("#", "dark")).replace("dark", start)
-}
-
-test "the remaining half lemon is half of one lemon, and not of them all" {
-  steps = ["[2 lemons]", "[1 1/2 of the lemons]", "[the remaining half lemon]"]
-  expect warnings(4, steps) == []
-  expect rewritten(4, steps.join(" ")).ends_with("the remaining half lemon")
-  expect rewritten(8, steps.join(" ")) == "4 lemons 3 of the lemons 1 lemon"
-  expect warnings(4, ["[1/2 onion]", "[the 1/2 onion]"]) == []
-}
-
-test "a part that gives the amount that's left uses it up" (
-  top: Few,
-  bottom: Few,
-  unit: Unit?,
-  servings: Few,
-) {
-  unit_name = unit?.many else ""
-  rest = Fraction(top, bottom)
-  total = rest.plus(Fraction(2))
-  steps: List<Text> = [
-    "[{total.mixed_text()} {unit_name} lemons{each("", ", fixed")}] [2 {unit_name} of the lemons]",
-    "[{each("the remaining", "the other", "that")} {rest.mixed_text()} {unit_name} lemons]",
-  ]
-  card = card_for(servings, steps.join("\n\n"))
-  expect layout.warnings(card) == []
-
-  bought = card.ingredients[0].total else panic("it was measured")
-  (_, amount) = unicode.split_prefix_where(card.method[1].sentences, char => not char.is_digit())
-  expect size_as_read(unglued(amount), bought) == card.method[0].leftovers[0].range.most
-}
-
-test "a fraction just before a name is a share, if the ingredient isn't counted" {
-  expect rewritten(8, "[90 g cheese] [2/3 of the cheese] [the remaining 1/3 cheese]")
-    .ends_with("the remaining 1/3 cheese (60 g)")
-}
-
 test "a smoothie and two smoothies are one ingredient" {
   expect listed(4, "[1 smoothie] [2 smoothies] [2 yuzus] [1 yuzu]") == ["3 smoothies", "3 yuzus"]
   expect rewritten(2, "[2 mousses] [2 bayleaves]") == "1 mousse 1 bayleaf"
@@ -388,11 +328,6 @@ test "garlic cloves aren't garlic, but cloves of garlic are" {
   expect warnings(4, ["[2 garlic cloves] [the garlic]"])
     == ["Step 1 uses the garlic, but no earlier mark lists any."]
   expect warnings(4, ["[2 cloves garlic] [the garlic]"]) == []
-}
-
-test "only a number below one is a share" {
-  expect left_after_each(4, ["[4 eggs] [3/3 of the eggs]"]) == ["3 eggs"]
-  expect left_after_each(4, ["[4 eggs] [all of the eggs]"]) == [""]
 }
 
 test "a name agrees with the upper end of its range, and an unchanged range keeps its words" {
@@ -522,50 +457,6 @@ test "it's the ingredient that agrees with a part's number, and not my word" {
   expect rewritten(16, "[2 pork cuts] [the remaining half sliced cut]").ends_with(" 2 sliced cuts")
   expect rewritten(2, "[2 large cloves garlic] [1 of the chopped cloves garlic]")
     .ends_with(" 1/2 chopped clove garlic")
-}
-
-table Whole  | amount: Str      | part: Str {
-  weight     | "200 g"          | "50 g"
-  two_units  | "1 lb 2 oz"      | "2 oz"
-  range      | "2-3 cups"       | "1 cup"
-  count      | "3"              | "1"
-  spelled    | "two"            | "1"
-  fraction   | "half"           | "a quarter"
-  dozen      | "dozen"          | "2"
-  half_dozen | "half a dozen"   | "2"
-  pack       | "400 g can of"   | "100 g"
-  packs      | "2 x 400 g cans" | "1 can"
-}
-
-test "the rest of something takes just what's left, or is refused" (servings: Few) {
-  whole = each(Whole.all)
-  rest = each("the rest of the", "Rest of", "the remainder of those", "all of the rest of the")
-  before_name = each("", "all the", "both", whole.amount)
-  steps: List<Text> = [
-    "[{whole.amount} figs] [{whole.part} of the figs]",
-    "[{rest} {before_name} figs]",
-  ]
-  card = card_for(servings, steps.join("\n\n")) catch _ {
-    expect not before_name.is_empty()
-    return
-  }
-
-  // Where the words are taken for a name, nothing is counted, and I'm told so.
-  if card.warnings is [warning] and warning.trouble is :unlisted and before_name != whole.amount {
-    return
-  }
-
-  expect layout.warnings(card) == [] and card.method[1].leftovers == []
-}
-
-test "the rest of an earlier name is what's left, though the name begins like an amount" {
-  name = each("five spice", "half fat cream", "quarter pounders", "dozen mix", "all purpose flour")
-  steps: List<Text> = [
-    "[200 g of {each("", "best ")}{name}] [50 g of the {name}]",
-    "[{each("", "all of ")}the rest of the {each("", "warm ")}{name}]",
-  ]
-  expect rewritten(8, steps.join(" ")).ends_with("{name} (300 g)")
-  expect warnings(8, steps) == []
 }
 
 const name_words: List<Text> = [

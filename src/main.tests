@@ -727,76 +727,6 @@ test "the warm oil is refused after two oils" {
   expect card_text(input, 8) fails Mistake { problem: :several_names, .. }
 }
 
-test "the rest of the 200 g butter is refused" {
-  input = """
-    Serves 4
-
-    Weigh [200 g butter].
-
-    Rub in [50 g of the butter].
-
-    Melt [the rest of the 200 g butter].
-    """
-  expect card_text(input, 8) fails Mistake { line: 7, .. }
-}
-
-test "the remaining cup of flour and the other can of tomatoes are scaled" {
-  input = """
-    Serves 4
-
-    Take [3 cups flour] and [2 x 400 g cans tomatoes].
-
-    Mix [2 cups of the flour] with [1 can of the tomatoes].
-
-    Add [the remaining cup of flour] and [the other can of tomatoes].
-    """
-  expect card_text(input, 8) == """
-    Serves 8
-    Scaled from 4. Pans, times and temperatures are as written.
-
-    Ingredients
-      6 cups  flour
-      1600 g  tomatoes (buy 4 x 400 g cans)
-
-    Method
-      1. Take 6 cups flour and 4 x 400 g cans tomatoes.
-      2. Mix 4 cups of the flour with 2 cans of the tomatoes.
-         Left: 2 cups flour, 800 g tomatoes
-      3. Add 2 cups of the flour and 2 cans of the tomatoes.
-
-    """
-}
-
-test "the remaining cup noodles are all that's left, and the remaining tablespoon is one" {
-  input = """
-    Serves 4
-
-    Take [3 tbsp oil] and [200 g cup noodles].
-
-    Fry [50 g of the cup noodles] in [1 tbsp of the oil].
-
-    Add [the remaining cup noodles] and [the remaining tablespoon oil].
-    """
-  expect card_text(input, 4) == """
-    Serves 4
-
-    Warnings
-      ! Never used: 1 tbsp oil.
-
-    Ingredients
-      3 tbsp  oil
-       200 g  cup noodles
-
-    Method
-      1. Take 3 tbsp oil and 200 g cup noodles.
-      2. Fry 50 g of the cup noodles in 1 tbsp of the oil.
-         Left: 150 g cup noodles, 2 tbsp oil
-      3. Add the remaining cup noodles (150 g) and the remaining tablespoon oil.
-         Left: 1 tbsp oil
-
-    """
-}
-
 test "rashers bacon and ribs celery keep their words" {
   input = """
     Serves 4

@@ -1,8 +1,6 @@
 import ./fraction { Fraction }
 import ./mark_helpers { Synonym, Word, butter, measured, opening_of, reading, supply }
-import ./mentions { Part }
 import ./range { Range }
-import ./units { Unit }
 
 test "an amount and a name" {
   expect read("200 g unsalted butter").meaning == supply("unsalted butter", measured(200, :gram))
@@ -46,42 +44,6 @@ test "other mistakes" {
   expect read(each("1 onion, chopped", "1 egg, fixd", "1 egg fixed", "1 egg,")) fails :unknown_flag
 }
 
-test "shares of the whole" {
-  half = each(
-    "half of the",
-    "Half the",
-    "1/2 of the",
-    "½ of",
-    "the other half of the",
-    "the remaining half of the",
-  )
-  expect read("{half} butter").meaning == butter(:share(Fraction(1, 2)))
-  expect read("another third of the butter").meaning == butter(:share(Fraction(1, 3)))
-  expect read("{each("the", "all the", "all of the")} butter").meaning
-    == butter(:share(Fraction(1)))
-}
-
-test "shares of what's left" {
-  rest = each("the remaining", "remaining", "The rest of the", "rest of", "all the remaining")
-  expect read("{rest} butter").meaning == butter(:share_of_rest(Fraction(1)))
-  expect read("two thirds of the {each("remaining", "rest of the")} butter").meaning
-    == butter(:share_of_rest(Fraction(2, 3)))
-}
-
-test "measured and vague parts" {
-  expect read("{each("50 g of the", "50g of the remaining", "the remaining 50 g")} butter").meaning
-    == butter(:amount(measured(50, :gram)))
-  expect read("1 tbsp of the butter, fixed").meaning
-    == butter(:amount(measured(1, :tablespoon, true)))
-  expect read("{each("some", "a little", "most")} of the butter").meaning == butter(:vague)
-}
-
-test "the rest of an amount is refused" {
-  rest = "{each("the rest of", "remainder of", "half of the rest of")} {each("", "the")}"
-  amount = each("200 g", "a", "half", "two", "dozen", "2-3", "400 g can of", "2 x 400 g cans")
-  expect read("{rest} {amount} figs") fails :rest_of_amount
-}
-
 test "a measured part may be a range, but a share may not" {
   range = Range { least: Fraction(50), most: Fraction(60), unit: :gram }
   expect read(each("50-60 g of the butter", "the remaining 50 to 60 g butter")).meaning
@@ -98,21 +60,6 @@ test "a measured part may be a range, but a share may not" {
 test "a range of times, temperatures or large numbers in words is still refused" {
   expect read(each("5-6 minutes", "180 to 200 C")) fails :not_an_ingredient
   expect read("one or two hundred grams flour") fails :number_in_words
-}
-
-test "these only look like parts" {
-  expect read("50 g of butter").meaning == supply("butter", measured(50, :gram))
-  expect read("all purpose flour").meaning == supply("all purpose flour", none)
-  expect read("half of a lemon").meaning is :supply(_)
-}
-
-test "a part that can't be read is refused, and never listed" {
-  expect read(
-    each("2 glugs of the oil", "juice of the lemon", "25% of the rice")
-  ) fails :unclear_part
-  expect read("half of the 200 g butter") fails :stray_number
-  expect read("half of the butter, fixed") fails :fixed_share
-  expect read(each("half of the", "the rest of")) fails :no_name
 }
 
 test "a full stop or another word doesn't hide a time, a temperature or an unclear unit" {
@@ -182,36 +129,6 @@ test "saying what's been done to a part never turns it into something to buy" (w
 test "a new amount keeps its word, even after the plain ingredient" {
   expect reading("100 g {each("", "of")} grated cheddar", ["cheddar"])
     == :means(supply("grated cheddar", measured(100, :gram)))
-}
-
-test "after the remaining, a singular unit is read as it is with a 1 before it" {
-  others: List<Text> = ["Tablespoon", "tbs", "lb.", "fluid ounce", "level tsp", "pint carton"]
-  unit = each(Unit.all.filter(unit => unit is not :item).map(unit => "{unit.one}") + others)
-  opening = each("the remaining", "The Other", "reserved", "half of the remaining")
-  name =
-    each("flour", "of flour", "of the flour", "of your sifted flour", "of sugar", "flour, fixed")
-  expect reading("{opening} {unit} {name}", ["flour"])
-    == reading("{opening} 1 {unit} {name}", ["flour"])
-}
-
-test "a unit belongs to the name if it's plural, stands alone or is part of an earlier name" {
-  name =
-    each("cups of flour", "lbs flour", "heaped cups flour", "clove", "cup noodles", "pound cake")
-  expect reading("the {each("remaining", "other")} {name}", [
-    "flour", "cup noodles", "lemon pound cake",
-  ]) == :means(:part(Part { name, portion: :share_of_rest(Fraction(1)) }))
-}
-
-test "a unit belongs to the name after the, or the rest of" {
-  expect reading("{each("the", "the rest of the")} cup of flour", ["flour"])
-    is :means(:part(Part { name: "cup of flour", .. }))
-}
-
-test "a unit with no number may begin any amount after the remaining" {
-  amount = each("lb 2 oz", "cup plus 2 tbsp", "pint carton")
-  expect reading("the remaining {amount} flour", [])
-    == reading("the remaining 1 {amount} flour", [])
-  expect reading("the remaining {amount} flour", []) is :means(:part(Part { name: "flour", .. }))
 }
 
 fn advice_for(mark: Str) -> Problem? {

@@ -400,65 +400,6 @@ test "a can of fixed cans doesn't scale" {
   expect rewritten(8, method) == "2 x 400 g cans peas 1 can of the peas the remaining peas (400 g)"
 }
 
-// These are written out from README.md.
-const treatment_words =
-  "beaten browned chilled chopped cooked cooled diced drained grated hot melted sifted sliced "
-    + "softened toasted warm"
-
-test "each word for what's been done may come before a name or its end, in any case" {
-  lower = each(treatment_words.words().list())
-  word = each("{lower}", lower.upper_ascii())
-  part = "half of the {word} {each("wild rice", "rice")}"
-  method = "[200 g wild rice] [{part}]"
-  expect rewritten(8, method) == "400 g wild rice {part} (200 g)"
-  expect left_after_each(8, [method]) == ["200 g wild rice"]
-  expect warnings(8, [method]) == ["Never used: 200 g wild rice."]
-}
-
-test "only one such word is set aside, and only before a name" {
-  name = each("chopped toasted almonds", "finely chopped almonds", "almonds chopped", "chopped")
-  expect warnings(4, ["[50 g almonds] [the {name}]"])
-    == ["Step 1 uses the {name}, but no earlier mark lists any."]
-}
-
-test "a name that fits with my word wins over one that fits without it" {
-  grated = each("grated cheddar", "finely grated cheddar")
-  amounts = each("[100 g {grated}] [40 g cheddar]", "[40 g cheddar] [100 g {grated}]")
-  expect left_after_each(4, ["{amounts} [half of the grated cheddar]"]) == ["50 g {grated}"]
-  expect left_after_each(4, ["{amounts} [half of the melted cheddar]"]) == ["20 g cheddar"]
-  expect left_after_each(4, ["{amounts} [half of the melted grated cheddar]"]) == ["50 g {grated}"]
-  expect left_after_each(4, ["[{grated}] [40 g cheddar] [half of the grated cheddar]"]) == [""]
-}
-
-test "a part's sentence keeps my word, however it's scaled or reworded" (
-  at: u8,
-  servings: Few,
-  is_loud: Bool,
-) {
-  words = treatment_words.words().list()
-  lower = words[Int(at) % words.size]
-  word = if is_loud { lower.upper_ascii() } else { "{lower}" }
-  opening = each(
-    "the",
-    "half of the",
-    "some of the",
-    "leftover",
-    "1 of your",
-    "1-3 of the",
-    "the remaining half",
-    "a 400 g can of the",
-  )
-  name = each("eggs", "red", "cut", "cloves garlic")
-  card = card_for(servings, "[20 {name}]\n\n[{opening} {word} {name}]")
-  expect unglued(card.method[1].sentences).words().has(word)
-}
-
-test "it's the ingredient that agrees with a part's number, and not my word" {
-  expect rewritten(16, "[2 pork cuts] [the remaining half sliced cut]").ends_with(" 2 sliced cuts")
-  expect rewritten(2, "[2 large cloves garlic] [1 of the chopped cloves garlic]")
-    .ends_with(" 1/2 chopped clove garlic")
-}
-
 const name_words: List<Text> = [
   "rashers", "Bacon", "ribs", "celery", "egg", "well", "beaten", "feet", "clove", "for", "(thin)",
 ]

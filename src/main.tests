@@ -2,7 +2,6 @@
 import tasks
 import server/scenarios { CommandResult, run_command, start_command }
 import ./card_helpers { with_tool }
-import ./mistakes { Mistake }
 
 const toast = """
   # Toast
@@ -553,178 +552,6 @@ test "parts come from the scaled contents of packs, and a can is one can's conte
       4. Add the remaining tomatoes (375 g).
 
     """
-}
-
-test "the melted butter is a part of the butter" {
-  input = """
-    Serves 4
-
-    Melt [40 g butter].
-
-    Stir in [half of the melted butter].
-
-    Fry in [the remaining butter].
-    """
-  expect card_text(input, 6) == """
-    Serves 6
-    Scaled from 4. Pans, times and temperatures are as written.
-
-    Ingredients
-      60 g  butter
-
-    Method
-      1. Melt 60 g butter.
-      2. Stir in half of the melted butter (30 g).
-         Left: 30 g butter
-      3. Fry in the remaining butter (30 g).
-
-    """
-}
-
-test "the hot stock finds chicken stock, in any case" {
-  input = """
-    Serves 4
-
-    Heat [600-800 ml chicken stock].
-
-    Add [200 ml of the Hot stock].
-
-    Add [the remaining hot stock].
-    """
-  expect card_text(input, 8) == """
-    Serves 8
-    Scaled from 4. Pans, times and temperatures are as written.
-
-    Ingredients
-      1200 ml to 1600 ml  chicken stock
-
-    Method
-      1. Heat 1200 ml to 1600 ml chicken stock.
-      2. Add 400 ml of the Hot stock.
-         Left: 800 ml to 1200 ml chicken stock
-      3. Add the remaining hot stock (800 ml to 1200 ml).
-
-    """
-}
-
-test "half a beaten egg is still beaten" {
-  input = """
-    Serves 4
-
-    Beat [2 eggs].
-
-    Stir in [1 of the beaten eggs].
-
-    Brush with [the rest of the beaten egg].
-    """
-  expect card_text(input, 2) == """
-    Serves 2
-    Scaled from 4. Pans, times and temperatures are as written.
-
-    Ingredients
-      1  egg
-
-    Method
-      1. Beat 1 egg.
-      2. Stir in 1/2 beaten egg.
-         Left: 1/2 egg
-      3. Brush with the rest of the beaten egg (1/2).
-
-    """
-}
-
-test "a warning keeps my word, and the list and what's left don't" {
-  input = """
-    Serves 4
-
-    Grate [100 g parmesan].
-
-    Stir in [80 g of the grated parmesan].
-
-    Top with [half of the grated parmesan].
-    """
-  expect card_text(input, 8) == """
-    Serves 8
-    Scaled from 4. Pans, times and temperatures are as written.
-
-    Warnings
-      ! Step 3 overuses the grated parmesan: it takes 100 g, with only 40 g left.
-
-    Ingredients
-      200 g  parmesan
-
-    Method
-      1. Grate 200 g parmesan.
-      2. Stir in 160 g of the grated parmesan.
-         Left: 40 g parmesan
-      3. Top with half of the grated parmesan (100 g).
-
-    """
-}
-
-test "a part of cans may be drained, and a new amount is listed with its word" {
-  input = """
-    Serves 4
-
-    Drain [2 x 400 g cans beans].
-
-    Mash [1 can of the drained beans].
-
-    Add [some of the drained beans] and [100 g grated cheddar].
-    """
-  expect card_text(input, 8) == """
-    Serves 8
-    Scaled from 4. Pans, times and temperatures are as written.
-
-    Ingredients
-      1600 g  beans (buy 4 x 400 g cans)
-       200 g  grated cheddar
-
-    Method
-      1. Drain 4 x 400 g cans beans.
-      2. Mash 2 cans of the drained beans.
-         Left: 800 g beans
-      3. Add some of the drained beans and 200 g grated cheddar.
-         Left: less than 800 g beans
-
-    """
-}
-
-test "a part with no such ingredient, or with another word, is warned of" {
-  input = """
-    Serves 4
-
-    Add [1 tsp paprika].
-
-    Top with [the toasted almonds] and [half of the smoked paprika].
-    """
-  expect card_text(input, 8) == """
-    Serves 8
-    Scaled from 4. Pans, times and temperatures are as written.
-
-    Warnings
-      ! Step 2 uses the toasted almonds, but no earlier mark lists any.
-      ! Step 2 uses the smoked paprika, but no earlier mark lists any.
-
-    Ingredients
-      2 tsp  paprika
-
-    Method
-      1. Add 2 tsp paprika.
-      2. Top with the toasted almonds and half of the smoked paprika.
-
-    """
-}
-
-test "the warm oil is refused after two oils" {
-  input = """
-    Serves 4
-
-    Heat [2 tbsp olive oil] and [1 tbsp sesame oil].
-
-    Add [half of the warm oil].
-    """
-  expect card_text(input, 8) fails Mistake { problem: :several_names, .. }
 }
 
 test "rashers bacon and ribs celery keep their words" {

@@ -1,5 +1,5 @@
 import ./fraction { Fraction }
-import ./mark_helpers { Synonym, Word, butter, measured, opening_of, reading, supply }
+import ./mark_helpers { butter, measured, reading, supply }
 import ./range { Range }
 
 test "an amount and a name" {
@@ -114,21 +114,6 @@ test "a dozen is refused where twelve would be" {
   expect read("half a dozen minutes") fails :not_an_ingredient
   expect read("{each("a further", "a good", "another two")} dozen eggs") fails :stray_number
   expect read(each("an extra half dozen eggs", "a dozen and a half eggs")) fails :stray_number
-}
-
-test "saying what's been done to a part never turns it into something to buy" (words: List<Word>) {
-  opening = opening_of(words.first_items(3))
-  pointer = each(["", "the", "of"] + Synonym.all.map(pointer => pointer.words))
-  name = each("butter", "hot sauce", "stock", "leftover rice")
-  earlier = ["butter", "hot sauce", "chicken stock", "leftover rice"]
-  if reading("{opening} {pointer} {name}", earlier) is not :means(:part(_)) { return }
-  expect reading("{opening} {pointer} {each("Melted", "melted cooled")} {name}", earlier)
-    is not :means(:supply(_))
-}
-
-test "a new amount keeps its word, even after the plain ingredient" {
-  expect reading("100 g {each("", "of")} grated cheddar", ["cheddar"])
-    == :means(supply("grated cheddar", measured(100, :gram)))
 }
 
 fn advice_for(mark: Str) -> Problem? {

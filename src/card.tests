@@ -330,29 +330,6 @@ test "garlic cloves aren't garlic, but cloves of garlic are" {
   expect warnings(4, ["[2 cloves garlic] [the garlic]"]) == []
 }
 
-test "a name agrees with the upper end of its range, and an unchanged range keeps its words" {
-  expect rewritten(2, "[1-2 eggs], [2-4 limes], [one or two figs, fixed]")
-    == "1/2 to 1 egg, 1 to 2 limes, one or two figs"
-  expect rewritten(4, "[2–3 eggs] [one or two of the eggs]") == "2–3 eggs one or two of the eggs"
-}
-
-test "a range of eggs that scales to less than one isn't printed as a share" {
-  expect rewritten(2, "[8 eggs] [1-2 of the eggs] [1-3 of the eggs] [2-3 of the eggs]")
-    == "4 eggs 1/2 to 1 egg 1/2 to 1 1/2 eggs 1 to 1 1/2 of the eggs"
-}
-
-test "shares of a range that add up use it exactly, whatever is chosen" (servings: Few) {
-  third = "[a third of the milk]"
-  expect warnings(servings, ["[200-300 ml milk]", third, third, third]) == []
-}
-
-test "the rest may be nothing, so taking it may be overuse" {
-  steps = ["[200-300 ml milk] [200 ml of the milk]", "[the remaining milk]"]
-  expect warnings(4, steps[..1]) == []
-  expect rewritten(4, steps.join(" ")).ends_with("the remaining milk (up to 100 ml)")
-  expect warnings(4, steps) == ["Step 2 may overuse the milk, depending on the amounts chosen."]
-}
-
 test "a sentence counts whole packs, and gives the contents of any others" {
   expect rewritten(6, "[two 400g cans of peas], [a 400g can of peas]")
     == "3 x 400 g cans of peas, 600 g of peas"

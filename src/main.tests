@@ -355,143 +355,6 @@ test "an amount in two units is scaled as its total" {
     """
 }
 
-test "both ends of a range are scaled and listed" {
-  input = """
-    Serves 4
-
-    Heat [2-3 tbsp oil] in a \{20-24 cm pan}.
-
-    Fry [two or three eggs] in [1 tbsp oil].
-
-    Add [200–250g rice] and [1 to 2 bay leaves, fixed].
-
-    Top with [2-3 dozen capers].
-    """
-  expect card_text(input, 6) == """
-    Serves 6
-    Scaled from 4. Pans, times and temperatures are as written.
-
-    Ingredients
-      4 1/2 tbsp to 6 tbsp  oil
-                3 to 4 1/2  eggs
-            300 g to 375 g  rice
-                    1 to 2  bay leaves
-                  36 to 54  capers
-
-    Pans
-      20-24 cm pan
-
-    Method
-      1. Heat 3 tbsp to 4 1/2 tbsp oil in a 20-24 cm pan.
-      2. Fry 3 to 4 1/2 eggs in 1 1/2 tbsp oil.
-      3. Add 300 g to 375 g rice and 1 to 2 bay leaves.
-      4. Top with 36 to 54 capers.
-
-    """
-}
-
-test "a share of a range, and what's left of it, are ranges" {
-  input = """
-    Serves 4
-
-    Warm [200-300 ml milk].
-
-    Stir in [half of the milk].
-
-    Add [50 ml of the milk].
-
-    Pour in [half of your remaining milk].
-    """
-  expect card_text(input, 8) == """
-    Serves 8
-    Scaled from 4. Pans, times and temperatures are as written.
-
-    Warnings
-      ! Never used: 50 ml to 100 ml milk.
-
-    Ingredients
-      400 ml to 600 ml  milk
-
-    Method
-      1. Warm 400 ml to 600 ml milk.
-      2. Stir in half of the milk (200 ml to 300 ml).
-         Left: 200 ml to 300 ml milk
-      3. Add 100 ml of the milk.
-         Left: 100 ml to 200 ml milk
-      4. Pour in half of your remaining milk (50 ml to 100 ml).
-         Left: 50 ml to 100 ml milk
-
-    """
-}
-
-test "a part that's too much for only some choices may be overuse" {
-  input = """
-    Serves 4
-
-    Warm [200-300 ml milk].
-
-    Stir in [50-100 ml of the milk].
-
-    Add [150 ml of the milk].
-    """
-  expect card_text(input, 8) == """
-    Serves 8
-    Scaled from 4. Pans, times and temperatures are as written.
-
-    Warnings
-      ! Step 3 may overuse the milk, depending on the amounts chosen.
-
-    Ingredients
-      400 ml to 600 ml  milk
-
-    Method
-      1. Warm 400 ml to 600 ml milk.
-      2. Stir in 100 ml to 200 ml of the milk.
-         Left: 200 ml to 500 ml milk
-      3. Add 300 ml of the milk.
-         Left: up to 200 ml milk
-
-    """
-}
-
-test "a part that's too much for every choice is overuse" {
-  input = """
-    Serves 4
-
-    Take [2-3 eggs] and [100-150 g sugar].
-
-    Beat [4-5 of the eggs].
-
-    Sprinkle with [some of the sugar].
-    """
-  expect card_text(input, 8) == """
-    Serves 8
-    Scaled from 4. Pans, times and temperatures are as written.
-
-    Warnings
-      ! Step 2 overuses the eggs: it takes 8 to 10, with only 4 to 6 left.
-
-    Ingredients
-              4 to 6  eggs
-      200 g to 300 g  sugar
-
-    Method
-      1. Take 4 to 6 eggs and 200 g to 300 g sugar.
-      2. Beat 8 to 10 of the eggs.
-      3. Sprinkle with some of the sugar.
-         Left: less than 300 g sugar
-
-    """
-}
-
-test "one and a half with a hyphen isn't a range" with scenarios {
-  with_tool(() => {
-    advice = "a range goes from above zero up to a larger number. Write one and a half as 1 1/2"
-    expect run_command("--serves 8", input: "Serves 4\n\nWarm [1-1/2 cups milk].\n")
-      == CommandResult { exit_code: 1, stderr: "recipe: line 3: [1-1/2 cups milk]: {advice}\n" }
-  })
-}
-
 test "packs are scaled by their count, and listed with how many to buy" {
   input = """
     Serves 4

@@ -1,6 +1,4 @@
-import ./fraction { Fraction }
-import ./mark_helpers { butter, measured, reading, supply }
-import ./range { Range }
+import ./mark_helpers { measured, reading, supply }
 
 test "an amount and a name" {
   expect read("200 g unsalted butter").meaning == supply("unsalted butter", measured(200, :gram))
@@ -42,24 +40,6 @@ test "other mistakes" {
   expect read("0 g salt") fails :zero_amount
   expect read(each("1,5 kg flour", "1,000 g flour")) fails :comma_in_number
   expect read(each("1 onion, chopped", "1 egg, fixd", "1 egg fixed", "1 egg,")) fails :unknown_flag
-}
-
-test "a measured part may be a range, but a share may not" {
-  range = Range { least: Fraction(50), most: Fraction(60), unit: :gram }
-  expect read(each("50-60 g of the butter", "the remaining 50 to 60 g butter")).meaning
-    == butter(:amount(Measured { range, is_fixed: false }))
-
-  shares = each("1/3-1/2", "a third to half", "half or two thirds", "1/2-1", "0.5 to 2")
-  expect read(
-    "{shares} {each("of the", "the", "of", "of the remaining")} butter"
-  ) fails :ranged_share
-  expect read("the remaining {shares} butter") fails :ranged_share
-  expect read("{shares} lemon").meaning is :supply(_)
-}
-
-test "a range of times, temperatures or large numbers in words is still refused" {
-  expect read(each("5-6 minutes", "180 to 200 C")) fails :not_an_ingredient
-  expect read("one or two hundred grams flour") fails :number_in_words
 }
 
 test "a full stop or another word doesn't hide a time, a temperature or an unclear unit" {

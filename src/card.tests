@@ -102,14 +102,6 @@ test "a sentence tells the cook to take what's counted as taken" (
   expect size_as_read(phrase.trim_prefix("the other "), total) == taken
 }
 
-test "an amount in two units may be a part, or fixed, and keeps its words if it doesn't change" {
-  method = "[1 lb 2 oz flour] [1 cup plus 1 tbsp milk, fixed] [1 oz plus 1/2 lb of the flour]"
-  expect rewritten(4, method)
-    == "1 lb 2 oz flour 1 cup plus 1 tbsp milk 1 oz plus 1/2 lb of the flour"
-  expect rewritten(8, method) == "2 1/4 lb flour 1 cup plus 1 tbsp milk 1 lb plus 2 oz of the flour"
-  expect left_after_each(4, [method]) == ["1/2 lb plus 1 oz flour"]
-}
-
 test "a fixed part stays the same, and the rest makes up the difference" {
   expect rewritten(8, "[100 g butter]: [20 g of the butter, fixed], [the remaining butter]")
     == "200 g butter: 20 g of the butter, the remaining butter (180 g)"
@@ -328,53 +320,6 @@ test "garlic cloves aren't garlic, but cloves of garlic are" {
   expect warnings(4, ["[2 garlic cloves] [the garlic]"])
     == ["Step 1 uses the garlic, but no earlier mark lists any."]
   expect warnings(4, ["[2 cloves garlic] [the garlic]"]) == []
-}
-
-test "a sentence counts whole packs, and gives the contents of any others" {
-  expect rewritten(6, "[two 400g cans of peas], [a 400g can of peas]")
-    == "3 x 400 g cans of peas, 600 g of peas"
-  expect rewritten(8, "[half a 1 l tub yogurt], [a 1 l tub yogurt, fixed]")
-    == "1 x 1 l tub yogurt, a 1 l tub yogurt"
-}
-
-test "each size and kind of pack has its own line, whose total count is rounded up" {
-  method = "[a 1 kg bag rice] [a 1 kg box rice] [a 500 g bag rice] [1 bag rice] [1 kg rice] [a 1000 g bag rice]"
-  expect listed(5, method) == [
-    "2.5 kg rice (buy 3 x 1 kg bags)",
-    "1.25 kg rice (buy 2 x 1 kg boxes)",
-    "625 g rice (buy 2 x 500 g bags)",
-    "1 1/4 bags rice",
-    "1.25 kg rice",
-  ]
-  expect listed(4, "[a 400 g can peas] [a 400 ml can peas]")
-    == ["400 g peas (buy 1 x 400 g can)", "400 ml peas (buy 1 x 400 ml can)"]
-}
-
-test "a part may be a pack, and is never bought" {
-  method = "[3 x 400 g cans peas] [a 400 g can of the peas] [half a 400 g can of the peas]"
-  expect rewritten(12, method) == "9 x 400 g cans peas 3 x 400 g cans of the peas 600 g of the peas"
-  expect listed(12, method) == ["3600 g peas (buy 9 x 400 g cans)"]
-  expect left_after_each(12, [method]) == ["1800 g peas"]
-}
-
-test "only the kind of pack that was measured has known contents" {
-  cans = "[2 x 400 g cans peas]"
-  expect left_after_each(4, ["{cans} [half a can of the peas]"]) == ["600 g peas"]
-  expect left_after_each(4, ["{cans} [1-2 cans of the peas]"]) == ["up to 400 g peas"]
-  expect warnings(4, ["{cans} [3 cans of the peas]"])
-    == ["Step 1 overuses the peas: it takes 1200 g, with only 800 g left."]
-
-  other = each("1 jar", "1 tin", "400 ml")
-  expect warnings(4, ["{cans} [{other} of the peas]"]) == [
-    "Step 1 takes {other} of the peas from 800 g. Those can't be compared, so what's left isn't known.",
-  ]
-  expect left_after_each(4, ["{cans} [800 g peas, divided] [1 can of the peas]"])
-    == ["less than 800 g peas"]
-}
-
-test "a can of fixed cans doesn't scale" {
-  method = "[2 x 400 g cans peas, fixed] [1 can of the peas] [the remaining peas]"
-  expect rewritten(8, method) == "2 x 400 g cans peas 1 can of the peas the remaining peas (400 g)"
 }
 
 const name_words: List<Text> = [

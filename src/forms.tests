@@ -1,4 +1,5 @@
-import ./card_helpers { unglued }
+import ./card_helpers { left_after_each, rewritten, unglued }
+import ./main { card_text }
 
 type Positive = Int where 1 <= it <= 2000
 
@@ -21,6 +22,8 @@ fn split_packs(text: Str) -> (Text, Text)? {
   each_one = try amount.pack
   (unglued(each_one.text(each_one.count_in(amount.range.most))), rest)
 }
+
+// --- Amounts in two units ---
 
 test "terms are one amount, which is shown as their total would be" {
   expect split("1 cup plus 4 tbsp milk") == ("1 1/4 cups", "milk")
@@ -67,6 +70,43 @@ test "an amount on the card can be written in a mark" (
   expect found.length == words.size - 1
 }
 
+test "an amount in two units may be a part, or fixed, and keeps its words if it doesn't change" {
+  method = "[1 lb 2 oz flour] [1 cup plus 1 tbsp milk, fixed] [1 oz plus 1/2 lb of the flour]"
+  expect rewritten(4, method)
+    == "1 lb 2 oz flour 1 cup plus 1 tbsp milk 1 oz plus 1/2 lb of the flour"
+  expect rewritten(8, method) == "2 1/4 lb flour 1 cup plus 1 tbsp milk 1 lb plus 2 oz of the flour"
+  expect left_after_each(4, [method]) == ["1/2 lb plus 1 oz flour"]
+}
+
+test "an amount in two units is scaled as its total" {
+  input = """
+    Serves 4
+
+    Weigh [1 lb 2 oz flour].
+
+    Sift [4 oz of the flour].
+
+    Add [the remaining flour] and [3/4 cup plus 2 tbsp milk].
+    """
+  expect card_text(input, 8) == """
+    Serves 8
+    Scaled from 4. Pans, times and temperatures are as written.
+
+    Ingredients
+        2 1/4 lb  flour
+      1 3/4 cups  milk
+
+    Method
+      1. Weigh 2 1/4 lb flour.
+      2. Sift 8 oz of the flour.
+         Left: 1 3/4 lb flour
+      3. Add the remaining flour (1 3/4 lb) and 1 3/4 cups milk.
+
+    """
+}
+
+// --- Ranges ---
+
 test "a range is joined by to or or, or in digits by a dash" {
   numbers = each("2 to 3", "Two OR three", "2 or three", "2-3", "2–3", "2 - 3", "2 –3", "2- 3")
   expect split("{numbers} tbsp oil") == ("2 tbsp to 3 tbsp", "oil")
@@ -107,6 +147,8 @@ test "a range can't be in two units" {
   expect split("{amount} beef") fails :mixed_forms
   expect split("1 cup plus one or two tbsp milk") fails :mixed_units
 }
+
+// --- Packs ---
 
 test "a count of packs in digits needs an x or brackets, and one in words doesn't" {
   size = each("14 oz", "14oz", "14-ounce", "14 Oz.")

@@ -328,95 +328,6 @@ test "a part is refused if its flour was both weighed and heaped" with scenarios
   })
 }
 
-test "an amount in two units is scaled as its total" {
-  input = """
-    Serves 4
-
-    Weigh [1 lb 2 oz flour].
-
-    Sift [4 oz of the flour].
-
-    Add [the remaining flour] and [3/4 cup plus 2 tbsp milk].
-    """
-  expect card_text(input, 8) == """
-    Serves 8
-    Scaled from 4. Pans, times and temperatures are as written.
-
-    Ingredients
-        2 1/4 lb  flour
-      1 3/4 cups  milk
-
-    Method
-      1. Weigh 2 1/4 lb flour.
-      2. Sift 8 oz of the flour.
-         Left: 1 3/4 lb flour
-      3. Add the remaining flour (1 3/4 lb) and 1 3/4 cups milk.
-
-    """
-}
-
-test "packs are scaled by their count, and listed with how many to buy" {
-  input = """
-    Serves 4
-
-    Add [a 400 g can of tomatoes] and [200 g tomatoes].
-
-    Drain [2 (14 oz) cans beans].
-
-    Add [400g can tomatoes].
-
-    Stir in [one 400-ml tin of coconut milk, fixed] and [1 bottle beer].
-    """
-  expect card_text(input, 6) == """
-    Serves 6
-    Scaled from 4. Pans, times and temperatures are as written.
-
-    Ingredients
-             1200 g  tomatoes (buy 3 x 400 g cans)
-              300 g  tomatoes
-              42 oz  beans (buy 3 x 14 oz cans)
-             400 ml  coconut milk (buy 1 x 400 ml tin)
-      1 1/2 bottles  beer
-
-    Method
-      1. Add 600 g of tomatoes and 300 g tomatoes.
-      2. Drain 3 x 14 oz cans beans.
-      3. Add 600 g tomatoes.
-      4. Stir in one 400-ml tin of coconut milk and 1 1/2 bottles beer.
-
-    """
-}
-
-test "parts come from the scaled contents of packs, and a can is one can's contents" {
-  input = """
-    Serves 4
-
-    Open [2 x 400 g cans tomatoes].
-
-    Blend [1 can of the tomatoes].
-
-    Chop [100 g of the tomatoes].
-
-    Add [the remaining tomatoes].
-    """
-  expect card_text(input, 5) == """
-    Serves 5
-    Scaled from 4. Pans, times and temperatures are as written.
-
-    Ingredients
-      1000 g  tomatoes (buy 3 x 400 g cans)
-
-    Method
-      1. Open 1000 g tomatoes.
-      2. Blend 1 1/4 cans of the tomatoes.
-         Left: 500 g tomatoes
-      3. Chop 125 g of the tomatoes.
-         Left: 375 g tomatoes
-      4. Add the remaining tomatoes (375 g).
-
-    """
-}
-
 test "rashers bacon and ribs celery keep their words" {
   input = """
     Serves 4

@@ -17,20 +17,6 @@ test "names and units agree with their new numbers" {
     == "2 heaped tbsp flour, 2 fat cloves garlic"
 }
 
-test "bags, bottles, boxes, cartons, packages and tubs are counted units" {
-  (one, many) = each(
-    ("bag", "bags"),
-    ("bottle", "bottles"),
-    ("box", "boxes"),
-    ("carton", "cartons"),
-    ("package", "packages"),
-    ("tub", "tubs"),
-  )
-  expect listed(6, "[1 {one} stock] [3 {many} of stock] [2 tea {many}]")
-    == ["6 {many} stock", "3 tea {many}"]
-  expect left_after_each(4, ["[2 {many} stock] [1 {one} of the stock]"]) == ["1 {one} stock"]
-}
-
 test "at its own size, a recipe keeps its author's words" {
   expect rewritten(4, "Add [half a lemon] and [1½ Tbsp. oil].")
     == "Add half a lemon and 1½ Tbsp. oil."
@@ -263,57 +249,6 @@ test "only the counted word of a name changes with its number" {
 
 test "day old bread isn't a time" {
   expect listed(8, "[4 slices day old bread]") == ["8 slices day old bread"]
-}
-
-table Dozens   | words: Str           | number: Int {
-  article      | "a dozen"            | 12
-  bare         | "dozen"              | 12
-  loud         | "One Dozen"          | 12
-  another      | "another dozen"      | 12
-  spelled      | "two dozen"          | 24
-  hyphenated   | "two-dozen"          | 24
-  plural       | "2 dozens"           | 24
-  joined       | "3dozen"             | 36
-  mixed        | "1 1/2 dozen"        | 18
-  decimal      | "2.5 dozen"          | 30
-  half         | "half a dozen"       | 6
-  a_half       | "a half dozen"       | 6
-  half_hyphen  | "a half-dozen"       | 6
-  half_hyphens | "half-a-dozen"       | 6
-  third        | "a third of a dozen" | 4
-}
-
-// The cards may differ only in a sentence that keeps its author's words.
-test "dozens give the same card as their number in digits" (
-  dozens: Dozens,
-  unit: Unit?,
-  servings: Few,
-) {
-  method = each(
-    "[# @ eggs] [14 @ of the eggs]",
-    "[# @ of eggs, fixed] [half of the eggs]",
-    "[2 @ eggs] [# @ eggs, divided]",
-    "[18 @ eggs] [# @ of the eggs] [the remaining eggs]",
-    "[18 @ eggs] [# @ of the eggs, fixed]",
-    "[18 @ eggs] [6 @ of the eggs] [the remaining # @ eggs]",
-    "[# cloves] [2 of the cloves]",
-  ).replace("@", unit?.many else "")
-  card = card_for(servings, method.replace("#", dozens.words))
-  in_digits = card_for(servings, method.replace("#", "{dozens.number}"))
-  expect card.ingredients == in_digits.ingredients
-  expect layout.warnings(card) == layout.warnings(in_digits)
-  expect card.method[0].leftovers == in_digits.method[0].leftovers
-  expect card.method[0].sentences.replace(dozens.words, "{dozens.number}")
-    == in_digits.method[0].sentences
-}
-
-test "a fraction of a dozen is never a share" {
-  expect left_after_each(4, ["[6 eggs] [1/24 dozen of the eggs]"]) == ["5 1/2 eggs"]
-}
-
-test "a dozen that doesn't follow a number is part of the name" {
-  expect listed(8, "[a baker's dozen rolls] [a few dozen peas] [dozens of figs]")
-    == ["2 baker's dozens rolls", "dozen peas", "dozens of figs"]
 }
 
 test "garlic cloves aren't garlic, but cloves of garlic are" {

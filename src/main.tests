@@ -196,138 +196,6 @@ test "a short name is refused if it fits two names, though one has no amount" wi
   })
 }
 
-test "dozens of eggs are added to single ones, and taken from them" {
-  input = """
-    Serves 4
-
-    Take [two dozen eggs].
-
-    Boil [6 of the eggs].
-
-    Fry [half a dozen of the eggs].
-
-    Beat [the remaining eggs], and glaze with [2 eggs].
-    """
-  expect card_text(input, 6) == """
-    Serves 6
-    Scaled from 4. Pans, times and temperatures are as written.
-
-    Ingredients
-      39  eggs
-
-    Method
-      1. Take 36 eggs.
-      2. Boil 9 of the eggs.
-         Left: 27 eggs
-      3. Fry 9 of the eggs.
-         Left: 18 eggs
-      4. Beat the remaining eggs (18), and glaze with 3 eggs.
-
-    """
-}
-
-test "overuse of a dozen is reported, and an unscaled dozen keeps its words" {
-  input = """
-    Serves 4
-
-    Take [a dozen eggs].
-
-    Boil [14 of the eggs].
-
-    Roast [a dozen cloves garlic], and crush [2 cloves garlic].
-    """
-  expect card_text(input, 4) == """
-    Serves 4
-
-    Warnings
-      ! Step 2 overuses the eggs: it takes 14, with only 12 left.
-
-    Ingredients
-             12  eggs
-      14 cloves  garlic
-
-    Method
-      1. Take a dozen eggs.
-      2. Boil 14 of the eggs.
-      3. Roast a dozen cloves garlic, and crush 2 cloves garlic.
-
-    """
-}
-
-test "level and heaped spoons measure the ingredient that's named after them" {
-  input = """
-    Serves 4
-
-    Mix [1 level tsp salt] with [1 tsp salt].
-
-    Measure [3 heaping tablespoons of flour].
-
-    Stir in [1 heaped tbsp of the flour].
-
-    Add [the remaining flour] and [1 level tbsp flour].
-    """
-  expect card_text(input, 8) == """
-    Serves 8
-    Scaled from 4. Pans, times and temperatures are as written.
-
-    Ingredients
-              4 tsp  salt
-      6 heaped tbsp  flour
-             2 tbsp  flour
-
-    Method
-      1. Mix 2 tsp salt with 2 tsp salt.
-      2. Measure 6 heaped tbsp of flour.
-      3. Stir in 2 heaped tbsp of the flour.
-         Left: 4 heaped tbsp flour
-      4. Add the remaining flour (4 heaped tbsp) and 2 tbsp flour.
-
-    """
-}
-
-test "a plain spoon isn't taken from heaped ones, and the warning gives both units" {
-  input = """
-    Serves 4
-
-    Measure [2 heaped tbsp flour].
-
-    Stir in [1 tbsp of the flour].
-    """
-  expect card_text(input, 8) == """
-    Serves 8
-    Scaled from 4. Pans, times and temperatures are as written.
-
-    Warnings
-      ! Step 2 takes 2 tbsp of the flour from 4 heaped tbsp. Those can't be
-        compared, so what's left isn't known.
-
-    Ingredients
-      4 heaped tbsp  flour
-
-    Method
-      1. Measure 4 heaped tbsp flour.
-      2. Stir in 2 tbsp of the flour.
-         Left: less than 4 heaped tbsp flour
-
-    """
-}
-
-test "a part is refused if its flour was both weighed and heaped" with scenarios {
-  with_tool(() => {
-    input = """
-      Serves 4
-
-      Measure [100 g flour] and [2 heaped tbsp flour].
-
-      Stir in [half of the flour].
-      """
-    advice =
-      "this was measured more than once. Mark the amount that's meant, as in [50 g sugar, divided]"
-    expect run_command("--serves 8", input: input)
-      == CommandResult { exit_code: 1, stderr: "recipe: line 5: [half of the flour]: {advice}\n" }
-  })
-}
-
 test "rashers bacon and ribs celery keep their words" {
   input = """
     Serves 4

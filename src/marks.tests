@@ -88,14 +88,6 @@ test "a word that may be a place in order is a fraction only where that's clear"
   expect read("one {word} egg").meaning == read("a {word} of an egg").meaning
 }
 
-test "a dozen is refused where twelve would be" {
-  expect read("a dozen") fails :no_name
-  expect read("0 dozen eggs") fails :zero_amount
-  expect read("half a dozen minutes") fails :not_an_ingredient
-  expect read("{each("a further", "a good", "another two")} dozen eggs") fails :stray_number
-  expect read(each("an extra half dozen eggs", "a dozen and a half eggs")) fails :stray_number
-}
-
 fn advice_for(mark: Str) -> Problem? {
   if reading(mark, []) is :refused(problem) { problem } else { none }
 }

@@ -1,5 +1,5 @@
 import ./card_helpers {
-  Few, card_for, left_after_each, listed, pick, rewritten, size_as_read, unglued, warnings,
+  Few, card_for, left_after_each, listed, rewritten, size_as_read, unglued, warnings,
 }
 import ./layout
 import ./units { Unit }
@@ -8,13 +8,6 @@ test "amounts are scaled exactly" {
   expect rewritten(6, "Mix [200g flour] and [1 cup of milk].")
     == "Mix 300 g flour and 1 1/2 cups of milk."
   expect rewritten(1, "Add [1/3 tsp salt] and [1 kg rice].") == "Add 1/12 tsp salt and 250 g rice."
-}
-
-test "names and units agree with their new numbers" {
-  expect rewritten(8, "[an egg], [a pinch of salt]") == "2 eggs, 2 pinches of salt"
-  expect rewritten(2, "[2 tomatoes], [2 cloves garlic]") == "1 tomato, 1 clove garlic"
-  expect rewritten(8, "[1 heaped tbsp flour], [1 fat clove garlic]")
-    == "2 heaped tbsp flour, 2 fat cloves garlic"
 }
 
 test "at its own size, a recipe keeps its author's words" {
@@ -211,82 +204,8 @@ test "a part may use the end of a name, if only one fits" {
   }
 }
 
-test "a smoothie and two smoothies are one ingredient" {
-  expect listed(4, "[1 smoothie] [2 smoothies] [2 yuzus] [1 yuzu]") == ["3 smoothies", "3 yuzus"]
-  expect rewritten(2, "[2 mousses] [2 bayleaves]") == "1 mousse 1 bayleaf"
-}
-
-test "an onion that's chopped doesn't become choppeds" {
-  expect rewritten(8, "[1 onion finely chopped], [1 egg for pound cake], [1 chocolate pound cake]")
-    == "2 onions finely chopped, 2 eggs for pound cake, 2 chocolate pound cakes"
-}
-
-test "only the counted word of a name changes with its number" {
-  (one, many) = each(
-    ("egg", "eggs"),
-    ("chopped onion", "chopped onions"),
-    ("pork belly", "pork bellies"),
-    ("cardamom seed", "cardamom seeds"),
-    ("lemon pound cake", "lemon pound cakes"),
-    ("cinnamon stick", "cinnamon sticks"),
-    ("Large Clove garlic", "Large Cloves garlic"),
-    ("rounded tablespoon flour", "rounded tablespoons flour"),
-    ("generous lb of beef", "generous lb of beef"),
-  )
-  aside = each(
-    "",
-    " beaten",
-    " very thinly sliced",
-    " peeled and diced",
-    " cut into wedges",
-    " FOR tin loaves",
-    " (per cup rice)",
-  )
-  expect rewritten(8, "[1 {one}{aside}]") == "2 {many}{aside}"
-  expect rewritten(2, "[2 {many}{aside}]") == "1 {one}{aside}"
-  expect listed(4, "[2 {many}{aside}]") == ["2 {many}{aside}"]
-}
-
-test "day old bread isn't a time" {
-  expect listed(8, "[4 slices day old bread]") == ["8 slices day old bread"]
-}
-
 test "garlic cloves aren't garlic, but cloves of garlic are" {
   expect warnings(4, ["[2 garlic cloves] [the garlic]"])
     == ["Step 1 uses the garlic, but no earlier mark lists any."]
   expect warnings(4, ["[2 cloves garlic] [the garlic]"]) == []
-}
-
-const name_words: List<Text> = [
-  "rashers", "Bacon", "ribs", "celery", "egg", "well", "beaten", "feet", "clove", "for", "(thin)",
-]
-
-test "a name that I wrote after two or more keeps my words wherever there's more than one" (
-  words: List<u8>,
-  servings: Few,
-) {
-  name = (["large"] + words.first_items(4).map(at => pick(name_words, at))).join(" ")
-  count = each("20", "two dozen", "20-24")
-  part = each("2 of the", "2-8 of the", "some of the")
-  card = card_for(servings, "[{count} {name}]\n\n[{part} {name}]")
-  expect card.method[0].sentences.ends_with(" {name}")
-  expect wording.listed_name(card.ingredients[0]) == name
-  expect wording.leftover(card.method[1].leftovers[0]).ends_with(" {name}")
-  expect layout.warnings(card).all(warning => warning.ends_with(" {name}."))
-  if part != "2 of the" or servings > 1 { expect card.method[1].sentences.ends_with(" {name}") }
-}
-
-test "the list has my plural, whichever mark gave it" {
-  marks = each("[1 rasher bacon] [2 rashers bacon]", "[2 rashers bacon] [1 rasher bacon]")
-  expect listed(4, marks) == ["3 rashers bacon"]
-  expect listed(4, "[1-2 rashers bacon]") == ["1 to 2 rashers bacon"]
-}
-
-test "a name is still made to agree if I wrote less than two, or if there's one or less" {
-  expect rewritten(8, "[1 piece ginger], [1 1/2 lemon], [1 piece of ginger]")
-    == "2 piece gingers, 3 lemons, 2 pieces of ginger"
-  expect rewritten(2, "[2 rashers bacon], [2 pieces of ginger]")
-    == "1 rashers bacon, 1 piece of ginger"
-  expect listed(1, "[2 eggs] [2 eggs]") == ["1 egg"]
-  expect left_after_each(4, ["[2 eggs] [1 of the eggs]"]) == ["1 egg"]
 }

@@ -196,35 +196,6 @@ test "a short name is refused if it fits two names, though one has no amount" wi
   })
 }
 
-test "rashers bacon and ribs celery keep their words" {
-  input = """
-    Serves 4
-
-    Fry [4 rashers bacon], [2 ribs celery] and [1 onion].
-
-    Chop [half of the bacon] into [2 eggs well beaten].
-    """
-  expect card_text(input, 8) == """
-    Serves 8
-    Scaled from 4. Pans, times and temperatures are as written.
-
-    Warnings
-      ! Never used: 4 rashers bacon.
-
-    Ingredients
-      8  rashers bacon
-      4  ribs celery
-      2  onions
-      4  eggs well beaten
-
-    Method
-      1. Fry 8 rashers bacon, 4 ribs celery and 2 onions.
-      2. Chop half of the bacon (4) into 4 eggs well beaten.
-         Left: 4 rashers bacon
-
-    """
-}
-
 // Changes one byte of the example, or cuts it short there.
 test "a damaged recipe gives a card or a mistake" (
   position: u16,

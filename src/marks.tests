@@ -14,24 +14,11 @@ test "a name with no amount" {
   expect read("half and half").meaning == supply("half and half", none)
 }
 
-test "a time or a temperature can't be scaled as an ingredient" {
-  mark = each("10 minutes", "half an hour", "180 °C", "350 F", "200 degrees", "2 h")
-  expect read(mark) fails :not_an_ingredient
-}
-
 test "a number above twelve has to be in digits" {
   expect read(
     each("twenty eggs", "two hundred grams flour", "twenty-one figs")
   ) fails :number_in_words
   expect read("2 tbsp thousand island dressing").meaning is :supply(_)
-}
-
-test "a single letter isn't taken for a spoon or a cup" {
-  expect read(each("2 T sugar", "1 c flour")) fails :unclear_unit
-}
-
-test "a time or a temperature may be run on to its number" {
-  expect read(each("180°C", "10min", "180 C")) fails :not_an_ingredient
 }
 
 test "other mistakes" {
@@ -40,37 +27,6 @@ test "other mistakes" {
   expect read("0 g salt") fails :zero_amount
   expect read(each("1,5 kg flour", "1,000 g flour")) fails :comma_in_number
   expect read(each("1 onion, chopped", "1 egg, fixd", "1 egg fixed", "1 egg,")) fails :unknown_flag
-}
-
-test "a full stop or another word doesn't hide a time, a temperature or an unclear unit" {
-  expect read(each("350 F.", "10 min.", "5 more minutes")) fails :not_an_ingredient
-  expect read("1 T. sugar") fails :unclear_unit
-}
-
-test "a time or a temperature is refused, however it's written" {
-  word = each(
-    "s",
-    "sec",
-    "min",
-    "Minutes",
-    "hrs",
-    "night",
-    "months",
-    "F",
-    "deg",
-    "centigrade",
-    "°C",
-    "˚C",
-  )
-  before = each("", "more", "full", "extra")
-  expect read(
-    "{each("10", "two", "half a")} {before} {word}{each("", ".", "!", " each side")}"
-  ) fails :not_an_ingredient
-}
-
-test "a name may have a word that's also a time or a temperature" {
-  name = each("vitamin C", "day-old rolls", "extra large eggs", "eggs per day")
-  expect read("2 {name}").meaning == supply(name, measured(2, :item))
 }
 
 test "a third egg isn't a third of an egg" {

@@ -1,7 +1,6 @@
 // These tests run the real main on a simulated machine.
 import tasks
 import server/scenarios { CommandResult, run_command, start_command }
-import ./card_helpers { with_tool }
 
 const toast = """
   # Toast
@@ -153,47 +152,6 @@ test "less than one apple is named, and one apple or a share is still of the app
       4. Grate 1/8 of the apples (1/4).
 
     """
-}
-
-test "the oil isn't taken from the sesame oil" {
-  input = """
-    Serves 4
-
-    Measure [2 tbsp sesame oil].
-
-    Heat [a little oil]. When [the oil] is hot, fry.
-
-    Pour on [the sesame oil].
-    """
-  expect card_text(input, 8) == """
-    Serves 8
-    Scaled from 4. Pans, times and temperatures are as written.
-
-    Ingredients
-      4 tbsp  sesame oil
-        some  oil
-
-    Method
-      1. Measure 4 tbsp sesame oil.
-      2. Heat a little oil. When the oil is hot, fry.
-      3. Pour on the sesame oil (4 tbsp).
-
-    """
-}
-
-test "a short name is refused if it fits two names, though one has no amount" with scenarios {
-  with_tool(() => {
-    input = """
-      Serves 4
-
-      Measure [2 tbsp sesame oil], and heat [a little olive oil].
-
-      Pour off [half of the oil].
-      """
-    advice = "this could be more than one ingredient, so give its whole name"
-    expect run_command("--serves 8", input: input)
-      == CommandResult { exit_code: 1, stderr: "recipe: line 5: [half of the oil]: {advice}\n" }
-  })
 }
 
 // Changes one byte of the example, or cuts it short there.

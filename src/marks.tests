@@ -21,12 +21,19 @@ test "a number above twelve has to be in digits" {
   expect read("2 tbsp thousand island dressing").meaning is :supply(_)
 }
 
-test "other mistakes" {
-  expect read("200 g") fails :no_name
-  expect read(each("salt, divided", "half of the salt, divided")) fails :misplaced_divided
-  expect read("0 g salt") fails :zero_amount
+test "a mark needs a name" { expect read("200 g") fails :no_name }
+test "an amount can't be zero" { expect read("0 g salt") fails :zero_amount }
+
+test "a number can't have a comma" {
   expect read(each("1,5 kg flour", "1,000 g flour")) fails :comma_in_number
+}
+
+test "only fixed or divided may follow a comma" {
   expect read(each("1 onion, chopped", "1 egg, fixd", "1 egg fixed", "1 egg,")) fails :unknown_flag
+}
+
+test "only a new amount can be divided" {
+  expect read(each("salt, divided", "half of the salt, divided")) fails :misplaced_divided
 }
 
 test "a third egg isn't a third of an egg" {

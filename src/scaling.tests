@@ -1,4 +1,8 @@
+// Scaling the amounts, and rewording the sentences that have them.
 import ./card_helpers { Few, card_for, listed, rewritten, size_as_read, unglued }
+import ./fraction { Fraction }
+import ./main { card_text }
+import ./recipe { Servings }
 import ./units { Unit }
 
 test "amounts are scaled exactly" {
@@ -59,4 +63,60 @@ test "a sentence tells the cook to take what's counted as taken" (
 test "a fixed part stays the same, and the rest makes up the difference" {
   expect rewritten(8, "[100 g butter]: [20 g of the butter, fixed], [the remaining butter]")
     == "200 g butter: 20 g of the butter, the remaining butter (180 g)"
+}
+
+test "half an egg isn't printed as half of the eggs" {
+  input = """
+    Serves 4
+
+    Take [4 eggs].
+
+    Beat [1 of the eggs].
+
+    Stir in [the remaining eggs].
+    """
+  expect card_text(input, 2) == """
+    Serves 2
+    Scaled from 4. Pans, times and temperatures are as written.
+
+    Ingredients
+      2  eggs
+
+    Method
+      1. Take 2 eggs.
+      2. Beat 1/2 egg.
+         Left: 1 1/2 eggs
+      3. Stir in the remaining eggs (1 1/2).
+
+    """
+}
+
+test "less than one apple is named, and one apple or a share is still of the apples" {
+  input = """
+    Serves 4
+
+    Peel [8 apples].
+
+    Slice [3 of the apples].
+
+    Stew [4 of the apples].
+
+    Grate [1/8 of the apples].
+    """
+  expect card_text(input, 1) == """
+    Serves 1
+    Scaled from 4. Pans, times and temperatures are as written.
+
+    Ingredients
+      2  apples
+
+    Method
+      1. Peel 2 apples.
+      2. Slice 3/4 apple.
+         Left: 1 1/4 apples
+      3. Stew 1 of the apples.
+         Left: 1/4 apple
+      4. Grate 1/8 of the apples (1/4).
+
+    """
 }

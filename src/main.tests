@@ -1,6 +1,7 @@
 // These tests run the real main on a simulated machine.
 import tasks
 import server/scenarios { CommandResult, run_command, start_command }
+import ./card_helpers { with_tool }
 
 const toast = """
   # Toast
@@ -56,6 +57,45 @@ test "--serves scales the amounts, and says so" with scenarios {
     expect run_command("--serves 3", input: "Serves 2\nBoil [2 eggs].").stdout
       .starts_with("Serves 3\nScaled from 2. Pans, times and temperatures are as written.\n")
     expect run_command("-s 3", input: "Serves 2\nBoil [2 eggs].").stdout.contains("Boil 3 eggs.")
+  })
+}
+
+test "a file with numbered steps and a plain bracket is scaled by -s" with scenarios {
+  flapjacks = """
+    # Flapjacks
+    Serves 4
+
+    1. Line a \{20 cm tin}, and melt [100 g butter].
+    2. Stir in [200 g oats] and [salt] for <2 minutes>.
+    3. Press \\<2 cm deep in the \{20 cm tin}. Bake at 180 °C for <25 minutes>.
+    """
+  expected = """
+    Flapjacks
+    =========
+    Serves 6
+    Scaled from 4. Pans, times and temperatures are as written.
+
+    Ingredients
+      150 g  butter
+      300 g  oats
+       some  salt
+
+    Pans
+      20 cm tin
+
+    Timers
+      Step 2: 2 minutes
+      Step 3: 25 minutes
+
+    Method
+      1. Line a 20 cm tin, and melt 150 g butter.
+      2. Stir in 300 g oats and salt for 2 minutes.
+      3. Press <2 cm deep in the 20 cm tin. Bake at 180 °C for 25 minutes.
+
+    """
+  with_tool(() => {
+    scenarios.write_file("flapjacks.txt", flapjacks)
+    expect run_command("flapjacks.txt -s 6") == CommandResult { stdout: expected }
   })
 }
 

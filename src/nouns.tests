@@ -140,6 +140,36 @@ test "the list has my plural, whichever mark gave it" {
   expect listed(4, "[1-2 rashers bacon]") == ["1 to 2 rashers bacon"]
 }
 
+test "the list has my plural in the case that the name first had, or else a guess" {
+  input = """
+    Serves 4
+
+    Fry [1 rasher bacon] and [1 egg].
+
+    Add [2 rashers bacon], [2 Eggs] and [1 fat clove garlic].
+
+    Add [1 fat clove garlic] and [1 lemon pound cake].
+
+    Serve with [1 lemon pound cake].
+    """
+  expect card_text(input, 4) == """
+    Serves 4
+
+    Ingredients
+      3  rashers bacon
+      3  eggs
+      2  fat cloves garlic
+      2  lemon pound cakes
+
+    Method
+      1. Fry 1 rasher bacon and 1 egg.
+      2. Add 2 rashers bacon, 2 Eggs and 1 fat clove garlic.
+      3. Add 1 fat clove garlic and 1 lemon pound cake.
+      4. Serve with 1 lemon pound cake.
+
+    """
+}
+
 test "a name is still made to agree if I wrote less than two, or if there's one or less" {
   expect rewritten(8, "[1 piece ginger], [1 1/2 lemon], [1 piece of ginger]")
     == "2 piece gingers, 3 lemons, 2 pieces of ginger"

@@ -23,6 +23,36 @@ test "parts come from the latest amount that's marked as divided" {
     == ["Never used: 100 g sugar."]
 }
 
+test "a fixed part and a share of the rest both come from the divided amount" {
+  input = """
+    Serves 4
+
+    Cream [100 g sugar], and set aside [60 g sugar, divided].
+
+    Dust with [10 g of the sugar, fixed].
+
+    Add [a third of the rest of the sugar].
+    """
+  expect card_text(input, 8) == """
+    Serves 8
+    Scaled from 4. Pans, times and temperatures are as written.
+
+    Warnings
+      ! Never used: 73 1/3 g sugar.
+
+    Ingredients
+      320 g  sugar
+
+    Method
+      1. Cream 200 g sugar, and set aside 120 g sugar.
+      2. Dust with 10 g of the sugar.
+         Left: 110 g sugar
+      3. Add a third of the rest of the sugar (36 2/3 g).
+         Left: 73 1/3 g sugar
+
+    """
+}
+
 test "a part may use the end of a name, if only one fits" {
   expect rewritten(4, "[200 g unsalted butter] [half of the butter]").ends_with("(100 g)")
   expect rewritten(4, "[80 g brown sugar] [10 g sugar] [half of the sugar]").ends_with("(5 g)")

@@ -126,6 +126,33 @@ test "a fraction just before a name is a share, if the ingredient isn't counted"
     .ends_with("the remaining 1/3 cheese (60 g)")
 }
 
+test "the remaining half lemon is of one lemon, and the remaining 1/3 cheese is a share" {
+  input = """
+    Serves 4
+
+    Take [2 lemons] and [90 g cheese].
+
+    Mix [1 1/2 of the lemons] with [2/3 of the cheese].
+
+    Add [the remaining half lemon] and [the remaining 1/3 cheese].
+    """
+  expect card_text(input, 8) == """
+    Serves 8
+    Scaled from 4. Pans, times and temperatures are as written.
+
+    Ingredients
+          4  lemons
+      180 g  cheese
+
+    Method
+      1. Take 4 lemons and 180 g cheese.
+      2. Mix 3 of the lemons with 2/3 of the cheese (120 g).
+         Left: 1 lemon, 60 g cheese
+      3. Add 1 lemon and the remaining 1/3 cheese (60 g).
+
+    """
+}
+
 // --- "The rest of" before an amount ---
 
 test "the rest of an amount is refused" {

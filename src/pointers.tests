@@ -4,6 +4,7 @@ import ./main { card_text }
 import ./mark_helpers { Opening, Synonym, Word, butter, measured, opening_of, reading, supply }
 import ./marks
 import ./mentions { Part }
+import ./mistakes { Mistake }
 
 // --- "The", "that", "both" and pronouns ---
 
@@ -267,6 +268,17 @@ test "reserved butter that can't be read as a part is refused" {
   expect reading(mark, ["butter"]) == :refused(:unclear_part)
 }
 
+test "a knob of reserved butter is refused after unsalted butter" {
+  input = """
+    Serves 4
+
+    Melt [50 g unsalted butter].
+
+    Brush on [a knob of reserved butter].
+    """
+  expect card_text(input, 8) fails Mistake { line: 5, problem: :unclear_part, .. }
+}
+
 test "your reserved butter and your other egg aren't bought again" {
   input = """
     Serves 4
@@ -290,6 +302,38 @@ test "your reserved butter and your other egg aren't bought again" {
       2. Mix 300 g of the butter with 4 of the eggs.
          Left: 100 g butter, 2 eggs
       3. Brush with 100 g of the butter and your other egg (2).
+
+    """
+}
+
+test "your reserved pasta water is bought, and those eggs and all the eggs aren't" {
+  input = """
+    Serves 4
+
+    Take [2 cups all purpose flour] and [3 eggs].
+
+    Mix [half of the flour] with [1 of those eggs].
+
+    Add [the remaining all purpose flour] and [the rest of all the eggs].
+
+    Pour in [1 cup of your reserved pasta water].
+    """
+  expect card_text(input, 8) == """
+    Serves 8
+    Scaled from 4. Pans, times and temperatures are as written.
+
+    Ingredients
+      4 cups  all purpose flour
+           6  eggs
+      2 cups  your reserved pasta water
+
+    Method
+      1. Take 4 cups all purpose flour and 6 eggs.
+      2. Mix half of the flour (2 cups) with 2 of the eggs.
+         Left: 2 cups all purpose flour, 4 eggs
+      3. Add the remaining all purpose flour (2 cups) and the rest of all the eggs
+         (4).
+      4. Pour in 2 cups of your reserved pasta water.
 
     """
 }

@@ -317,6 +317,17 @@ test "another two eggs aren't one of anything" {
   expect marks.read(mark) fails :stray_number
 }
 
+test "a further two eggs are refused after eggs too" {
+  input = """
+    Serves 4
+
+    Beat [2 eggs].
+
+    Add [a further two eggs].
+    """
+  expect card_text(input, 8) fails Mistake { line: 5, problem: :stray_number, .. }
+}
+
 test "an amount that runs on to a second number is refused, in digits or in words" {
   mark = each(
     "another # eggs",

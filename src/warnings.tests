@@ -2,6 +2,7 @@
 import ./card_helpers { Few, card_for, size_as_read, unglued, warnings }
 import ./fraction { Fraction }
 import ./layout
+import ./main { card_text }
 import ./recipe { Servings }
 
 // --- Overuse ---
@@ -91,6 +92,36 @@ test "a part is warned of if it comes before its ingredient" {
 test "the remaining butter is warned of if none has been taken" {
   expect warnings(4, ["Melt half of [200 g butter]", "[the remaining butter]"])
     == ["Step 2 uses the remaining butter, but no earlier mark takes any of it."]
+}
+
+test "a half outside the mark isn't counted, so the remaining butter takes it all" {
+  input = """
+    Serves 4
+
+    Melt half of [200 g butter] in [1 3/4 cups milk].
+
+    Add [the remaining butter].
+
+    Dot with [10 g of the butter].
+    """
+  expect card_text(input, 2) == """
+    Serves 2
+    Scaled from 4. Pans, times and temperatures are as written.
+
+    Warnings
+      ! Step 2 uses the remaining butter, but no earlier mark takes any of it.
+      ! Step 3 overuses the butter: there's none left.
+
+    Ingredients
+                    100 g  butter
+      3/4 cup plus 2 tbsp  milk
+
+    Method
+      1. Melt half of 100 g butter in 3/4 cup plus 2 tbsp milk.
+      2. Add the remaining butter (100 g).
+      3. Dot with 5 g of the butter.
+
+    """
 }
 
 test "a spoonful of weighed flour is warned of, since they can't be compared" {

@@ -39,6 +39,8 @@ const toast_card = """
 
 const crumble: [u8] = embed "../examples/crumble.txt"
 const crumble_for_six: [u8] = embed "../examples/crumble-for-6.txt"
+const shortbread: [u8] = embed "../examples/shortbread.txt"
+const readme: [u8] = embed "../README.md"
 
 fn with_toast(scene: fn()) {
   scenarios.run(main, autostart: false, files: [("toast", toast)], scene)
@@ -137,6 +139,11 @@ test "a recipe can't send control codes to the terminal" {
 }
 
 test "the example recipe" { expect card_text(crumble, 6).bytes == crumble_for_six }
+
+test "README.md shows its example and that recipe's card" {
+  unindented = readme.replace("\n    ", "\n")
+  expect unindented.contains(shortbread) and unindented.contains(card_text(shortbread, 6))
+}
 
 // Changes one byte of the example, or cuts it short there.
 test "a damaged recipe gives a card or a mistake" (

@@ -213,16 +213,45 @@ A part is let off this rule if its name is an earlier name, or the end of one, s
 
 ## Limits
 
-- `[1 egg and half a yolk]` and `[juice of half lemon]` leave the inner amount unscaled, with no
-  warning. Write `[1 egg] and [half a yolk]`, and `the juice of [half a lemon]`.
-- Any other number that's run on to a word is part of the name, as in "omega-3". So
-  `[2 cloves-3 cloves garlic]` leaves the 3 unscaled, with no warning. Write `[2-3 cloves garlic]`.
-- If you wrote a count below two, or a count comes to one or less, the card guesses which word to
-  make plural or singular. `[1 piece ginger]` doubles to "2 piece gingers", and `[2 pieces ginger]`
-  halves to "1 pieces ginger". Write `[1 piece of ginger]` and `[2 pieces of ginger]`.
+The card seldom warns of these, so each comes with a way round it.
+
+### Parts that take the wrong thing
+
+- `[half of a remaining lemon]` is half of all the lemons that are left. Write
+  `[the remaining half lemon]`.
+- `[the reserved butter]` is what's left, and not what you set aside. Mark the part where you set it
+  aside, and leave the later words unmarked.
+- `[1 of your reserved large eggs]` after eggs, and `[200 ml of your hot stock]` after chicken stock,
+  are bought again. Write `[1 of the eggs]` and `[200 ml of the hot stock]`.
+- `[the hot sauce]` finds soy sauce, if that's the only sauce. Mark `[hot sauce]` first.
 - "Garlic cloves" isn't "garlic", so each has its own line, and `[the garlic]` doesn't find
   `[2 garlic cloves]`. Write `[2 cloves garlic]`.
 - Only a number below one is a share, so `[3/3 of the eggs]` is one egg. Write `[all of the eggs]`.
+
+### Amounts that are misread
+
+- `[1 bay leaf (fixed)]` is scaled. Write `[1 bay leaf, fixed]`.
+- `[half-pound beef]` isn't scaled. Write `[1/2 lb beef]`.
+- `[1.500 g flour]` is a gram and a half. Write `[1500 g flour]`.
+- `[2 1/4-ounce packets yeast]` is one packet of 2 1/4 oz. Write `[2 x 1/4-ounce packets yeast]`.
+- `[five spice powder]` is five of "spice powder". Write `[five-spice powder]`.
+- `[9 inch pie crust]` doubles to 18 inches. Write `[1 pie crust] (9 inch)`.
+- `[1 egg and half a yolk]` and `[juice of half lemon]` leave the inner amount unscaled. Write
+  `[1 egg] and [half a yolk]`, and `the juice of [half a lemon]`.
+- A count that's run on to a word is part of the name, as in "omega-3". So
+  `[2 cloves-3 cloves garlic]` leaves the 3 unscaled. Write `[2-3 cloves garlic]`.
+
+### Steps and wording
+
+- The card numbers its steps afresh, so "repeat step 2" may mislead. Name the job instead, as in
+  "repeat the folding".
+- A file holds one recipe, and a second would be scaled as more steps of the first. Give each its own
+  file.
+- A plain "<" and a later ">" make a timer, and a Markdown link makes an ingredient. Write `\<`, and
+  `\[` and `\]`.
+- If you wrote a count below two, or a count comes to one or less, the card guesses which word to
+  make plural or singular. `[1 piece ginger]` doubles to "2 piece gingers", and `[2 pieces ginger]`
+  halves to "1 pieces ginger". Write `[1 piece of ginger]` and `[2 pieces of ginger]`.
 
 ## What's proved, and what's tested
 

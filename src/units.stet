@@ -90,12 +90,14 @@ pub fn Unit.is_metric(self) -> Bool {
 
 pub fn Unit.size(self) -> Fraction { Fraction(@hundredths, 100) }
 
+fn Unit.names(self) -> List<Str> { [@one, @many] + @other_names.words().list() }
+
+const by_name: Map<Text, Unit> =
+  Map.of_pairs(Unit.all.flat_map(unit => unit.names().map(name => ("{name}", unit))))
+
 // `word` is in lower case. A unit of two words is looked up without its space.
 pub fn Unit.named(word: Str) -> Unit? {
-  if word.is_empty() { return none }
-  Unit.all.first_where(
-    unit => word == unit.one or word == unit.many or unit.other_names.words().has(word)
-  )
+  if word.is_empty() { none } else { by_name.get(word) }
 }
 
 // `word` names a unit, in lower case.
